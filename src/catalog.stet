@@ -1,0 +1,134 @@
+// The catalog says which backups exist, and what each database looked like at its checkpoints.
+import json { Json }
+import time { Timestamp }
+
+// A database numbers its changes, and each number is one more than the last.
+pub type Change = Int where it >= 0, "can't be negative"
+
+pub type Checksum = Text
+  where it.size == 64 and it.bytes.all(byte => byte is '0'..='9' | 'a'..='f'),
+    "must be 64 hex digits in lower case"
+
+type Name = Text where not it.is_blank(), "can't be blank"
+
+// A file has just one spelling, so that a damaged one can't come back under another name.
+type FileName = Text
+  where it.split('/').all(name => name != "" and name != "." and name != "..") and not it.has(0),
+    "must be a plain path inside the backup folder"
+
+// At the moment `at`, the database was at `change`, and its bytes had this checksum.
+pub data Checkpoint { at: Timestamp, change: Change, sha256: Checksum }
+
+pub type Kind = full | partial | log
+
+// One backup file. It holds the changes that come after `after`, up to and including `through`.
+pub data Piece {
+  kind: Kind,
+  file: FileName,
+  after: Change? = none,
+  through: Change,
+  bytes: Size,
+  sha256: Checksum,
+  peak_bytes: Size? = none,  // the largest that the database gets while this piece is applied
+}
+  where (kind is :full) == (after is none),
+    "must have `after` unless it's a full copy, which can't",
+    (kind is :full) == (peak_bytes is none),
+    "must have `peak_bytes` unless it's a full copy, which can't",
+    (after else -1) < through, "must have `after` below `through`"
+
+// The scratch space that a database needs while this piece is applied.
+pub fn Piece.room(self) -> Size { @peak_bytes else @bytes }
+
+pub type Database {
+  pub readonly name: Text,
+  pub readonly checkpoints: List<Checkpoint>,  // oldest first
+  pub readonly changes: List<Change>,          // the checkpoints' changes, rising, with no repeats
+  pub readonly pieces: List<Piece>,            // the full copies, and then the rest by `after`
+}
+
+pub data Group { name: Text, databases: List<Database> } where databases.size > 0
+
+pub data Invalid { message: Text }
+
+pub fn Database.new(
+  name: Str,
+  take checkpoints: List<Checkpoint>,
+  take pieces: List<Piece>,
+) -> Database {
+  checkpoints.sort_by(checkpoint => checkpoint.at)
+  pieces.sort_by_int(piece => piece.after else -1)
+  var changes = checkpoints.map(checkpoint => checkpoint.change)
+  changes.dedup()
+
+  database = Database { name, checkpoints, changes, pieces }
+  if database.contradiction() is some(problem) { fail Invalid { message: "{name}: {problem}" } }
+  database
+}
+
+fn Database.contradiction(self) -> Text? {
+  for i in 1..@checkpoints.size {
+    earlier = @checkpoints[i - 1]
+    later = @checkpoints[i]
+    if later.at == earlier.at { return "there are two checkpoints at {later.at}" }
+    if later.change < earlier.change { return "the change number goes back at {later.at}" }
+    if later.change == earlier.change and later.sha256 != earlier.sha256 {
+      return "change {later.change} has two checksums"
+    }
+  }
+
+  // With a checksum to compare after every piece, a wrong restore can be traced to one of them.
+  for piece in @pieces {
+    if @checksum_at(piece.through) is none {
+      return "{piece.file} ends at change {piece.through}, which has no checkpoint"
+    }
+
+    if piece.kind is :partial and piece.after is some(base) and @checksum_at(base) is none {
+      return "{piece.file} is built on change {base}, which has no checkpoint"
+    }
+  }
+
+  none
+}
+
+pub fn Database.checkpoint_at(self, moment: Timestamp) -> Checkpoint? {
+  found = try @checkpoints.get(@checkpoints.partition_point(each => each.at < moment))
+  if found.at == moment { found } else { none }
+}
+
+pub fn Database.checksum_at(self, change: Change) -> Checksum? {
+  found = try @checkpoints.get(@checkpoints.partition_point(each => each.change < change))
+  if found.change == change { found.sha256 } else { none }
+}
+
+// The catalog as it's written in its file.
+data CatalogEntry is Json { groups: List<GroupEntry> } where groups.size > 0, "must have a group"
+
+data GroupEntry { name: Name, databases: List<DatabaseEntry> }
+  where databases.size > 0, "must have a database"
+
+data DatabaseEntry { name: Name, checkpoints: List<Checkpoint>, pieces: List<Piece> }
+
+pub fn parse(source: [u8]) -> List<Group> {
+  written = json.decode_strict<CatalogEntry>(source) catch e { fail Invalid { message: "{e}" } }
+
+  var group_names = Set<Text>(), database_names = Set<Text>(), files = Set<Text>()
+  for group in written.groups {
+    add_once(edit group_names, "group", group.name)
+    for database in group.databases {
+      add_once(edit database_names, "database", database.name)
+      for piece in database.pieces { add_once(edit files, "file", piece.file) }
+    }
+  }
+
+  written.groups.map(group => Group {
+    name: group.name,
+    databases: group.databases.map(entry => Database(entry.name, entry.checkpoints, entry.pieces)),
+  })
+}
+
+fn add_once(edit seen: Set<Text>, noun: Str, name: Str) {
+  if not seen.add(name) {
+    fail Invalid { message: "the {noun} {name} is listed twice" }
+  }
+}
