@@ -101,6 +101,16 @@ pub fn Database.checksum_at(self, change: Change) -> Checksum? {
   if found.change == change { found.sha256 } else { none }
 }
 
+// The positions in `changes` from where the piece starts up to where it ends, with `end` excluded.
+pub data Span { start: Size, end: Size }
+
+pub fn Database.span_of(self, piece: Piece) -> Span {
+  Span {
+    start: @changes.partition_point(change => change < (piece.after else piece.through)),
+    end: @changes.partition_point(change => change <= piece.through),
+  }
+}
+
 // The catalog as it's written in its file.
 data CatalogEntry is Json { groups: List<GroupEntry> } where groups.size > 0, "must have a group"
 

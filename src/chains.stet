@@ -1,0 +1,90 @@
+// Finds the chains of pieces that restore one database.
+import ./catalog { Change, Database, Piece }
+
+// One piece's part in a chain. It takes the database from one change to a later one, or creates it
+// if `from` is none.
+pub data Step { piece: Size, from: Change?, to: Change }
+
+// A copy is applied whole, but a log can be joined or left at any of its changes.
+spec fn can_take(piece: Piece, step: Step) -> Bool {
+  match piece.kind {
+    :full => step.from is none and step.to == piece.through
+    :partial => step.from is not none and step.from == piece.after and step.to == piece.through
+    :log => step.from is some(from)
+      and piece.after is some(after)
+      and after <= from < step.to <= piece.through
+  }
+}
+
+// The steps start with a full copy, each one picks up where the last left off, and they end at
+// `change`.
+pub spec fn is_chain(pieces: [Piece], steps: [Step], change: Change) -> Bool {
+  steps.size > 0
+    and (every step in steps {
+      step.piece < pieces.size and can_take(pieces[step.piece], step)
+    })
+    and pieces[steps[0].piece].kind is :full
+    and (every i in 1..steps.size { steps[i].from == steps[i - 1].to })
+    and steps[steps.size - 1].to == change
+}
+
+// The last step of the cheapest chain to a change, and the bytes that the whole chain reads.
+pub data Route { last: Step, bytes: i128 }
+
+// The changes that can be reached, and how.
+pub type Routes = Map<Change, Route>
+
+// Finds the cheapest chain to every checkpoint, among the pieces that `is_usable` marks.
+//
+// One pass is enough, because the pieces are sorted by where they start. A chain in any other order
+// has a log that also covers the step before it, and so is cheaper without that step.
+pub fn find_routes(database: Database, is_usable: [Bool]) -> Routes {
+  require is_usable.size == database.pieces.size
+
+  var routes = Map<Change, Route>()
+  for index, piece in database.pieces {
+    if not is_usable[index] { continue }
+    match piece.kind {
+      :full => offer(edit routes, Step { piece: index, from: none, to: piece.through }, piece.bytes)
+      :partial => if piece.after is some(base) and routes.get(base) is some(route) {
+        step = Step { piece: index, from: base, to: piece.through }
+        offer(edit routes, step, route.bytes + piece.bytes)
+      }
+      :log => offer_log(edit routes, database, index)
+    }
+  }
+
+  routes
+}
+
+fn offer_log(edit routes: Routes, database: Database, index: Size) {
+  log = database.pieces[index]
+  var entry: (Change, i128)? = none  // the cheapest place so far to join the log, and its cost
+  span = database.span_of(log)
+  for change in database.changes[span.start..span.end] {
+    if entry is some((from, bytes)) {
+      offer(edit routes, Step { piece: index, from, to: change }, bytes + log.bytes)
+    }
+
+    route = routes.get(change) else continue
+    if entry is not some((_, bytes)) or route.bytes < bytes { entry = (change, route.bytes) }
+  }
+}
+
+// On a tie the earlier offer stays, so a mirror is only read if the piece listed before it is bad.
+fn offer(edit routes: Routes, last: Step, bytes: i128) {
+  if routes.get(last.to) is some(known) and known.bytes <= bytes { return }
+  routes[last.to] = Route { last, bytes }
+}
+
+pub fn chain_to(routes: Routes, change: Change) -> List<Step>? {
+  var step = (try routes.get(change)).last
+  var steps: List<Step> = [step]
+  while step.from is some(earlier) {
+    step = (routes.get(earlier) else panic("a route starts from another route")).last
+    steps.push(step)
+  }
+
+  steps.reverse()
+  steps
+}
