@@ -46,6 +46,7 @@ pub type Database {
   pub readonly changes: List<Change>,          // the checkpoints' changes, rising, with no repeats
   pub readonly pieces: List<Piece>,            // the full copies, and then the rest by `after`
 }
+  claim every i in 0..@changes.size, j in 0..i { @changes[j] < @changes[i] }
 
 pub data Group { name: Text, databases: List<Database> } where databases.size > 0
 
@@ -58,8 +59,12 @@ pub fn Database.new(
 ) -> Database {
   checkpoints.sort_by(checkpoint => checkpoint.at)
   pieces.sort_by_int(piece => piece.after else -1)
-  var changes = checkpoints.map(checkpoint => checkpoint.change)
-  changes.dedup()
+  var changes = List<Change>()
+  for checkpoint in checkpoints {
+    invariant every i in 0..changes.size, j in 0..i { changes[j] < changes[i] }
+
+    if checkpoint.change > (changes.last() else -1) { changes.push(checkpoint.change) }
+  }
 
   database = Database { name, checkpoints, changes, pieces }
   if database.contradiction() is some(problem) { fail Invalid { message: "{name}: {problem}" } }
@@ -105,6 +110,11 @@ pub fn Database.checksum_at(self, change: Change) -> Checksum? {
 pub data Span { start: Size, end: Size }
 
 pub fn Database.span_of(self, piece: Piece) -> Span {
+  claim result.end <= @changes.size
+  claim every position in result.start..result.end {
+    (piece.after else piece.through) <= @changes[position] <= piece.through
+  }
+
   Span {
     start: @changes.partition_point(change => change < (piece.after else piece.through)),
     end: @changes.partition_point(change => change <= piece.through),

@@ -34,15 +34,33 @@ pub data Route { last: Step, bytes: i128 }
 // The changes that can be reached, and how.
 pub type Routes = Map<Change, Route>
 
+// Each route ends with a real step of a usable piece, which starts from nothing or another route.
+spec fn are_sound(routes: Routes, pieces: [Piece], is_usable: [Bool]) -> Bool {
+  every change, route in routes {
+    route.last.to == change and may_follow(routes, route.last, pieces, is_usable)
+  }
+}
+
+spec fn may_follow(routes: Routes, step: Step, pieces: [Piece], is_usable: [Bool]) -> Bool {
+  step.piece < pieces.size
+    and step.piece < is_usable.size
+    and is_usable[step.piece]
+    and can_take(pieces[step.piece], step)
+    and (step.from is not some(from) or routes.has(from))
+}
+
 // Finds the cheapest chain to every checkpoint, among the pieces that `is_usable` marks.
 //
 // One pass is enough, because the pieces are sorted by where they start. A chain in any other order
 // has a log that also covers the step before it, and so is cheaper without that step.
 pub fn find_routes(database: Database, is_usable: [Bool]) -> Routes {
   require is_usable.size == database.pieces.size
+  claim are_sound(result, database.pieces, is_usable)
 
   var routes = Map<Change, Route>()
   for index, piece in database.pieces {
+    invariant are_sound(routes, database.pieces, is_usable)
+
     if not is_usable[index] { continue }
     match piece.kind {
       :full => offer(edit routes, Step { piece: index, from: none, to: piece.through }, piece.bytes)
@@ -50,18 +68,34 @@ pub fn find_routes(database: Database, is_usable: [Bool]) -> Routes {
         step = Step { piece: index, from: base, to: piece.through }
         offer(edit routes, step, route.bytes + piece.bytes)
       }
-      :log => offer_log(edit routes, database, index)
+      :log => offer_log(edit routes, database, index, proof_only(is_usable))
     }
   }
 
   routes
 }
 
-fn offer_log(edit routes: Routes, database: Database, index: Size) {
+fn offer_log(
+  edit routes: Routes,
+  database: Database,
+  index: Size,
+  is_usable: ProofOnly<List<Bool>>,
+) {
+  proved require index < database.pieces.size and database.pieces[index].kind is :log
+  proved require index < is_usable.size and is_usable[index]
+  proved require are_sound(routes, database.pieces, is_usable)
+  claim are_sound(routes, database.pieces, is_usable)
+
   log = database.pieces[index]
   var entry: (Change, i128)? = none  // the cheapest place so far to join the log, and its cost
   span = database.span_of(log)
-  for change in database.changes[span.start..span.end] {
+  for position in span.start..span.end {
+    invariant are_sound(routes, database.pieces, is_usable)
+    invariant if entry is some((from, _)) {
+      routes.has(from) and any earlier in span.start..position { database.changes[earlier] == from }
+    }
+
+    change = database.changes[position]
     if entry is some((from, bytes)) {
       offer(edit routes, Step { piece: index, from, to: change }, bytes + log.bytes)
     }
@@ -77,10 +111,21 @@ fn offer(edit routes: Routes, last: Step, bytes: i128) {
   routes[last.to] = Route { last, bytes }
 }
 
-pub fn chain_to(routes: Routes, change: Change) -> List<Step>? {
+pub fn cheapest_chain(database: Database, is_usable: [Bool], change: Change) -> List<Step>? {
+  require is_usable.size == database.pieces.size
+  claim if result is some(steps) { is_chain(database.pieces, steps, change) }
+  claim if result is some(steps) {
+    every step in steps { is_usable[step.piece] }
+  }
+
+  routes = find_routes(database, is_usable)
   var step = (try routes.get(change)).last
   var steps: List<Step> = [step]
   while step.from is some(earlier) {
+    invariant steps.size > 0 and steps[0].to == change and steps[steps.size - 1] == step
+    invariant every each in steps { may_follow(routes, each, database.pieces, is_usable) }
+    invariant every i in 1..steps.size { steps[i - 1].from == steps[i].to }
+
     step = (routes.get(earlier) else panic("a route starts from another route")).last
     steps.push(step)
   }

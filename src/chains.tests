@@ -2,8 +2,7 @@ import ./samples { Sketches, fewest_bytes, full, hourly, last_change, log, parti
 
 fn files_to(change: Change, pieces: [Piece]) -> Text {
   database = hourly("orders", pieces)
-  routes = find_routes(database, List.filled(pieces.size, true))
-  steps = chain_to(routes, change) else return "no chain"
+  steps = cheapest_chain(database, List.filled(pieces.size, true), change) else return "no chain"
   steps.map(step => database.pieces[step.piece].file).join(" ")
 }
 
@@ -35,10 +34,9 @@ test "the planner finds what trying every chain finds" (sketches: Sketches, left
   var usable = copy database.pieces
   if left_out < usable.size { usable.remove(left_out) }
 
-  routes = find_routes(database, is_usable)
   for change in 0..=last_change {
-    cost =
-      chain_to(routes, change).map(steps => steps.sum(step => database.pieces[step.piece].bytes))
+    cost = cheapest_chain(database, is_usable, change)
+      .map(steps => steps.sum(step => database.pieces[step.piece].bytes))
     expect cost == fewest_bytes(usable, change)
   }
 }
