@@ -28,7 +28,7 @@ pub fn Decoder.new(piece: Piece, step: Step) -> Decoder {
 }
 
 // Passes on the edits that belong to the step. The rest of a log is read too, and checked for gaps.
-pub fn Decoder.add<E>(edit self, chunk: [u8], apply: fn(Edit) fails E) {
+pub fn Decoder.add<E>(edit self, chunk: [u8], apply: fn(Edit) fails E | Damage) {
   var rest = chunk
   while not rest.is_empty() {
     match @expecting {

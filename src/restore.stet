@@ -1,0 +1,90 @@
+// Carries out one chain, and verifies the database that it gives.
+import codec
+import io
+import sha256
+import ./catalog { Checkpoint, Database, Piece }
+import ./chains { Step }
+import ./damage { Damage }
+import ./edits { Decoder }
+import ./scratch { Halted, Image }
+
+pub data Folders { backups: io.Folder, scratch: io.Folder }
+
+pub data BadStep { step: Step, damage: Damage }
+pub type Outcome = verified | damaged(BadStep)
+
+pub fn restore(folders: Folders, database: Database, steps: [Step], goal: Checkpoint) -> Outcome {
+  // Nothing counts as verified unless it was read back, and had the checkpoint's checksum.
+  claim if succeeds and result is :verified {
+    last Image.checksum returned sum and sum == goal.sha256
+  }
+
+  {
+    if checksum_after(folders, database, steps) == goal.sha256 { return :verified }
+    :damaged(find_wrong_step(folders, database, steps))
+  } catch BadStep(bad) {
+    :damaged(bad)
+  }
+}
+
+// Every piece is intact, yet the database is wrong, so one of them was wrong when it was written.
+// This halves the chain until it has a step that starts from a right database and gives a wrong
+// one.
+fn find_wrong_step(folders: Folders, database: Database, steps: [Step]) -> BadStep {
+  var right_count = 0, wrong_count = steps.size
+  while wrong_count - right_count > 1 {
+    count = (right_count + wrong_count) / 2
+    expected = database.checksum_at(steps[count - 1].to) else panic("steps end at checkpoints")
+    if checksum_after(folders, database, steps[..count]) == expected {
+      right_count = count
+    } else {
+      wrong_count = count
+    }
+  }
+
+  step = steps[wrong_count - 1]
+  BadStep { step, damage: :wrong_result(step.to) }
+}
+
+fn checksum_after(folders: Folders, database: Database, steps: [Step]) -> Text {
+  image = Image(folders.scratch)
+  for step in steps {
+    apply_piece(folders.backups, database.pieces[step.piece], step, image) catch e {
+      match e {
+        Damage(damage) => fail BadStep { step, damage }
+        Halted(halted) => fail halted
+        // These say nothing about the piece.
+        io.Error(error) if error.reason is :too_many | :busy | :canceled => {
+          fail Halted { message: "{error}" }
+        }
+        io.Error(error) => fail BadStep { step, damage: :unreadable(error.reason) }
+      }
+    }
+  }
+
+  image.checksum()
+}
+
+// The piece is applied as it's read, since a damaged one only spoils a scratch file.
+fn apply_piece(backups: io.Folder, piece: Piece, step: Step, image: Image) {
+  file = backups.open(piece.file)
+  size = file.size()
+  if size != piece.bytes { fail Damage.wrong_size(size) }
+
+  var hash = sha256.Sha256.new(), decoder = Decoder(piece, step), flaw: Damage? = none
+  file.read_with(chunk => {
+    scratch.halt_if_canceled()
+    hash.add(chunk)
+    if flaw is not none { return }
+    decoder.add(chunk, change => {
+      if not image.apply(change, piece.room()) { fail Damage.outgrows_peak }
+    }) catch Damage(found) {
+      flaw = found
+    }
+  })
+
+  // A wrong checksum comes first, because it explains any flaw in the contents.
+  if codec.hex(hash.digest()) != piece.sha256 { fail Damage.wrong_checksum }
+  if flaw is some(found) { fail found }
+  decoder.finish()
+}

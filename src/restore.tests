@@ -1,0 +1,68 @@
+import system { FakeDisk }
+import ./backups { Harm, back_up, checksum }
+import ./chains
+import ./samples { full, hour, log, partial }
+
+with Fs, Disk, FileInfo, FileControl = FakeDisk.new()
+
+// Writes a chain of four pieces, of which one has come to harm.
+fn write_chain(harmed: Int = 0, harm: Harm = :unharmed) -> Database {
+  outlines = [full(1), partial(1, 2), log(2, 3), log(3, 5)]
+  written =
+    back_up("db", List.filled_by(4, i => (outlines[i], if i == harmed { harm } else { :unharmed })))
+  for (path, contents) in written.files { Fs.files[path] = contents }
+  written.database
+}
+
+// Returns the position of the piece that was blamed, and why.
+fn blame(database: Database, change: Int = 4) -> (Size, Damage)? {
+  folders = Folders {
+    backups: io.Folder.open_to_read("backups"),
+    scratch: io.Folder.open_or_create("scratch"),
+  }
+
+  steps = chains.cheapest_chain(database, [true; 4], change) else panic("there's a chain")
+  goal = database.checkpoint_at(hour(change)) else panic("there's a checkpoint")
+  outcome = restore(folders, database, steps, goal)
+  expect io.list_names("scratch").is_empty()
+  if outcome is :damaged(bad) { (bad.step.piece, bad.damage) } else { none }
+}
+
+test "a sound chain is verified at each of its changes" {
+  expect blame(write_chain(), each(1..=5)) is none
+}
+
+test "the blame goes to the piece that was harmed" {
+  at = each(0..4)
+  match each(Harm.missing, :flipped, :cut_short, :miswritten) {
+    :missing => expect blame(write_chain(at, :missing)) == (at, :unreadable(:missing))
+    :flipped => expect blame(write_chain(at, :flipped)) == (at, :wrong_checksum)
+    :cut_short => {
+      database = write_chain(at, :cut_short)
+      expect blame(database) == (at, :wrong_size(database.pieces[at].bytes - 1))
+    }
+    else => expect blame(write_chain(at, :miswritten)) == (at, :wrong_result(at + 1))
+  }
+}
+
+// Replaces the last log, and gives the catalog its new size and checksum.
+fn chain_ending_in(contents: Str) -> Database {
+  database = write_chain()
+  var pieces = copy database.pieces
+  pieces[3] = Piece { ..pieces[3], bytes: contents.size, sha256: checksum(contents) }
+  Fs.files["backups/db/log-3-5"] = copy contents.bytes
+  Database("db", database.checkpoints, pieces)
+}
+
+test "a log that matches its checksum can still be bad" {
+  expect blame(chain_ending_in("change 5\n")) == (3, :gap(3))
+  expect blame(chain_ending_in("change 4\nwrite 5 1\nD\n")) == (3, :gap(4))
+  expect blame(chain_ending_in("change 4\nresize 8\nchange 5\n")) == (3, :outgrows_peak)
+  expect blame(chain_ending_in("change 4\nwrite 7 1\nD\nchange 5\n")) == (3, :outgrows_peak)
+}
+
+test "a full scratch disk halts the restore, and no piece is blamed" {
+  database = write_chain()
+  Fs.free_bytes = each(0..6)
+  expect blame(database) fails Halted { .. }
+}
