@@ -1,0 +1,107 @@
+// One database's part in the drill: its plan, and the pieces that it has found damaged.
+import time { Timestamp }
+import ./catalog { Checkpoint, Database }
+import ./chains { Step }
+import ./damage { Damage }
+import ./restore { Outcome }
+
+// `room` is the scratch space that the restore needs.
+pub data Plan { goal: Checkpoint, steps: List<Step>, room: Size }
+
+// A piece that was found damaged on the way to `goal`.
+pub data Finding { step: Step, damage: Damage, goal: Checkpoint }
+
+pub type State = no_plan | waiting(Plan) | running(Plan) | verified(Plan, took: Duration)
+
+pub type Member {
+  pub readonly database: Database,
+  pub readonly space: Size,  // the size of the whole scratch space
+  pub readonly findings: List<Finding> = [],
+  pub readonly state: State = :no_plan,
+}
+  claim if plan_in(@state) is some(plan) { is_safe(plan, @database, @findings, @space) }
+  // Damage is never forgotten.
+  claim every method { (old @findings).is_prefix_of(@findings) }
+
+pub spec fn plan_in(state: State) -> Plan? {
+  match state {
+    :no_plan => none
+    :waiting(plan) | :running(plan) | :verified(plan, _) => plan
+  }
+}
+
+// The plan is a whole chain to one of the database's checkpoints. It has no piece that was found
+// damaged, and asks for enough room, but no more than there is.
+pub spec fn is_safe(plan: Plan, database: Database, findings: [Finding], space: Size) -> Bool {
+  database.checkpoints.has(plan.goal)
+    and chains.is_chain(database.pieces, plan.steps, plan.goal.change)
+    and (every step in plan.steps, finding in findings { step.piece != finding.step.piece })
+    and (every step in plan.steps { database.pieces[step.piece].room() <= plan.room })
+    and plan.room <= space
+}
+
+pub fn Member.new(take database: Database, space: Size) -> Member { Member { database, space } }
+
+// Marks the pieces that fit in `space`, and aren't among the findings.
+pub fn usable_pieces(database: Database, findings: [Finding], space: Size) -> List<Bool> {
+  claim result.size == database.pieces.size
+  claim every index, piece in database.pieces {
+    result[index] == (piece.room() <= space and findings.all(each => each.step.piece != index))
+  }
+
+  var is_usable = database.pieces.map(piece => piece.room() <= space)
+  for finding in findings { is_usable[finding.step.piece] = false }
+  is_usable
+}
+
+// Drops whatever was planned or verified, and plans for `moment` if there's a chain to it.
+pub fn Member.aim_at(edit self, moment: Timestamp) {
+  claim @state is :no_plan or @state is :waiting(plan) and plan.goal.at == moment
+
+  @state = if plan_for(@database, @findings, @space, moment) is some(plan) {
+    :waiting(plan)
+  } else {
+    :no_plan
+  }
+}
+
+fn plan_for(database: Database, findings: [Finding], space: Size, moment: Timestamp) -> Plan? {
+  claim if result is some(plan) {
+    plan.goal.at == moment and is_safe(plan, database, findings, space)
+  }
+
+  goal = try database.checkpoint_at(moment)
+  steps = try chains.cheapest_chain(database, usable_pieces(database, findings, space), goal.change)
+  room = steps.map(step => database.pieces[step.piece].room()).max() else panic("it has a step")
+  Plan { goal, steps, room }
+}
+
+// Starts the waiting plan, if it fits in the space that's free.
+pub fn Member.start(edit self, free: Size) -> Plan? {
+  claim if result is some(plan) { plan.room <= free and @state == :running(plan) }
+  claim plan_in(@state) == plan_in(old @state)
+
+  :waiting(plan) = copy @state else return none
+  if plan.room > free { return none }
+  @state = :running(plan)
+  plan
+}
+
+// After damage, this looks for another chain to the same moment.
+pub fn Member.finish(edit self, outcome: Outcome, took: Duration) {
+  claim (@state is :verified(_, _)) == (outcome is :verified)
+  claim if outcome is :damaged(bad) { @findings.any(finding => finding.step == bad.step) }
+  claim if plan_in(@state) is some(plan) {
+    old @state is :running(tried) and plan.goal.at == tried.goal.at
+  }
+
+  :running(plan) = copy @state else panic("only a running restore can finish")
+  match outcome {
+    :verified => @state = :verified(plan, took)
+    :damaged(bad) => {
+      @state = :no_plan
+      @findings.push(Finding { step: bad.step, damage: bad.damage, goal: plan.goal })
+      @aim_at(plan.goal.at)
+    }
+  }
+}
