@@ -54,14 +54,13 @@ pub fn usable_pieces(database: Database, findings: [Finding], space: Size) -> Li
   is_usable
 }
 
-// Drops whatever was planned or verified, and plans for `moment` if there's a chain to it.
-pub fn Member.aim_at(edit self, moment: Timestamp) {
-  claim @state is :no_plan or @state is :waiting(plan) and plan.goal.at == moment
+// Drops whatever was planned or verified, and plans for `target` if there's a chain to it.
+pub fn Member.aim_at(edit self, target: Timestamp?) {
+  claim @state is :no_plan or @state is :waiting(plan) and target == plan.goal.at
 
-  @state = if plan_for(@database, @findings, @space, moment) is some(plan) {
-    :waiting(plan)
-  } else {
-    :no_plan
+  @state = :no_plan
+  if target is some(moment) and plan_for(@database, @findings, @space, moment) is some(plan) {
+    @state = :waiting(plan)
   }
 }
 

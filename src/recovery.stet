@@ -1,0 +1,129 @@
+// One group's search for a moment at which all of its databases can be verified.
+//
+// The target only moves once every database has been verified at it, or has run out of chains. That
+// can cost some restores, but it makes the findings the same however the restores are scheduled.
+import time { Timestamp }
+import ./catalog { Group }
+import ./chains { Routes }
+import ./member { Member, Plan }
+import ./restore { Outcome }
+
+pub type Obstacle = no_checkpoint | no_chain | no_room
+
+// Why a moment was given up.
+pub data Setback { moment: Timestamp, database: Text, obstacle: Obstacle }
+
+pub type Recovery {
+  pub readonly name: Text,
+  pub readonly members: List<Member>,
+  pub readonly wanted: Timestamp?,  // the newest checkpoint of any member, up to the user's limit
+  pub readonly target: Timestamp?,  // none once no moment is left to try
+  pub readonly setbacks: List<Setback> = [],
+}
+  // Whatever is planned, running or verified is for the one target.
+  claim every each in @members {
+    if member.plan_in(each.state) is some(plan) { @target == plan.goal.at }
+  }
+
+pub fn Recovery.new(take group: Group, space: Size, limit: Timestamp?) -> Recovery {
+  moments = group.databases.flat_map(database => database.checkpoints.map(each => each.at))
+  wanted = moments.filter(moment => limit is not some(last) or moment <= last).max()
+  var recovery = Recovery {
+    name: group.name,
+    members: group.databases.map(database => Member(database, space)),
+    wanted,
+    target: none,
+  }
+
+  if wanted is some(moment) { recovery.aim_at_or_before(moment) }
+  recovery
+}
+
+// The moment at which the group has passed, if it has.
+pub fn Recovery.recovered(self) -> Timestamp? {
+  claim if result is some(moment) {
+    every each in @members { each.state is :verified(plan, _) and plan.goal.at == moment }
+  }
+
+  if @members.all(each => each.state is :verified(_, _)) { @target } else { none }
+}
+
+pub fn Recovery.is_busy(self) -> Bool {
+  @members.any(each => each.state is :waiting(_) | :running(_))
+}
+
+// Starts the first waiting restore that fits in `free`, and says which member it's for.
+pub fn Recovery.start(edit self, free: Size) -> (Size, Plan)? {
+  claim if result is some((index, plan)) {
+    plan.room <= free and index < @members.size and @members[index].state == :running(plan)
+  }
+
+  for index in 0..@members.size {
+    if @members[index].start(free) is some(plan) { return (index, plan) }
+  }
+
+  none
+}
+
+pub fn Recovery.finish(edit self, index: Size, outcome: Outcome, took: Duration) {
+  @members[index].finish(outcome, took)
+  if @is_busy() or @recovered() is not none { return }
+  @aim_at_or_before(@target else panic("a restore was running, so there's a target"))
+}
+
+fn Recovery.aim_at_or_before(edit self, latest: Timestamp) {
+  @target = latest_reachable(@members, latest, edit @setbacks)
+  for edit each in @members { each.aim_at(@target) }
+}
+
+// Returns the latest moment, up to `latest`, to which every member has a chain. On the way back, it
+// notes each obstacle the first time that a member meets it.
+fn latest_reachable(
+  members: [Member],
+  latest: Timestamp,
+  edit setbacks: List<Setback>,
+) -> Timestamp? {
+  claim if result is some(moment) { moment <= latest }
+
+  reaches = members.map(Reach.of)
+  var noted = Set<(Size, Obstacle)>()
+  for moment in [latest] + shared_moments_before(members, latest) {
+    var is_blocked = false
+    for index, each in members {
+      obstacle = reaches[index].obstacle(each, moment) else continue
+      is_blocked = true
+      if noted.add((index, obstacle)) {
+        setbacks.push(Setback { moment, database: each.database.name, obstacle })
+      }
+    }
+
+    if not is_blocked { return moment }
+  }
+
+  none
+}
+
+// The moments at which every member has a checkpoint, newest first.
+fn shared_moments_before(members: [Member], end: Timestamp) -> List<Timestamp> {
+  moments = members[0].database.checkpoints.map(checkpoint => checkpoint.at).reversed()
+  moments.filter(moment => {
+    moment < end and members.all(each => each.database.checkpoint_at(moment) is not none)
+  })
+}
+
+// What a member can still reach, and what it could with more scratch space.
+type Reach { in_space: Routes, in_any_space: Routes }
+
+fn Reach.of(each: Member) -> Reach {
+  Reach { in_space: routes_in(each, each.space), in_any_space: routes_in(each, Size.largest()) }
+}
+
+fn routes_in(each: Member, space: Size) -> Routes {
+  chains.find_routes(each.database, member.usable_pieces(each.database, each.findings, space))
+}
+
+fn Reach.obstacle(self, each: Member, moment: Timestamp) -> Obstacle? {
+  checkpoint = each.database.checkpoint_at(moment) else return :no_checkpoint
+  if @in_space.has(checkpoint.change) { return none }
+  if @in_any_space.has(checkpoint.change) { :no_room } else { :no_chain }
+}

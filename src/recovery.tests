@@ -1,0 +1,75 @@
+import ./catalog { Checkpoint, Database, Piece }
+import ./restore { BadStep }
+import ./samples { any_checksum, full, hour, hourly, log }
+
+// Runs the restores one at a time. The pieces named in `bad` turn out damaged.
+fn drill(
+  databases: [Database],
+  bad: [Str] = [],
+  space: Size = 99,
+  limit: Timestamp? = none,
+) -> Recovery {
+  var recovery = Recovery(Group { name: "shop", databases: copy databases }, space, limit)
+  while recovery.start(space) is some((index, plan)) {
+    expect recovery.recovered() is none
+    database = copy recovery.members[index].database
+    step =
+      plan.steps.first_where(step => bad.has("{database.name}/{database.pieces[step.piece].file}"))
+    recovery.finish(
+      index,
+      if step is some(found) {
+        :damaged(BadStep { step: found, damage: :malformed })
+      } else {
+        :verified
+      },
+      1s,
+    )
+  }
+
+  expect not recovery.is_busy()
+  recovery
+}
+
+fn setback(at: Int, database: Str, obstacle: Obstacle) -> Setback {
+  Setback { moment: hour(at), database, obstacle }
+}
+
+fn with_logs(name: Str) -> Database { hourly(name, [full(0), log(0, 2), log(2, 4), log(4, 5)]) }
+
+test "damage with no way around moves the whole group earlier" {
+  recovery = drill([with_logs("a"), with_logs("b")], ["b/log-4-5"])
+  expect recovery.wanted == hour(5) and recovery.recovered() == hour(4)
+  expect recovery.setbacks == [setback(5, "b", :no_chain)]
+}
+
+test "the group passes over a moment that only some of its databases can reach" {
+  sparse = hourly("b", [full(1), full(5)])
+  recovery = drill([with_logs("a"), sparse], ["a/log-4-5"])
+  expect recovery.recovered() == hour(1)
+  expect recovery.setbacks == [setback(5, "a", :no_chain), setback(4, "b", :no_chain)]
+}
+
+test "a group fails if its databases can only be restored to different moments" {
+  expect drill([hourly("a", [full(1)]), hourly("b", [full(2)])]).recovered() is none
+  expect drill([with_logs("a"), with_logs("b")], ["a/full-0"]).recovered() is none
+}
+
+test "the limit is never passed" {
+  expect drill([with_logs("a")], limit: hour(3)).recovered() == hour(3)
+  expect drill([with_logs("a")], limit: hour(1_000_000)).recovered() == hour(5)
+  expect drill([with_logs("a")], limit: hour(-1)).recovered() is none
+}
+
+test "a database whose backups have stopped holds the group back, and is named" {
+  only_checkpoint = Checkpoint { at: hour(1), change: 7, sha256: any_checksum }
+  recovery = drill([Database("stale", [only_checkpoint], [full(7)]), with_logs("a")])
+  expect recovery.wanted == hour(5) and recovery.recovered() == hour(1)
+  expect recovery.setbacks == [setback(5, "stale", :no_checkpoint)]
+  expect drill([with_logs("a"), Database("new", [], [])]).recovered() is none
+}
+
+test "a lack of scratch space is told apart from a gap" {
+  recovery = drill([hourly("a", [full(1, 10), full(5, 11)])], space: 10)
+  expect recovery.recovered() == hour(1)
+  expect recovery.setbacks == [setback(5, "a", :no_room), setback(4, "a", :no_chain)]
+}
