@@ -1,0 +1,55 @@
+// Hands out the restores of all the groups, as far as the scratch space allows.
+import time { Timestamp }
+import ./catalog { Group }
+import ./member { Plan }
+import ./recovery { Recovery }
+import ./restore { Outcome }
+
+// Times are measured from the start of the drill.
+pub data Job { group: Size, member: Size, plan: Plan, began: Duration }
+pub type Turn = run(Job) | all_done
+
+// `took` is from the start of the group's first restore to the end of its last.
+pub data GroupResult { recovery: Recovery, began: Duration? = none, took: Duration = 0s }
+
+pub type Schedule {
+  groups: List<GroupResult>,
+  space: Size,
+  reserved: Map<(Size, Size), Size> = Map(),  // each running job's room, by group and member
+}
+  claim @reserved.values().sum() <= @space
+
+pub fn Schedule.new(groups: [Group], space: Size, limit: Timestamp?) -> Schedule {
+  claim result.space == space
+
+  Schedule {
+    groups: groups.map(group => GroupResult { recovery: Recovery(group, space, limit) }),
+    space,
+  }
+}
+
+// Returns none if the caller has to wait for a running job to finish.
+pub fn Schedule.next(edit self, now: Duration) -> Turn? {
+  claim if result is some(:run(job)) { @reserved.get((job.group, job.member)) == job.plan.room }
+
+  free = Size(@space - @reserved.values().sum())
+  for group in 0..@groups.size {
+    (member, plan) = @groups[group].recovery.start(free) else continue
+    @groups[group].began = @groups[group].began else now
+    @reserved[(group, member)] = plan.room
+    return :run(Job { group, member, plan, began: now })
+  }
+
+  // Every plan fits in the whole space, so with nothing running, nothing is waiting either.
+  if @reserved.is_empty() { :all_done } else { none }
+}
+
+// Call this after the job's scratch file is gone.
+pub fn Schedule.finish(edit self, job: Job, outcome: Outcome, now: Duration) {
+  _ = @reserved.swap_remove((job.group, job.member))
+  edit group = @groups[job.group]
+  group.recovery.finish(job.member, outcome, now - job.began)
+  group.took = max(group.took, now - (group.began else panic("the group began with a job")))
+}
+
+pub fn Schedule.results(self) -> List<GroupResult> { @groups }

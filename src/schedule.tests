@@ -1,0 +1,34 @@
+import ./samples { full, hour, hourly }
+
+fn group_of(name: Str, sizes: [Size]) -> Group {
+  Group { name, databases: sizes.map(size => hourly("{name}-{size}", [full(5, size)])) }
+}
+
+fn Schedule.job(edit self, now: Duration) -> Job {
+  if @next(now) is some(:run(job)) { job } else { panic("a job should be ready") }
+}
+
+test "restores share the space, and a small one may pass a large one that doesn't fit" {
+  var schedule = Schedule([group_of("a", [6, 10]), group_of("b", [4])], 10, none)
+  six = schedule.job(0s)
+  four = schedule.job(1s)
+  expect (six.plan.room, four.plan.room) == (6, 4)
+  expect schedule.next(1s) is none
+
+  schedule.finish(six, :verified, 2s)
+  expect schedule.next(2s) is none
+  schedule.finish(four, :verified, 4s)
+  ten = schedule.job(4s)
+  expect schedule.next(4s) is none
+
+  schedule.finish(ten, :verified, 9s)
+  expect schedule.next(9s) == :all_done
+  expect schedule.results().map(group => group.took) == [9s, 3s]
+  expect schedule.results().all(group => group.recovery.recovered() == hour(5))
+}
+
+test "a database that can never fit doesn't hang the drill" {
+  var schedule = Schedule([group_of("a", [11])], 10, none)
+  expect schedule.next(0s) == :all_done
+  expect schedule.results()[0].recovery.recovered() is none
+}

@@ -1,0 +1,64 @@
+import ./catalog { Checkpoint }
+import ./restore { BadStep }
+import ./samples {
+  Sketches, any_checksum, fewest_bytes, full, hour, hourly, last_change, log, partial,
+}
+
+// Finds the named pieces damaged, in that order, and says which of them had a substitute.
+fn verdicts(pieces: [Piece], bad_files: [Str]) -> List<Bool> {
+  var searched = Member(hourly("orders", pieces), 99)
+  searched.aim_at(hour(5))
+  for file in bad_files {
+    plan = searched.start(99) else panic("there's a plan")
+    step = plan.steps.first_where(step => searched.database.pieces[step.piece].file == file)
+      else panic("the piece is in the plan")
+    searched.finish(:damaged(BadStep { step, damage: :malformed }), 1s)
+  }
+
+  List.filled_by(bad_files.size, position => had_substitute(searched, position))
+}
+
+test "a stand-in that's damaged too is no substitute" {
+  pieces = [full(0), partial(0, 5), log(0, 5, 2)]
+  expect verdicts(pieces, ["partial-0-5"]) == [true]
+  expect verdicts(pieces, ["partial-0-5", "log-0-5"]) == [false, false]
+}
+
+test "damage elsewhere in the chain doesn't count against a piece that was replaced" {
+  expect verdicts([full(0), full(2), log(0, 2), log(2, 5)], ["full-2", "log-2-5"]) == [true, false]
+  expect verdicts([full(0), partial(0, 5), log(0, 5, 2)], ["partial-0-5", "full-0"])
+    == [true, false]
+}
+
+fn irreplaceable_files(database: Database, goal: Change) -> List<Text> {
+  is_usable = List.filled(database.pieces.size, true)
+  steps = chains.cheapest_chain(database, is_usable, goal) else return []
+  irreplaceable_steps(database, is_usable, steps).map(step => database.pieces[step.piece].file)
+}
+
+test "a log can be irreplaceable even though other pieces hold each of its changes" {
+  database = hourly("orders", [full(0), log(0, 3), partial(0, 2), partial(1, 3)])
+  expect irreplaceable_files(database, 3) == ["full-0", "log-0-3"]
+}
+
+test "a piece is irreplaceable just if no chain is left without it" (sketches: Sketches) {
+  database = hourly("orders", sketches.map(sketch => sketch.piece()))
+  for goal in 0..=last_change {
+    if fewest_bytes(database.pieces, goal) is none { continue }
+    var expected = List<Text>()
+    for index, piece in database.pieces {
+      others = database.pieces[..index] + database.pieces[index + 1..]
+      if fewest_bytes(others, goal) is none { expected.push(piece.file) }
+    }
+
+    expect irreplaceable_files(database, goal) == expected
+  }
+}
+
+test "a chain can be longer than one pass" {
+  checkpoints =
+    List.filled_by(151, change => Checkpoint { at: hour(change), change, sha256: any_checksum })
+  logs = List.filled_by(150, change => log(change, change + 1))
+  database = Database("orders", checkpoints, logs + [full(0), log(0, 63, 999), log(65, 149, 999)])
+  expect irreplaceable_files(database, 150) == ["full-0", "log-63-64", "log-64-65", "log-149-150"]
+}

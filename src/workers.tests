@@ -1,0 +1,88 @@
+import io
+import system { FakeDisk }
+import ./backups { Backups, Harm, back_up }
+import ./catalog { Piece }
+import ./samples { Sketch, fewest_bytes, full, hour, last_change, log }
+import ./scratch { Halted }
+
+with Fs, Disk, FileInfo, FileControl = FakeDisk.new()
+
+// Writes the backups, and leaves just `space` free on the disk, so that going over it fails.
+fn set_up(written: [Backups], space: Size) -> Folders {
+  for each in written {
+    for (path, contents) in each.files { Fs.files[path] = contents }
+  }
+
+  io.make_folders("backups")
+  folders = Folders {
+    backups: io.Folder.open_to_read("backups"),
+    scratch: io.Folder.open_or_create("scratch"),
+  }
+
+  Fs.free_bytes = space
+  folders
+}
+
+fn group_of(name: Str, written: [Backups]) -> Group {
+  Group { name, databases: written.map(each => each.database) }
+}
+
+fn four_databases() -> List<Backups> {
+  [
+    back_up("a", [(full(0), :miswritten), (full(2), :unharmed), (log(0, 5), :unharmed)]),
+    back_up("b", [(full(1), :unharmed), (log(1, 3), :unharmed), (log(3, 5), :flipped)]),
+    back_up("c", [(full(5), :missing), (full(5), :unharmed)]),
+    back_up("d", [(full(4), :unharmed), (log(4, 5), :unharmed)]),
+  ]
+}
+
+test "workers that race keep within the space, and find the same in any order" {
+  written = four_databases()
+  groups = [group_of("first", written[..2]), group_of("second", written[2..])]
+  space: Size = each(6, 12)
+  folders = set_up(written, space)
+  results = simulate(only: [], () => run(groups, folders, Settings { space, worker_count: 3 }))
+
+  expect results.map(group => group.recovery.recovered()) == [hour(3), hour(5)]
+  expect results.flat_map(group => group.recovery.members.map(each => each.findings.size))
+    == [1, 1, 1, 0]
+  expect Fs.open_count() == 2  // Only the two folders are open, so every scratch file is gone.
+}
+
+test "a scratch disk that fills stops every worker" {
+  written = four_databases()
+  folders = set_up(written, 3)
+  simulate(only: [], () => {
+    expect run([group_of("all", written)], folders, Settings {
+      space: 12,
+      worker_count: 3,
+    }) fails Halted { .. }
+  })
+}
+
+// Half of the generated pieces are sound, so that long chains survive.
+data Drawn { sketch: Sketch, harm: Harm, is_spared: Bool }
+type Draws = List<Drawn> where it.size <= 6
+
+// Each database has an early full copy, or most groups would fail at once.
+fn outlines_of(draws: Draws) -> List<(Piece, Harm)> {
+  [(full(0), Harm.unharmed)]
+    + draws.map(each => (each.sketch.piece(), if each.is_spared { :unharmed } else { each.harm }))
+}
+
+test "a group gets the latest moment that its sound pieces reach" (
+  first: Draws,
+  second: Draws,
+  limit: samples.SmallChange,
+) {
+  outlines = [outlines_of(first), outlines_of(second)]
+  written = [back_up("a", outlines[0]), back_up("b", outlines[1])]
+  settings = Settings { space: 9, worker_count: 2, limit: hour(last_change - limit) }
+  results = run([group_of("shop", written)], set_up(written, 9), settings)
+
+  var expected = last_change - limit
+  for_sound =
+    outlines.map(list => list.filter(((_, harm)) => harm is :unharmed).map(pair => pair.0))
+  while for_sound.any(pieces => fewest_bytes(pieces, expected) is none) { expected -= 1 }
+  expect results[0].recovery.recovered() == hour(expected)
+}
