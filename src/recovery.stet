@@ -8,7 +8,11 @@ import ./chains { Routes }
 import ./member { Member, Plan }
 import ./restore { Outcome }
 
-pub type Obstacle = no_checkpoint | no_chain | no_room
+pub table Obstacle | text: Str {
+  no_checkpoint    | "has no checkpoint then"
+  no_chain         | "has no unbroken chain to it"
+  no_room          | "needs more scratch space"
+}
 
 // Why a moment was given up.
 pub data Setback { moment: Timestamp, database: Text, obstacle: Obstacle }

@@ -1,0 +1,160 @@
+// What the drill found, as JSON or as text.
+import json { Json }
+import printf
+import time { Milliseconds, Timestamp, format_duration }
+import ./catalog { Change }
+import ./member { Member, Plan }
+import ./recovery { Setback }
+import ./schedule { GroupResult }
+import ./substitutes
+
+// `degraded` is a pass that met damage, or that had to settle for an earlier moment.
+pub table Verdict | exit_code: u8 {
+  clean           | 0
+  degraded        | 3
+  failed          | 1
+}
+
+pub data Report { verdict: Verdict, took_ms: Milliseconds, groups: List<GroupReport> }
+
+pub Report is Json
+
+pub data GroupReport {
+  name: Text,
+  verdict: Verdict,
+  target: Timestamp?,
+  recovered: Timestamp?,
+  took_ms: Milliseconds,
+  setbacks: List<Setback>,
+  databases: List<DatabaseReport>,
+}
+
+pub data DatabaseReport { name: Text, verified: Verified?, damaged: List<DamagedPiece> }
+pub data Verified { change: Change, took_ms: Milliseconds, chain: List<UsedPiece> }
+pub data UsedPiece { file: Text, has_substitute: Bool }
+pub data DamagedPiece { file: Text, reason: Text, has_substitute: Bool }
+
+pub fn Report.new(results: [GroupResult], took: Duration) -> Report {
+  // The drill as a whole only passes if every database of every group was verified.
+  claim if result.verdict is not :failed {
+    every group in results { group.recovery.recovered() is not none }
+  }
+
+  groups = results.map(describe_group)
+  verdict: Verdict = if groups.any(group => group.verdict is :failed) {
+    :failed
+  } else if groups.any(group => group.verdict is :degraded) {
+    :degraded
+  } else {
+    :clean
+  }
+
+  Report { verdict, took_ms: in_whole_ms(took), groups }
+}
+
+fn describe_group(group: GroupResult) -> GroupReport {
+  claim result.recovered == group.recovery.recovered()
+  claim (result.verdict is :failed) == (result.recovered is none)
+
+  search = group.recovery
+  recovered = search.recovered()
+  is_clean = recovered == search.wanted and search.members.all(each => each.findings.is_empty())
+  GroupReport {
+    name: search.name,
+    verdict: if recovered is none { :failed } else if is_clean { :clean } else { :degraded },
+    target: search.wanted,
+    recovered,
+    took_ms: in_whole_ms(group.took),
+    setbacks: search.setbacks,
+    databases: search.members.map(describe_database),
+  }
+}
+
+fn describe_database(searched: Member) -> DatabaseReport {
+  var damaged = List<DamagedPiece>()
+  for position, finding in searched.findings {
+    damaged.push(DamagedPiece {
+      file: searched.database.pieces[finding.step.piece].file,
+      reason: finding.damage.reason(),
+      has_substitute: substitutes.had_substitute(searched, position),
+    })
+  }
+
+  verified: Verified? = if searched.state is :verified(plan, took) {
+    Verified {
+      change: plan.goal.change,
+      took_ms: in_whole_ms(took),
+      chain: describe_chain(searched, plan),
+    }
+  } else {
+    none
+  }
+
+  DatabaseReport { name: searched.database.name, verified, damaged }
+}
+
+fn describe_chain(searched: Member, plan: Plan) -> List<UsedPiece> {
+  database = searched.database
+  is_usable = member.usable_pieces(database, searched.findings, searched.space)
+  irreplaceable = Set.of(substitutes.irreplaceable_steps(database, is_usable, plan.steps))
+  plan.steps.map(step => UsedPiece {
+    file: database.pieces[step.piece].file,
+    has_substitute: not irreplaceable.has(step),
+  })
+}
+
+fn in_whole_ms(took: Duration) -> Duration { Duration.from_ms(took.ms()) }
+
+pub fn Report.as_json(self) -> Text { json.pretty(json.encode(self)) + "\n" }
+
+pub fn Report.as_text(self) -> Text {
+  var lines = List<Text>()
+  for group in @groups {
+    lines.push(group.headline())
+    for setback in group.setbacks {
+      lines.push("  gave up {setback.moment}: {setback.database} {setback.obstacle.text}")
+    }
+
+    for database in group.databases { lines.append(database.lines()) }
+    lines.push("")
+  }
+
+  passed_count = @groups.count(group => group.verdict is not :failed)
+  total = @groups.size.with_noun("group", "groups")
+  lines.push("{@verdict}: {passed_count} of {total} passed, in {format_duration(@took_ms)}")
+
+  // Names come from the catalog, so they mustn't be able to forge a line.
+  lines.map(line => printf.replace_control_chars(line) + "\n").join("")
+}
+
+fn GroupReport.headline(self) -> Text {
+  took = format_duration(@took_ms)
+  target = @target else return "{@name}: FAILED, with no checkpoint to aim for"
+  recovered = @recovered else return "{@name}: FAILED, with no common moment left, in {took}"
+  if recovered == target { return "{@name}: PASSED at {recovered}, in {took}" }
+  loss = format_duration(target.moment() - recovered.moment())
+  "{@name}: PASSED at {recovered}, {loss} before its target, in {took}"
+}
+
+fn DatabaseReport.lines(self) -> List<Text> {
+  var lines = List<Text>()
+  if @verified is some(restored) {
+    took = format_duration(restored.took_ms)
+    lines.push("  {@name}: verified at change {restored.change}, in {took}")
+    for piece in restored.chain {
+      lines.push("    used {piece.file}{mark(piece.has_substitute)}")
+    }
+  } else {
+    lines.push("  {@name}: not recovered")
+  }
+
+  for piece in @damaged {
+    lines.push("    DAMAGED {piece.file}{mark(piece.has_substitute)}: {piece.reason}")
+  }
+
+  lines
+}
+
+fn mark(has_substitute: Bool) -> Str {
+  if has_substitute { "" } else { " (no substitute)" }
+}

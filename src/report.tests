@@ -1,0 +1,72 @@
+import ./catalog { Database, Group }
+import ./restore { BadStep, Outcome }
+import ./samples { full, hourly, log, partial }
+import ./schedule { Schedule }
+
+// Drills one group, a restore each second. Every piece with the name `bad_file` is damaged.
+fn report_on(databases: [Database], bad_file: Str = "") -> Report {
+  var schedule = Schedule([Group { name: "shop", databases: copy databases }], 99, none), now = 0s
+  while schedule.next(now) is some(:run(job)) {
+    pieces = databases[job.member].pieces
+    var outcome = Outcome.verified
+    if job.plan.steps.first_where(step => pieces[step.piece].file == bad_file) is some(step) {
+      outcome = :damaged(BadStep { step, damage: :wrong_checksum })
+    }
+
+    now += 1s
+    schedule.finish(job, outcome, now)
+  }
+
+  Report(schedule.results(), now)
+}
+
+fn shop() -> List<Database> {
+  [
+    hourly("orders", [full(0), partial(0, 3), log(0, 3, 2), log(3, 5)]),
+    hourly("billing", [full(3), full(5)]),
+  ]
+}
+
+test "the text gives the moment, the time taken and the pieces with no substitute" {
+  expect report_on(shop(), "log-3-5").as_text() == """
+    shop: PASSED at 1970-01-01T03:00:00Z, 2h0m0s before its target, in 4s
+      gave up 1970-01-01T05:00:00Z: orders has no unbroken chain to it
+      gave up 1970-01-01T04:00:00Z: billing has no unbroken chain to it
+      orders: verified at change 3, in 1s
+        used full-0 (no substitute)
+        used partial-0-3
+        DAMAGED log-3-5 (no substitute): its checksum isn't the catalog's
+      billing: verified at change 3, in 1s
+        used full-3 (no substitute)
+
+    degraded: 1 of 1 group passed, in 4s
+
+    """
+}
+
+test "only a pass at the target with no damage is clean" {
+  expect report_on(shop()).verdict is :clean
+  expect report_on(shop(), "partial-0-3").verdict is :degraded
+  expect report_on([hourly("orders", [full(4)])]).verdict is :degraded
+  expect report_on(shop(), "full-0").verdict is :failed
+}
+
+test "a failed group claims no moment, even for a database that was verified alone" {
+  text = report_on(shop(), "full-0").as_text()
+  expect text.starts_with("shop: FAILED, with no common moment left, in 2s\n")
+  expect text.contains("  billing: not recovered\n")
+  expect report_on([Database("new", [], [])]).as_text().contains("with no checkpoint to aim for")
+}
+
+test "the JSON has the same facts" {
+  written = json.parse(report_on(shop(), "log-3-5").as_json())
+  group = written.at("groups").item(0)
+  expect written.at("verdict").text() == "degraded" and written.at("took_ms").int() == 4000
+  expect group.at("recovered").text() == "1970-01-01T03:00:00Z"
+  expect group.at("setbacks").item(0).at("obstacle").text() == "no_chain"
+  expect not group.at("databases").item(0).at("damaged").item(0).at("has_substitute").bool()
+}
+
+test "a name can't forge a line" {
+  expect not report_on([hourly("a\nshop: PASSED", [])]).as_text().contains("\nshop: PASSED")
+}
