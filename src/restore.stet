@@ -46,7 +46,19 @@ fn find_wrong_step(folders: Folders, database: Database, steps: [Step]) -> BadSt
   BadStep { step, damage: :wrong_result(step.to) }
 }
 
+// A disk error may be a passing one, so each piece gets a second chance after one. The chain starts
+// over for that, since the piece may be half applied.
 fn checksum_after(folders: Folders, database: Database, steps: [Step]) -> Text {
+  var retried = Set<Size>()
+  loop {
+    return apply_chain(folders, database, steps) catch BadStep(bad) {
+      if bad.damage is :unreadable(:other) and retried.add(bad.step.piece) { continue }
+      fail bad
+    }
+  }
+}
+
+fn apply_chain(folders: Folders, database: Database, steps: [Step]) -> Text {
   image = Image(folders.scratch)
   for step in steps {
     apply_piece(folders.backups, database.pieces[step.piece], step, image) catch e {

@@ -66,3 +66,19 @@ test "a full scratch disk halts the restore, and no piece is blamed" {
   Fs.free_bytes = each(0..6)
   expect blame(database) fails Halted { .. }
 }
+
+test "one disk error doesn't condemn a piece, but a second does" {
+  database = write_chain()
+  Disk.size.answer_next(:failed(:other))
+  expect blame(database) is none
+
+  Disk.size.answer_next(:failed(:other))
+  Disk.size.answer_next(:failed(:other))
+  expect blame(database) == (0, :unreadable(:other))
+}
+
+test "an error of the scratch disk halts the restore, and no piece is blamed" {
+  database = write_chain()
+  Disk.write_at.answer_next(:failed(:other))
+  expect blame(database) fails Halted { .. }
+}

@@ -1,0 +1,3 @@
+1,paid
+2,paid
+3,due

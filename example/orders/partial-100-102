@@ -1,0 +1,4 @@
+write 9 14
+2,tee
+3,cocoa
+
