@@ -1,0 +1,121 @@
+#!/usr/bin/env python3
+"""Drills large backups with the built program, $PROGRAM. An argument multiplies their sizes."""
+import datetime
+import glob
+import hashlib
+import json
+import os
+import random
+import subprocess
+import sys
+import time
+
+SCALE = int(sys.argv[1]) if len(sys.argv) > 1 else 1
+MIB = 1 << 20
+rng = random.Random(1)
+
+
+def moment(minute):
+    start = datetime.datetime(2027, 1, 1)
+    return (start + datetime.timedelta(minutes=minute)).isoformat() + "Z"
+
+
+def back_up(folder, name, size, log_count, changes_per_log):
+    """Writes a full copy and a log for each minute after it, and returns their catalog entry."""
+    os.makedirs(f"{folder}/{name}")
+    image = bytearray(rng.randbytes(1024) * (size // 1024))
+    entry = {"name": name, "checkpoints": [], "pieces": []}
+
+    def add(minute, contents, **piece):
+        change = minute * changes_per_log
+        file = f"{name}/{piece['kind']}-{minute}"
+        with open(f"{folder}/{file}", "wb") as out:
+            out.write(contents)
+        checksum = hashlib.sha256(contents).hexdigest()
+        entry["pieces"].append(
+            dict(piece, file=file, through=change, bytes=len(contents), sha256=checksum))
+        entry["checkpoints"].append(
+            {"at": moment(minute), "change": change, "sha256": hashlib.sha256(image).hexdigest()})
+
+    add(0, image, kind="full")
+    for minute in range(1, log_count + 1):
+        after = (minute - 1) * changes_per_log
+        log = bytearray()
+        for change in range(after + 1, after + changes_per_log + 1):
+            at, data = rng.randrange(size - 100), rng.randbytes(100)
+            image[at:at + 100] = data
+            log += b"change %d\nwrite %d 100\n%s\n" % (change, at, data)
+        add(minute, log, kind="log", after=after, peak_bytes=size)
+    return entry
+
+
+def write_catalog(folder, databases):
+    with open(f"{folder}/catalog.json", "w") as out:
+        json.dump({"groups": [{"name": folder, "databases": databases}]}, out)
+
+
+def start(folder, space):
+    command = [os.environ["PROGRAM"], folder, "--scratch", "scratch", "--space", str(space)]
+    with open("report.json", "w") as out:
+        return subprocess.Popen(command + ["--json", "--jobs", "6"], stdout=out)
+
+
+def finish(process, exit_code):
+    assert process.wait(timeout=600) == exit_code, process.returncode
+    assert os.listdir("scratch") == []
+    with open("report.json") as report:
+        group = json.load(report)["groups"][0]
+    print(f"{group['name']}: restored in {group['took_ms']} ms")
+    return group
+
+
+def scratch_files(process):
+    """Returns the sizes of the scratch files that are open, by their unique names."""
+    sizes = {}
+    for descriptor in glob.glob(f"/proc/{process.pid}/fd/*"):
+        try:
+            name = os.readlink(descriptor)
+            size = os.stat(descriptor).st_size
+            if "/scratch/" in name and os.readlink(descriptor) == name:
+                sizes[name] = size
+        except OSError:
+            pass  # It was closed meanwhile.
+    return sizes
+
+
+def test_large_databases():
+    size = 32 * MIB * SCALE
+    write_catalog("large", [back_up("large", f"db{n}", size, 3, 10_000) for n in range(6)])
+    with open("large/db4/log-3", "r+b") as log:
+        log.write(b"C")
+
+    # There's room for two of the six. Files that are seen twice were all open at the same time.
+    process, most_at_once = start("large", 2 * size), 0
+    while process.poll() is None:
+        first, second = scratch_files(process), scratch_files(process)
+        together = [first[name] for name in first if name in second]
+        assert sum(together) <= 2 * size, together
+        most_at_once = max(most_at_once, len(together))
+        time.sleep(0.001)
+    assert finish(process, 3)["recovered"] == moment(2)
+    assert most_at_once == 2 or not os.path.exists("/proc/self/fd"), most_at_once
+
+
+def test_long_chain():
+    count = 10_000 * SCALE
+    write_catalog("long", [back_up("long", "db", 1024, count, 1)])
+    os.remove(f"long/db/log-{count}")
+    group = finish(start("long", MIB), 3)
+    assert group["recovered"] == moment(count - 1)
+    chain = group["databases"][0]["verified"]["chain"]
+    assert len(chain) == count and not any(piece["has_substitute"] for piece in chain)
+
+
+def test_many_databases():
+    write_catalog("many", [back_up("many", f"db{n}", 1024, 2, 1) for n in range(1000 * SCALE)])
+    assert finish(start("many", MIB), 0)["recovered"] == moment(2)
+
+
+test_large_databases()
+test_long_chain()
+test_many_databases()
