@@ -8,8 +8,9 @@ import ./restore { Outcome }
 // `room` is the scratch space that the restore needs.
 pub data Plan { goal: Checkpoint, steps: List<Step>, room: Size }
 
-// A piece that was found damaged on the way to `goal`.
-pub data Finding { step: Step, damage: Damage, goal: Checkpoint }
+// A piece that was found damaged on the way to `goal`. `known_before` counts the findings that its
+// plan already avoided.
+pub data Finding { step: Step, damage: Damage, goal: Checkpoint, known_before: Size }
 
 pub type State = no_plan | waiting(Plan) | running(Plan) | verified(Plan, took: Duration)
 
@@ -89,7 +90,10 @@ pub fn Member.start(edit self, free: Size) -> Plan? {
 // After damage, this looks for another chain to the same moment.
 pub fn Member.finish(edit self, outcome: Outcome, took: Duration) {
   claim (@state is :verified(_, _)) == (outcome is :verified)
-  claim if outcome is :damaged(bad) { @findings.any(finding => finding.step == bad.step) }
+  claim if outcome is :damaged(found) {
+    every bad in found { @findings.any(finding => finding.step == bad.step) }
+  }
+
   claim if plan_in(@state) is some(plan) {
     old @state is :running(tried) and plan.goal.at == tried.goal.at
   }
@@ -97,9 +101,16 @@ pub fn Member.finish(edit self, outcome: Outcome, took: Duration) {
   :running(plan) = copy @state else panic("only a running restore can finish")
   match outcome {
     :verified => @state = :verified(plan, took)
-    :damaged(bad) => {
+    :damaged(found) => {
       @state = :no_plan
-      @findings.push(Finding { step: bad.step, damage: bad.damage, goal: plan.goal })
+      known_before = @findings.size
+      @findings.append(found.map(bad => Finding {
+        step: bad.step,
+        damage: bad.damage,
+        goal: plan.goal,
+        known_before,
+      }))
+
       @aim_at(plan.goal.at)
     }
   }

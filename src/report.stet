@@ -71,12 +71,13 @@ fn describe_group(group: GroupResult) -> GroupReport {
 }
 
 fn describe_database(searched: Member) -> DatabaseReport {
+  had_substitute = substitutes.had_substitutes(searched)
   var damaged = List<DamagedPiece>()
   for position, finding in searched.findings {
     damaged.push(DamagedPiece {
       file: searched.database.pieces[finding.step.piece].file,
       reason: finding.damage.reason(),
-      has_substitute: substitutes.had_substitute(searched, position),
+      has_substitute: had_substitute[position],
     })
   }
 

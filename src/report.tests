@@ -10,7 +10,7 @@ fn report_on(databases: [Database], bad_file: Str = "") -> Report {
     pieces = databases[job.member].pieces
     var outcome = Outcome.verified
     if job.plan.steps.first_where(step => pieces[step.piece].file == bad_file) is some(step) {
-      outcome = :damaged(BadStep { step, damage: :wrong_checksum })
+      outcome = :damaged([BadStep { step, damage: :wrong_checksum }])
     }
 
     now += 1s

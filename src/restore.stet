@@ -5,13 +5,14 @@ import sha256
 import ./catalog { Checkpoint, Database, Piece }
 import ./chains { Step }
 import ./damage { Damage }
-import ./edits { Decoder }
+import ./edits { Decoder, Edit }
 import ./scratch { Halted, Image }
 
 pub data Folders { backups: io.Folder, scratch: io.Folder }
 
 pub data BadStep { step: Step, damage: Damage }
-pub type Outcome = verified | damaged(BadStep)
+pub type BadSteps = List<BadStep> where it.size > 0
+pub type Outcome = verified | damaged(BadSteps)
 
 pub fn restore(folders: Folders, database: Database, steps: [Step], goal: Checkpoint) -> Outcome {
   // Nothing counts as verified unless it was read back, and had the checkpoint's checksum.
@@ -21,15 +22,25 @@ pub fn restore(folders: Folders, database: Database, steps: [Step], goal: Checkp
 
   {
     if checksum_after(folders, database, steps) == goal.sha256 { return :verified }
-    :damaged(find_wrong_step(folders, database, steps))
+    :damaged([find_wrong_step(folders, database, steps)])
   } catch BadStep(bad) {
-    :damaged(bad)
+    rest = steps.filter(step => step.to > bad.step.to)
+    :damaged([bad] + rest.filter_map(step => inspect(folders.backups, database, step)))
   }
 }
 
+// Reads a piece without applying it. Doing that for the rest of a broken chain finds its damage in
+// one go. Otherwise a lost folder of logs would cost a restore of the full copy for each of them.
+fn inspect(backups: io.Folder, database: Database, step: Step) -> BadStep? {
+  with_second_chances(() => read_step(backups, database, step, _ => true)) catch BadStep(bad) {
+    return bad
+  }
+
+  none
+}
+
 // Every piece is intact, yet the database is wrong, so one of them was wrong when it was written.
-// This halves the chain until it has a step that starts from a right database and gives a wrong
-// one.
+// This halves the chain until it has a step that turns a right database into a wrong one.
 fn find_wrong_step(folders: Folders, database: Database, steps: [Step]) -> BadStep {
   var right_count = 0, wrong_count = steps.size
   while wrong_count - right_count > 1 {
@@ -46,39 +57,52 @@ fn find_wrong_step(folders: Folders, database: Database, steps: [Step]) -> BadSt
   BadStep { step, damage: :wrong_result(step.to) }
 }
 
-// A disk error may be a passing one, so each piece gets a second chance after one. The chain starts
-// over for that, since the piece may be half applied.
 fn checksum_after(folders: Folders, database: Database, steps: [Step]) -> Text {
+  with_second_chances(() => {
+    image = Image(folders.scratch)
+    for step in steps {
+      room = database.pieces[step.piece].room()
+      read_step(folders.backups, database, step, change => image.apply(change, room))
+    }
+
+    image.checksum()
+  })
+}
+
+// A disk error may be a passing one, so each piece gets a second chance after one. The work starts
+// over for that, since the piece may be half applied.
+fn with_second_chances<T>(work: fn() -> T fails BadStep | Halted) -> T {
   var retried = Set<Size>()
   loop {
-    return apply_chain(folders, database, steps) catch BadStep(bad) {
+    return work() catch BadStep(bad) {
       if bad.damage is :unreadable(:other) and retried.add(bad.step.piece) { continue }
       fail bad
     }
   }
 }
 
-fn apply_chain(folders: Folders, database: Database, steps: [Step]) -> Text {
-  image = Image(folders.scratch)
-  for step in steps {
-    apply_piece(folders.backups, database.pieces[step.piece], step, image) catch e {
-      match e {
-        Damage(damage) => fail BadStep { step, damage }
-        Halted(halted) => fail halted
-        // These say nothing about the piece.
-        io.Error(error) if error.reason is :too_many | :busy | :canceled => {
-          fail Halted { message: "{error}" }
-        }
-        io.Error(error) => fail BadStep { step, damage: :unreadable(error.reason) }
+// `apply` returns false for an edit that there's no room for.
+fn read_step(
+  backups: io.Folder,
+  database: Database,
+  step: Step,
+  apply: fn(Edit) -> Bool fails Halted,
+) {
+  read_piece(backups, database.pieces[step.piece], step, apply) catch e {
+    match e {
+      Damage(damage) => fail BadStep { step, damage }
+      Halted(halted) => fail halted
+      // These say nothing about the piece.
+      io.Error(error) if error.reason is :too_many | :busy | :canceled => {
+        fail Halted { message: "{error}" }
       }
+      io.Error(error) => fail BadStep { step, damage: :unreadable(error.reason) }
     }
   }
-
-  image.checksum()
 }
 
 // The piece is applied as it's read, since a damaged one only spoils a scratch file.
-fn apply_piece(backups: io.Folder, piece: Piece, step: Step, image: Image) {
+fn read_piece(backups: io.Folder, piece: Piece, step: Step, apply: fn(Edit) -> Bool fails Halted) {
   file = backups.open(piece.file)
   size = file.size()
   if size != piece.bytes { fail Damage.wrong_size(size) }
@@ -89,7 +113,7 @@ fn apply_piece(backups: io.Folder, piece: Piece, step: Step, image: Image) {
     hash.add(chunk)
     if flaw is not none { return }
     decoder.add(chunk, change => {
-      if not image.apply(change, piece.room()) { fail Damage.outgrows_peak }
+      if not apply(change) { fail Damage.outgrows_peak }
     }) catch Damage(found) {
       flaw = found
     }

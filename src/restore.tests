@@ -14,8 +14,8 @@ fn write_chain(harmed: Int = 0, harm: Harm = :unharmed) -> Database {
   written.database
 }
 
-// Returns the position of the piece that was blamed, and why.
-fn blame(database: Database, change: Int = 4) -> (Size, Damage)? {
+// Returns the positions of the pieces that were blamed, and why.
+fn blame(database: Database, change: Int = 4) -> List<(Size, Damage)> {
   folders = Folders {
     backups: io.Folder.open_to_read("backups"),
     scratch: io.Folder.open_or_create("scratch"),
@@ -25,23 +25,23 @@ fn blame(database: Database, change: Int = 4) -> (Size, Damage)? {
   goal = database.checkpoint_at(hour(change)) else panic("there's a checkpoint")
   outcome = restore(folders, database, steps, goal)
   expect io.list_names("scratch").is_empty()
-  if outcome is :damaged(bad) { (bad.step.piece, bad.damage) } else { none }
+  if outcome is :damaged(found) { found.map(bad => (bad.step.piece, bad.damage)) } else { [] }
 }
 
 test "a sound chain is verified at each of its changes" {
-  expect blame(write_chain(), each(1..=5)) is none
+  expect blame(write_chain(), each(1..=5)).is_empty()
 }
 
 test "the blame goes to the piece that was harmed" {
   at = each(0..4)
   match each(Harm.missing, :flipped, :cut_short, :miswritten) {
-    :missing => expect blame(write_chain(at, :missing)) == (at, :unreadable(:missing))
-    :flipped => expect blame(write_chain(at, :flipped)) == (at, :wrong_checksum)
+    :missing => expect blame(write_chain(at, :missing)) == [(at, :unreadable(:missing))]
+    :flipped => expect blame(write_chain(at, :flipped)) == [(at, :wrong_checksum)]
     :cut_short => {
       database = write_chain(at, :cut_short)
-      expect blame(database) == (at, :wrong_size(database.pieces[at].bytes - 1))
+      expect blame(database) == [(at, :wrong_size(database.pieces[at].bytes - 1))]
     }
-    else => expect blame(write_chain(at, :miswritten)) == (at, :wrong_result(at + 1))
+    else => expect blame(write_chain(at, :miswritten)) == [(at, :wrong_result(at + 1))]
   }
 }
 
@@ -55,10 +55,10 @@ fn chain_ending_in(contents: Str) -> Database {
 }
 
 test "a log that matches its checksum can still be bad" {
-  expect blame(chain_ending_in("change 5\n")) == (3, :gap(3))
-  expect blame(chain_ending_in("change 4\nwrite 5 1\nD\n")) == (3, :gap(4))
-  expect blame(chain_ending_in("change 4\nresize 8\nchange 5\n")) == (3, :outgrows_peak)
-  expect blame(chain_ending_in("change 4\nwrite 7 1\nD\nchange 5\n")) == (3, :outgrows_peak)
+  expect blame(chain_ending_in("change 5\n")) == [(3, :gap(3))]
+  expect blame(chain_ending_in("change 4\nwrite 5 1\nD\n")) == [(3, :gap(4))]
+  expect blame(chain_ending_in("change 4\nresize 8\nchange 5\n")) == [(3, :outgrows_peak)]
+  expect blame(chain_ending_in("change 4\nwrite 7 1\nD\nchange 5\n")) == [(3, :outgrows_peak)]
 }
 
 test "a full scratch disk halts the restore, and no piece is blamed" {
@@ -70,15 +70,21 @@ test "a full scratch disk halts the restore, and no piece is blamed" {
 test "one disk error doesn't condemn a piece, but a second does" {
   database = write_chain()
   Disk.size.answer_next(:failed(:other))
-  expect blame(database) is none
+  expect blame(database).is_empty()
 
   Disk.size.answer_next(:failed(:other))
   Disk.size.answer_next(:failed(:other))
-  expect blame(database) == (0, :unreadable(:other))
+  expect blame(database) == [(0, :unreadable(:other))]
 }
 
 test "an error of the scratch disk halts the restore, and no piece is blamed" {
   database = write_chain()
   Disk.write_at.answer_next(:failed(:other))
   expect blame(database) fails Halted { .. }
+}
+
+test "one restore finds all the damage further along its chain" {
+  database = write_chain(1, :flipped)
+  io.remove("backups/db/log-3-5")
+  expect blame(database) == [(1, :wrong_checksum), (3, :unreadable(:missing))]
 }

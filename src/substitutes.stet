@@ -1,21 +1,39 @@
 // Works out which pieces have no substitute. A substitute may be a mirror, or a whole other route.
+//
+// That takes a search without each piece in turn, which is slow for many thousands of logs. So one
+// pass over the pieces runs 64 such trials, each in its own bit.
 import ./catalog { Change, Database, Piece, Span }
 import ./chains { Step }
-import ./member { Finding, Member }
+import ./member { Member }
 
-// Whether there was a way around the damaged piece of the finding at `position`. A stand-in that
-// proved damaged too doesn't count, but damage found later at other changes isn't this piece's
-// fault.
-pub fn had_substitute(searched: Member, position: Size) -> Bool {
+const trials_per_pass = 64
+
+// Says for each finding whether there was a way around its piece. A stand-in that proved damaged
+// too doesn't count, but damage at other changes that wasn't known yet isn't this piece's fault.
+pub fn had_substitutes(searched: Member) -> List<Bool> {
   database = searched.database
-  finding = searched.findings[position]
-  var counted = copy searched.findings[..=position]
-  for later in searched.findings[position + 1..] {
-    if overlaps(database.pieces[later.step.piece], finding.step) { counted.push(later) }
+  spans = database.pieces.map(piece => database.span_of(piece))
+  fits = member.usable_pieces(database, [], searched.space)
+
+  var answers = List<Bool>()
+  for batch in searched.findings.chunks(trials_per_pass) {
+    var present_in = in_every_trial(fits)
+    for position, other in searched.findings {
+      piece = database.pieces[other.step.piece]
+      for trial, finding in batch {
+        if position < finding.known_before or overlaps(piece, finding.step) {
+          present_in[other.step.piece] &= ~bit(trial)
+        }
+      }
+    }
+
+    reached_in = reach(database, spans, present_in)
+    for trial, finding in batch {
+      answers.push((reached_in[position_of(database, finding.goal.change)] & bit(trial)) != 0)
+    }
   }
 
-  is_usable = member.usable_pieces(database, counted, searched.space)
-  chains.find_routes(database, is_usable).has(finding.goal.change)
+  answers
 }
 
 fn overlaps(piece: Piece, step: Step) -> Bool {
@@ -23,25 +41,31 @@ fn overlaps(piece: Piece, step: Step) -> Bool {
 }
 
 // Returns the steps of a chain whose piece is on every usable chain to the same change.
-//
-// That takes a search without each piece in turn, which is slow for a chain of many thousand logs.
-// So one pass tries 64 of them, each in its own bit.
 pub fn irreplaceable_steps(database: Database, is_usable: [Bool], steps: [Step]) -> List<Step> {
   last = steps.last() else return []
-  goal = database.changes.partition_point(change => change < last.to)
   spans = database.pieces.map(piece => database.span_of(piece))
 
   var found = List<Step>()
-  for batch in steps.chunks(64) {
-    var present_in = is_usable.map(usable => if usable { u64.max_value() } else { u64(0) })
-    for bit, step in batch { present_in[step.piece] &= ~(u64(1) << bit) }
-    reached_in = reach(database, spans, present_in)[goal]
-    for bit, step in batch {
-      if ((reached_in >> bit) & 1) == 0 { found.push(step) }
+  for batch in steps.chunks(trials_per_pass) {
+    var present_in = in_every_trial(is_usable)
+    for trial, step in batch { present_in[step.piece] &= ~bit(trial) }
+    reached_in = reach(database, spans, present_in)[position_of(database, last.to)]
+    for trial, step in batch {
+      if (reached_in & bit(trial)) == 0 { found.push(step) }
     }
   }
 
   found
+}
+
+fn bit(trial: Size) -> u64 { u64(1) << trial }
+
+fn in_every_trial(is_usable: [Bool]) -> List<u64> {
+  is_usable.map(usable => if usable { u64.max_value() } else { u64(0) })
+}
+
+fn position_of(database: Database, change: Change) -> Size {
+  database.changes.partition_point(each => each < change)
 }
 
 // Takes the trials that each piece is present in, and returns those that each change is reached in.

@@ -4,18 +4,26 @@ import ./samples {
   Sketches, any_checksum, fewest_bytes, full, hour, hourly, last_change, log, partial,
 }
 
-// Finds the named pieces damaged, in that order, and says which of them had a substitute.
-fn verdicts(pieces: [Piece], bad_files: [Str]) -> List<Bool> {
+// Each attempt finds the pieces that it names damaged. Says which of them had a substitute.
+fn verdicts(pieces: [Piece], attempts: [Str]) -> List<Bool> {
   var searched = Member(hourly("orders", pieces), 99)
   searched.aim_at(hour(5))
-  for file in bad_files {
+  for bad_files in attempts {
     plan = searched.start(99) else panic("there's a plan")
-    step = plan.steps.first_where(step => searched.database.pieces[step.piece].file == file)
-      else panic("the piece is in the plan")
-    searched.finish(:damaged(BadStep { step, damage: :malformed }), 1s)
+    steps =
+      plan.steps.filter(step => bad_files.words().has(searched.database.pieces[step.piece].file))
+    searched.finish(:damaged(steps.map(step => BadStep { step, damage: :malformed })), 1s)
   }
 
-  List.filled_by(bad_files.size, position => had_substitute(searched, position))
+  had_substitutes(searched)
+}
+
+test "pieces that are found together are judged one by one" {
+  pieces = [full(0), partial(0, 2), partial(2, 5)]
+  both = "partial-0-2 partial-2-5"
+  expect verdicts(pieces, [both]) == [false, false]
+  expect verdicts(pieces + [log(0, 2, 2)], [both]) == [true, false]
+  expect verdicts(pieces + [log(2, 5, 2)], [both]) == [false, true]
 }
 
 test "a stand-in that's damaged too is no substitute" {

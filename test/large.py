@@ -111,6 +111,18 @@ def test_long_chain():
     assert len(chain) == count and not any(piece["has_substitute"] for piece in chain)
 
 
+def test_lost_folder():
+    """Every log is gone but has a mirror, which mustn't cost a restore for each."""
+    count = 5000 * SCALE
+    database = back_up("lost", "db", 1024, count, 1)
+    lost = [dict(log, file="gone/" + log["file"]) for log in database["pieces"][1:]]
+    write_catalog("lost", [dict(database, pieces=lost + database["pieces"])])
+    group = finish(start("lost", MIB), 3)
+    assert group["recovered"] == moment(count)
+    damaged = group["databases"][0]["damaged"]
+    assert len(damaged) == count and all(piece["has_substitute"] for piece in damaged)
+
+
 def test_many_databases():
     write_catalog("many", [back_up("many", f"db{n}", 1024, 2, 1) for n in range(1000 * SCALE)])
     assert finish(start("many", MIB), 0)["recovered"] == moment(2)
@@ -118,4 +130,5 @@ def test_many_databases():
 
 test_large_databases()
 test_long_chain()
+test_lost_folder()
 test_many_databases()
