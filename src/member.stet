@@ -21,8 +21,12 @@ pub type Member {
   pub readonly state: State = :no_plan,
 }
   claim if plan_in(@state) is some(plan) { is_safe(plan, @database, @findings, @space) }
-  // Damage is never forgotten.
-  claim every method { (old @findings).is_prefix_of(@findings) }
+  claim every method { carries_on(old self, self) }
+
+// It's still the same database, and no damage has been forgotten.
+pub spec fn carries_on(earlier: Member, later: Member) -> Bool {
+  later.database == earlier.database and earlier.findings.is_prefix_of(later.findings)
+}
 
 pub spec fn plan_in(state: State) -> Plan? {
   match state {

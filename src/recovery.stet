@@ -28,8 +28,19 @@ pub type Recovery {
   claim every each in @members {
     if member.plan_in(each.state) is some(plan) { @target == plan.goal.at }
   }
+  claim if @target is some(moment) { @wanted is some(latest) and moment <= latest }
+  // No database drops out of the group, and none forgets its damage.
+  claim every method {
+    @wanted == old @wanted
+      and @members.size == old @members.size
+      and every index, each in @members { member.carries_on((old @members)[index], each) }
+  }
 
-pub fn Recovery.new(take group: Group, space: Size, limit: Timestamp?) -> Recovery {
+pub fn Recovery.new(group: Group, space: Size, limit: Timestamp?) -> Recovery {
+  claim result.members.size == group.databases.size
+  claim every index, each in result.members { each.database == group.databases[index] }
+  claim if result.wanted is some(moment) and limit is some(last) { moment <= last }
+
   moments = group.databases.flat_map(database => database.checkpoints.map(each => each.at))
   wanted = moments.filter(moment => limit is not some(last) or moment <= last).max()
   var recovery = Recovery {
@@ -76,6 +87,8 @@ pub fn Recovery.finish(edit self, index: Size, outcome: Outcome, took: Duration)
 }
 
 fn Recovery.aim_at_or_before(edit self, latest: Timestamp) {
+  proved require @wanted is some(moment) and latest <= moment
+
   @target = latest_reachable(@members, latest, edit @setbacks)
   for edit each in @members { each.aim_at(@target) }
 }

@@ -18,6 +18,7 @@ pub type Schedule {
   reserved: Map<(Size, Size), Size> = Map(),  // each running job's room, by group and member
 }
   claim @reserved.values().sum() <= @space
+  claim every method { @space == old @space }
 
 pub fn Schedule.new(groups: [Group], space: Size, limit: Timestamp?) -> Schedule {
   claim result.space == space
