@@ -14,3 +14,14 @@
 6. The drill never changes my backups, and never blames one for a fault of the scratch disk.
 
 ## Other rules
+- A group's target is the newest checkpoint that any of its databases has, at or before `--target`. So a database whose backups have stopped makes the pass a degraded one. Nothing is compared with today's date.
+- The drill tries the chain that reads the fewest bytes, and among mirrors the one that's listed first. It doesn't read pieces that no chain needed, so a substitute for a sound piece is one that the catalog lists, and may be untried.
+- A piece is damaged if it can't be read, has the wrong size or checksum, is malformed, has a gap, outgrows its `peak_bytes`, or turns a right database into a wrong one. The catalog's checksums are taken as the truth.
+- A damaged piece is dropped whole, even a log whose early changes are fine.
+- After a piece proves unreadable or corrupt, the rest of its chain is still read, and its damage reported.
+- A piece gets a second chance after a disk error. A link, a pipe or a file that the user may not read counts as unreadable.
+- A piece that needs more than `--space` isn't damaged, but is left out of plans, which can move its group earlier.
+- A group only moves earlier once each of its databases is verified or out of chains, and then all are restored again. So `--jobs` changes only the times in a report.
+- A group's time runs from the start of its first restore to the end of its last. A database's is that of the restore that was verified.
+- Restored databases aren't kept, and scratch files have no names, so a drill that's killed leaves no data behind, and gives no report. Two drills may share a scratch folder, and each has its own `--space`.
+- A catalog is refused whole if it contradicts itself, has an unknown field or an empty group, or repeats a group, a database or a file.
