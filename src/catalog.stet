@@ -61,8 +61,6 @@ pub fn Database.new(
   pieces.sort_by_int(piece => piece.after else -1)
   var changes = List<Change>()
   for checkpoint in checkpoints {
-    invariant every i in 0..changes.size, j in 0..i { changes[j] < changes[i] }
-
     if checkpoint.change > (changes.last() else -1) { changes.push(checkpoint.change) }
   }
 

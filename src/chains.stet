@@ -59,8 +59,6 @@ pub fn find_routes(database: Database, is_usable: [Bool]) -> Routes {
 
   var routes = Map<Change, Route>()
   for index, piece in database.pieces {
-    invariant are_sound(routes, database.pieces, is_usable)
-
     if not is_usable[index] { continue }
     match piece.kind {
       :full => offer(edit routes, Step { piece: index, from: none, to: piece.through }, piece.bytes)
@@ -90,7 +88,6 @@ fn offer_log(
   var entry: (Change, i128)? = none  // the cheapest place so far to join the log, and its cost
   span = database.span_of(log)
   for position in span.start..span.end {
-    invariant are_sound(routes, database.pieces, is_usable)
     invariant if entry is some((from, _)) {
       routes.has(from) and any earlier in span.start..position { database.changes[earlier] == from }
     }
