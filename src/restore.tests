@@ -88,3 +88,8 @@ test "one restore finds all the damage further along its chain" {
   io.remove("backups/db/log-3-5")
   expect blame(database) == [(1, :wrong_checksum), (3, :unreadable(:missing))]
 }
+
+test "a database can grow and shrink on the way" {
+  database = chain_ending_in("change 4\nresize 7\nwrite 5 2\nD!\nresize 6\nchange 5\n")
+  expect blame(database).is_empty()
+}

@@ -6,6 +6,7 @@ import hashlib
 import json
 import os
 import random
+import shutil
 import subprocess
 import sys
 import time
@@ -99,6 +100,15 @@ def test_large_databases():
         time.sleep(0.001)
     assert finish(process, 3)["recovered"] == moment(2)
     assert most_at_once == 2 or not os.path.exists("/proc/self/fd"), most_at_once
+
+    # A drill that's killed in the middle of a restore leaves no data behind.
+    process = start("large", size)
+    while process.poll() is None and not any(scratch_files(process).values()):
+        time.sleep(0.001)
+    process.kill()
+    process.wait()
+    assert all(entry.stat().st_size == 0 for entry in os.scandir("scratch"))
+    shutil.rmtree("scratch")
 
 
 def test_long_chain():
