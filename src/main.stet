@@ -5,7 +5,7 @@ import settings
 import system
 import time { Timestamp }
 import ./catalog { Invalid }
-import ./report { Report }
+import ./report { Report, Verdict }
 import ./restore { Folders }
 import ./scratch { Halted }
 import ./workers { WorkerCount }
@@ -54,7 +54,22 @@ fn give_up(message: Str) -> u8 {
   io.report(could_not_run, "drill: {system.unquoted_line(message)}")
 }
 
+// The exit codes as README.md gives them.
+spec fn promised_code(verdict: Verdict) -> Int {
+  match verdict {
+    :clean => 0
+    :degraded => 3
+    :failed => 1
+  }
+}
+
 fn main() -> u8 {
+  // The exit code is the verdict's, unless the drill or its report couldn't be finished.
+  claim drill never failed or result == 2
+  claim every drill(_) returned found {
+    result == if io.write_stdout failed _ { 2 } else { promised_code(found.verdict) }
+  }
+
   options = cli.read<Options>("drill") catch e { return cli.report(e) }
   found = drill(options) catch e {
     return match e {

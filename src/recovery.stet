@@ -24,6 +24,7 @@ pub type Recovery {
   pub readonly target: Timestamp?,  // none once no moment is left to try
   pub readonly setbacks: List<Setback> = [],
 }
+  claim @members.size > 0
   // Whatever is planned, running or verified is for the one target.
   claim every each in @members {
     if member.plan_in(each.state) is some(plan) { @target == plan.goal.at }

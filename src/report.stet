@@ -4,7 +4,7 @@ import printf
 import time { Milliseconds, Timestamp, format_duration }
 import ./catalog { Change }
 import ./member { Member, Plan }
-import ./recovery { Setback }
+import ./recovery { Recovery, Setback }
 import ./schedule { GroupResult }
 import ./substitutes
 
@@ -34,10 +34,21 @@ pub data Verified { change: Change, took_ms: Milliseconds, chain: List<UsedPiece
 pub data UsedPiece { file: Text, has_substitute: Bool }
 pub data DamagedPiece { file: Text, reason: Text, has_substitute: Bool }
 
+// Every database was verified at the moment that was wanted, and no damage was found.
+pub spec fn is_flawless(search: Recovery) -> Bool {
+  search.wanted is some(moment) and every each in search.members {
+    each.findings.is_empty() and each.state is :verified(plan, _) and plan.goal.at == moment
+  }
+}
+
 pub fn Report.new(results: [GroupResult], took: Duration) -> Report {
-  // The drill as a whole only passes if every database of every group was verified.
-  claim if result.verdict is not :failed {
-    every group in results { group.recovery.recovered() is not none }
+  // The drill as a whole passes just if every group did, and is clean just if every group is.
+  claim (result.verdict is :failed) == results.any(group => group.recovery.recovered() is none)
+  claim (result.verdict is :clean) == every group in results { is_flawless(group.recovery) }
+  claim result.groups.size == results.size
+  claim every index, group in result.groups {
+    group.name == results[index].recovery.name
+      and group.recovered == results[index].recovery.recovered()
   }
 
   groups = results.map(describe_group)
@@ -53,8 +64,10 @@ pub fn Report.new(results: [GroupResult], took: Duration) -> Report {
 }
 
 fn describe_group(group: GroupResult) -> GroupReport {
+  claim result.name == group.recovery.name and result.target == group.recovery.wanted
   claim result.recovered == group.recovery.recovered()
   claim (result.verdict is :failed) == (result.recovered is none)
+  claim (result.verdict is :clean) == is_flawless(group.recovery)
 
   search = group.recovery
   recovered = search.recovered()

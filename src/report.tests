@@ -3,11 +3,15 @@ import ./restore { BadStep, Outcome }
 import ./samples { full, hourly, log, partial }
 import ./schedule { Schedule }
 
-// Drills one group, a restore each second. Every piece with the name `bad_file` is damaged.
 fn report_on(databases: [Database], bad_file: Str = "") -> Report {
-  var schedule = Schedule([Group { name: "shop", databases: copy databases }], 99, none), now = 0s
+  report_on_groups([Group { name: "shop", databases: copy databases }], bad_file)
+}
+
+// Drills the groups, a restore each second. Every piece with the name `bad_file` is damaged.
+fn report_on_groups(groups: [Group], bad_file: Str = "") -> Report {
+  var schedule = Schedule(groups, 99, none), now = 0s
   while schedule.next(now) is some(:run(job)) {
-    pieces = databases[job.member].pieces
+    pieces = groups[job.group].databases[job.member].pieces
     var outcome = Outcome.verified
     if job.plan.steps.first_where(step => pieces[step.piece].file == bad_file) is some(step) {
       outcome = :damaged([BadStep { step, damage: :wrong_checksum }])
@@ -49,6 +53,18 @@ test "only a pass at the target with no damage is clean" {
   expect report_on(shop(), "partial-0-3").verdict is :degraded
   expect report_on([hourly("orders", [full(4)])]).verdict is :degraded
   expect report_on(shop(), "full-0").verdict is :failed
+}
+
+// A group that wants hour 5, and has only a full copy from the given hour.
+fn group_with_copy_at(at: Int?) -> Group {
+  Group { name: "shop", databases: [hourly("orders", if at is some(n) { [full(n)] } else { [] })] }
+}
+
+test "the worst group decides the drill's verdict, wherever it's listed" {
+  (clean, early, lost) = (group_with_copy_at(5), group_with_copy_at(4), group_with_copy_at(none))
+  expect report_on_groups([clean, clean]).verdict is :clean
+  expect report_on_groups(each([clean, early], [early, clean])).verdict is :degraded
+  expect report_on_groups(each([lost, early, clean], [clean, early, lost])).verdict is :failed
 }
 
 test "a failed group claims no moment, even for a database that was verified alone" {
