@@ -22,10 +22,35 @@ pub type Member {
 }
   claim if plan_in(@state) is some(plan) { is_safe(plan, @database, @findings, @space) }
   claim every method { carries_on(old self, self) }
+  claim every method except [finish] { learns_nothing(old self, self) }
 
 // It's still the same database, and no damage has been forgotten.
 pub spec fn carries_on(earlier: Member, later: Member) -> Bool {
-  later.database == earlier.database and earlier.findings.is_prefix_of(later.findings)
+  later.database == earlier.database
+    and later.space == earlier.space
+    and earlier.findings.is_prefix_of(later.findings)
+}
+
+// No piece is newly blamed, and nothing is newly verified.
+pub spec fn learns_nothing(earlier: Member, later: Member) -> Bool {
+  later.findings == earlier.findings
+    and (later.state is not :verified(_, _) or later.state == earlier.state)
+}
+
+// Just the pieces that the restore blamed are added to the findings. The database only counts as
+// verified if the restore said so, and then for the plan that was running.
+pub spec fn learns(earlier: Member, later: Member, outcome: Outcome) -> Bool {
+  known = earlier.findings.size
+  match outcome {
+    :verified => later.findings == earlier.findings
+      and (later.state is not :verified(plan, _) or earlier.state == :running(plan))
+    :damaged(found) => later.state is not :verified(_, _)
+      and later.findings.size == known + found.size
+      and every i, bad in found {
+        later.findings[known + i].step == bad.step
+          and later.findings[known + i].damage == bad.damage
+      }
+  }
 }
 
 pub spec fn plan_in(state: State) -> Plan? {
@@ -94,10 +119,7 @@ pub fn Member.start(edit self, free: Size) -> Plan? {
 // After damage, this looks for another chain to the same moment.
 pub fn Member.finish(edit self, outcome: Outcome, took: Duration) {
   claim (@state is :verified(_, _)) == (outcome is :verified)
-  claim if outcome is :damaged(found) {
-    every bad in found { @findings.any(finding => finding.step == bad.step) }
-  }
-
+  claim learns(old self, self, outcome)
   claim if plan_in(@state) is some(plan) {
     old @state is :running(tried) and plan.goal.at == tried.goal.at
   }

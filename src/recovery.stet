@@ -30,16 +30,54 @@ pub type Recovery {
     if member.plan_in(each.state) is some(plan) { @target == plan.goal.at }
   }
   claim if @target is some(moment) { @wanted is some(latest) and moment <= latest }
-  // No database drops out of the group, and none forgets its damage.
-  claim every method {
-    @wanted == old @wanted
-      and @members.size == old @members.size
-      and every index, each in @members { member.carries_on((old @members)[index], each) }
-  }
+  claim every method { carries_on(old self, self) }
+  claim every method except [finish] { learns_nothing(old self, self) }
+
+// No database drops out of the group, and none forgets its damage.
+pub spec fn carries_on(earlier: Recovery, later: Recovery) -> Bool {
+  later.name == earlier.name
+    and later.wanted == earlier.wanted
+    and every_member(earlier, later, (_, was, now) => member.carries_on(was, now))
+}
+
+pub spec fn learns_nothing(earlier: Recovery, later: Recovery) -> Bool {
+  every_member(earlier, later, (_, was, now) => member.learns_nothing(was, now))
+}
+
+// The outcome goes to the member at `restored`, and to no other.
+pub spec fn learns(earlier: Recovery, later: Recovery, restored: Size, outcome: Outcome) -> Bool {
+  every_member(earlier, later, (index, was, now) => {
+    if index == restored {
+      member.learns(was, now, outcome)
+    } else {
+      member.learns_nothing(was, now)
+    }
+  })
+}
+
+spec fn every_member(
+  earlier: Recovery,
+  later: Recovery,
+  holds: fn(Int, Member, Member) -> Bool,
+) -> Bool {
+  later.members.size == earlier.members.size
+    and every index, each in later.members { holds(index, earlier.members[index], each) }
+}
+
+// The group's search before any restore has ended.
+pub spec fn is_fresh(search: Recovery, group: Group, space: Size) -> Bool {
+  search.name == group.name
+    and search.members.size == group.databases.size
+    and every index, each in search.members {
+      each.database == group.databases[index]
+        and each.space == space
+        and each.findings.is_empty()
+        and each.state is :no_plan | :waiting(_)
+    }
+}
 
 pub fn Recovery.new(group: Group, space: Size, limit: Timestamp?) -> Recovery {
-  claim result.members.size == group.databases.size
-  claim every index, each in result.members { each.database == group.databases[index] }
+  claim is_fresh(result, group, space)
   claim if result.wanted is some(moment) and limit is some(last) { moment <= last }
 
   moments = group.databases.flat_map(database => database.checkpoints.map(each => each.at))
@@ -82,6 +120,8 @@ pub fn Recovery.start(edit self, free: Size) -> (Size, Plan)? {
 }
 
 pub fn Recovery.finish(edit self, index: Size, outcome: Outcome, took: Duration) {
+  claim learns(old self, self, index, outcome)
+
   @members[index].finish(outcome, took)
   if @is_busy() or @recovered() is not none { return }
   @aim_at_or_before(@target else panic("a restore was running, so there's a target"))
@@ -89,6 +129,7 @@ pub fn Recovery.finish(edit self, index: Size, outcome: Outcome, took: Duration)
 
 fn Recovery.aim_at_or_before(edit self, latest: Timestamp) {
   proved require @wanted is some(moment) and latest <= moment
+  claim every each in @members { each.state is :no_plan | :waiting(_) }
 
   @target = latest_reachable(@members, latest, edit @setbacks)
   for edit each in @members { each.aim_at(@target) }

@@ -19,9 +19,24 @@ pub type Schedule {
 }
   claim @reserved.values().sum() <= @space
   claim every method { @space == old @space }
+  // No group drops out of the drill, and only a job's outcome can verify a database or blame a
+  // piece.
+  claim every method {
+    @groups.size == old @groups.size and every index, each in @groups {
+      recovery.carries_on((old @groups)[index].recovery, each.recovery)
+    }
+  }
+  claim every method except [finish] {
+    @groups.size == old @groups.size and every index, each in @groups {
+      recovery.learns_nothing((old @groups)[index].recovery, each.recovery)
+    }
+  }
 
 pub fn Schedule.new(groups: [Group], space: Size, limit: Timestamp?) -> Schedule {
-  claim result.space == space
+  claim result.space == space and result.groups.size == groups.size
+  claim every index, each in result.groups {
+    recovery.is_fresh(each.recovery, groups[index], space)
+  }
 
   Schedule {
     groups: groups.map(group => GroupResult { recovery: Recovery(group, space, limit) }),
@@ -47,6 +62,15 @@ pub fn Schedule.next(edit self, now: Duration) -> Turn? {
 
 // Call this after the job's scratch file is gone.
 pub fn Schedule.finish(edit self, job: Job, outcome: Outcome, now: Duration) {
+  claim every index, each in @groups {
+    was = (old @groups)[index].recovery
+    if index == job.group {
+      recovery.learns(was, each.recovery, job.member, outcome)
+    } else {
+      each.recovery == was
+    }
+  }
+
   _ = @reserved.swap_remove((job.group, job.member))
   edit group = @groups[job.group]
   group.recovery.finish(job.member, outcome, now - job.began)

@@ -1,3 +1,4 @@
+import ./restore { BadStep }
 import ./samples { full, hour, hourly }
 
 fn group_of(name: Str, sizes: [Size]) -> Group {
@@ -31,4 +32,13 @@ test "a database that can never fit doesn't hang the drill" {
   var schedule = Schedule([group_of("a", [11])], 10, none)
   expect schedule.next(0s) == :all_done
   expect schedule.results()[0].recovery.recovered() is none
+}
+
+test "damage counts however long its restore took" {
+  var schedule = Schedule([group_of("a", [6])], 10, none)
+  job = schedule.job(0s)
+  outcome = Outcome.damaged([BadStep { step: job.plan.steps[0], damage: :malformed }])
+  schedule.finish(job, outcome, each(0s, 2h, 1000h))
+  search = schedule.results()[0].recovery
+  expect search.recovered() is none and search.members[0].findings.size == 1
 }
