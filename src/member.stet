@@ -60,6 +60,11 @@ pub spec fn plan_in(state: State) -> Plan? {
   }
 }
 
+// The plan that a worker is carrying out, if there is one.
+pub spec fn running_plan(each: Member) -> Plan? {
+  if each.state is :running(plan) { plan } else { none }
+}
+
 // The plan is a whole chain to one of the database's checkpoints. It has no piece that was found
 // damaged, and asks for enough room, but no more than there is.
 pub spec fn is_safe(plan: Plan, database: Database, findings: [Finding], space: Size) -> Bool {
@@ -108,6 +113,8 @@ fn plan_for(database: Database, findings: [Finding], space: Size, moment: Timest
 // Starts the waiting plan, if it fits in the space that's free.
 pub fn Member.start(edit self, free: Size) -> Plan? {
   claim if result is some(plan) { plan.room <= free and @state == :running(plan) }
+  claim (result is not none) == (old @state is :waiting(plan) and plan.room <= free)
+  claim result is not none or @state == old @state
   claim plan_in(@state) == plan_in(old @state)
 
   :waiting(plan) = copy @state else return none
@@ -119,7 +126,7 @@ pub fn Member.start(edit self, free: Size) -> Plan? {
 // After damage, this looks for another chain to the same moment.
 pub fn Member.finish(edit self, outcome: Outcome, took: Duration) {
   claim (@state is :verified(_, _)) == (outcome is :verified)
-  claim learns(old self, self, outcome)
+  claim learns(old self, self, outcome) and running_plan(self) is none
   claim if plan_in(@state) is some(plan) {
     old @state is :running(tried) and plan.goal.at == tried.goal.at
   }

@@ -109,7 +109,18 @@ pub fn Recovery.is_busy(self) -> Bool {
 // Starts the first waiting restore that fits in `free`, and says which member it's for.
 pub fn Recovery.start(edit self, free: Size) -> (Size, Plan)? {
   claim if result is some((index, plan)) {
-    plan.room <= free and index < @members.size and @members[index].state == :running(plan)
+    plan.room <= free
+      and index < @members.size
+      and (old @members)[index].state == :waiting(plan)
+      and @members[index].state == :running(plan)
+  }
+
+  claim every_member(old self, self, (index, was, now) => {
+    now == was or result is some((started, _)) and started == index
+  })
+
+  claim if result is none {
+    every each in @members { each.state is not :waiting(plan) or plan.room > free }
   }
 
   for index in 0..@members.size {
@@ -121,6 +132,11 @@ pub fn Recovery.start(edit self, free: Size) -> (Size, Plan)? {
 
 pub fn Recovery.finish(edit self, index: Size, outcome: Outcome, took: Duration) {
   claim learns(old self, self, index, outcome)
+
+  // This restore is over, and the others run on.
+  claim every_member(old self, self, (other, was, now) => {
+    member.running_plan(now) == if other == index { none } else { member.running_plan(was) }
+  })
 
   @members[index].finish(outcome, took)
   if @is_busy() or @recovered() is not none { return }

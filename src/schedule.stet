@@ -1,7 +1,7 @@
 // Hands out the restores of all the groups, as far as the scratch space allows.
 import time { Timestamp }
 import ./catalog { Group }
-import ./member { Plan }
+import ./member { Plan, State }
 import ./recovery { Recovery }
 import ./restore { Outcome }
 
@@ -17,6 +17,14 @@ pub type Schedule {
   space: Size,
   reserved: Map<(Size, Size), Size> = Map(),  // each running job's room, by group and member
 }
+  // Each running restore has its plan's room reserved, nothing else has any, and it all fits.
+  claim every group, each in @groups, index, restored in each.recovery.members {
+    @reserved.get((group, index)) == member.running_plan(restored)?.room
+      and restored.space == @space
+  }
+  claim every key, _ in @reserved {
+    key.0 < @groups.size and key.1 < @groups[key.0].recovery.members.size
+  }
   claim @reserved.values().sum() <= @space
   claim every method { @space == old @space }
   // No group drops out of the drill, and only a job's outcome can verify a database or blame a
@@ -44,16 +52,37 @@ pub fn Schedule.new(groups: [Group], space: Size, limit: Timestamp?) -> Schedule
   }
 }
 
+spec fn Schedule.state_of(self, job: Job) -> State? {
+  group = try @groups.get(job.group)
+  group.recovery.members.get(job.member)?.state
+}
+
 // Returns none if the caller has to wait for a running job to finish.
 pub fn Schedule.next(edit self, now: Duration) -> Turn? {
-  claim if result is some(:run(job)) { @reserved.get((job.group, job.member)) == job.plan.room }
+  // A job is a plan that was waiting, and that now has its room. No other reservation changes.
+  claim if result is some(:run(job)) {
+    (old self).state_of(job) == :waiting(job.plan) and @state_of(job) == :running(job.plan)
+  }
+
+  claim every key: (Size, Size) {
+    @reserved.get(key)
+      == if result is some(:run(job)) and key == (job.group, job.member) {
+        job.plan.room
+      } else {
+        (old @reserved).get(key)
+      }
+  }
+
+  // The drill ends just when nothing is left to do, and a worker only waits for a running job.
+  claim (result is some(:all_done)) == every each in @groups { not each.recovery.is_busy() }
+  claim result is not none or not @reserved.is_empty()
 
   free = Size(@space - @reserved.values().sum())
   for group in 0..@groups.size {
-    (member, plan) = @groups[group].recovery.start(free) else continue
+    (index, plan) = @groups[group].recovery.start(free) else continue
     @groups[group].began = @groups[group].began else now
-    @reserved[(group, member)] = plan.room
-    return :run(Job { group, member, plan, began: now })
+    @reserved[(group, index)] = plan.room
+    return :run(Job { group, member: index, plan, began: now })
   }
 
   // Every plan fits in the whole space, so with nothing running, nothing is waiting either.
@@ -69,6 +98,12 @@ pub fn Schedule.finish(edit self, job: Job, outcome: Outcome, now: Duration) {
     } else {
       each.recovery == was
     }
+  }
+
+  // Only this job's room is given back.
+  claim every key: (Size, Size) {
+    @reserved.get(key)
+      == if key == (job.group, job.member) { none } else { (old @reserved).get(key) }
   }
 
   _ = @reserved.swap_remove((job.group, job.member))

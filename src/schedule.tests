@@ -1,5 +1,6 @@
+import sim
 import ./restore { BadStep }
-import ./samples { full, hour, hourly }
+import ./samples { SmallSize, full, hour, hourly }
 
 fn group_of(name: Str, sizes: [Size]) -> Group {
   Group { name, databases: sizes.map(size => hourly("{name}-{size}", [full(5, size)])) }
@@ -41,4 +42,28 @@ test "damage counts however long its restore took" {
   schedule.finish(job, outcome, each(0s, 2h, 1000h))
   search = schedule.results()[0].recovery
   expect search.recovered() is none and search.members[0].findings.size == 1
+}
+
+type Sizes = List<SmallSize> where 1 <= it.size <= 5
+
+test "the running jobs fit in the space, in whatever order they end" (
+  first: Sizes,
+  second: Sizes,
+  space: SmallSize,
+) {
+  groups = [
+    group_of("a", first.map(size => Size(size))),
+    group_of("b", second.map(size => Size(size))),
+  ]
+  var schedule = Schedule(groups, space, none), running = List<Job>()
+  loop {
+    while schedule.next(0s) is some(:run(job)) { running.push(job) }
+    expect running.sum(job => job.plan.room) <= space
+    expect (schedule.next(0s) == :all_done) == running.is_empty()
+    if running.is_empty() { break }
+    schedule.finish(running.remove(Sim.below(running.size)), :verified, 0s)
+  }
+
+  expect schedule.results().map(group => group.recovery.recovered() is not none)
+    == [first.all(size => size <= space), second.all(size => size <= space)]
 }
