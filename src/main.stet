@@ -34,6 +34,16 @@ const could_not_run: u8 = 2
 fn parse_space(text: Str) -> Size? { Size.of(try settings.SizeBase.binary.parse_size(text)) }
 
 fn drill(options: Options) -> Report {
+  // The workers get the catalog's groups and the user's limits, and the report gets their results.
+  claim before workers.run(groups, _, limits) {
+    (last catalog.parse returned parsed and parsed == groups)
+      and parse_space(options.space) == limits.space
+      and limits.limit == options.target
+  }
+
+  claim before Report.new(results, _) { last workers.run returned found and found == results }
+  claim if succeeds { last Report.new returned made and made == result }
+
   start = Clock.monotonic()
   space = parse_space(options.space)
     else fail Halted { message: "--space must be a size, such as 20G" }

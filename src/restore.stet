@@ -2,10 +2,11 @@
 import codec
 import io
 import sha256
-import ./catalog { Checkpoint, Database, Piece }
+import ./catalog { Database, Piece }
 import ./chains { Step }
 import ./damage { Damage }
 import ./edits { Decoder, Edit }
+import ./member { Plan }
 import ./scratch { Halted, Image }
 
 pub data Folders { backups: io.Folder, scratch: io.Folder }
@@ -14,14 +15,21 @@ pub data BadStep { step: Step, damage: Damage }
 pub type BadSteps = List<BadStep> where it.size > 0
 pub type Outcome = verified | damaged(BadSteps)
 
-pub fn restore(folders: Folders, database: Database, steps: [Step], goal: Checkpoint) -> Outcome {
+pub fn restore(folders: Folders, database: Database, plan: Plan) -> Outcome {
+  require plan.steps.all(step => database.pieces[step.piece].room() <= plan.room)
+
   // Nothing counts as verified unless it was read back, and had the checkpoint's checksum.
   claim if succeeds and result is :verified {
-    last Image.checksum returned sum and sum == goal.sha256
+    last Image.checksum returned sum and sum == plan.goal.sha256
   }
 
+  // The scratch file never reaches past the room that the plan reserved.
+  claim before io.File.write_at(_, at, bytes) { at + bytes.size <= plan.room }
+  claim before io.File.resize(_, size) { size <= plan.room }
+
+  steps = plan.steps
   {
-    if checksum_after(folders, database, steps) == goal.sha256 { return :verified }
+    if checksum_after(folders, database, steps) == plan.goal.sha256 { return :verified }
     :damaged([find_wrong_step(folders, database, steps)])
   } catch BadStep(bad) {
     rest = steps.filter(step => step.to > bad.step.to)

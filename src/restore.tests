@@ -23,7 +23,8 @@ fn blame(database: Database, change: Int = 4) -> List<(Size, Damage)> {
 
   steps = chains.cheapest_chain(database, [true; 4], change) else panic("there's a chain")
   goal = database.checkpoint_at(hour(change)) else panic("there's a checkpoint")
-  outcome = restore(folders, database, steps, goal)
+  room = database.pieces.map(piece => piece.room()).max() else 0
+  outcome = restore(folders, database, Plan { goal, steps, room })
   expect io.list_names("scratch").is_empty()
   if outcome is :damaged(found) { found.map(bad => (bad.step.piece, bad.damage)) } else { [] }
 }

@@ -4,7 +4,7 @@ import tasks
 import time { Timestamp }
 import ./catalog { Group }
 import ./restore { Folders }
-import ./schedule { GroupResult, Schedule }
+import ./schedule { GroupResult, Job, Schedule }
 
 // The runtime starts no more threads than this.
 pub type WorkerCount = Int where 1 <= it <= 256
@@ -16,6 +16,14 @@ const job_finished = tasks.Notify.new()
 pub data Settings { space: Size, worker_count: WorkerCount, limit: Timestamp? = none }
 
 pub fn run(groups: [Group], folders: Folders, settings: Settings) -> List<GroupResult> {
+  // The schedule and the workers have the same groups, and the results are the schedule's.
+  claim before Schedule.new(given, space, limit) {
+    given == groups and space == settings.space and limit == settings.limit
+  }
+
+  claim before work(given, _, _) { given == groups }
+  claim if succeeds { last Schedule.results returned found and found == result }
+
   start = Clock.monotonic()
   with Jobs = Schedule(groups, settings.space, settings.limit) {
     cores.each(settings.worker_count, _ => work(groups, folders, start))
@@ -25,10 +33,32 @@ pub fn run(groups: [Group], folders: Folders, settings: Settings) -> List<GroupR
 
 // The wait is only canceled when another worker has failed, and that failure ends the drill.
 fn work(groups: [Group], folders: Folders, start: MonotonicTime) {
+  claim before carry_out(job, given, _, _) {
+    given == groups and any Jobs.next(_) returned turn { turn == some(:run(job)) }
+  }
+
   while job_finished.wait_for_item(() => Jobs.next(Clock.monotonic() - start)) is :ok(:run(job)) {
-    database = groups[job.group].databases[job.member]
-    outcome = restore.restore(folders, database, job.plan.steps, job.plan.goal)
-    Jobs.finish(job, outcome, Clock.monotonic() - start)
+    carry_out(job, groups, folders, start)
     job_finished.wake_all()
   }
+}
+
+fn carry_out(job: Job, groups: [Group], folders: Folders, start: MonotonicTime) {
+  // It restores the job's database by the job's plan, once.
+  claim restore.restore.calls.size <= 1
+  claim before restore.restore(_, database, plan) {
+    plan == job.plan
+      and groups.get(job.group)?.databases.get(job.member) == database
+      and Jobs.finish never called
+  }
+
+  // The room is only given back once the restore is over, along with that restore's outcome.
+  claim before Jobs.finish(finished, outcome, _) {
+    finished == job and last restore.restore returned found and found == outcome
+  }
+
+  claim if succeeds { Jobs.finish called }
+
+  outcome = restore.restore(folders, groups[job.group].databases[job.member], job.plan)
+  Jobs.finish(job, outcome, Clock.monotonic() - start)
 }
