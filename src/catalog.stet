@@ -47,6 +47,18 @@ pub type Database {
   pub readonly pieces: List<Piece>,            // the full copies, and then the rest by `after`
 }
   claim every i in 0..@changes.size, j in 0..i { @changes[j] < @changes[i] }
+  claim every i in 0..@checkpoints.size, j in 0..i { @checkpoints[j].at < @checkpoints[i].at }
+  claim every checkpoint in @checkpoints { @changes.has(checkpoint.change) }
+  claim every i in 0..@pieces.size, j in 0..i {
+    (@pieces[j].after else -1) <= (@pieces[i].after else -1)
+  }
+  claim every piece in @pieces { meets_checkpoints(piece, @changes) }
+
+// A piece ends at a checkpoint, and a partial copy is built on one.
+pub spec fn meets_checkpoints(piece: Piece, changes: [Change]) -> Bool {
+  changes.has(piece.through)
+    and (piece.kind is not :partial or piece.after is some(base) and changes.has(base))
+}
 
 pub data Group { name: Text, databases: List<Database> } where databases.size > 0
 
@@ -57,22 +69,48 @@ pub fn Database.new(
   take checkpoints: List<Checkpoint>,
   take pieces: List<Piece>,
 ) -> Database {
+  // Nothing in the catalog is lost or made up.
+  claim if succeeds {
+    is_permutation(result.checkpoints, old checkpoints)
+      and is_permutation(result.pieces, old pieces)
+  }
+
   checkpoints.sort_by(checkpoint => checkpoint.at)
   pieces.sort_by_int(piece => piece.after else -1)
+  if contradiction(checkpoints, pieces) is some(problem) {
+    fail Invalid { message: "{name}: {problem}" }
+  }
+
   var changes = List<Change>()
-  for checkpoint in checkpoints {
+  for index, checkpoint in checkpoints {
+    invariant every i in 0..changes.size, j in 0..i { changes[j] < changes[i] }
+    invariant every i in 0..index { changes.has(checkpoints[i].change) }
+    invariant changes.last() == if index == 0 { none } else { checkpoints[index - 1].change }
+
     if checkpoint.change > (changes.last() else -1) { changes.push(checkpoint.change) }
   }
 
-  database = Database { name, checkpoints, changes, pieces }
-  if database.contradiction() is some(problem) { fail Invalid { message: "{name}: {problem}" } }
-  database
+  Database { name, checkpoints, changes, pieces }
 }
 
-fn Database.contradiction(self) -> Text? {
-  for i in 1..@checkpoints.size {
-    earlier = @checkpoints[i - 1]
-    later = @checkpoints[i]
+fn contradiction(checkpoints: [Checkpoint], pieces: [Piece]) -> Text? {
+  claim if result is none {
+    every i in 1..checkpoints.size {
+      checkpoints[i - 1].at != checkpoints[i].at
+        and checkpoints[i - 1].change <= checkpoints[i].change
+    }
+  }
+
+  claim if result is none {
+    every piece in pieces {
+      checkpoints.any(each => each.change == piece.through)
+        and (piece.kind is not :partial or checkpoints.any(each => each.change == piece.after))
+    }
+  }
+
+  for i in 1..checkpoints.size {
+    earlier = checkpoints[i - 1]
+    later = checkpoints[i]
     if later.at == earlier.at { return "there are two checkpoints at {later.at}" }
     if later.change < earlier.change { return "the change number goes back at {later.at}" }
     if later.change == earlier.change and later.sha256 != earlier.sha256 {
@@ -81,12 +119,14 @@ fn Database.contradiction(self) -> Text? {
   }
 
   // With a checksum to compare after every piece, a wrong restore can be traced to one of them.
-  for piece in @pieces {
-    if @checksum_at(piece.through) is none {
+  for piece in pieces {
+    if checksum_in(checkpoints, piece.through) is none {
       return "{piece.file} ends at change {piece.through}, which has no checkpoint"
     }
 
-    if piece.kind is :partial and piece.after is some(base) and @checksum_at(base) is none {
+    if piece.kind is :partial
+        and piece.after is some(base)
+        and checksum_in(checkpoints, base) is none {
       return "{piece.file} is built on change {base}, which has no checkpoint"
     }
   }
@@ -95,12 +135,17 @@ fn Database.contradiction(self) -> Text? {
 }
 
 pub fn Database.checkpoint_at(self, moment: Timestamp) -> Checkpoint? {
+  claim if result is some(found) { found.at == moment and @checkpoints.has(found) }
+  claim every each in @checkpoints { each.at != moment or result == each }
+
   found = try @checkpoints.get(@checkpoints.partition_point(each => each.at < moment))
   if found.at == moment { found } else { none }
 }
 
-pub fn Database.checksum_at(self, change: Change) -> Checksum? {
-  found = try @checkpoints.get(@checkpoints.partition_point(each => each.change < change))
+pub fn Database.checksum_at(self, change: Change) -> Checksum? { checksum_in(@checkpoints, change) }
+
+fn checksum_in(checkpoints: [Checkpoint], change: Change) -> Checksum? {
+  found = try checkpoints.get(checkpoints.partition_point(each => each.change < change))
   if found.change == change { found.sha256 } else { none }
 }
 
@@ -109,8 +154,9 @@ pub data Span { start: Size, end: Size }
 
 pub fn Database.span_of(self, piece: Piece) -> Span {
   claim result.end <= @changes.size
-  claim every position in result.start..result.end {
-    (piece.after else piece.through) <= @changes[position] <= piece.through
+  claim every position, change in @changes {
+    (result.start <= position < result.end)
+      == ((piece.after else piece.through) <= change <= piece.through)
   }
 
   Span {
