@@ -1,4 +1,6 @@
 // Finds the chains of pieces that restore one database.
+part proofs/chains
+
 import ./catalog { Change, Database, Piece }
 
 // One piece's part in a chain. It takes the database from one change to a later one, or creates it
@@ -26,6 +28,19 @@ pub spec fn is_chain(pieces: [Piece], steps: [Step], change: Change) -> Bool {
     and pieces[steps[0].piece].kind is :full
     and (every i in 1..steps.size { steps[i].from == steps[i - 1].to })
     and steps[steps.size - 1].to == change
+}
+
+pub spec data Chain { steps: List<Step> }
+
+pub spec fn uses_only(steps: [Step], is_usable: [Bool]) -> Bool {
+  every step in steps { is_usable.get(step.piece) == true }
+}
+
+// Some chain of usable pieces ends at `change`.
+pub spec fn has_chain(pieces: [Piece], is_usable: [Bool], change: Change) -> Bool {
+  any chain: Chain {
+    is_chain(pieces, chain.steps, change) and uses_only(chain.steps, is_usable)
+  }
 }
 
 // The last step of the cheapest chain to a change, and the bytes that the whole chain reads.
@@ -56,10 +71,17 @@ spec fn may_follow(routes: Routes, step: Step, pieces: [Piece], is_usable: [Bool
 pub fn find_routes(database: Database, is_usable: [Bool]) -> Routes {
   require is_usable.size == database.pieces.size
   claim are_sound(result, database.pieces, is_usable)
+  claim every change in database.changes {
+    result.has(change) == has_chain(database.pieces, is_usable, change)
+  }
 
   var routes = Map<Change, Route>()
   for index, piece in database.pieces {
+    invariant are_sound(routes, database.pieces, is_usable)
+    invariant are_exhausted(index, routes, database, is_usable)
+
     if not is_usable[index] { continue }
+    spec earlier = routes
     match piece.kind {
       :full => offer(edit routes, Step { piece: index, from: none, to: piece.through }, piece.bytes)
       :partial => if piece.after is some(base) and routes.get(base) is some(route) {
@@ -68,8 +90,29 @@ pub fn find_routes(database: Database, is_usable: [Bool]) -> Routes {
       }
       :log => offer_log(edit routes, database, index, proof_only(is_usable))
     }
+
+    prove is_exhausted(piece, routes, database.changes)
+    prove piece.kind is :full or grew_from(piece.after else -1, earlier, routes, database.changes)
+    prove every other in 0..index {
+      if is_usable[other] {
+        is_exhausted(database.pieces[other], routes, database.changes)
+      }
+    } by {
+      if piece.kind is not :full {
+        stays_exhausted(
+          database.pieces[other],
+          piece.after else -1,
+          earlier,
+          routes,
+          database.changes,
+        )
+      } else {
+        prove database.pieces[other].kind is :full
+      }
+    }
   }
 
+  proof routes_are_chains(routes, database, is_usable)
   routes
 }
 
@@ -83,6 +126,8 @@ fn offer_log(
   proved require index < is_usable.size and is_usable[index]
   proved require are_sound(routes, database.pieces, is_usable)
   claim are_sound(routes, database.pieces, is_usable)
+  claim is_exhausted(database.pieces[index], routes, database.changes)
+  claim grew_from(database.pieces[index].after else -1, old routes, routes, database.changes)
 
   log = database.pieces[index]
   var entry: (Change, i128)? = none  // the cheapest place so far to join the log, and its cost
@@ -90,6 +135,17 @@ fn offer_log(
   for position in span.start..span.end {
     invariant if entry is some((from, _)) {
       routes.has(from) and any earlier in span.start..position { database.changes[earlier] == from }
+    }
+
+    invariant grew_from(log.after else -1, old routes, routes, database.changes)
+    invariant every earlier in span.start..position {
+      entry is not none or not routes.has(database.changes[earlier])
+    }
+
+    invariant entry is none
+      or any earlier in span.start..position { (old routes).has(database.changes[earlier]) }
+    invariant every later in span.start..position, earlier in span.start..later {
+      if routes.has(database.changes[earlier]) { routes.has(database.changes[later]) }
     }
 
     change = database.changes[position]
@@ -111,8 +167,9 @@ fn offer(edit routes: Routes, last: Step, bytes: i128) {
 pub fn cheapest_chain(database: Database, is_usable: [Bool], change: Change) -> List<Step>? {
   require is_usable.size == database.pieces.size
   claim if result is some(steps) { is_chain(database.pieces, steps, change) }
-  claim if result is some(steps) {
-    every step in steps { is_usable[step.piece] }
+  claim if result is some(steps) { uses_only(steps, is_usable) }
+  claim if database.changes.has(change) {
+    (result is not none) == has_chain(database.pieces, is_usable, change)
   }
 
   routes = find_routes(database, is_usable)
