@@ -1,7 +1,9 @@
 // One database's part in the drill: its plan, and the pieces that it has found damaged.
+part proofs/member
+
 import time { Timestamp }
 import ./catalog { Checkpoint, Database }
-import ./chains { Step }
+import ./chains { Chain, Routes, Step }
 import ./damage { Damage }
 import ./restore { Outcome }
 
@@ -75,23 +77,75 @@ pub spec fn is_safe(plan: Plan, database: Database, findings: [Finding], space: 
     and plan.room <= space
 }
 
+// The piece fits in the scratch space, and hasn't been found damaged.
+spec fn may_use(index: Size, database: Database, findings: [Finding], space: Size) -> Bool {
+  database.pieces.get(index) is some(piece)
+    and piece.room() <= space
+    and every finding in findings { finding.step.piece != index }
+}
+
+// The database has a checkpoint at this moment, and some chain of such pieces leads to it.
+pub spec fn can_reach(
+  database: Database,
+  findings: [Finding],
+  space: Size,
+  moment: Timestamp,
+) -> Bool {
+  any goal in database.checkpoints {
+    goal.at == moment and any chain: Chain {
+      chains.is_chain(database.pieces, chain.steps, goal.change)
+        and every step in chain.steps { may_use(step.piece, database, findings, space) }
+    }
+  }
+}
+
+pub spec fn Member.reaches(self, moment: Timestamp) -> Bool {
+  can_reach(@database, @findings, @space, moment)
+}
+
+spec fn marks_usable(
+  is_usable: [Bool],
+  database: Database,
+  findings: [Finding],
+  space: Size,
+) -> Bool {
+  is_usable.size == database.pieces.size and every index in 0..database.pieces.size {
+    is_usable[index] == may_use(index, database, findings, space)
+  }
+}
+
 pub fn Member.new(take database: Database, space: Size) -> Member { Member { database, space } }
 
 // Marks the pieces that fit in `space`, and aren't among the findings.
 pub fn usable_pieces(database: Database, findings: [Finding], space: Size) -> List<Bool> {
-  claim result.size == database.pieces.size
-  claim every index, piece in database.pieces {
-    result[index] == (piece.room() <= space and findings.all(each => each.step.piece != index))
-  }
+  claim marks_usable(result, database, findings, space)
 
   var is_usable = database.pieces.map(piece => piece.room() <= space)
   for finding in findings { is_usable[finding.step.piece] = false }
   is_usable
 }
 
+// The routes that avoid the findings, and fit in `space`.
+pub fn Member.routes_in(self, space: Size) -> Routes {
+  claim every goal in @database.checkpoints {
+    result.has(goal.change) == can_reach(@database, @findings, space, goal.at)
+  }
+
+  is_usable = usable_pieces(@database, @findings, space)
+  prove every goal in @database.checkpoints {
+    can_reach(@database, @findings, space, goal.at)
+      == chains.has_chain(@database.pieces, is_usable, goal.change)
+  } by {
+    reach_is_a_chain(@database, @findings, space, is_usable, goal)
+  }
+
+  chains.find_routes(@database, is_usable)
+}
+
 // Drops whatever was planned or verified, and plans for `target` if there's a chain to it.
 pub fn Member.aim_at(edit self, target: Timestamp?) {
   claim @state is :no_plan or @state is :waiting(plan) and target == plan.goal.at
+  claim (@state is :waiting(_)) == (target is some(moment) and @reaches(moment))
 
   @state = :no_plan
   if target is some(moment) and plan_for(@database, @findings, @space, moment) is some(plan) {
@@ -104,8 +158,12 @@ fn plan_for(database: Database, findings: [Finding], space: Size, moment: Timest
     plan.goal.at == moment and is_safe(plan, database, findings, space)
   }
 
+  claim (result is not none) == can_reach(database, findings, space, moment)
+
   goal = try database.checkpoint_at(moment)
-  steps = try chains.cheapest_chain(database, usable_pieces(database, findings, space), goal.change)
+  is_usable = usable_pieces(database, findings, space)
+  proof reach_is_a_chain(database, findings, space, is_usable, goal)
+  steps = try chains.cheapest_chain(database, is_usable, goal.change)
   room = steps.map(step => database.pieces[step.piece].room()).max() else panic("it has a step")
   Plan { goal, steps, room }
 }
@@ -129,6 +187,10 @@ pub fn Member.finish(edit self, outcome: Outcome, took: Duration) {
   claim learns(old self, self, outcome) and running_plan(self) is none
   claim if plan_in(@state) is some(plan) {
     old @state is :running(tried) and plan.goal.at == tried.goal.at
+  }
+
+  claim if outcome is :damaged(_) and old @state is :running(tried) {
+    (@state is :waiting(_)) == @reaches(tried.goal.at)
   }
 
   :running(plan) = copy @state else panic("only a running restore can finish")

@@ -2,6 +2,8 @@
 //
 // The target only moves once every database has been verified at it, or has run out of chains. That
 // can cost some restores, but it makes the findings the same however the restores are scheduled.
+part proofs/recovery
+
 import time { Timestamp }
 import ./catalog { Group }
 import ./chains { Routes }
@@ -30,8 +32,26 @@ pub type Recovery {
     if member.plan_in(each.state) is some(plan) { @target == plan.goal.at }
   }
   claim if @target is some(moment) { @wanted is some(latest) and moment <= latest }
+  // A moment is only given up if some database has no chain to it.
+  claim @wanted is not some(latest) or is_latest(@target, @members, latest)
+  // The search only stops when it has passed, or has no moment left to try.
+  claim @target is none
+    or @members.any(each => each.state is :waiting(_) | :running(_))
+    or @members.all(each => each.state is :verified(_, _))
   claim every method { carries_on(old self, self) }
   claim every method except [finish] { learns_nothing(old self, self) }
+
+pub spec fn all_reach(members: [Member], moment: Timestamp) -> Bool {
+  every each in members { each.reaches(moment) }
+}
+
+// Up to `latest`, the members can't all reach any moment after `chosen`. If that's none, they can't
+// all reach any.
+pub spec fn is_latest(chosen: Timestamp?, members: [Member], latest: Timestamp) -> Bool {
+  every moment: Timestamp {
+    if moment <= latest and all_reach(members, moment) { chosen is some(at) and moment <= at }
+  }
+}
 
 // No database drops out of the group, and none forgets its damage.
 pub spec fn carries_on(earlier: Recovery, later: Recovery) -> Bool {
@@ -65,8 +85,9 @@ spec fn every_member(
 }
 
 // The group's search before any restore has ended.
-pub spec fn is_fresh(search: Recovery, group: Group, space: Size) -> Bool {
+pub spec fn is_fresh(search: Recovery, group: Group, space: Size, limit: Timestamp?) -> Bool {
   search.name == group.name
+    and is_newest(search.wanted, group, limit)
     and search.members.size == group.databases.size
     and every index, each in search.members {
       each.database == group.databases[index]
@@ -76,21 +97,33 @@ pub spec fn is_fresh(search: Recovery, group: Group, space: Size) -> Bool {
     }
 }
 
+// It's the newest checkpoint that any of the group's databases has, at or before the limit.
+pub spec fn is_newest(wanted: Timestamp?, group: Group, limit: Timestamp?) -> Bool {
+  (every database in group.databases, each in database.checkpoints {
+    if is_within(each.at, limit) { wanted is some(moment) and each.at <= moment }
+  })
+    and (wanted is not some(moment)
+      or is_within(moment, limit) and any database in group.databases {
+        any each in database.checkpoints { each.at == moment }
+      })
+}
+
+spec fn is_within(moment: Timestamp, limit: Timestamp?) -> Bool {
+  limit is not some(last) or moment <= last
+}
+
 pub fn Recovery.new(group: Group, space: Size, limit: Timestamp?) -> Recovery {
-  claim is_fresh(result, group, space)
-  claim if result.wanted is some(moment) and limit is some(last) { moment <= last }
+  claim is_fresh(result, group, space, limit)
 
   moments = group.databases.flat_map(database => database.checkpoints.map(each => each.at))
   wanted = moments.filter(moment => limit is not some(last) or moment <= last).max()
-  var recovery = Recovery {
-    name: group.name,
-    members: group.databases.map(database => Member(database, space)),
-    wanted,
-    target: none,
+  var members = group.databases.map(database => Member(database, space))
+  var setbacks = List<Setback>(), target: Timestamp? = none
+  if wanted is some(moment) {
+    target = aim_at_or_before(edit members, moment, edit setbacks)
   }
 
-  if wanted is some(moment) { recovery.aim_at_or_before(moment) }
-  recovery
+  Recovery { name: group.name, members, wanted, target, setbacks }
 }
 
 // The moment at which the group has passed, if it has.
@@ -99,11 +132,18 @@ pub fn Recovery.recovered(self) -> Timestamp? {
     every each in @members { each.state is :verified(plan, _) and plan.goal.at == moment }
   }
 
-  if @members.all(each => each.state is :verified(_, _)) { @target } else { none }
+  // Once the search is over, no later moment could have been recovered, nor any if it failed.
+  claim if not @is_busy() and @wanted is some(latest) { is_latest(result, @members, latest) }
+
+  if are_verified(@members) { @target } else { none }
 }
 
-pub fn Recovery.is_busy(self) -> Bool {
-  @members.any(each => each.state is :waiting(_) | :running(_))
+pub fn Recovery.is_busy(self) -> Bool { have_work(@members) }
+
+fn are_verified(members: [Member]) -> Bool { members.all(each => each.state is :verified(_, _)) }
+
+fn have_work(members: [Member]) -> Bool {
+  members.any(each => each.state is :waiting(_) | :running(_))
 }
 
 // Starts the first waiting restore that fits in `free`, and says which member it's for.
@@ -139,16 +179,39 @@ pub fn Recovery.finish(edit self, index: Size, outcome: Outcome, took: Duration)
   })
 
   @members[index].finish(outcome, took)
-  if @is_busy() or @recovered() is not none { return }
-  @aim_at_or_before(@target else panic("a restore was running, so there's a target"))
+  proof stays_latest(old @members, @members, @target, @wanted)
+  if have_work(@members) or are_verified(@members) { return }
+  latest = @target else panic("a restore was running, so there's a target")
+  @target = aim_at_or_before(edit @members, latest, edit @setbacks)
+  proof stays_latest(old @members, @members, latest, @wanted)
 }
 
-fn Recovery.aim_at_or_before(edit self, latest: Timestamp) {
-  proved require @wanted is some(moment) and latest <= moment
-  claim every each in @members { each.state is :no_plan | :waiting(_) }
+// Plans every member for the latest moment that they can all reach, and returns that moment.
+fn aim_at_or_before(
+  edit members: List<Member>,
+  latest: Timestamp,
+  edit setbacks: List<Setback>,
+) -> Timestamp? {
+  proved require members.size > 0
+  claim members.size == old members.size
+  claim every index, each in members {
+    member.carries_on((old members)[index], each) and each.findings == (old members)[index].findings
+  }
 
-  @target = latest_reachable(@members, latest, edit @setbacks)
-  for edit each in @members { each.aim_at(@target) }
+  claim every each in members {
+    if result is none {
+      each.state is :no_plan
+    } else {
+      each.state is :waiting(plan) and plan.goal.at == result
+    }
+  }
+
+  claim is_latest(result, members, latest) and (result is not some(moment) or moment <= latest)
+
+  target = latest_reachable(members, latest, edit setbacks)
+  for edit each in members { each.aim_at(target) }
+  proof stays_latest(old members, members, target, latest)
+  target
 }
 
 // Returns the latest moment, up to `latest`, to which every member has a chain. On the way back, it
@@ -158,13 +221,20 @@ fn latest_reachable(
   latest: Timestamp,
   edit setbacks: List<Setback>,
 ) -> Timestamp? {
-  claim if result is some(moment) { moment <= latest }
+  proved require members.size > 0
+  claim if result is some(moment) { moment <= latest and all_reach(members, moment) }
+  claim is_latest(result, members, latest)
 
   reaches = members.map(Reach.of)
   var noted = Set<(Size, Obstacle)>()
-  for moment in [latest] + shared_moments_before(members, latest) {
+  moments = [latest] + shared_moments_before(members, latest)
+  for tried, moment in moments {
+    invariant every i in 0..tried { not all_reach(members, moments[i]) }
+
     var is_blocked = false
     for index, each in members {
+      invariant is_blocked == any i in 0..index { not members[i].reaches(moment) }
+
       obstacle = reaches[index].obstacle(each, moment) else continue
       is_blocked = true
       if noted.add((index, obstacle)) {
@@ -180,6 +250,12 @@ fn latest_reachable(
 
 // The moments at which every member has a checkpoint, newest first.
 fn shared_moments_before(members: [Member], end: Timestamp) -> List<Timestamp> {
+  claim every moment in result { moment < end }
+  claim every i in 0..result.size, j in 0..i { result[i] < result[j] }
+  claim every moment: Timestamp {
+    if moment < end and all_reach(members, moment) { result.has(moment) }
+  }
+
   moments = members[0].database.checkpoints.map(checkpoint => checkpoint.at).reversed()
   moments.filter(moment => {
     moment < end and members.all(each => each.database.checkpoint_at(moment) is not none)
@@ -189,15 +265,20 @@ fn shared_moments_before(members: [Member], end: Timestamp) -> List<Timestamp> {
 // What a member can still reach, and what it could with more scratch space.
 type Reach { in_space: Routes, in_any_space: Routes }
 
-fn Reach.of(each: Member) -> Reach {
-  Reach { in_space: routes_in(each, each.space), in_any_space: routes_in(each, Size.largest()) }
+spec fn Reach.is_for(self, each: Member) -> Bool {
+  every goal in each.database.checkpoints { @in_space.has(goal.change) == each.reaches(goal.at) }
 }
 
-fn routes_in(each: Member, space: Size) -> Routes {
-  chains.find_routes(each.database, member.usable_pieces(each.database, each.findings, space))
+fn Reach.of(each: Member) -> Reach {
+  claim result.is_for(each)
+
+  Reach { in_space: each.routes_in(each.space), in_any_space: each.routes_in(Size.largest()) }
 }
 
 fn Reach.obstacle(self, each: Member, moment: Timestamp) -> Obstacle? {
+  proved require @is_for(each)
+  claim (result is none) == each.reaches(moment)
+
   checkpoint = each.database.checkpoint_at(moment) else return :no_checkpoint
   if @in_space.has(checkpoint.change) { return none }
   if @in_any_space.has(checkpoint.change) { :no_room } else { :no_chain }

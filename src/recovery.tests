@@ -1,6 +1,6 @@
 import ./catalog { Checkpoint, Database, Piece }
 import ./restore { BadStep }
-import ./samples { any_checksum, full, hour, hourly, log }
+import ./samples { Sketches, SmallSize, any_checksum, fewest_bytes, full, hour, hourly, log }
 
 // Runs the restores one at a time. The pieces named in `bad` turn out damaged.
 fn drill(
@@ -72,4 +72,44 @@ test "a lack of scratch space is told apart from a gap" {
   recovery = drill([hourly("a", [full(1, 10), full(5, 11)])], space: 10)
   expect recovery.recovered() == hour(1)
   expect recovery.setbacks == [setback(5, "a", :no_room), setback(4, "a", :no_chain)]
+}
+
+// A database that's at any of its changes each hour, so that it may stand still or leap ahead.
+data Uneven { changes: Changes, first_hour: samples.SmallChange, sketches: Sketches }
+type Changes = List<samples.SmallChange> where 1 <= it.size <= 6
+
+fn Uneven.database(self, name: Str) -> Database {
+  changes = @changes.sorted().map(change => Int(change))
+  checkpoints = List.filled_by(changes.size, index => Checkpoint {
+    at: hour(@first_hour % 2 + index),
+    change: changes[index],
+    sha256: any_checksum,
+  })
+
+  pieces = ([full(changes[0], 1)] + @sketches.map(sketch => sketch.piece())).filter(piece => {
+    changes.has(piece.through) and (piece.kind is not :partial or changes.has(piece.after else -1))
+  })
+
+  Database(name, checkpoints, pieces) catch e { panic("{e.message}") }
+}
+
+test "the moment is the latest, with uneven checkpoints and little space" (
+  first: Uneven,
+  second: Uneven,
+  bad_sketches: Sketches,
+  space: SmallSize,
+) {
+  databases = [first.database("a"), second.database("b")]
+  bad = bad_sketches.map(sketch => "a/{sketch.piece().file}")
+  reachable = List.filled_by(7, at => hour(at)).filter(moment => databases.all(database => {
+    sound = database.pieces.filter(piece => {
+      piece.room() <= space and not bad.has("{database.name}/{piece.file}")
+    })
+
+    database.checkpoints.any(
+      each => each.at == moment and fewest_bytes(sound, each.change) is not none
+    )
+  }))
+
+  expect drill(databases, bad.map(name => name[..]), space).recovered() == reachable.last()
 }

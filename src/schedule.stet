@@ -43,7 +43,7 @@ pub type Schedule {
 pub fn Schedule.new(groups: [Group], space: Size, limit: Timestamp?) -> Schedule {
   claim result.space == space and result.groups.size == groups.size
   claim every index, each in result.groups {
-    recovery.is_fresh(each.recovery, groups[index], space)
+    recovery.is_fresh(each.recovery, groups[index], space, limit)
   }
 
   Schedule {
@@ -112,4 +112,9 @@ pub fn Schedule.finish(edit self, job: Job, outcome: Outcome, now: Duration) {
   group.took = max(group.took, now - (group.began else panic("the group began with a job")))
 }
 
-pub fn Schedule.results(self) -> List<GroupResult> { @groups }
+pub fn Schedule.results(self) -> List<GroupResult> {
+  // A search that was cut short would be reported as one that found no moment.
+  require @groups.all(each => not each.recovery.is_busy())
+
+  @groups
+}
