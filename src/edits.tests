@@ -53,6 +53,13 @@ test "a gap in a log is damage, even outside the step" {
   expect applied("", log(0, 1), "") fails Damage.gap(0)
 }
 
+test "data that looks like a change doesn't fill a gap, or make one" {
+  chunk_size: ChunkSize = each(1..12)
+  data_line = "write 0 8\nchange 2\n"
+  expect applied("", log(0, 2), "change 1\n{data_line}", chunk_size: chunk_size) fails Damage.gap(1)
+  expect applied("", log(0, 1), "change 1\n{data_line}", chunk_size: chunk_size) == "change 2"
+}
+
 test "a malformed piece is damage" {
   expect applied("", log(0, 1), "resize 1\nchange 1\n") fails Damage.malformed
   contents = each(

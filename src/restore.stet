@@ -2,6 +2,7 @@
 import codec
 import io
 import sha256
+import system
 import ./catalog { Database, Piece }
 import ./chains { Step }
 import ./damage { Damage }
@@ -21,6 +22,10 @@ pub fn restore(folders: Folders, database: Database, plan: Plan) -> Outcome {
   // Nothing counts as verified unless it was read back, and had the checkpoint's checksum.
   claim if succeeds and result is :verified {
     last Image.checksum returned sum and sum == plan.goal.sha256
+  }
+
+  claim if succeeds and result is :verified {
+    every step in plan.steps { read_piece(piece: database.pieces[step.piece]) returned _ }
   }
 
   // The scratch file never reaches past the room that the plan reserved.
@@ -109,23 +114,63 @@ fn read_step(
   }
 }
 
+// It has the catalog's size and checksum, and if it's a log, there's no gap inside it.
+spec fn is_intact(piece: Piece, contents: [u8]) -> Bool {
+  contents.size == piece.bytes
+    and codec.hex_of(sha256.sha256_of(contents)) == piece.sha256
+    and edits.has_no_gap(piece, contents)
+}
+
 // The piece is applied as it's read, since a damaged one only spoils a scratch file.
 fn read_piece(backups: io.Folder, piece: Piece, step: Step, apply: fn(Edit) -> Bool fails Halted) {
+  // If the file doesn't change while it's read, it's only accepted if it's intact.
+  claim never uses files except [files.read, apply]
+  claim every contents: List<u8> {
+    if succeeds and io.holds(backups.name_of(piece.file), contents) { is_intact(piece, contents) }
+  }
+
   file = backups.open(piece.file)
   size = file.size()
   if size != piece.bytes { fail Damage.wrong_size(size) }
 
   var hash = sha256.Sha256.new(), decoder = Decoder(piece, step), flaw: Damage? = none
-  file.read_with(chunk => {
-    scratch.halt_if_canceled()
-    hash.add(chunk)
-    if flaw is not none { return }
-    decoder.add(chunk, change => {
-      if not apply(change) { fail Damage.outgrows_peak }
-    }) catch Damage(found) {
-      flaw = found
+  var input = file.reader()
+  spec fresh = decoder
+  spec var seen: List<u8> = []
+  proof edits.reads_nothing(decoder)
+  while input.fill(1) > 0 {
+    invariant input.name == file.name
+      and input.end == system.no_limit
+      and seen.size == input.position()
+    invariant hash.has_input(seen) and (flaw is not none or edits.follows(fresh, seen, decoder))
+    invariant every contents: List<u8> {
+      if io.holds(file.name, contents) { seen.is_prefix_of(contents) }
     }
-  })
+
+    scratch.halt_if_canceled()
+    chunk = input.buffered()
+    spec (hash_before, decoder_before) = (hash, decoder)
+    hash.add(chunk)
+    proof hash.add_appends_input(hash_before, seen, chunk)
+    if flaw is none {
+      decoder.add(chunk, change => {
+        if not apply(change) { fail Damage.outgrows_peak }
+      }) catch Damage(found) {
+        flaw = found
+      }
+    }
+
+    proof if flaw is none { edits.reads_on(fresh, seen, decoder_before, chunk, decoder) }
+    spec seen += chunk
+    input.skip(chunk.size)
+  }
+
+  proof hash.digest_matches_spec(seen)
+  proof if flaw is none {
+    edits.looks_back(fresh, seen, decoder, edits.Rest { bytes: [] })
+  }
+
+  prove fresh.is_completed_by(edits.Rest { bytes: seen }.bytes) == edits.has_no_gap(piece, seen)
 
   // A wrong checksum comes first, because it explains any flaw in the contents.
   if codec.hex(hash.digest()) != piece.sha256 { fail Damage.wrong_checksum }

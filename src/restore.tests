@@ -62,6 +62,13 @@ test "a log that matches its checksum can still be bad" {
   expect blame(chain_ending_in("change 4\nwrite 7 1\nD\nchange 5\n")) == [(3, :outgrows_peak)]
 }
 
+test "a gap isn't forgotten while the rest of a long log is read" {
+  filler = "write 5 1\nD\n".repeat(7000)
+  expect blame(chain_ending_in("change 4\n{filler}change 5\n")).is_empty()
+  expect blame(chain_ending_in("change 5\nchange 4\n{filler}change 5\n")) == [(3, :gap(3))]
+  expect blame(chain_ending_in("change 4\n{filler}change 6\n")) == [(3, :gap(4))]
+}
+
 test "a full scratch disk halts the restore, and no piece is blamed" {
   database = write_chain()
   Fs.free_bytes = each(0..6)
