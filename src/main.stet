@@ -28,12 +28,24 @@ Options is cli.Cli {
   target as "--target TIME"
 }
 
+// All that's ever written is the scratch folder, and the scratch files of a restore.
+claim never uses files except [files.read, io.Folder.open_or_create, restore.restore]
+
 // The report's verdict has the other exit codes.
 const could_not_run: u8 = 2
 
 fn parse_space(text: Str) -> Size? { Size.of(try settings.SizeBase.binary.parse_size(text)) }
 
 fn drill(options: Options) -> Report {
+  // The scratch folder is only opened once it's known to be outside the backups.
+  claim before io.Folder.open_or_create(path) {
+    path == options.scratch.path() and io.is_within(path, options.backups.path()) returned false
+  }
+
+  claim before workers.run(_, folders, _) {
+    any io.Folder.open_or_create(_) returned opened { identical(opened, folders.scratch) }
+  }
+
   // The workers get the catalog's groups and the user's limits, and the report gets their results.
   claim before workers.run(groups, _, limits) {
     (last catalog.parse returned parsed and parsed == groups)

@@ -24,13 +24,17 @@ pub fn restore(folders: Folders, database: Database, plan: Plan) -> Outcome {
     last Image.checksum returned sum and sum == plan.goal.sha256
   }
 
-  claim if succeeds and result is :verified {
-    every step in plan.steps { read_piece(piece: database.pieces[step.piece]) returned _ }
-  }
+  // Nor unless each of its pieces was accepted, which `read_piece` only does for an intact one.
+  claim if succeeds and result is :verified { were_all_read(database, plan.steps) }
 
   // The scratch file never reaches past the room that the plan reserved.
+  claim never uses files except [files.read, Image.new, io.File.write_at, io.File.resize]
   claim before io.File.write_at(_, at, bytes) { at + bytes.size <= plan.room }
   claim before io.File.resize(_, size) { size <= plan.room }
+
+  // It's in the scratch folder, and a fault of its disk gives no outcome, so it blames no piece.
+  claim before Image.new(folder) { identical(folder, folders.scratch) }
+  claim if succeeds { scratch_has_held() }
 
   steps = plan.steps
   {
@@ -39,6 +43,16 @@ pub fn restore(folders: Folders, database: Database, plan: Plan) -> Outcome {
   } catch BadStep(bad) {
     rest = steps.filter(step => step.to > bad.step.to)
     :damaged([bad] + rest.filter_map(step => inspect(folders.backups, database, step)))
+  }
+}
+
+spec fn scratch_has_held() -> Bool {
+  Image.new never failed and Image.apply never failed and Image.checksum never failed
+}
+
+spec fn were_all_read(database: Database, steps: [Step]) -> Bool {
+  every step in steps {
+    step.piece < database.pieces.size and read_piece(piece: database.pieces[step.piece]) returned _
   }
 }
 
@@ -55,6 +69,8 @@ fn inspect(backups: io.Folder, database: Database, step: Step) -> BadStep? {
 // Every piece is intact, yet the database is wrong, so one of them was wrong when it was written.
 // This halves the chain until it has a step that turns a right database into a wrong one.
 fn find_wrong_step(folders: Folders, database: Database, steps: [Step]) -> BadStep {
+  claim scratch_has_held() or fails Halted
+
   var right_count = 0, wrong_count = steps.size
   while wrong_count - right_count > 1 {
     count = (right_count + wrong_count) / 2
@@ -71,15 +87,25 @@ fn find_wrong_step(folders: Folders, database: Database, steps: [Step]) -> BadSt
 }
 
 fn checksum_after(folders: Folders, database: Database, steps: [Step]) -> Text {
-  with_second_chances(() => {
-    image = Image(folders.scratch)
-    for step in steps {
-      room = database.pieces[step.piece].room()
-      read_step(folders.backups, database, step, change => image.apply(change, room))
-    }
+  claim if succeeds {
+    were_all_read(database, steps) and last Image.checksum returned sum and sum == result
+  }
 
-    image.checksum()
-  })
+  claim scratch_has_held() or fails Halted
+
+  with_second_chances(() => apply_chain(folders, database, steps))
+}
+
+fn apply_chain(folders: Folders, database: Database, steps: [Step]) -> Text {
+  claim scratch_has_held() or fails Halted
+
+  image = Image(folders.scratch)
+  for step in steps {
+    room = database.pieces[step.piece].room()
+    read_step(folders.backups, database, step, change => image.apply(change, room))
+  }
+
+  image.checksum()
 }
 
 // A disk error may be a passing one, so each piece gets a second chance after one. The work starts

@@ -91,6 +91,18 @@ test "an error of the scratch disk halts the restore, and no piece is blamed" {
   expect blame(database) fails Halted { .. }
 }
 
+test "an error while the scratch file is resized blames no piece" {
+  database = chain_ending_in("change 4\nresize 6\nwrite 5 1\nD\nchange 5\n")
+  Disk.resize.answer_next(:failed(:other))
+  expect blame(database) fails Halted { .. }
+}
+
+test "running out of open files blames no piece" {
+  database = write_chain()
+  Disk.size.answer_next(:failed(:too_many))
+  expect blame(database) fails Halted { .. }
+}
+
 test "one restore finds all the damage further along its chain" {
   database = write_chain(1, :flipped)
   io.remove("backups/db/log-3-5")

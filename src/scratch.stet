@@ -14,6 +14,13 @@ pub type Image { file: io.File }
 // The file loses its name at once, so its space comes back when it's dropped, however the program
 // ends.
 pub fn Image.new(folder: io.Folder) -> Image {
+  // It only removes the file that it has just created, and changes nothing else.
+  claim never uses files except [io.Folder.create_new, io.Folder.remove]
+  claim before io.Folder.create_new(inside, _) { identical(inside, folder) }
+  claim before io.Folder.remove(inside, removed) {
+    identical(inside, folder) and io.Folder.create_new(_, removed) returned _
+  }
+
   name = "drill-{codec.hex(Random.bytes(8))}"
   file = folder.create_new(name, none, mode: 0x180) catch e { fail scratch_failed(e) }
   folder.remove(name, durable: false) catch e { fail scratch_failed(e) }
@@ -24,6 +31,9 @@ pub fn Image.new(folder: io.Folder) -> Image {
 pub fn Image.apply(self, change: Edit, room: Size) -> Bool {
   claim before io.File.write_at(_, at, bytes) { at + bytes.size <= room }
   claim before io.File.resize(_, size) { size <= room }
+  claim if succeeds {
+    io.File.write_at never failed and io.File.resize never failed
+  }
 
   match change {
     :write(at, bytes) if at + bytes.size <= room => {

@@ -21,7 +21,7 @@ pub fn run(groups: [Group], folders: Folders, settings: Settings) -> List<GroupR
     given == groups and space == settings.space and limit == settings.limit
   }
 
-  claim before work(given, _, _) { given == groups }
+  claim before work(given, places, _) { given == groups and identical(places, folders) }
   claim if succeeds { last Schedule.results returned found and found == result }
 
   start = Clock.monotonic()
@@ -33,8 +33,10 @@ pub fn run(groups: [Group], folders: Folders, settings: Settings) -> List<GroupR
 
 // The wait is only canceled when another worker has failed, and that failure ends the drill.
 fn work(groups: [Group], folders: Folders, start: MonotonicTime) {
-  claim before carry_out(job, given, _, _) {
-    given == groups and any Jobs.next(_) returned turn { turn == some(:run(job)) }
+  claim before carry_out(job, given, places, _) {
+    given == groups
+      and identical(places, folders)
+      and any Jobs.next(_) returned turn { turn == some(:run(job)) }
   }
 
   while job_finished.wait_for_item(() => Jobs.next(Clock.monotonic() - start)) is :ok(:run(job)) {
@@ -46,8 +48,9 @@ fn work(groups: [Group], folders: Folders, start: MonotonicTime) {
 fn carry_out(job: Job, groups: [Group], folders: Folders, start: MonotonicTime) {
   // It restores the job's database by the job's plan, once.
   claim restore.restore.calls.size <= 1
-  claim before restore.restore(_, database, plan) {
-    plan == job.plan
+  claim before restore.restore(places, database, plan) {
+    identical(places, folders)
+      and plan == job.plan
       and groups.get(job.group)?.databases.get(job.member) == database
       and Jobs.finish never called
   }
