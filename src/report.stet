@@ -3,6 +3,7 @@ import json { Json }
 import printf
 import time { Milliseconds, Timestamp, format_duration }
 import ./catalog { Change }
+import ./chains { Step }
 import ./member { Member, Plan }
 import ./recovery { Recovery, Setback }
 import ./schedule { GroupResult }
@@ -49,6 +50,7 @@ pub fn Report.new(results: [GroupResult], took: Duration) -> Report {
   claim every index, group in result.groups {
     group.name == results[index].recovery.name
       and group.recovered == results[index].recovery.recovered()
+      and describes_all(group.databases, results[index].recovery.members)
   }
 
   groups = results.map(describe_group)
@@ -68,6 +70,7 @@ fn describe_group(group: GroupResult) -> GroupReport {
   claim result.recovered == group.recovery.recovered()
   claim (result.verdict is :failed) == (result.recovered is none)
   claim (result.verdict is :clean) == is_flawless(group.recovery)
+  claim describes_all(result.databases, group.recovery.members)
 
   search = group.recovery
   recovered = search.recovered()
@@ -83,7 +86,33 @@ fn describe_group(group: GroupResult) -> GroupReport {
   }
 }
 
+// It names each piece that was found damaged, and the chain that was verified, if one was.
+spec fn describes(report: DatabaseReport, searched: Member) -> Bool {
+  report.name == searched.database.name
+    and report.damaged.size == searched.findings.size
+    and (every i, piece in report.damaged {
+      is_file_of(searched.findings[i].step, piece.file, searched)
+    })
+    and match searched.state {
+      :verified(plan, _) => report.verified is some(restored)
+        and restored.change == plan.goal.change
+        and restored.chain.size == plan.steps.size
+        and every i, piece in restored.chain { is_file_of(plan.steps[i], piece.file, searched) }
+      else => report.verified is none
+    }
+}
+
+spec fn is_file_of(step: Step, file: Str, searched: Member) -> Bool {
+  searched.database.pieces.get(step.piece) is some(piece) and piece.file == file
+}
+
+spec fn describes_all(reports: [DatabaseReport], members: [Member]) -> Bool {
+  reports.size == members.size and every i, report in reports { describes(report, members[i]) }
+}
+
 fn describe_database(searched: Member) -> DatabaseReport {
+  claim describes(result, searched)
+
   had_substitute = substitutes.had_substitutes(searched)
   var damaged = List<DamagedPiece>()
   for position, finding in searched.findings {

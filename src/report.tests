@@ -48,6 +48,12 @@ test "the text gives the moment, the time taken and the pieces with no substitut
     """
 }
 
+test "a clean pass doesn't speak of lost time" {
+  text = report_on(shop()).as_text()
+  expect text.starts_with("shop: PASSED at 1970-01-01T05:00:00Z, in 2s\n")
+  expect text.ends_with("\nclean: 1 of 1 group passed, in 2s\n")
+}
+
 test "only a pass at the target with no damage is clean" {
   expect report_on(shop()).verdict is :clean
   expect report_on(shop(), "partial-0-3").verdict is :degraded
