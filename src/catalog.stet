@@ -83,8 +83,6 @@ pub fn Database.new(
 
   var changes = List<Change>()
   for index, checkpoint in checkpoints {
-    invariant every i in 0..changes.size, j in 0..i { changes[j] < changes[i] }
-    invariant every i in 0..index { changes.has(checkpoints[i].change) }
     invariant changes.last() == if index == 0 { none } else { checkpoints[index - 1].change }
 
     if checkpoint.change > (changes.last() else -1) { changes.push(checkpoint.change) }

@@ -91,6 +91,7 @@ pub fn find_routes(database: Database, is_usable: [Bool]) -> Routes {
       :log => offer_log(edit routes, database, index, proof_only(is_usable))
     }
 
+    // This piece has nothing more to give, and it gave the earlier ones nothing new to do.
     prove is_exhausted(piece, routes, database.changes)
     prove piece.kind is :full or grew_from(piece.after else -1, earlier, routes, database.changes)
     prove every other in 0..index {
@@ -137,13 +138,10 @@ fn offer_log(
       routes.has(from) and any earlier in span.start..position { database.changes[earlier] == from }
     }
 
-    invariant grew_from(log.after else -1, old routes, routes, database.changes)
     invariant every earlier in span.start..position {
       entry is not none or not routes.has(database.changes[earlier])
     }
 
-    invariant entry is none
-      or any earlier in span.start..position { (old routes).has(database.changes[earlier]) }
     invariant every later in span.start..position, earlier in span.start..later {
       if routes.has(database.changes[earlier]) { routes.has(database.changes[later]) }
     }

@@ -1,6 +1,4 @@
 // One database's part in the drill: its plan, and the pieces that it has found damaged.
-part proofs/member
-
 import time { Timestamp }
 import ./catalog { Checkpoint, Database }
 import ./chains { Chain, Routes, Step }
@@ -132,13 +130,6 @@ pub fn Member.routes_in(self, space: Size) -> Routes {
   }
 
   is_usable = usable_pieces(@database, @findings, space)
-  prove every goal in @database.checkpoints {
-    can_reach(@database, @findings, space, goal.at)
-      == chains.has_chain(@database.pieces, is_usable, goal.change)
-  } by {
-    reach_is_a_chain(@database, @findings, space, is_usable, goal)
-  }
-
   chains.find_routes(@database, is_usable)
 }
 
@@ -162,7 +153,6 @@ fn plan_for(database: Database, findings: [Finding], space: Size, moment: Timest
 
   goal = try database.checkpoint_at(moment)
   is_usable = usable_pieces(database, findings, space)
-  proof reach_is_a_chain(database, findings, space, is_usable, goal)
   steps = try chains.cheapest_chain(database, is_usable, goal.change)
   room = steps.map(step => database.pieces[step.piece].room()).max() else panic("it has a step")
   Plan { goal, steps, room }

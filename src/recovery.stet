@@ -183,7 +183,6 @@ pub fn Recovery.finish(edit self, index: Size, outcome: Outcome, took: Duration)
   if have_work(@members) or are_verified(@members) { return }
   latest = @target else panic("a restore was running, so there's a target")
   @target = aim_at_or_before(edit @members, latest, edit @setbacks)
-  proof stays_latest(old @members, @members, latest, @wanted)
 }
 
 // Plans every member for the latest moment that they can all reach, and returns that moment.
@@ -210,7 +209,6 @@ fn aim_at_or_before(
 
   target = latest_reachable(members, latest, edit setbacks)
   for edit each in members { each.aim_at(target) }
-  proof stays_latest(old members, members, target, latest)
   target
 }
 

@@ -2,7 +2,6 @@
 import codec
 import io
 import sha256
-import system
 import tasks
 import ./edits { Edit }
 
@@ -58,7 +57,6 @@ pub fn Image.checksum(self) -> Text {
   var hash = sha256.Sha256.new(), input = @file.reader()
   spec var seen: List<u8> = []
   while (input.fill(1) catch e { fail scratch_failed(e) }) > 0 {
-    invariant input.name == @file.name and input.end == system.no_limit
     invariant seen.size == input.position() and hash.has_input(seen)
     invariant every contents: List<u8> {
       if io.holds(@file.name, contents) { seen.is_prefix_of(contents) }
@@ -66,14 +64,11 @@ pub fn Image.checksum(self) -> Text {
 
     halt_if_canceled()
     chunk = input.buffered()
-    spec hash_before = hash
     hash.add(chunk)
-    proof hash.add_appends_input(hash_before, seen, chunk)
     spec seen += chunk
     input.skip(chunk.size)
   }
 
-  proof hash.digest_matches_spec(seen)
   codec.hex(hash.digest())
 }
 

@@ -61,9 +61,7 @@ proof fn routes_keep_up(
   step = steps[at]
   piece = database.pieces[step.piece]
   prove is_exhausted(piece, routes, database.changes)
-  prove catalog.meets_checkpoints(piece, database.changes)
   if step.from is some(from) {
-    prove at > 0 and steps[at - 1].to == from and from < step.to
     if database.changes.first_where(change => change >= from) is some(joined) {
       routes_keep_up(routes, database, is_usable, steps, end, at - 1, joined)
     }

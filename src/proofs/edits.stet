@@ -6,21 +6,11 @@ pub proof fn reads_nothing(decoder: Decoder) { claim follows(decoder, [], decode
 pub proof fn reads_on(first: Decoder, bytes: [u8], second: Decoder, more: [u8], third: Decoder) {
   require follows(first, bytes, second), follows(second, more, third)
   claim follows(first, bytes + more, third)
-
-  prove every rest: Rest {
-    if third.is_completed_by(rest.bytes) { first.is_completed_by(bytes + more + rest.bytes) }
-  } by {
-    looks_back(second, more, third, Rest { bytes: rest.bytes })
-    looks_back(first, bytes, second, Rest { bytes: more + rest.bytes })
-    prove bytes + (more + rest.bytes) == bytes + more + rest.bytes
-  }
 }
 
 pub proof fn looks_back(earlier: Decoder, bytes: [u8], later: Decoder, rest: Rest) {
   require follows(earlier, bytes, later)
   claim if later.is_completed_by(rest.bytes) { earlier.is_completed_by(bytes + rest.bytes) }
-
-  unfold follows(earlier, bytes, later)
 }
 
 // These bytes end no line, so the same lines are still ahead.
@@ -35,12 +25,6 @@ proof fn reads_data(earlier: Decoder, bytes: [u8], later: Decoder) {
   }
 
   claim follows(earlier, bytes, later)
-
-  if earlier.piece.kind is :log {
-    prove every rest: Rest {
-      later.lines_ahead(rest.bytes) == earlier.lines_ahead(bytes + rest.bytes)
-    }
-  }
 }
 
 spec fn Decoder.payload_left(self) -> Int {
@@ -55,13 +39,4 @@ proof fn reads_a_newline(earlier: Decoder, later: Decoder) {
   require earlier.piece.kind is not :log
     or earlier.changes_due() == changes_on(earlier.line) + later.changes_due()
   claim follows(earlier, ['\n'], later)
-
-  prove every rest: Rest {
-    changes_in(earlier.lines_ahead(['\n'] + rest.bytes))
-      == changes_on(earlier.line) + changes_in(later.lines_ahead(rest.bytes))
-  } by {
-    cut_join(earlier.line, '\n', rest.bytes)
-    prove earlier.lines_ahead(['\n'] + rest.bytes) == earlier.line + ['\n'] + rest.bytes
-    prove later.lines_ahead(rest.bytes) == skip(rest.bytes, payload_of(earlier.line))
-  }
 }

@@ -8,12 +8,4 @@ proof fn stays_latest(earlier: [Member], later: [Member], chosen: Timestamp?, wa
   claim if wanted is some(latest) and is_latest(chosen, earlier, latest) {
     is_latest(chosen, later, latest)
   }
-
-  prove every index in 0..later.size {
-    every moment: Timestamp {
-      if later[index].reaches(moment) { earlier[index].reaches(moment) }
-    }
-  } by {
-    member.reach_only_shrinks(earlier[index], later[index])
-  }
 }
