@@ -38,7 +38,11 @@ pub data Piece {
     (after else -1) < through, "must have `after` below `through`"
 
 // The scratch space that a database needs while this piece is applied.
-pub fn Piece.room(self) -> Size { @peak_bytes else @bytes }
+pub fn Piece.room(self) -> Size {
+  claim if @kind is :full { result == @bytes } else { result == @peak_bytes }
+
+  @peak_bytes else @bytes
+}
 
 pub type Database {
   pub readonly name: Text,

@@ -86,6 +86,10 @@ spec fn promised_code(verdict: Verdict) -> Int {
 }
 
 fn main() -> u8 {
+  claim before drill(given) {
+    any cli.read<Options>(_, _, _, _, _) returned options { identical(given, options) }
+  }
+
   // The exit code is the verdict's, unless the drill or its report couldn't be finished.
   claim drill never failed or result == 2
   claim every drill(_) returned found {

@@ -62,6 +62,13 @@ test "a group with no full copy left fails" with scenarios {
   })
 }
 
+test parse_space {
+  "1000" => 1000
+  "1K"   => 1024
+  "20G"  => 21_474_836_480
+  "-1"   => none
+}
+
 fn refusal(message: Str) -> CommandResult {
   CommandResult { exit_code: 2, stderr: "drill: {message}\n" }
 }

@@ -26,6 +26,7 @@ pub fn restore(folders: Folders, database: Database, plan: Plan) -> Outcome {
 
   // Nor unless each of its pieces was accepted, which `read_piece` only does for an intact one.
   claim if succeeds and result is :verified { were_all_read(database, plan.steps) }
+  claim before read_piece(folder, _) { identical(folder, folders.backups) }
 
   // The scratch file never reaches past the room that the plan reserved.
   claim never uses files except [files.read, Image.new, io.File.write_at, io.File.resize]

@@ -48,6 +48,7 @@ pub fn Image.apply(self, change: Edit, room: Size) -> Bool {
 // Reads the whole file back.
 pub fn Image.checksum(self) -> Text {
   claim never uses files except [files.read]
+  claim if succeeds { io.Reader.fill never failed }
   claim every contents: List<u8> {
     if succeeds and io.holds(@file.name, contents) {
       result == codec.hex_of(sha256.sha256_of(contents))

@@ -33,6 +33,8 @@ pub fn run(groups: [Group], folders: Folders, settings: Settings) -> List<GroupR
 
 // The wait is only canceled when another worker has failed, and that failure ends the drill.
 fn work(groups: [Group], folders: Folders, start: MonotonicTime) {
+  claim never uses restore.restore except [carry_out]
+  claim never uses Jobs.finish except [carry_out]
   claim before carry_out(job, given, places, _) {
     given == groups
       and identical(places, folders)
