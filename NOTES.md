@@ -6,12 +6,13 @@
 - **Which pieces have "no substitute"?** It could mean damaged pieces that nothing could replace, or sound ones that the recovery hangs on. The report gives both.
 
 ## Rules that must always hold
-1. Every restore chain starts with a full copy, and has no gap in its change numbers.
+1. Every restore chain starts with a full copy, and has no gap in its change numbers. A log with a gap inside it is never accepted.
 2. A group passes only when all of its databases were verified at the same moment.
 3. A piece that was found damaged is never used in a later plan.
 4. The restores never take more scratch space than I allowed.
 5. A group gets the latest moment that its sound pieces can reach, and never one after my target.
 6. The drill never changes my backups, and never blames one for a fault of the scratch disk.
+7. The drill only exits with 0 if every group passed at its target, and no damage was found.
 
 ## Other rules
 - A group's target is the newest checkpoint that any of its databases has, at or before `--target`. So a database whose backups have stopped makes the pass a degraded one. Nothing is compared with today's date.
