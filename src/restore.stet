@@ -29,9 +29,19 @@ pub fn restore(folders: Folders, database: Database, plan: Plan) -> Outcome {
   claim before read_piece(folder, _) { identical(folder, folders.backups) }
 
   // The scratch file never reaches past the room that the plan reserved.
-  claim never uses files except [files.read, Image.new, io.File.write_at, io.File.resize]
+  claim never uses files except [
+    files.read,
+    Image.new,
+    io.File.write_at,
+    io.File.resize,
+    io.File.close,
+  ]
   claim before io.File.write_at(_, at, bytes) { at + bytes.size <= plan.room }
   claim before io.File.resize(_, size) { size <= plan.room }
+
+  // There's one such file at a time, and the last is gone before there's an outcome.
+  claim before Image.new(_) { are_all_discarded() }
+  claim if succeeds { are_all_discarded() }
 
   // It's in the scratch folder, and a fault of its disk gives no outcome, so it blames no piece.
   claim before Image.new(folder) { identical(folder, folders.scratch) }
@@ -48,8 +58,13 @@ pub fn restore(folders: Folders, database: Database, plan: Plan) -> Outcome {
 }
 
 spec fn scratch_has_held() -> Bool {
-  Image.new never failed and Image.apply never failed and Image.checksum never failed
+  Image.new never failed
+    and Image.apply never failed
+    and Image.checksum never failed
+    and Image.discard never failed
 }
+
+spec fn are_all_discarded() -> Bool { Image.discard.calls.size == Image.new.calls.size }
 
 spec fn were_all_read(database: Database, steps: [Step]) -> Bool {
   every step in steps {
@@ -70,7 +85,7 @@ fn inspect(backups: io.Folder, database: Database, step: Step) -> BadStep? {
 // Every piece is intact, yet the database is wrong, so one of them was wrong when it was written.
 // This halves the chain until it has a step that turns a right database into a wrong one.
 fn find_wrong_step(folders: Folders, database: Database, steps: [Step]) -> BadStep {
-  claim scratch_has_held() or fails Halted
+  claim scratch_has_held() and are_all_discarded() or fails Halted
 
   var right_count = 0, wrong_count = steps.size
   while wrong_count - right_count > 1 {
@@ -92,21 +107,31 @@ fn checksum_after(folders: Folders, database: Database, steps: [Step]) -> Text {
     were_all_read(database, steps) and last Image.checksum returned sum and sum == result
   }
 
-  claim scratch_has_held() or fails Halted
+  claim scratch_has_held() and are_all_discarded() or fails Halted
 
   with_second_chances(() => apply_chain(folders, database, steps))
 }
 
 fn apply_chain(folders: Folders, database: Database, steps: [Step]) -> Text {
-  claim scratch_has_held() or fails Halted
+  claim scratch_has_held() and are_all_discarded() or fails Halted
 
   image = Image(folders.scratch)
   for step in steps {
     room = database.pieces[step.piece].room()
-    read_step(folders.backups, database, step, change => image.apply(change, room))
+    read_step(
+      folders.backups,
+      database,
+      step,
+      change => image.apply(change, room),
+    ) catch BadStep(bad) {
+      image.discard()
+      fail bad
+    }
   }
 
-  image.checksum()
+  checksum = image.checksum()
+  image.discard()
+  checksum
 }
 
 // A disk error may be a passing one, so each piece gets a second chance after one. The work starts

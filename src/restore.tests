@@ -69,6 +69,14 @@ test "a gap isn't forgotten while the rest of a long log is read" {
   expect blame(chain_ending_in("change 4\n{filler}change 6\n")) == [(3, :gap(4))]
 }
 
+test "each scratch file is emptied and closed by the restore, and not just dropped" {
+  // Tracing a miswritten piece takes two more files.
+  (harm, file_count) = each((Harm.unharmed, 1), (Harm.flipped, 1), (Harm.miswritten, 3))
+  _ = blame(write_chain(2, harm))
+  expect Disk.resize.calls.size == file_count
+  expect Disk.close.calls.size == file_count + 1  // Creating the scratch folder closes one too.
+}
+
 test "a full scratch disk halts the restore, and no piece is blamed" {
   database = write_chain()
   Fs.free_bytes = each(0..6)

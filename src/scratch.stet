@@ -10,8 +10,7 @@ pub data Halted { message: Text }
 
 pub type Image { file: io.File }
 
-// The file loses its name at once, so its space comes back when it's dropped, however the program
-// ends.
+// The file loses its name at once, so its space comes back however the program ends.
 pub fn Image.new(folder: io.Folder) -> Image {
   // It only removes the file that it has just created, and changes nothing else.
   claim never uses files except [io.Folder.create_new, io.Folder.remove]
@@ -71,6 +70,16 @@ pub fn Image.checksum(self) -> Text {
   }
 
   codec.hex(hash.digest())
+}
+
+// Gives the file's space back before it returns. Dropping an Image isn't enough, since the runtime
+// then closes the file in the background, by when the next restore may have been given its room.
+pub fn Image.discard(take self) {
+  claim if succeeds { io.File.resize(_, 0) returned _ and io.File.close returned _ }
+
+  Image { file } = take self
+  file.resize(0) catch e { fail scratch_failed(e) }
+  file.close() catch e { fail scratch_failed(e) }
 }
 
 pub fn halt_if_canceled() {

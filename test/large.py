@@ -55,10 +55,17 @@ def write_catalog(folder, databases):
         json.dump({"groups": [{"name": folder, "databases": databases}]}, out)
 
 
-def start(folder, space):
+def keep_to_one_core():
+    if hasattr(os, "sched_setaffinity"):
+        os.sched_setaffinity(0, {min(os.sched_getaffinity(0))})
+
+
+def start(folder, space, is_starved=False):
+    """A starved drill has one core, so a file that's left to close in the background lingers."""
     command = [os.environ["PROGRAM"], folder, "--scratch", "scratch", "--space", str(space)]
     with open("report.json", "w") as out:
-        return subprocess.Popen(command + ["--json", "--jobs", "6"], stdout=out)
+        return subprocess.Popen(command + ["--json", "--jobs", "6"], stdout=out,
+                                preexec_fn=keep_to_one_core if is_starved else None)
 
 
 def finish(process, exit_code):
@@ -91,15 +98,16 @@ def test_large_databases():
         log.write(b"C")
 
     # There's room for two of the six. Files that are seen twice were all open at the same time.
-    process, most_at_once = start("large", 2 * size), 0
-    while process.poll() is None:
-        first, second = scratch_files(process), scratch_files(process)
-        together = [first[name] for name in first if name in second]
-        assert sum(together) <= 2 * size, together
-        most_at_once = max(most_at_once, len(together))
-        time.sleep(0.001)
-    assert finish(process, 3)["recovered"] == moment(2)
-    assert most_at_once == 2 or not os.path.exists("/proc/self/fd"), most_at_once
+    for is_starved in (False, True):
+        process, most_at_once = start("large", 2 * size, is_starved), 0
+        while process.poll() is None:
+            first, second = scratch_files(process), scratch_files(process)
+            together = [first[name] for name in first if name in second]
+            assert sum(together) <= 2 * size, together
+            most_at_once = max(most_at_once, len(together))
+            time.sleep(0.001)
+        assert finish(process, 3)["recovered"] == moment(2)
+        assert most_at_once == 2 or not os.path.exists("/proc/self/fd"), most_at_once
 
     # A drill that's killed in the middle of a restore leaves no data behind.
     process = start("large", size)
