@@ -1,20 +1,21 @@
-import ./catalog { Database, Group }
+import ./catalog { Database, Group, Piece }
 import ./restore { BadStep, Outcome }
 import ./samples { full, hourly, log, partial }
 import ./schedule { Schedule }
 
-fn report_on(databases: [Database], bad_file: Str = "") -> Report {
-  report_on_groups([Group { name: "shop", databases: copy databases }], bad_file)
+fn report_on(databases: [Database], bad_files: Str = "") -> Report {
+  report_on_groups([Group { name: "shop", databases: copy databases }], bad_files)
 }
 
-// Drills the groups, a restore each second. Every piece with the name `bad_file` is damaged.
-fn report_on_groups(groups: [Group], bad_file: Str = "") -> Report {
+// Drills the groups, a restore each second. Every piece that `bad_files` names is damaged.
+fn report_on_groups(groups: [Group], bad_files: Str = "") -> Report {
   var schedule = Schedule(groups, 99, none), now = 0s
   while schedule.next(now) is some(:run(job)) {
     pieces = groups[job.group].databases[job.member].pieces
+    bad_steps = job.plan.steps.filter(step => bad_files.words().has(pieces[step.piece].file))
     var outcome = Outcome.verified
-    if job.plan.steps.first_where(step => pieces[step.piece].file == bad_file) is some(step) {
-      outcome = :damaged([BadStep { step, damage: :wrong_checksum }])
+    if not bad_steps.is_empty() {
+      outcome = :damaged(bad_steps.map(step => BadStep { step, damage: :wrong_checksum }))
     }
 
     now += 1s
@@ -91,4 +92,29 @@ test "the JSON has the same facts" {
 
 test "a name can't forge a line" {
   expect not report_on([hourly("a\nshop: PASSED", [])]).as_text().contains("\nshop: PASSED")
+}
+
+fn mirror_of(piece: Piece) -> Piece { Piece { ..piece, file: "{piece.file}-mirror" } }
+
+// The first database's damaged pieces that the report gives no substitute.
+fn without_substitute(databases: [Database], bad_files: Str) -> List<Text> {
+  damaged = report_on(databases, bad_files).groups[0].databases[0].damaged
+  damaged.filter(piece => not piece.has_substitute).map(piece => piece.file)
+}
+
+test "a partial copy is no substitute if its own full copy is damaged" {
+  orders = hourly("orders", [full(2), partial(2, 5), full(0), partial(0, 5, 2)])
+  expect without_substitute([orders], "partial-2-5 full-0") == ["partial-2-5", "full-0"]
+}
+
+test "a sound mirror is a substitute, even if the log that overlaps it is damaged" {
+  orders = hourly("orders", [full(2), mirror_of(full(2)), log(0, 5)])
+  expect without_substitute([orders], "full-2 log-0-5") == ["log-0-5"]
+}
+
+test "a piece that was replaced at the target can still cost the group an earlier moment" {
+  orders = hourly("orders", [full(0), log(0, 5), partial(0, 5, 2)])
+  billing = hourly("billing", [full(0), log(0, 4), log(4, 5)])
+  expect without_substitute([orders, billing], "log-0-5").is_empty()
+  expect without_substitute([orders, billing], "log-0-5 log-4-5") == ["log-0-5"]
 }
