@@ -1,6 +1,7 @@
-import ./catalog { Database, Group, Piece }
+import random
+import ./catalog { Database, Group, Kind, Piece }
 import ./restore { BadStep, Outcome }
-import ./samples { full, hourly, log, partial }
+import ./samples { Sketch, fewest_bytes, full, hour, hourly, last_change, log, partial }
 import ./schedule { Schedule }
 
 fn report_on(databases: [Database], bad_files: Str = "") -> Report {
@@ -117,4 +118,64 @@ test "a piece that was replaced at the target can still cost the group an earlie
   billing = hourly("billing", [full(0), log(0, 4), log(4, 5)])
   expect without_substitute([orders, billing], "log-0-5").is_empty()
   expect without_substitute([orders, billing], "log-0-5 log-4-5") == ["log-0-5"]
+}
+
+// Six pieces of any kind, of which some have a mirror. About a third are added to `bad_files`.
+fn draw_database(name: Str, edit rng: random.Rng, edit bad_files: Text) -> Database {
+  var pieces = List<Piece>()
+  for _ in 0..6 {
+    sketch = Sketch {
+      kind: Kind.all[rng.below(3)],
+      one_end: rng.below(last_change + 1),
+      other_end: rng.below(last_change + 1),
+      bytes: rng.below(13),
+    }
+
+    for _ in 0..(if rng.below(4) == 0 { 2 } else { 1 }) {
+      file = "{name}{pieces.size}/{sketch.piece().file}"
+      if rng.below(3) == 0 { bad_files.add("{file} ") }
+      pieces.push(Piece { ..sketch.piece(), file })
+    }
+  }
+
+  hourly(name, pieces)
+}
+
+// The latest moment that all can reach without the lost files, by trying every chain.
+fn latest_without(lost: [Text], databases: [Database]) -> Timestamp? {
+  left = databases.map(database => database.pieces.filter(piece => not lost.has(piece.file)))
+  for change in reverse 0..=last_change {
+    if left.all(pieces => fewest_bytes(pieces, change) is not none) { return hour(change) }
+  }
+
+  none
+}
+
+fn has_sound_mirror(file: Str, database: Database, lost: [Text]) -> Bool {
+  piece = database.pieces.first_where(piece => piece.file == file) else panic("it's listed")
+  database.pieces.any(other => not lost.has(other.file) and Piece { ..other, file } == piece)
+}
+
+test "damage that cost the group time has no substitute, and damage that was made good has one" (
+  seed: u64,
+) {
+  var rng = random.new(seed)
+  for _ in 0..20 {
+    var bad_files = ""
+    first = draw_database("a", edit rng, edit bad_files)
+    databases = [first, draw_database("b", edit rng, edit bad_files)]
+    group = report_on(databases, bad_files).groups[0]
+    lost = group.databases.flat_map(database => database.damaged.map(piece => piece.file))
+    for index, database in databases {
+      for piece in group.databases[index].damaged {
+        if latest_without(lost.filter(file => file != piece.file), databases) != group.recovered {
+          expect not piece.has_substitute
+        }
+
+        if group.recovered == group.target or has_sound_mirror(piece.file, database, lost) {
+          expect piece.has_substitute
+        }
+      }
+    }
+  }
 }
