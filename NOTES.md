@@ -18,6 +18,7 @@
 - A group's target is the newest checkpoint that any of its databases has, at or before `--target`. So a database whose backups have stopped makes the pass a degraded one. Nothing is compared with today's date.
 - The drill tries the chain that reads the fewest bytes, and among mirrors the one that's listed first. It doesn't read pieces that no chain needed, so a substitute for a sound piece is one that the catalog lists, and may be untried.
 - A piece is damaged if it can't be read, has the wrong size or checksum, is malformed, has a gap, outgrows its `peak_bytes`, or turns a right database into a wrong one. The catalog's checksums are taken as the truth.
+- A damaged piece has a substitute if undamaged ones get past its part of the chain, from a full copy or from any earlier point of that chain. It has none if mending it alone would let its database reach a moment that the group gave up.
 - A damaged piece is dropped whole, even a log whose early changes are fine.
 - After a piece proves unreadable or corrupt, the rest of its chain is still read, and its damage reported.
 - A piece gets a second chance after a disk error. A link, a pipe or a file that the user may not read counts as unreadable.

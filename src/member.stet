@@ -8,9 +8,8 @@ import ./restore { Outcome }
 // `room` is the scratch space that the restore needs.
 pub data Plan { goal: Checkpoint, steps: List<Step>, room: Size }
 
-// A piece that was found damaged on the way to `goal`. `known_before` counts the findings that its
-// plan already avoided.
-pub data Finding { step: Step, damage: Damage, goal: Checkpoint, known_before: Size }
+// A piece that was found damaged. `chain` is where its chain is among the member's broken ones.
+pub data Finding { step: Step, damage: Damage, chain: Size }
 
 pub type State = no_plan | waiting(Plan) | running(Plan) | verified(Plan, took: Duration)
 
@@ -18,6 +17,7 @@ pub type Member {
   pub readonly database: Database,
   pub readonly space: Size,  // the size of the whole scratch space
   pub readonly findings: List<Finding> = [],
+  pub readonly broken_chains: List<List<Step>> = [],
   pub readonly state: State = :no_plan,
 }
   claim if plan_in(@state) is some(plan) { is_safe(plan, @database, @findings, @space) }
@@ -188,14 +188,9 @@ pub fn Member.finish(edit self, outcome: Outcome, took: Duration) {
     :verified => @state = :verified(plan, took)
     :damaged(found) => {
       @state = :no_plan
-      known_before = @findings.size
-      @findings.append(found.map(bad => Finding {
-        step: bad.step,
-        damage: bad.damage,
-        goal: plan.goal,
-        known_before,
-      }))
-
+      chain = @broken_chains.size
+      @broken_chains.push(plan.steps)
+      @findings.append(found.map(bad => Finding { step: bad.step, damage: bad.damage, chain }))
       @aim_at(plan.goal.at)
     }
   }

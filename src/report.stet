@@ -82,7 +82,7 @@ fn describe_group(group: GroupResult) -> GroupReport {
     recovered,
     took_ms: in_whole_ms(group.took),
     setbacks: search.setbacks,
-    databases: search.members.map(describe_database),
+    databases: search.members.map(each => describe_database(each, search)),
   }
 }
 
@@ -110,10 +110,10 @@ spec fn describes_all(reports: [DatabaseReport], members: [Member]) -> Bool {
   reports.size == members.size and every i, report in reports { describes(report, members[i]) }
 }
 
-fn describe_database(searched: Member) -> DatabaseReport {
+fn describe_database(searched: Member, search: Recovery) -> DatabaseReport {
   claim describes(result, searched)
 
-  had_substitute = substitutes.had_substitutes(searched)
+  had_substitute = substitutes.had_substitutes(searched, moment => search.gave_up(moment))
   var damaged = List<DamagedPiece>()
   for position, finding in searched.findings {
     damaged.push(DamagedPiece {

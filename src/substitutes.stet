@@ -2,42 +2,99 @@
 //
 // That takes a search without each piece in turn, which is slow for many thousands of logs. So one
 // pass over the pieces runs 64 such trials, each in its own bit.
-import ./catalog { Change, Database, Piece, Span }
+import time { Timestamp }
+import ./catalog { Change, Database, Span }
 import ./chains { Step }
 import ./member { Member }
 
 const trials_per_pass = 64
 
-// Says for each finding whether there was a way around its piece. A stand-in that proved damaged
-// too doesn't count, but damage at other changes that wasn't known yet isn't this piece's fault.
-pub fn had_substitutes(searched: Member) -> List<Bool> {
+// Says for each finding whether there was a way around its piece. That takes a detour in the chain
+// that it broke, and the piece mustn't be all that's missing for a moment that the group gave up.
+pub fn had_substitutes(searched: Member, gave_up: fn(Timestamp) -> Bool) -> List<Bool> {
   database = searched.database
   spans = database.pieces.map(piece => database.span_of(piece))
-  fits = member.usable_pieces(database, [], searched.space)
+  sound = in_every_trial(member.usable_pieces(database, searched.findings, searched.space))
+  reached = reach(database, spans, sound)
+  lost = database.checkpoints
+    .filter(checkpoint => gave_up(checkpoint.at))
+    .map(checkpoint => position_of(database, checkpoint.change))
+    .filter(position => reached[position] == 0)
 
   var answers = List<Bool>()
-  for batch in searched.findings.chunks(trials_per_pass) {
-    var present_in = in_every_trial(fits)
-    for position, other in searched.findings {
-      piece = database.pieces[other.step.piece]
-      for trial, finding in batch {
-        if position < finding.known_before or overlaps(piece, finding.step) {
-          present_in[other.step.piece] &= ~bit(trial)
-        }
-      }
-    }
-
-    reached_in = reach(database, spans, present_in)
-    for trial, finding in batch {
-      answers.push((reached_in[position_of(database, finding.goal.change)] & bit(trial)) != 0)
+  for found_together in searched.findings.chunks_by(finding => finding.chain) {
+    stops = stops_on(database, searched.broken_chains[found_together[0].chain])
+    for batch in found_together.chunks(trials_per_pass) {
+      steps = batch.map(finding => finding.step)
+      replaced_in = find_detours(database, spans, sound, steps, stops)
+        & ~find_missing_links(database, spans, sound, steps, lost)
+      for trial in 0..steps.size { answers.push((replaced_in & bit(trial)) != 0) }
     }
   }
 
   answers
 }
 
-fn overlaps(piece: Piece, step: Step) -> Bool {
-  (piece.after else -1) < step.to and (step.from else -1) < piece.through
+// The positions of the changes that a chain passes through, in order.
+fn stops_on(database: Database, chain: [Step]) -> List<Size> {
+  var stops = List<Size>()
+  for step in chain {
+    end = position_of(database, step.to)
+    if database.pieces[step.piece].kind is :log and step.from is some(from) {
+      for position in position_of(database, from) + 1..end { stops.push(position) }
+    }
+
+    stops.push(end)
+  }
+
+  stops
+}
+
+// Sets a step's bit if sound pieces get past it: from a full copy or an earlier stop on its chain,
+// to the end of the step or a later stop. So other damage in the chain doesn't count against it.
+fn find_detours(
+  database: Database,
+  spans: [Span],
+  sound: [u64],
+  steps: [Step],
+  stops: [Size],
+) -> u64 {
+  var reached_in = List.filled(database.changes.size, u64(0))
+  for trial, step in steps {
+    if step.from is some(from) { reached_in[position_of(database, from)] |= bit(trial) }
+  }
+
+  mark_earlier_stops(edit reached_in, stops)
+  spread(edit reached_in, database, spans, sound)
+  mark_earlier_stops(edit reached_in, stops)
+
+  var found: u64 = 0
+  for trial, step in steps {
+    found |= reached_in[position_of(database, step.to)] & bit(trial)
+  }
+
+  found
+}
+
+fn mark_earlier_stops(edit reached_in: [u64], stops: [Size]) {
+  for i in reverse 1..stops.size { reached_in[stops[i - 1]] |= reached_in[stops[i]] }
+}
+
+// Sets a step's bit if mending its piece alone would bring one of the `lost` changes within reach.
+fn find_missing_links(
+  database: Database,
+  spans: [Span],
+  sound: [u64],
+  steps: [Step],
+  lost: [Size],
+) -> u64 {
+  var present_in = copy sound
+  for trial, step in steps { present_in[step.piece] |= bit(trial) }
+  reached_in = reach(database, spans, present_in)
+
+  var found: u64 = 0
+  for position in lost { found |= reached_in[position] }
+  found
 }
 
 // Returns the steps of a chain whose piece is on every usable chain to the same change.
@@ -71,6 +128,12 @@ fn position_of(database: Database, change: Change) -> Size {
 // Takes the trials that each piece is present in, and returns those that each change is reached in.
 fn reach(database: Database, spans: [Span], present_in: [u64]) -> List<u64> {
   var reached_in = List.filled(database.changes.size, u64(0))
+  spread(edit reached_in, database, spans, present_in)
+  reached_in
+}
+
+// Adds each change that the pieces lead to, from nothing or from one that's reached already.
+fn spread(edit reached_in: [u64], database: Database, spans: [Span], present_in: [u64]) {
   for index, piece in database.pieces {
     span = spans[index]
     match piece.kind {
@@ -81,6 +144,4 @@ fn reach(database: Database, spans: [Span], present_in: [u64]) -> List<u64> {
       }
     }
   }
-
-  reached_in
 }

@@ -1,4 +1,4 @@
-import ./catalog { Checkpoint }
+import ./catalog { Checkpoint, Piece }
 import ./restore { BadStep }
 import ./samples {
   Sketches, any_checksum, fewest_bytes, full, hour, hourly, last_change, log, partial,
@@ -15,7 +15,8 @@ fn verdicts(pieces: [Piece], attempts: [Str]) -> List<Bool> {
     searched.finish(:damaged(steps.map(step => BadStep { step, damage: :malformed })), 1s)
   }
 
-  had_substitutes(searched)
+  latest_left = searched.routes_in(99).keys().max() else -1
+  had_substitutes(searched, moment => moment > hour(latest_left))
 }
 
 test "pieces that are found together are judged one by one" {
@@ -36,6 +37,16 @@ test "damage elsewhere in the chain doesn't count against a piece that was repla
   expect verdicts([full(0), full(2), log(0, 2), log(2, 5)], ["full-2", "log-2-5"]) == [true, false]
   expect verdicts([full(0), partial(0, 5), log(0, 5, 2)], ["partial-0-5", "full-0"])
     == [true, false]
+}
+
+test "one detour can replace several pieces, and may begin or end inside a log" {
+  run = [full(0), partial(0, 1), partial(1, 2), partial(2, 3), partial(3, 5), partial(0, 3, 9)]
+  expect verdicts(run, ["partial-0-1 partial-1-2 partial-2-3 partial-3-5"])
+    == [true, true, true, false]
+  expect verdicts([full(0), log(0, 3), log(3, 5), partial(2, 5, 9)], ["log-0-3 log-3-5"])
+    == [false, true]
+  expect verdicts([full(2), log(0, 5), full(3, 11)], ["full-2 log-0-5"]) == [true, false]
+  expect verdicts([full(2), log(0, 5), full(1, 11)], ["full-2 log-0-5"]) == [false, false]
 }
 
 fn irreplaceable_files(database: Database, goal: Change) -> List<Text> {
@@ -63,10 +74,24 @@ test "a piece is irreplaceable just if no chain is left without it" (sketches: S
   }
 }
 
-test "a chain can be longer than one pass" {
+// It has 150 short logs, and two long ones that can stand in for all but three of them.
+fn with_long_chain() -> Database {
   checkpoints =
     List.filled_by(151, change => Checkpoint { at: hour(change), change, sha256: any_checksum })
   logs = List.filled_by(150, change => log(change, change + 1))
-  database = Database("orders", checkpoints, logs + [full(0), log(0, 63, 999), log(65, 149, 999)])
-  expect irreplaceable_files(database, 150) == ["full-0", "log-63-64", "log-64-65", "log-149-150"]
+  Database("orders", checkpoints, logs + [full(0), log(0, 63, 999), log(65, 149, 999)])
+}
+
+test "a chain can be longer than one pass" {
+  expect irreplaceable_files(with_long_chain(), 150)
+    == ["full-0", "log-63-64", "log-64-65", "log-149-150"]
+}
+
+test "a chain can have more damage than one pass holds" {
+  var searched = Member(with_long_chain(), 99)
+  searched.aim_at(hour(150))
+  plan = searched.start(99) else panic("there's a plan")
+  searched.finish(:damaged(plan.steps[1..].map(step => BadStep { step, damage: :malformed })), 1s)
+  expect had_substitutes(searched, moment => moment > hour(63))
+    == List.filled_by(150, after => after is not 63 | 64 | 149)
 }
