@@ -99,6 +99,12 @@ test "an error of the scratch disk halts the restore, and no piece is blamed" {
   expect blame(database) fails Halted { .. }
 }
 
+test "a scratch disk that silently loses a write halts the restore, and no piece is blamed" {
+  database = write_chain()
+  Disk.write_at.answer_next(:done)
+  expect blame(database, each(1, 4)) fails Halted { .. }
+}
+
 test "an error while the scratch file is resized blames no piece" {
   database = chain_ending_in("change 4\nresize 6\nwrite 5 1\nD\nchange 5\n")
   Disk.resize.answer_next(:failed(:other))
