@@ -1,4 +1,4 @@
-import system { FakeDisk }
+import system { FakeDisk, OpenFile }
 import ./backups { Harm, back_up, checksum }
 import ./chains
 import ./samples { full, hour, log, partial }
@@ -103,6 +103,40 @@ test "a scratch disk that silently loses a write halts the restore, and no piece
   database = write_chain()
   Disk.write_at.answer_next(:done)
   expect blame(database, each(1, 4)) fails Halted { .. }
+}
+
+// A disk that gets one write wrong, and says that it went well.
+type Slip = lost | garbled | misplaced
+type SlippingDisk { slip: Slip, writes_before: Int }
+
+fn SlippingDisk.next_slip(edit self) -> Slip? {
+  @writes_before -= 1
+  if @writes_before == -1 { @slip } else { none }
+}
+
+SlippingDisk is Disk {
+  fn write_at(edit self, file: OpenFile, at: Int, bytes: [u8]) -> Disk.write_at {
+    match @next_slip() {
+      none => Disk.write_at(file, at, bytes)
+      some(:lost) => :done
+      some(:garbled) => Disk.write_at(file, at, bytes.map(byte => ~byte))
+      some(:misplaced) => Disk.write_at(file, at + 1, bytes)
+    }
+  }
+
+  forward open, open_like, open_to_change, open_above, save_target, draft, draft_in_turn, draft_like
+  forward create_to_replace, publish, copy_range, read_at, read_at_yielding, sync, sync_yielding
+  forward resize, reserve, truncate_and_reopen, size, stat_file, lock, is_locked, sync_parent
+  forward unlink, keep_open, free_space, close, real_path
+}
+
+test "whichever write the scratch disk gets wrong, no sound piece is blamed" {
+  (harmed, harm) = (each(0..4), each(Harm.unharmed, :flipped, :miswritten))
+  database = write_chain(harmed, harm)
+  with Disk = SlippingDisk { slip: each(Slip.all), writes_before: each(0..14) } {
+    blamed = blame(database).map(found => found.0) catch Halted(_) { return }
+    expect blamed == if harm is :unharmed { List<Size>() } else { [harmed] }
+  }
 }
 
 test "an error while the scratch file is resized blames no piece" {
