@@ -21,6 +21,7 @@
 - A damaged piece has a substitute if undamaged ones get past its part of the chain, from a full copy or from any earlier point of that chain. It has none if mending it alone would let its database reach a moment that the group gave up.
 - A damaged piece is dropped whole, even a log whose early changes are fine.
 - After a piece proves unreadable or corrupt, the rest of its chain is still read, and its damage reported.
+- An intact piece is only blamed for a wrong database if it gives the same one twice, or if it's a full copy that was read back as itself. Otherwise the scratch disk is at fault, and the drill stops with exit code 2.
 - A piece gets a second chance after a disk error. A link, a pipe or a file that the user may not read counts as unreadable.
 - A piece that needs more than `--space` isn't damaged, but is left out of plans, which can move its group earlier.
 - A group only moves earlier once each of its databases is verified or out of chains, and then all are restored again. So `--jobs` changes only the times in a report.

@@ -49,8 +49,9 @@ pub fn restore(folders: Folders, database: Database, plan: Plan) -> Outcome {
 
   steps = plan.steps
   {
-    if checksum_after(folders, database, steps) == plan.goal.sha256 { return :verified }
-    :damaged([find_wrong_step(folders, database, steps)])
+    found = checksum_after(folders, database, steps)
+    if found == plan.goal.sha256 { return :verified }
+    :damaged([find_wrong_step(folders, database, steps, found)])
   } catch BadStep(bad) {
     rest = steps.filter(step => step.to > bad.step.to)
     :damaged([bad] + rest.filter_map(step => inspect(folders.backups, database, step)))
@@ -84,21 +85,35 @@ fn inspect(backups: io.Folder, database: Database, step: Step) -> BadStep? {
 
 // Every piece is intact, yet the database is wrong, so one of them was wrong when it was written.
 // This halves the chain until it has a step that turns a right database into a wrong one.
-fn find_wrong_step(folders: Folders, database: Database, steps: [Step]) -> BadStep {
+fn find_wrong_step(folders: Folders, database: Database, steps: [Step], last_sum: Str) -> BadStep {
   claim scratch_has_held() and are_all_discarded() or fails Halted
 
-  var right_count = 0, wrong_count = steps.size
+  var right_count = 0, wrong_count = steps.size, wrong_sum: Text = last_sum
   while wrong_count - right_count > 1 {
     count = (right_count + wrong_count) / 2
     expected = database.checksum_at(steps[count - 1].to) else panic("steps end at checkpoints")
-    if checksum_after(folders, database, steps[..count]) == expected {
+    found = checksum_after(folders, database, steps[..count])
+    if found == expected {
       right_count = count
     } else {
       wrong_count = count
+      wrong_sum = found
     }
   }
 
+  // A bad piece gives the same database every time, and a full copy gives itself. Anything else is
+  // the scratch disk's doing.
   step = steps[wrong_count - 1]
+  repeated = if wrong_count == 1 {
+    database.pieces[step.piece].sha256
+  } else {
+    checksum_after(folders, database, steps[..wrong_count])
+  }
+
+  if repeated != wrong_sum {
+    fail Halted { message: "the scratch folder failed: it didn't give back what was written" }
+  }
+
   BadStep { step, damage: :wrong_result(step.to) }
 }
 

@@ -70,8 +70,8 @@ test "a gap isn't forgotten while the rest of a long log is read" {
 }
 
 test "each scratch file is emptied and closed by the restore, and not just dropped" {
-  // Tracing a miswritten piece takes two more files.
-  (harm, file_count) = each((Harm.unharmed, 1), (Harm.flipped, 1), (Harm.miswritten, 3))
+  // Tracing a miswritten piece takes two more files, and confirming it takes another.
+  (harm, file_count) = each((Harm.unharmed, 1), (Harm.flipped, 1), (Harm.miswritten, 4))
   _ = blame(write_chain(2, harm))
   expect Disk.resize.calls.size == file_count
   expect Disk.close.calls.size == file_count + 1  // Creating the scratch folder closes one too.
