@@ -60,11 +60,11 @@ def keep_to_one_core():
         os.sched_setaffinity(0, {min(os.sched_getaffinity(0))})
 
 
-def start(folder, space, is_starved=False):
+def start(folder, space, is_starved=False, jobs=6):
     """A starved drill has one core, so a file that's left to close in the background lingers."""
     command = [os.environ["PROGRAM"], folder, "--scratch", "scratch", "--space", str(space)]
     with open("report.json", "w") as out:
-        return subprocess.Popen(command + ["--json", "--jobs", "6"], stdout=out,
+        return subprocess.Popen(command + ["--json", "--jobs", str(jobs)], stdout=out,
                                 preexec_fn=keep_to_one_core if is_starved else None)
 
 
@@ -142,8 +142,12 @@ def test_lost_folder():
 
 
 def test_many_databases():
-    write_catalog("many", [back_up("many", f"db{n}", 1024, 2, 1) for n in range(1000 * SCALE)])
+    write_catalog("many", [back_up("many", f"db{n}", 1024, 2, 1) for n in range(4000 * SCALE)])
     assert finish(start("many", MIB), 0)["recovered"] == moment(2)
+
+    alone = finish(start("many", MIB, jobs=1), 0)["took_ms"]
+    crowded = finish(start("many", 1024, jobs=64), 0)["took_ms"]
+    assert crowded < 5000 + 30 * alone, (alone, crowded)
 
 
 test_large_databases()
