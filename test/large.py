@@ -3,6 +3,7 @@
 import datetime
 import glob
 import hashlib
+import itertools
 import json
 import os
 import random
@@ -50,9 +51,12 @@ def back_up(folder, name, size, log_count, changes_per_log):
     return entry
 
 
-def write_catalog(folder, databases):
+def write_catalog(folder, databases, group_size=None):
+    size = group_size or len(databases)
+    groups = [{"name": f"{folder}-{at}", "databases": databases[at:at + size]}
+              for at in range(0, len(databases), size)]
     with open(f"{folder}/catalog.json", "w") as out:
-        json.dump({"groups": [{"name": folder, "databases": databases}]}, out)
+        json.dump({"groups": groups}, out)
 
 
 def keep_to_one_core():
@@ -141,13 +145,21 @@ def test_lost_folder():
     assert len(damaged) == count and all(piece["has_substitute"] for piece in damaged)
 
 
-def test_many_databases():
-    write_catalog("many", [back_up("many", f"db{n}", 1024, 2, 1) for n in range(4000 * SCALE)])
-    assert finish(start("many", MIB), 0)["recovered"] == moment(2)
+def seconds_for_many(space, jobs):
+    began = time.monotonic()
+    assert finish(start("many", space, jobs=jobs), 0)["recovered"] == moment(2)
+    return time.monotonic() - began
 
-    alone = finish(start("many", MIB, jobs=1), 0)["took_ms"]
-    crowded = finish(start("many", 1024, jobs=64), 0)["took_ms"]
-    assert crowded < 5000 + 30 * alone, (alone, crowded)
+
+def test_many_databases():
+    """However they're grouped, workers that wait for room mustn't hold up the ones that have it."""
+    databases = [back_up("many", f"db{n}", 1024, 2, 1) for n in range(4000 * SCALE)]
+    for group_size in (len(databases), 1):
+        write_catalog("many", databases, group_size)
+        alone = seconds_for_many(MIB, 1)
+        for space, jobs in itertools.product((1024, 4096, MIB), (6, 64)):
+            took = seconds_for_many(space, jobs)
+            assert took < 5 + 30 * alone, (group_size, space, jobs, alone, took)
 
 
 test_large_databases()
