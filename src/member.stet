@@ -165,8 +165,10 @@ pub fn Member.start(edit self, free: Size) -> Plan? {
   claim result is not none or @state == old @state
   claim plan_in(@state) == plan_in(old @state)
 
-  :waiting(plan) = copy @state else return none
-  if plan.room > free { return none }
+  // Every member is asked for each job, so the plan is only copied once it's known to fit.
+  :waiting(planned) = @state else return none
+  if planned.room > free { return none }
+  plan = copy planned
   @state = :running(plan)
   plan
 }

@@ -16,6 +16,7 @@ pub type Schedule {
   groups: List<GroupResult>,
   space: Size,
   reserved: Map<(Size, Size), Size> = Map(),  // each running job's room, by group and member
+  is_stalled: Bool = false,                   // nothing can start until a job finishes
 }
   // Each running restore has its plan's room reserved, nothing else has any, and it all fits.
   claim every group, each in @groups, index, restored in each.recovery.members {
@@ -26,6 +27,9 @@ pub type Schedule {
     key.0 < @groups.size and key.1 < @groups[key.0].recovery.members.size
   }
   claim @reserved.values().sum() <= @space
+  claim if @is_stalled {
+    not @reserved.is_empty() and none_fits(@groups, @space - @reserved.values().sum())
+  }
   claim every method { @space == old @space }
   // No group drops out of the drill, and only a job's outcome can verify a database or blame a
   // piece.
@@ -39,6 +43,12 @@ pub type Schedule {
       recovery.learns_nothing((old @groups)[index].recovery, each.recovery)
     }
   }
+
+spec fn none_fits(groups: [GroupResult], free: Int) -> Bool {
+  every group in groups, each in group.recovery.members {
+    each.state is not :waiting(plan) or plan.room > free
+  }
+}
 
 pub fn Schedule.new(groups: [Group], space: Size, limit: Timestamp?) -> Schedule {
   claim result.space == space and result.groups.size == groups.size
@@ -77,6 +87,12 @@ pub fn Schedule.next(edit self, now: Duration) -> Turn? {
   claim (result is some(:all_done)) == every each in @groups { not each.recovery.is_busy() }
   claim result is not none or not @reserved.is_empty()
 
+  // Nor does it wait while there's room for a restore.
+  claim result is not none or none_fits(@groups, @space - @reserved.values().sum())
+
+  // Every idle worker asks after each job, and only the first of them has to search.
+  if @is_stalled { return none }
+
   free = Size(@space - @reserved.values().sum())
   for group in 0..@groups.size {
     (index, plan) = @groups[group].recovery.start(free) else continue
@@ -86,7 +102,8 @@ pub fn Schedule.next(edit self, now: Duration) -> Turn? {
   }
 
   // Every plan fits in the whole space, so with nothing running, nothing is waiting either.
-  if @reserved.is_empty() { :all_done } else { none }
+  @is_stalled = not @reserved.is_empty()
+  if @is_stalled { none } else { :all_done }
 }
 
 // Call this after the job's scratch file is gone.
@@ -107,6 +124,7 @@ pub fn Schedule.finish(edit self, job: Job, outcome: Outcome, now: Duration) {
   }
 
   _ = @reserved.swap_remove((job.group, job.member))
+  @is_stalled = false
   edit group = @groups[job.group]
   group.recovery.finish(job.member, outcome, now - job.began)
   group.took = max(group.took, now - (group.began else panic("the group began with a job")))
