@@ -43,13 +43,17 @@ fn drill(options: Options) -> Report {
   }
 
   claim before workers.run(_, folders, _) {
-    any io.Folder.open_or_create(_) returned opened { identical(opened, folders.scratch) }
+    (any io.Folder.open_or_create(_) returned opened { identical(opened, folders.scratch) })
+      and any io.Folder.open_to_read(path) returned opened {
+        path == options.backups.path() and identical(opened, folders.backups)
+      }
   }
 
   // The workers get the catalog's groups and the user's limits, and the report gets their results.
   claim before workers.run(groups, _, limits) {
     (last catalog.parse returned parsed and parsed == groups)
       and parse_space(options.space) == limits.space
+      and limits.worker_count == options.jobs
       and limits.limit == options.target
   }
 
@@ -89,6 +93,9 @@ fn main() -> u8 {
   claim before drill(given) {
     any cli.read<Options>(_, _, _, _, _) returned options { identical(given, options) }
   }
+
+  // Only --help or a wrong command line can end it without a drill.
+  claim drill called or cli.read<Options> failed _
 
   // The exit code is the verdict's, unless the drill or its report couldn't be finished.
   claim drill never failed or result == 2

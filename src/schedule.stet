@@ -133,6 +133,7 @@ pub fn Schedule.finish(edit self, job: Job, outcome: Outcome, now: Duration) {
 pub fn Schedule.results(self) -> List<GroupResult> {
   // A search that was cut short would be reported as one that found no moment.
   require @groups.all(each => not each.recovery.is_busy())
+  claim result == @groups
 
   @groups
 }
