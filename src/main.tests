@@ -1,7 +1,7 @@
 // These tests run the real main on a simulated machine, with the backups in example/.
 import json
 import server/scenarios {
-  CommandResult, main_host, read_file_bytes, remove_file, run_command, write_file,
+  CommandResult, main_host, read_file, read_file_bytes, remove_file, run_command, write_file,
 }
 
 const example = embed "../example/"
@@ -59,6 +59,18 @@ test "a group with no full copy left fails" with scenarios {
     remove_file("backups/orders/full-100")
     result = run_drill()
     expect result.exit_code == 1 and result.stdout.starts_with("shop: FAILED")
+  })
+}
+
+test "every group in the catalog is drilled, so a lost one fails the drill" with scenarios {
+  with_example(() => {
+    whole = (read_file("backups/catalog.json") else panic("it's in the example"))
+    (opening, _) = whole.cut_last(']')
+    lost = `{"name": "mail", "databases": [{"name": "inbox", "checkpoints": [], "pieces": []}]}`
+    write_file("backups/catalog.json", "{opening}, {lost}]}")
+    result = run_drill("--target 2027-01-06T01:00:00Z")
+    expect result.exit_code == 1 and result.stdout.starts_with("shop: PASSED")
+    expect untimed(result.stdout).ends_with("inbox: not recovered\n\nfailed: 1 of 2 groups passed")
   })
 }
 

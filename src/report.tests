@@ -120,6 +120,14 @@ test "a piece that was replaced at the target can still cost the group an earlie
   expect without_substitute([orders, billing], "log-0-5 log-4-5") == ["log-0-5"]
 }
 
+test "a piece that doesn't fit in the scratch space is no substitute" {
+  (bytes, fits) = each((Size(99), true), (Size(100), false))
+  orders = hourly("orders", [full(0), log(0, 5), full(5, bytes)])
+  restored = report_on([orders]).groups[0].databases[0].verified else panic("it passes")
+  expect restored.chain.map(piece => piece.has_substitute) == [fits, fits]
+  expect without_substitute([orders], "log-0-5").is_empty() == fits
+}
+
 // Six pieces of any kind, of which some have a mirror. About a third are added to `bad_files`.
 fn draw_database(name: Str, edit rng: random.Rng, edit bad_files: Text) -> Database {
   var pieces = List<Piece>()

@@ -101,9 +101,9 @@ def test_large_databases():
     with open("large/db4/log-3", "r+b") as log:
         log.write(b"C")
 
-    # There's room for two of the six. Files that are seen twice were all open at the same time.
-    for is_starved in (False, True):
-        process, most_at_once = start("large", 2 * size, is_starved), 0
+    # The space or the workers allow two of the six. Files that are seen twice were open together.
+    for space, jobs, is_starved in ((2 * size, 6, False), (2 * size, 6, True), (6 * size, 2, False)):
+        process, most_at_once = start("large", space, is_starved, jobs), 0
         while process.poll() is None:
             first, second = scratch_files(process), scratch_files(process)
             together = [first[name] for name in first if name in second]
