@@ -18,6 +18,7 @@ data Options {
   jobs: WorkerCount = 4,  // the most databases to restore at once
   target: Timestamp?,     // recover to this moment or before, such as 2027-01-06T02:00:00Z
   json: Bool,             // print the report as JSON
+  no_times: Bool,         // leave out each time taken, so that reports can be compared
 }
 
 Options is cli.Cli {
@@ -104,7 +105,7 @@ fn main() -> u8 {
   }
 
   options = cli.read<Options>("drill") catch e { return cli.report(e) }
-  found = drill(options) catch e {
+  var found = drill(options) catch e {
     return match e {
       Invalid(invalid) => give_up("catalog.json: {invalid.message}")
       Halted(halted) => give_up(halted.message)
@@ -112,6 +113,7 @@ fn main() -> u8 {
     }
   }
 
+  if options.no_times { found.drop_times() }
   io.write_stdout(if options.json { found.as_json() } else { found.as_text() }) catch e {
     return give_up("the report was lost: {e}")
   }

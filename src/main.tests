@@ -45,6 +45,17 @@ test "the example finds one way around, and moves earlier for the other" with sc
   })
 }
 
+test "--no-times leaves out each time taken, and nothing else" with scenarios {
+  with_example(() => {
+    expect run_drill("--no-times") == CommandResult { exit_code: 3, stdout: example_report + "\n" }
+
+    timed = run_drill("--json").stdout
+    expect timed.count("took_ms") == 4
+    expect run_drill("--json --no-times").stdout.lines()
+      == timed.lines().filter(line => not line.contains("took_ms"))
+  })
+}
+
 test "a target before the damage gives a clean pass" with scenarios {
   with_example(() => {
     result = run_drill("--target 2027-01-06T01:59:59Z --json")

@@ -16,7 +16,7 @@ pub table Verdict | exit_code: u8 {
   failed          | 1
 }
 
-pub data Report { verdict: Verdict, took_ms: Milliseconds, groups: List<GroupReport> }
+pub data Report { verdict: Verdict, took_ms: Milliseconds?, groups: List<GroupReport> }
 
 pub Report is Json
 
@@ -25,13 +25,13 @@ pub data GroupReport {
   verdict: Verdict,
   target: Timestamp?,
   recovered: Timestamp?,
-  took_ms: Milliseconds,
+  took_ms: Milliseconds?,
   setbacks: List<Setback>,
   databases: List<DatabaseReport>,
 }
 
 pub data DatabaseReport { name: Text, verified: Verified?, damaged: List<DamagedPiece> }
-pub data Verified { change: Change, took_ms: Milliseconds, chain: List<UsedPiece> }
+pub data Verified { change: Change, took_ms: Milliseconds?, chain: List<UsedPiece> }
 pub data UsedPiece { file: Text, has_substitute: Bool }
 pub data DamagedPiece { file: Text, reason: Text, has_substitute: Bool }
 
@@ -148,6 +148,18 @@ fn describe_chain(searched: Member, plan: Plan) -> List<UsedPiece> {
 
 fn in_whole_ms(took: Duration) -> Duration { Duration.from_ms(took.ms()) }
 
+pub fn Report.drop_times(edit self) {
+  claim @verdict == old @verdict
+
+  @took_ms = none
+  for edit group in @groups {
+    group.took_ms = none
+    for edit database in group.databases {
+      if edit database.verified is some(restored) { restored.took_ms = none }
+    }
+  }
+}
+
 pub fn Report.as_json(self) -> Text { json.pretty(json.encode(self)) + "\n" }
 
 pub fn Report.as_text(self) -> Text {
@@ -164,26 +176,25 @@ pub fn Report.as_text(self) -> Text {
 
   passed_count = @groups.count(group => group.verdict is not :failed)
   total = @groups.size.with_noun("group", "groups")
-  lines.push("{@verdict}: {passed_count} of {total} passed, in {format_duration(@took_ms)}")
+  lines.push("{@verdict}: {passed_count} of {total} passed{time_taken(@took_ms)}")
 
   // Names come from the catalog, so they mustn't be able to forge a line.
   lines.map(line => printf.replace_control_chars(line) + "\n").join("")
 }
 
 fn GroupReport.headline(self) -> Text {
-  took = format_duration(@took_ms)
+  took = time_taken(@took_ms)
   target = @target else return "{@name}: FAILED, with no checkpoint to aim for"
-  recovered = @recovered else return "{@name}: FAILED, with no common moment left, in {took}"
-  if recovered == target { return "{@name}: PASSED at {recovered}, in {took}" }
+  recovered = @recovered else return "{@name}: FAILED, with no common moment left{took}"
+  if recovered == target { return "{@name}: PASSED at {recovered}{took}" }
   loss = format_duration(target.moment() - recovered.moment())
-  "{@name}: PASSED at {recovered}, {loss} before its target, in {took}"
+  "{@name}: PASSED at {recovered}, {loss} before its target{took}"
 }
 
 fn DatabaseReport.lines(self) -> List<Text> {
   var lines = List<Text>()
   if @verified is some(restored) {
-    took = format_duration(restored.took_ms)
-    lines.push("  {@name}: verified at change {restored.change}, in {took}")
+    lines.push("  {@name}: verified at change {restored.change}{time_taken(restored.took_ms)}")
     for piece in restored.chain {
       lines.push("    used {piece.file}{mark(piece.has_substitute)}")
     }
@@ -196,6 +207,10 @@ fn DatabaseReport.lines(self) -> List<Text> {
   }
 
   lines
+}
+
+fn time_taken(took: Milliseconds?) -> Text {
+  if took is some(length) { ", in {format_duration(length)}" } else { "" }
 }
 
 fn mark(has_substitute: Bool) -> Str {

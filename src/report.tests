@@ -56,6 +56,27 @@ test "a clean pass doesn't speak of lost time" {
   expect text.ends_with("\nclean: 1 of 1 group passed, in 2s\n")
 }
 
+test "any headline can do without its time, and a name that looks like a time is kept" {
+  var report = report_on_groups([
+    Group { ..group_with_copy_at(5), name: "shop, in 1s" },
+    group_with_copy_at(none),
+  ])
+
+  report.drop_times()
+  expect report.as_text() == """
+    shop, in 1s: PASSED at 1970-01-01T05:00:00Z
+      orders: verified at change 5
+        used full-5 (no substitute)
+
+    shop: FAILED, with no common moment left
+      gave up 1970-01-01T05:00:00Z: orders has no unbroken chain to it
+      orders: not recovered
+
+    failed: 1 of 2 groups passed
+
+    """
+}
+
 test "only a pass at the target with no damage is clean" {
   expect report_on(shop()).verdict is :clean
   expect report_on(shop(), "partial-0-3").verdict is :degraded
