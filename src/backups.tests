@@ -1,8 +1,10 @@
-// Real backup files for tests. Change N adds the Nth letter to a database that starts as its name.
+// Real backup files for tests.
 import codec
+import json { Json }
 import sha256
+import time { Timestamp }
 import ./catalog { Checkpoint, Database, Piece }
-import ./samples { hour, last_change }
+import ./samples { full, hour, last_change, log }
 
 pub fn checksum(bytes: [u8]) -> Text { codec.hex(sha256.sha256(bytes)) }
 
@@ -11,6 +13,7 @@ pub type Harm = unharmed | missing | flipped | cut_short | miswritten
 
 pub data Backups { database: Database, files: List<(Text, List<u8>)> }
 
+// Change N adds the Nth letter to a database that starts as its name.
 fn state_at(name: Str, change: Int) -> Text { name + "ABCDE"[..change] }
 
 fn contents_of(name: Str, piece: Piece, is_miswritten: Bool) -> Text {
@@ -56,4 +59,51 @@ pub fn back_up(name: Str, outlines: [(Piece, Harm)]) -> Backups {
   })
 
   Backups { database: Database(name, checkpoints, pieces) catch e { panic("{e.message}") }, files }
+}
+
+// Sound backups of a database that reads "state N" at change N, which is at hour N of 2020. Each
+// word of `names` is a piece's file, and says what it holds, as in a/full-1 or a/log-1-3.
+pub fn back_up_states(name: Str, newest: Int, names: Str) -> Backups {
+  var pieces = List<Piece>(), files = List<(Text, List<u8>)>()
+  for file in names.words() {
+    (outline, contents) = match file.split('-').filter_map(part => part.to_int()) {
+      [through] => (full(through), "state {through}\n")
+      [after, through] => {
+        var changes = ""
+        for n in after + 1..=through { changes.add("change {n}\nwrite 6 1\n{n}\n") }
+        (log(after, through), changes)
+      }
+      else => panic("it's a full copy or a log")
+    }
+
+    pieces.push(Piece { ..outline, file, bytes: contents.size, sha256: checksum(contents) })
+    files.push(("backups/{file}", contents.into_bytes()))
+  }
+
+  checkpoints = List.filled_by(newest, index => Checkpoint {
+    at: Timestamp.parse("2020-01-01T0{index + 1}:00:00Z"),
+    change: index + 1,
+    sha256: checksum("state {index + 1}\n"),
+  })
+
+  Backups { database: Database(name, checkpoints, pieces), files }
+}
+
+pub data BackedUpGroup { name: Text, members: List<Backups> }
+
+data CatalogEntry is Json { groups: List<GroupEntry> }
+data GroupEntry { name: Text, databases: List<DatabaseEntry> }
+data DatabaseEntry { name: Text, checkpoints: List<Checkpoint>, pieces: List<Piece> }
+
+pub fn catalog_of(groups: [BackedUpGroup]) -> Text {
+  entries = groups.map(group => GroupEntry {
+    name: group.name,
+    databases: group.members.map(each => DatabaseEntry {
+      name: each.database.name,
+      checkpoints: each.database.checkpoints,
+      pieces: each.database.pieces,
+    }),
+  })
+
+  json.encode(CatalogEntry { groups: entries })
 }

@@ -3,6 +3,7 @@ import json
 import server/scenarios {
   CommandResult, main_host, read_file, read_file_bytes, remove_file, run_command, write_file,
 }
+import ./backups { BackedUpGroup, Backups, back_up_states, catalog_of }
 
 const example = embed "../example/"
 
@@ -11,6 +12,23 @@ fn with_example(scene: fn()) {
     for (name, contents) in example { write_file("backups/{name}", contents) }
     scene()
   })
+}
+
+fn with_groups(groups: [BackedUpGroup], scene: fn()) {
+  scenarios.run(main, autostart: false, () => {
+    write_file("backups/catalog.json", catalog_of(groups))
+    for group in groups {
+      for (path, contents) in group.members.flat_map(each => each.files) {
+        write_file(path, contents)
+      }
+    }
+
+    scene()
+  })
+}
+
+fn with_shop(take members: List<Backups>, scene: fn()) {
+  with_groups([BackedUpGroup { name: "shop", members }], scene)
 }
 
 fn run_drill(options: Str = "") -> CommandResult {
@@ -82,6 +100,43 @@ test "every group in the catalog is drilled, so a lost one fails the drill" with
     result = run_drill("--target 2027-01-06T01:00:00Z")
     expect result.exit_code == 1 and result.stdout.starts_with("shop: PASSED")
     expect untimed(result.stdout).ends_with("inbox: not recovered\n\nfailed: 1 of 2 groups passed")
+  })
+}
+
+fn printed(exit_code: u8, report: Str) -> CommandResult {
+  CommandResult { exit_code, stdout: "{report}\n" }
+}
+
+test "a mirror whose file is gone is damaged, and no substitute" with scenarios {
+  with_shop([back_up_states("orders", 1, "orders/full-1 mirror/full-1")], () => {
+    remove_file("backups/mirror/full-1")
+    expect run_drill("--no-times") == printed(3, """
+      shop: PASSED at 2020-01-01T01:00:00Z
+        orders: verified at change 1
+          used orders/full-1 (no substitute)
+          DAMAGED mirror/full-1: it can't be read: no such file or folder
+
+      degraded: 1 of 1 group passed
+      """)
+  })
+}
+
+test "unread pieces follow the other damage by name, even those after the target" with scenarios {
+  files = "orders/full-1 orders/full-3 mirror/full-3 orders/log-1-3 archive/log-3-4"
+  with_shop([back_up_states("orders", 4, files)], () => {
+    write_file("backups/orders/full-1", "sta")
+    write_file("backups/orders/full-3", "state X\n")
+    remove_file("backups/archive/log-3-4")
+    expect run_drill("--no-times --target 2020-01-01T03:00:00Z") == printed(3, """
+      shop: PASSED at 2020-01-01T03:00:00Z
+        orders: verified at change 3
+          used mirror/full-3 (no substitute)
+          DAMAGED orders/full-3: its checksum isn't the catalog's
+          DAMAGED archive/log-3-4: it can't be read: no such file or folder
+          DAMAGED orders/full-1: its size is 3, which isn't the catalog's
+
+      degraded: 1 of 1 group passed
+      """)
   })
 }
 
