@@ -9,7 +9,7 @@ import ./samples { full, hour, last_change, log }
 pub fn checksum(bytes: [u8]) -> Text { codec.hex(sha256.sha256(bytes)) }
 
 // What a piece's file has suffered. A `miswritten` one matches its checksum, but has wrong data.
-pub type Harm = unharmed | missing | flipped | cut_short | miswritten
+pub type Harm = unharmed | missing | flipped | cut_short | padded | miswritten
 
 pub data Backups { database: Database, files: List<(Text, List<u8>)> }
 
@@ -49,6 +49,7 @@ pub fn back_up(name: Str, outlines: [(Piece, Harm)]) -> Backups {
 
     if harm is :flipped { contents[0] ^= 1 }
     if harm is :cut_short { contents.truncate(contents.size - 1) }
+    if harm is :padded { contents.push(0) }
     if harm is not :missing { files.push(("backups/{file}", contents)) }
   }
 

@@ -1,9 +1,13 @@
-// These tests run the real main on a simulated machine, with the backups in example/.
+// These tests run the real main on a simulated machine.
 import json
+import random
 import server/scenarios {
   CommandResult, main_host, read_file, read_file_bytes, remove_file, run_command, write_file,
 }
-import ./backups { BackedUpGroup, Backups, back_up_states, catalog_of }
+import ./backups { BackedUpGroup, Backups, Harm, back_up, back_up_states, catalog_of, checksum }
+import ./catalog { Database, Piece }
+import ./report { DatabaseReport }
+import ./samples { Sketch, fewest_bytes, full, hour, last_change }
 
 const example = embed "../example/"
 
@@ -137,6 +141,64 @@ test "unread pieces follow the other damage by name, even those after the target
 
       degraded: 1 of 1 group passed
       """)
+  })
+}
+
+// An early full copy and five other pieces, some with a mirror. About a fifth have come to harm.
+fn draw_backups(name: Str, edit rng: random.Rng) -> Backups {
+  var outlines = List<(Piece, Harm)>()
+  for count in 0..6 {
+    piece = if count == 0 { full(0) } else { Sketch.draw(edit rng).piece() }
+    for _ in 0..=rng.below(2) {
+      harm: Harm = if rng.below(4) == 0 { Harm.all[rng.below(Harm.all.size)] } else { :unharmed }
+      outlines.push((piece, harm))
+    }
+  }
+
+  back_up(name, outlines)
+}
+
+fn is_lost(piece: Piece) -> Bool { read_file_bytes("backups/{piece.file}")?.size != piece.bytes }
+
+// This goes by what's on the disk, and not by what the drill happened to look at.
+fn expect_lost_files_count(report: DatabaseReport, database: Database, space: Int) {
+  for piece in database.pieces.filter(is_lost) {
+    expect report.damaged.count(each => each.file == piece.file) == 1
+  }
+
+  left = database.pieces.filter(piece => {
+    piece.room() <= space
+      and not is_lost(piece)
+      and not report.damaged.any(each => each.file == piece.file)
+  })
+
+  restored = report.verified else return
+  for used in restored.chain {
+    others = left.filter(piece => piece.file != used.file)
+    expect used.has_substitute == (fewest_bytes(others, restored.change) is not none)
+  }
+}
+
+test "a file that's missing or has the wrong size is reported, and is never a substitute" (
+  seed: u64,
+) with scenarios {
+  var rng = random.new(seed)
+  members = ["a", "b", "c"].map(name => draw_backups(name, edit rng))
+  groups = [
+    BackedUpGroup { name: "first", members: copy members[..1] },
+    BackedUpGroup { name: "second", members: copy members[1..] },
+  ]
+
+  space = 1 + rng.below(9)
+  target = hour(rng.below(last_change + 4) - 1)
+  with_groups(groups, () => {
+    result = run_command("backups --scratch scratch --json --space {space} --target {target}")
+    expect result.exit_code != 0 or not members.any(each => each.database.pieces.any(is_lost))
+
+    reports = json.decode<Report>(result.stdout).groups.flat_map(group => group.databases)
+    for index, each in members {
+      expect_lost_files_count(reports[index], each.database, space)
+    }
   })
 }
 

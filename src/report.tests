@@ -1,5 +1,5 @@
 import random
-import ./catalog { Database, Group, Kind, Piece }
+import ./catalog { Database, Group, Piece }
 import ./restore { BadStep, Outcome }
 import ./samples { Sketch, fewest_bytes, full, hour, hourly, last_change, log, partial }
 import ./schedule { Schedule }
@@ -153,13 +153,7 @@ test "a piece that doesn't fit in the scratch space is no substitute" {
 fn draw_database(name: Str, edit rng: random.Rng, edit bad_files: Text) -> Database {
   var pieces = List<Piece>()
   for _ in 0..6 {
-    sketch = Sketch {
-      kind: Kind.all[rng.below(3)],
-      one_end: rng.below(last_change + 1),
-      other_end: rng.below(last_change + 1),
-      bytes: rng.below(13),
-    }
-
+    sketch = Sketch.draw(edit rng)
     for _ in 0..(if rng.below(4) == 0 { 2 } else { 1 }) {
       file = "{name}{pieces.size}/{sketch.piece().file}"
       if rng.below(3) == 0 { bad_files.add("{file} ") }

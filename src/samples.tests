@@ -1,4 +1,5 @@
 // Small catalogs for tests. Checkpoints are at whole hours, and files are named by their position.
+import random
 import time { Timestamp }
 import ./catalog { Change, Checkpoint, Database, Kind, Piece }
 
@@ -44,6 +45,15 @@ pub data Sketch { kind: Kind, one_end: SmallChange, other_end: SmallChange, byte
 pub type SmallChange = Int where 0 <= it <= last_change
 pub type SmallSize = Int where 0 <= it <= 12
 pub type Sketches = List<Sketch> where it.size <= 8
+
+pub fn Sketch.draw(edit rng: random.Rng) -> Sketch {
+  Sketch {
+    kind: Kind.all[rng.below(3)],
+    one_end: rng.below(last_change + 1),
+    other_end: rng.below(last_change + 1),
+    bytes: rng.below(13),
+  }
+}
 
 pub fn Sketch.piece(self) -> Piece {
   low = min(@one_end, @other_end)
