@@ -1,7 +1,7 @@
 # Notes
 
 ## Open questions about the spec
-- **Should a substitute have to be read?** A drill is clean, and says that a piece has a substitute, even if that mirror's file is gone. Checking it would mean reading pieces that no chain needed.
+- **Does `--space` count when an unread piece is marked?** It does here: a lost piece that doesn't fit is never "no substitute", since mending it alone would gain nothing. The alternative is to judge it as if there were room.
 - **Should a moment in the future count as fresh?** With no `--target`, a group that's recovered to a moment after the clock's is never stale, so a backup that's dated years ahead would hide that backups had stopped. The drill could refuse such a catalog.
 
 ## Rules that must always hold
@@ -13,14 +13,17 @@
 6. The drill never changes my backups, and never blames one for a fault of the scratch disk.
 7. The drill only exits with 0 if every group passed at its target, and no damage was found.
 8. A drill never exits with 0 if a group's recovered moment is older than my `--max-age` allows.
+9. A drill never exits with 0 while a listed file is missing or has the wrong size, and never counts that file as a substitute.
 
 ## Other rules
 - A group's target is the newest checkpoint that any of its databases has, at or before `--target`. So a database whose backups have stopped makes the pass a degraded one.
 - A group that passed is stale, and so degraded, if its recovered moment is more than `--max-age` before `--target`, or with no `--target`, before the drill's start. Exactly that old isn't stale. Moments are compared to the nanosecond, and `--max-age` is rounded down to the microsecond.
 - With `--no-times`, two drills that find the same print the same bytes.
-- The drill tries the chain that reads the fewest bytes, and among mirrors the one that's listed first. It doesn't read pieces that no chain needed, so a substitute for a sound piece is one that the catalog lists, and may be untried.
+- The drill tries the chain that reads the fewest bytes, and among mirrors the one that's listed first.
+- The pieces that no restore read are checked once every group's restores have ended. That changes no moment, chain or "gave up" line, and counts in the drill's time but in no group's. A file that goes missing after it was read or checked isn't noticed.
+- An unread piece that's damaged follows its database's other damage, in byte order of the file names. It has no substitute just if mending it alone would let its database reach a moment that the group gave up, and that this database can't reach without it.
 - A piece is damaged if it can't be read, has the wrong size or checksum, is malformed, has a gap, outgrows its `peak_bytes`, or turns a right database into a wrong one. The catalog's checksums are taken as the truth.
-- A damaged piece has a substitute if undamaged ones get past its part of the chain, from a full copy or from any earlier point of that chain. It has none if mending it alone would let its database reach a moment that the group gave up.
+- A piece that a restore found damaged has a substitute if undamaged ones get past its part of the chain, from a full copy or from any earlier point of that chain. It has none if mending it alone would let its database reach a moment that the group gave up.
 - A damaged piece is dropped whole, even a log whose early changes are fine.
 - After a piece proves unreadable or corrupt, the rest of its chain is still read, and its damage reported.
 - An intact piece is only blamed for a wrong database if it gives the same one twice, or if it's a full copy that was read back as itself. Otherwise the scratch disk is at fault, and the drill stops with exit code 2.

@@ -11,6 +11,9 @@ pub type Damage =
   | outgrows_peak
   | wrong_result(at: Change)
 
+// A disk error may be a passing one, so a piece gets a second chance after one.
+pub fn Damage.may_pass(self) -> Bool { self is :unreadable(:other) }
+
 pub fn Damage.reason(self) -> Text {
   match self {
     :unreadable(why) => "it can't be read: {why}"

@@ -8,6 +8,7 @@ import ./catalog { Invalid }
 import ./report { Report, Verdict }
 import ./restore { Folders }
 import ./scratch { Halted }
+import ./unread
 import ./workers { WorkerCount }
 
 // Restores each group of databases in BACKUPS/catalog.json to one common moment, and verifies it.
@@ -50,7 +51,7 @@ fn drill(options: Options) -> Report {
       }
   }
 
-  // The workers get the catalog's groups and the user's limits, and the report gets their results.
+  // The workers get the catalog's groups and the user's limits.
   claim before workers.run(groups, _, limits) {
     (last catalog.parse returned parsed and parsed == groups)
       and parse_space(options.space) == limits.space
@@ -58,7 +59,17 @@ fn drill(options: Options) -> Report {
       and limits.limit == options.target
   }
 
-  claim before Report.new(results, _) { last workers.run returned found and found == results }
+  // Their results only reach the report once the unread pieces in the same folder are checked.
+  claim before unread.check_groups(folder, results) {
+    last workers.run(_, folders, _) returned found
+      and found == results
+      and identical(folder, folders.backups)
+  }
+
+  claim before Report.new(results, _) {
+    last unread.check_groups returned checked and checked == results
+  }
+
   claim if succeeds { last Report.new returned made and made == result }
 
   start = Clock.monotonic()
@@ -73,7 +84,7 @@ fn drill(options: Options) -> Report {
 
   folders = Folders { backups, scratch: io.Folder.open_or_create(options.scratch.path()) }
   limits = workers.Settings { space, worker_count: options.jobs, limit: options.target }
-  results = workers.run(groups, folders, limits)
+  results = unread.check_groups(folders.backups, workers.run(groups, folders, limits))
   Report(results, Clock.monotonic() - start)
 }
 

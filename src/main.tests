@@ -78,8 +78,11 @@ test "--no-times leaves out each time taken, and nothing else" with scenarios {
   })
 }
 
-test "a target before the damage gives a clean pass" with scenarios {
+test "a target before the damage gives a clean pass, once every file has its size" with scenarios {
   with_example(() => {
+    expect run_drill("--target 2027-01-06T01:59:59Z").exit_code == 3
+
+    write_file("backups/billing/log-42-44", "?".repeat(57))
     result = run_drill("--target 2027-01-06T01:59:59Z --json")
     expect result.exit_code == 0
     expect json.parse(result.stdout).at("groups").item(0).at("recovered").text()

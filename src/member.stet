@@ -18,6 +18,7 @@ pub type Member {
   pub readonly space: Size,  // the size of the whole scratch space
   pub readonly findings: List<Finding> = [],
   pub readonly broken_chains: List<List<Step>> = [],
+  pub readonly read_pieces: Set<Size> = Set(),  // those that a restore has read, or tried to
   pub readonly state: State = :no_plan,
 }
   claim if plan_in(@state) is some(plan) { is_safe(plan, @database, @findings, @space) }
@@ -31,9 +32,10 @@ pub spec fn carries_on(earlier: Member, later: Member) -> Bool {
     and earlier.findings.is_prefix_of(later.findings)
 }
 
-// No piece is newly blamed, and nothing is newly verified.
+// No piece is newly read or blamed, and nothing is newly verified.
 pub spec fn learns_nothing(earlier: Member, later: Member) -> Bool {
   later.findings == earlier.findings
+    and later.read_pieces == earlier.read_pieces
     and (later.state is not :verified(_, _) or later.state == earlier.state)
 }
 
@@ -41,7 +43,7 @@ pub spec fn learns_nothing(earlier: Member, later: Member) -> Bool {
 // verified if the restore said so, and then for the plan that was running.
 pub spec fn learns(earlier: Member, later: Member, outcome: Outcome) -> Bool {
   known = earlier.findings.size
-  match outcome {
+  reads_its_plan(earlier, later) and match outcome {
     :verified => later.findings == earlier.findings
       and (later.state is not :verified(plan, _) or earlier.state == :running(plan))
     :damaged(found) => later.state is not :verified(_, _)
@@ -50,6 +52,14 @@ pub spec fn learns(earlier: Member, later: Member, outcome: Outcome) -> Bool {
         later.findings[known + i].step == bad.step
           and later.findings[known + i].damage == bad.damage
       }
+  }
+}
+
+// Just the pieces of the plan that was running newly count as read.
+spec fn reads_its_plan(earlier: Member, later: Member) -> Bool {
+  earlier.state is :running(plan) and every piece: Size {
+    later.read_pieces.has(piece)
+      == (earlier.read_pieces.has(piece) or any step in plan.steps { step.piece == piece })
   }
 }
 
@@ -186,6 +196,9 @@ pub fn Member.finish(edit self, outcome: Outcome, took: Duration) {
   }
 
   :running(plan) = copy @state else panic("only a running restore can finish")
+
+  // A restore reads all of its chain, even past a damaged piece.
+  @read_pieces.extend(plan.steps.map(step => step.piece))
   match outcome {
     :verified => @state = :verified(plan, took)
     :damaged(found) => {

@@ -93,6 +93,7 @@ pub spec fn is_fresh(search: Recovery, group: Group, space: Size, limit: Timesta
       each.database == group.databases[index]
         and each.space == space
         and each.findings.is_empty()
+        and each.read_pieces.is_empty()
         and each.state is :no_plan | :waiting(_)
     }
 }

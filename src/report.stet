@@ -3,11 +3,10 @@ import json { Json }
 import printf
 import time { Milliseconds, Timestamp, format_duration }
 import ./catalog { Change }
-import ./chains { Step }
 import ./member { Member, Plan }
 import ./recovery { Recovery, Setback }
-import ./schedule { GroupResult }
 import ./substitutes
+import ./unread { BadFile, CheckedGroup }
 
 // `degraded` is a pass that met damage, or that had to settle for an earlier moment.
 pub table Verdict | exit_code: u8 {
@@ -36,21 +35,24 @@ pub data UsedPiece { file: Text, has_substitute: Bool }
 pub data DamagedPiece { file: Text, reason: Text, has_substitute: Bool }
 
 // Every database was verified at the moment that was wanted, and no damage was found.
-pub spec fn is_flawless(search: Recovery) -> Bool {
-  search.wanted is some(moment) and every each in search.members {
-    each.findings.is_empty() and each.state is :verified(plan, _) and plan.goal.at == moment
+pub spec fn is_flawless(group: CheckedGroup) -> Bool {
+  group.recovery.wanted is some(moment) and every index, each in group.recovery.members {
+    each.findings.is_empty()
+      and group.bad_files[index].is_empty()
+      and each.state is :verified(plan, _)
+      and plan.goal.at == moment
   }
 }
 
-pub fn Report.new(results: [GroupResult], took: Duration) -> Report {
+pub fn Report.new(results: [CheckedGroup], took: Duration) -> Report {
   // The drill as a whole passes just if every group did, and is clean just if every group is.
   claim (result.verdict is :failed) == results.any(group => group.recovery.recovered() is none)
-  claim (result.verdict is :clean) == every group in results { is_flawless(group.recovery) }
+  claim (result.verdict is :clean) == every group in results { is_flawless(group) }
   claim result.groups.size == results.size
   claim every index, group in result.groups {
     group.name == results[index].recovery.name
       and group.recovered == results[index].recovery.recovered()
-      and describes_all(group.databases, results[index].recovery.members)
+      and describes_all(group.databases, results[index])
   }
 
   groups = results.map(describe_group)
@@ -65,16 +67,19 @@ pub fn Report.new(results: [GroupResult], took: Duration) -> Report {
   Report { verdict, took_ms: in_whole_ms(took), groups }
 }
 
-fn describe_group(group: GroupResult) -> GroupReport {
+fn describe_group(group: CheckedGroup) -> GroupReport {
   claim result.name == group.recovery.name and result.target == group.recovery.wanted
   claim result.recovered == group.recovery.recovered()
   claim (result.verdict is :failed) == (result.recovered is none)
-  claim (result.verdict is :clean) == is_flawless(group.recovery)
-  claim describes_all(result.databases, group.recovery.members)
+  claim (result.verdict is :clean) == is_flawless(group)
+  claim describes_all(result.databases, group)
 
   search = group.recovery
   recovered = search.recovered()
-  is_clean = recovered == search.wanted and search.members.all(each => each.findings.is_empty())
+  is_clean = recovered == search.wanted
+    and search.members.all(each => each.findings.is_empty())
+    and group.bad_files.all(files => files.is_empty())
+
   GroupReport {
     name: search.name,
     verdict: if recovered is none { :failed } else if is_clean { :clean } else { :degraded },
@@ -82,43 +87,54 @@ fn describe_group(group: GroupResult) -> GroupReport {
     recovered,
     took_ms: in_whole_ms(group.took),
     setbacks: search.setbacks,
-    databases: search.members.map(each => describe_database(each, search)),
+    databases: List.filled_by(search.members.size, index => {
+      describe_database(search.members[index], group.bad_files[index], search)
+    }),
   }
 }
 
 // It names each piece that was found damaged, and the chain that was verified, if one was.
-spec fn describes(report: DatabaseReport, searched: Member) -> Bool {
+spec fn describes(report: DatabaseReport, searched: Member, bad_files: [BadFile]) -> Bool {
   report.name == searched.database.name
-    and report.damaged.size == searched.findings.size
-    and (every i, piece in report.damaged {
-      is_file_of(searched.findings[i].step, piece.file, searched)
+    and report.damaged.size == searched.findings.size + bad_files.size
+    and (every i, finding in searched.findings {
+      is_file_of(finding.step.piece, report.damaged[i].file, searched)
+    })
+    and (every i, bad in bad_files {
+      is_file_of(bad.piece, report.damaged[searched.findings.size + i].file, searched)
     })
     and match searched.state {
       :verified(plan, _) => report.verified is some(restored)
         and restored.change == plan.goal.change
         and restored.chain.size == plan.steps.size
-        and every i, piece in restored.chain { is_file_of(plan.steps[i], piece.file, searched) }
+        and every i, piece in restored.chain {
+          is_file_of(plan.steps[i].piece, piece.file, searched)
+        }
       else => report.verified is none
     }
 }
 
-spec fn is_file_of(step: Step, file: Str, searched: Member) -> Bool {
-  searched.database.pieces.get(step.piece) is some(piece) and piece.file == file
+spec fn is_file_of(index: Size, file: Str, searched: Member) -> Bool {
+  searched.database.pieces.get(index) is some(piece) and piece.file == file
 }
 
-spec fn describes_all(reports: [DatabaseReport], members: [Member]) -> Bool {
-  reports.size == members.size and every i, report in reports { describes(report, members[i]) }
+spec fn describes_all(reports: [DatabaseReport], group: CheckedGroup) -> Bool {
+  reports.size == group.recovery.members.size and every i, report in reports {
+    describes(report, group.recovery.members[i], group.bad_files[i])
+  }
 }
 
-fn describe_database(searched: Member, search: Recovery) -> DatabaseReport {
-  claim describes(result, searched)
+fn describe_database(searched: Member, bad_files: [BadFile], search: Recovery) -> DatabaseReport {
+  claim describes(result, searched, bad_files)
 
-  had_substitute = substitutes.had_substitutes(searched, moment => search.gave_up(moment))
+  found = searched.findings.map(finding => (finding.step.piece, finding.damage))
+    + bad_files.map(bad => (bad.piece, bad.damage))
+  had_substitute = substitutes.had_substitutes(searched, bad_files, at => search.gave_up(at))
   var damaged = List<DamagedPiece>()
-  for position, finding in searched.findings {
+  for position, (piece, damage) in found {
     damaged.push(DamagedPiece {
-      file: searched.database.pieces[finding.step.piece].file,
-      reason: finding.damage.reason(),
+      file: searched.database.pieces[piece].file,
+      reason: damage.reason(),
       has_substitute: had_substitute[position],
     })
   }
@@ -127,7 +143,7 @@ fn describe_database(searched: Member, search: Recovery) -> DatabaseReport {
     Verified {
       change: plan.goal.change,
       took_ms: in_whole_ms(took),
-      chain: describe_chain(searched, plan),
+      chain: describe_chain(searched, bad_files, plan),
     }
   } else {
     none
@@ -136,10 +152,10 @@ fn describe_database(searched: Member, search: Recovery) -> DatabaseReport {
   DatabaseReport { name: searched.database.name, verified, damaged }
 }
 
-fn describe_chain(searched: Member, plan: Plan) -> List<UsedPiece> {
+fn describe_chain(searched: Member, bad_files: [BadFile], plan: Plan) -> List<UsedPiece> {
   database = searched.database
-  is_usable = member.usable_pieces(database, searched.findings, searched.space)
-  irreplaceable = Set.of(substitutes.irreplaceable_steps(database, is_usable, plan.steps))
+  is_sound = substitutes.sound_pieces(searched, bad_files)
+  irreplaceable = Set.of(substitutes.irreplaceable_steps(database, is_sound, plan.steps))
   plan.steps.map(step => UsedPiece {
     file: database.pieces[step.piece].file,
     has_substitute: not irreplaceable.has(step),

@@ -4,16 +4,18 @@ import ./restore { BadStep, Outcome }
 import ./samples { Sketch, fewest_bytes, full, hour, hourly, last_change, log, partial }
 import ./schedule { Schedule }
 
-fn report_on(databases: [Database], bad_files: Str = "") -> Report {
-  report_on_groups([Group { name: "shop", databases: copy databases }], bad_files)
+fn report_on(databases: [Database], bad_files: Str = "", lost_files: Str = "") -> Report {
+  report_on_groups([Group { name: "shop", databases: copy databases }], bad_files, lost_files)
 }
 
-// Drills the groups, a restore each second. Every piece that `bad_files` names is damaged.
-fn report_on_groups(groups: [Group], bad_files: Str = "") -> Report {
+// Drills the groups, a restore each second. Every piece that `bad_files` names is damaged, which
+// only a restore can tell. Those that `lost_files` names are found even if no restore reads them.
+fn report_on_groups(groups: [Group], bad_files: Str = "", lost_files: Str = "") -> Report {
+  damaged = "{bad_files} {lost_files}"
   var schedule = Schedule(groups, 99, none), now = 0s
   while schedule.next(now) is some(:run(job)) {
     pieces = groups[job.group].databases[job.member].pieces
-    bad_steps = job.plan.steps.filter(step => bad_files.words().has(pieces[step.piece].file))
+    bad_steps = job.plan.steps.filter(step => damaged.words().has(pieces[step.piece].file))
     var outcome = Outcome.verified
     if not bad_steps.is_empty() {
       outcome = :damaged(bad_steps.map(step => BadStep { step, damage: :wrong_checksum }))
@@ -23,7 +25,24 @@ fn report_on_groups(groups: [Group], bad_files: Str = "") -> Report {
     schedule.finish(job, outcome, now)
   }
 
-  Report(schedule.results(), now)
+  checked = schedule.results().map(group => CheckedGroup {
+    recovery: group.recovery,
+    took: group.took,
+    bad_files: group.recovery.members.map(searched => unread_among(lost_files, searched)),
+  })
+
+  Report(checked, now)
+}
+
+fn unread_among(lost_files: Str, searched: Member) -> List<BadFile> {
+  var found = List<BadFile>()
+  for index, piece in searched.database.pieces {
+    if lost_files.words().has(piece.file) and not searched.read_pieces.has(index) {
+      found.push(BadFile { piece: index, damage: :unreadable(:missing) })
+    }
+  }
+
+  found
 }
 
 fn shop() -> List<Database> {

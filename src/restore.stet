@@ -149,13 +149,12 @@ fn apply_chain(folders: Folders, database: Database, steps: [Step]) -> Text {
   checksum
 }
 
-// A disk error may be a passing one, so each piece gets a second chance after one. The work starts
-// over for that, since the piece may be half applied.
+// The work starts over for a piece's second chance, since the piece may be half applied.
 fn with_second_chances<T>(work: fn() -> T fails BadStep | Halted) -> T {
   var retried = Set<Size>()
   loop {
     return work() catch BadStep(bad) {
-      if bad.damage is :unreadable(:other) and retried.add(bad.step.piece) { continue }
+      if bad.damage.may_pass() and retried.add(bad.step.piece) { continue }
       fail bad
     }
   }
@@ -172,13 +171,49 @@ fn read_step(
     match e {
       Damage(damage) => fail BadStep { step, damage }
       Halted(halted) => fail halted
-      // These say nothing about the piece.
-      io.Error(error) if error.reason is :too_many | :busy | :canceled => {
-        fail Halted { message: "{error}" }
-      }
-      io.Error(error) => fail BadStep { step, damage: :unreadable(error.reason) }
+      io.Error(error) => fail BadStep { step, damage: damage_from(error) }
     }
   }
+}
+
+fn damage_from(error: io.Error) -> Damage {
+  // These say nothing about the piece.
+  if error.reason is :too_many | :busy | :canceled { fail Halted { message: "{error}" } }
+  :unreadable(error.reason)
+}
+
+pub spec fn had_its_size(backups: io.Folder, piece: Piece) -> Bool {
+  any io.Folder.open(folder, name) returned opened {
+    identical(folder, backups)
+      and name == piece.file
+      and any io.File.size(file) returned size { file.name == opened.name and size == piece.bytes }
+  }
+}
+
+// Opens a piece's file as a restore would, but reads none of it.
+pub fn check_file(backups: io.Folder, piece: Piece) -> Damage? {
+  claim if succeeds and result is none { had_its_size(backups, piece) }
+
+  damage = try damage_on_opening(backups, piece)
+  if damage.may_pass() { damage_on_opening(backups, piece) } else { damage }
+}
+
+fn damage_on_opening(backups: io.Folder, piece: Piece) -> Damage? {
+  _ = open_piece(backups, piece) catch e {
+    return match e {
+      Damage(damage) => damage
+      io.Error(error) => damage_from(error)
+    }
+  }
+
+  none
+}
+
+fn open_piece(backups: io.Folder, piece: Piece) -> io.File {
+  file = backups.open(piece.file)
+  size = file.size()
+  if size != piece.bytes { fail Damage.wrong_size(size) }
+  file
 }
 
 // It has the catalog's size and checksum, and if it's a log, there's no gap inside it.
@@ -196,10 +231,7 @@ fn read_piece(backups: io.Folder, piece: Piece, step: Step, apply: fn(Edit) -> B
     if succeeds and io.holds(backups.name_of(piece.file), contents) { is_intact(piece, contents) }
   }
 
-  file = backups.open(piece.file)
-  size = file.size()
-  if size != piece.bytes { fail Damage.wrong_size(size) }
-
+  file = open_piece(backups, piece)
   var hash = sha256.Sha256.new(), decoder = Decoder(piece, step), flaw: Damage? = none
   var input = file.reader()
   spec fresh = decoder

@@ -6,15 +6,34 @@ import time { Timestamp }
 import ./catalog { Change, Database, Span }
 import ./chains { Step }
 import ./member { Member }
+import ./unread { BadFile }
 
 const trials_per_pass = 64
 
-// Says for each finding whether there was a way around its piece. That takes a detour in the chain
-// that it broke, and the piece mustn't be all that's missing for a moment that the group gave up.
-pub fn had_substitutes(searched: Member, gave_up: fn(Timestamp) -> Bool) -> List<Bool> {
+// Marks the pieces that can be part of a substitute.
+pub fn sound_pieces(searched: Member, bad_files: [BadFile]) -> List<Bool> {
+  claim every index, is_sound in result {
+    not is_sound
+      or (every bad in bad_files { bad.piece != index })
+        and every finding in searched.findings { finding.step.piece != index }
+  }
+
+  var is_sound = member.usable_pieces(searched.database, searched.findings, searched.space)
+  for bad in bad_files { is_sound[bad.piece] = false }
+  is_sound
+}
+
+// Says for each finding, and then for each bad file, whether there was a way around its piece. It
+// mustn't be all that's missing for a moment that the group gave up, and a finding also needs a
+// detour in the chain that it broke.
+pub fn had_substitutes(
+  searched: Member,
+  bad_files: [BadFile],
+  gave_up: fn(Timestamp) -> Bool,
+) -> List<Bool> {
   database = searched.database
   spans = database.pieces.map(piece => database.span_of(piece))
-  sound = in_every_trial(member.usable_pieces(database, searched.findings, searched.space))
+  sound = in_every_trial(sound_pieces(searched, bad_files))
   reached = reach(database, spans, sound)
   lost = database.checkpoints
     .filter(checkpoint => gave_up(checkpoint.at))
@@ -27,9 +46,14 @@ pub fn had_substitutes(searched: Member, gave_up: fn(Timestamp) -> Bool) -> List
     for batch in found_together.chunks(trials_per_pass) {
       steps = batch.map(finding => finding.step)
       replaced_in = find_detours(database, spans, sound, steps, stops)
-        & ~find_missing_links(database, spans, sound, steps, lost)
+        & ~find_missing_links(searched, spans, sound, steps.map(step => step.piece), lost)
       for trial in 0..steps.size { answers.push((replaced_in & bit(trial)) != 0) }
     }
+  }
+
+  for batch in bad_files.chunks(trials_per_pass) {
+    missed_in = find_missing_links(searched, spans, sound, batch.map(bad => bad.piece), lost)
+    for trial in 0..batch.size { answers.push((missed_in & bit(trial)) == 0) }
   }
 
   answers
@@ -80,16 +104,21 @@ fn mark_earlier_stops(edit reached_in: [u64], stops: [Size]) {
   for i in reverse 1..stops.size { reached_in[stops[i - 1]] |= reached_in[stops[i]] }
 }
 
-// Sets a step's bit if mending its piece alone would bring one of the `lost` changes within reach.
+// Sets a piece's bit if mending it alone would bring one of the `lost` changes within reach. That's
+// never so of one that doesn't fit in the scratch space.
 fn find_missing_links(
-  database: Database,
+  searched: Member,
   spans: [Span],
   sound: [u64],
-  steps: [Step],
+  damaged: [Size],
   lost: [Size],
 ) -> u64 {
+  database = searched.database
   var present_in = copy sound
-  for trial, step in steps { present_in[step.piece] |= bit(trial) }
+  for trial, piece in damaged {
+    if database.pieces[piece].room() <= searched.space { present_in[piece] |= bit(trial) }
+  }
+
   reached_in = reach(database, spans, present_in)
 
   var found: u64 = 0

@@ -16,7 +16,7 @@ fn verdicts(pieces: [Piece], attempts: [Str]) -> List<Bool> {
   }
 
   latest_left = searched.routes_in(99).keys().max() else -1
-  had_substitutes(searched, moment => moment > hour(latest_left))
+  had_substitutes(searched, [], moment => moment > hour(latest_left))
 }
 
 test "pieces that are found together are judged one by one" {
@@ -92,6 +92,6 @@ test "a chain can have more damage than one pass holds" {
   searched.aim_at(hour(150))
   plan = searched.start(99) else panic("there's a plan")
   searched.finish(:damaged(plan.steps[1..].map(step => BadStep { step, damage: :malformed })), 1s)
-  expect had_substitutes(searched, moment => moment > hour(63))
+  expect had_substitutes(searched, [], moment => moment > hour(63))
     == List.filled_by(150, after => after is not 63 | 64 | 149)
 }

@@ -21,7 +21,11 @@ expect_exit 3
 expect_text 'shop: PASSED at 2027-01-06T02:00:00Z'
 [ -z "$(ls -A scratch)" ]
 
+# A file that's gone counts even after the target, but what an unread one holds doesn't.
+expect_exit 3 --target 2027-01-06T01:00:00Z
+printf '%57s' '' > backups/billing/log-42-44
 expect_exit 0 --target 2027-01-06T01:00:00Z
+rm backups/billing/log-42-44
 
 # A pipe in a piece's place mustn't hang the drill, and a link mustn't be followed.
 rm backups/billing/full-42
