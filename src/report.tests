@@ -1,5 +1,6 @@
 import random
 import ./catalog { Database, Group, Piece }
+import ./damage { Damage }
 import ./restore { BadStep, Outcome }
 import ./samples { Sketch, fewest_bytes, full, hour, hourly, last_change, log, partial }
 import ./schedule { Schedule }
@@ -138,8 +139,8 @@ test "a name can't forge a line" {
 fn mirror_of(piece: Piece) -> Piece { Piece { ..piece, file: "{piece.file}-mirror" } }
 
 // The first database's damaged pieces that the report gives no substitute.
-fn without_substitute(databases: [Database], bad_files: Str) -> List<Text> {
-  damaged = report_on(databases, bad_files).groups[0].databases[0].damaged
+fn without_substitute(databases: [Database], bad_files: Str, lost_files: Str = "") -> List<Text> {
+  damaged = report_on(databases, bad_files, lost_files).groups[0].databases[0].damaged
   damaged.filter(piece => not piece.has_substitute).map(piece => piece.file)
 }
 
@@ -166,6 +167,23 @@ test "a piece that doesn't fit in the scratch space is no substitute" {
   restored = report_on([orders]).groups[0].databases[0].verified else panic("it passes")
   expect restored.chain.map(piece => piece.has_substitute) == [fits, fits]
   expect without_substitute([orders], "log-0-5").is_empty() == fits
+}
+
+test "a lost piece that was never tried is no substitute for one that broke a chain" {
+  orders = hourly("orders", [full(0), log(0, 5), mirror_of(log(0, 5))])
+  expect without_substitute([orders], "full-0 log-0-5") == ["full-0"]
+  expect without_substitute([orders], "full-0 log-0-5", "log-0-5-mirror") == ["full-0", "log-0-5"]
+}
+
+test "a lost piece is only marked if its database needs it for a moment that was given up" {
+  billing = hourly("billing", [full(4)])
+  (bytes, fits) = each((Size(99), true), (Size(100), false))
+  pieces = [full(3), full(4), full(5, bytes)]
+  expect without_substitute([hourly("orders", pieces), billing], "", "full-3 full-5").join(" ")
+    == if fits { "full-5" } else { "" }
+
+  with_log = hourly("orders", pieces + [log(4, 5)])
+  expect without_substitute([with_log, billing], "", "full-3 full-5").is_empty()
 }
 
 // Six pieces of any kind, of which some have a mirror. About a third are added to `bad_files`.
@@ -217,6 +235,29 @@ test "damage that cost the group time has no substitute, and damage that was mad
         if group.recovered == group.target or has_sound_mirror(piece.file, database, lost) {
           expect piece.has_substitute
         }
+      }
+    }
+  }
+}
+
+test "an unread piece is marked just if mending it alone would win a moment that was given up" (
+  seed: u64,
+) {
+  var rng = random.new(seed)
+  for _ in 0..10 {
+    var lost_files = ""
+    first = draw_database("a", edit rng, edit lost_files)
+    databases = [first, draw_database("b", edit rng, edit lost_files)]
+    group = report_on(databases, lost_files: lost_files).groups[0]
+    given_up = first.changes.filter(at => group.recovered is not some(kept) or kept < hour(at))
+    for index, database in databases {
+      sound = database.pieces.filter(piece => not lost_files.words().has(piece.file))
+      for found in group.databases[index].damaged {
+        if found.reason == Damage.wrong_checksum.reason() { continue }  // A restore read it.
+        mended = sound + database.pieces.filter(piece => piece.file == found.file)
+        expect found.has_substitute == not given_up.any(change => {
+          fewest_bytes(sound, change) is none and fewest_bytes(mended, change) is not none
+        })
       }
     }
   }

@@ -95,3 +95,17 @@ test "a chain can have more damage than one pass holds" {
   expect had_substitutes(searched, [], moment => moment > hour(63))
     == List.filled_by(150, after => after is not 63 | 64 | 149)
 }
+
+test "there can be more bad files than one pass holds" {
+  searched = Member(with_long_chain(), 99)
+  var bad_files = List<BadFile>()
+  for index, piece in searched.database.pieces {
+    if piece.bytes == 1 and piece.file != "log-63-64" {
+      bad_files.push(BadFile { piece: index, damage: :wrong_size(0) })
+    }
+  }
+
+  // That's every short log but one, and only log-64-65 would take the database any further.
+  expect had_substitutes(searched, bad_files.reversed(), moment => moment > hour(64))
+    == bad_files.reversed().map(bad => searched.database.pieces[bad.piece].file != "log-64-65")
+}

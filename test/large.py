@@ -145,6 +145,22 @@ def test_lost_folder():
     assert len(damaged) == count and all(piece["has_substitute"] for piece in damaged)
 
 
+def test_lost_mirrors():
+    """Every log has a mirror that no restore needs, and all but each tenth of those are gone."""
+    count = 5000 * SCALE
+    database = back_up("unread", "db", 1024, count, 1)
+    logs = database["pieces"][1:]
+    mirrors = [dict(log, file=log["file"] + "-mirror") for log in logs]
+    kept = {log["file"] for log in logs[::10]}
+    for file in kept:
+        shutil.copy(f"unread/{file}", f"unread/{file}-mirror")
+    write_catalog("unread", [dict(database, pieces=database["pieces"] + mirrors)])
+    report = finish(start("unread", MIB), 3)["databases"][0]
+    assert [piece["file"] for piece in report["damaged"]] == sorted(
+        log["file"] + "-mirror" for log in logs if log["file"] not in kept)
+    assert {used["file"] for used in report["verified"]["chain"] if used["has_substitute"]} == kept
+
+
 def seconds_for_many(space, jobs):
     began = time.monotonic()
     assert finish(start("many", space, jobs=jobs), 0)["recovered"] == moment(2)
@@ -165,4 +181,5 @@ def test_many_databases():
 test_large_databases()
 test_long_chain()
 test_lost_folder()
+test_lost_mirrors()
 test_many_databases()

@@ -27,6 +27,15 @@ printf '%57s' '' > backups/billing/log-42-44
 expect_exit 0 --target 2027-01-06T01:00:00Z
 rm backups/billing/log-42-44
 
+# An unread piece is opened as a restore would open it.
+printf '%57s' '' > backups/billing/spare
+for make in mkfifo mkdir 'ln -s spare'; do
+  $make backups/billing/log-42-44
+  expect_exit 3 --target 2027-01-06T01:00:00Z
+  expect_text "DAMAGED billing/log-42-44: it can't be read"
+  rm -r backups/billing/log-42-44
+done
+
 # A pipe in a piece's place mustn't hang the drill, and a link mustn't be followed.
 rm backups/billing/full-42
 mkfifo backups/billing/full-42
