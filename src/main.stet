@@ -4,6 +4,7 @@ import io
 import settings
 import system
 import time { Timestamp }
+import ./age { AgeLimit, MaxAge }
 import ./catalog { Invalid }
 import ./report { Report, Verdict }
 import ./restore { Folders }
@@ -18,6 +19,7 @@ data Options {
   space: Text,            // the most scratch space to use at once, such as 500M or 20G
   jobs: WorkerCount = 4,  // the most databases to restore at once
   target: Timestamp?,     // recover to this moment or before, such as 2027-01-06T02:00:00Z
+  max_age: MaxAge?,       // the oldest that a recovered moment may be, such as 24h
   json: Bool,             // print the report as JSON
   no_times: Bool,         // leave out each time taken, so that reports can be compared
 }
@@ -27,7 +29,8 @@ Options is cli.Cli {
   scratch as "--scratch FOLDER",
   space as "--space SIZE",
   jobs as "-j --jobs N",
-  target as "--target TIME"
+  target as "--target TIME",
+  max_age as "--max-age DURATION"
 }
 
 // All that's ever written is the scratch folder, and the scratch files of a restore.
@@ -37,6 +40,13 @@ claim never uses files except [files.read, io.Folder.open_or_create, restore.res
 const could_not_run: u8 = 2
 
 fn parse_space(text: Str) -> Size? { Size.of(try settings.SizeBase.binary.parse_size(text)) }
+
+// The moment is at most `max_age` before `end`.
+spec fn is_recent(moment: Timestamp, max_age: Duration, end: Timestamp) -> Bool {
+  seconds = end.to_parts().0 - moment.to_parts().0
+  nanos = end.to_parts().1 - moment.to_parts().1
+  seconds * 1_000_000_000 + nanos <= max_age.micros() * 1000
+}
 
 fn drill(options: Options) -> Report {
   // The scratch folder is only opened once it's known to be outside the backups.
@@ -66,13 +76,27 @@ fn drill(options: Options) -> Report {
       and identical(folder, folders.backups)
   }
 
-  claim before Report.new(results, _) {
+  claim before Report.new(results, _, _) {
     last unread.check_groups returned checked and checked == results
   }
 
   claim if succeeds { last Report.new returned made and made == result }
 
+  // Old backups never pass as clean, and recent ones are never called stale.
+  claim if succeeds {
+    any Clock.now() returned now {
+      every group in result.groups {
+        is_too_old = options.max_age is some(max_age)
+          and group.recovered is some(moment)
+          and not is_recent(moment, max_age, options.target else Timestamp.of(now))
+        group.stale == is_too_old and not (is_too_old and result.verdict is :clean)
+      }
+    }
+  }
+
   start = Clock.monotonic()
+  began = Timestamp.of(Clock.now())
+  age_limit = options.max_age.map(max_age => AgeLimit { max_age, as_of: options.target else began })
   space = parse_space(options.space)
     else fail Halted { message: "--space must be a size, such as 20G" }
 
@@ -85,7 +109,7 @@ fn drill(options: Options) -> Report {
   folders = Folders { backups, scratch: io.Folder.open_or_create(options.scratch.path()) }
   limits = workers.Settings { space, worker_count: options.jobs, limit: options.target }
   results = unread.check_groups(folders.backups, workers.run(groups, folders, limits))
-  Report(results, Clock.monotonic() - start)
+  Report(results, age_limit, Clock.monotonic() - start)
 }
 
 fn give_up(message: Str) -> u8 {

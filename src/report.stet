@@ -2,28 +2,35 @@
 import json { Json }
 import printf
 import time { Milliseconds, Timestamp, format_duration }
+import ./age { AgeLimit, MaxAge }
 import ./catalog { Change }
 import ./member { Member, Plan }
 import ./recovery { Recovery, Setback }
 import ./substitutes
 import ./unread { BadFile, CheckedGroup }
 
-// `degraded` is a pass that met damage, or that had to settle for an earlier moment.
+// `degraded` is a pass that met damage, had to settle for an earlier moment, or is stale.
 pub table Verdict | exit_code: u8 {
   clean           | 0
   degraded        | 3
   failed          | 1
 }
 
-pub data Report { verdict: Verdict, took_ms: Milliseconds?, groups: List<GroupReport> }
+pub data Report {
+  verdict: Verdict,
+  took_ms: Milliseconds?,
+  groups: List<GroupReport>,
+  max_age: MaxAge? = none,
+}
 
-pub Report is Json
+pub Report is Json { skip max_age }
 
 pub data GroupReport {
   name: Text,
   verdict: Verdict,
   target: Timestamp?,
   recovered: Timestamp?,
+  stale: Bool,
   took_ms: Milliseconds?,
   setbacks: List<Setback>,
   databases: List<DatabaseReport>,
@@ -44,18 +51,26 @@ pub spec fn is_flawless(group: CheckedGroup) -> Bool {
   }
 }
 
-pub fn Report.new(results: [CheckedGroup], took: Duration) -> Report {
+fn is_stale(search: Recovery, age_limit: AgeLimit?) -> Bool {
+  age_limit is some(limit) and search.recovered() is some(moment) and not limit.allows(moment)
+}
+
+pub fn Report.new(results: [CheckedGroup], age_limit: AgeLimit?, took: Duration) -> Report {
   // The drill as a whole passes just if every group did, and is clean just if every group is.
   claim (result.verdict is :failed) == results.any(group => group.recovery.recovered() is none)
-  claim (result.verdict is :clean) == every group in results { is_flawless(group) }
+  claim (result.verdict is :clean) == every group in results {
+    is_flawless(group) and not is_stale(group.recovery, age_limit)
+  }
+
   claim result.groups.size == results.size
   claim every index, group in result.groups {
     group.name == results[index].recovery.name
       and group.recovered == results[index].recovery.recovered()
+      and group.stale == is_stale(results[index].recovery, age_limit)
       and describes_all(group.databases, results[index])
   }
 
-  groups = results.map(describe_group)
+  groups = results.map(group => describe_group(group, age_limit))
   verdict: Verdict = if groups.any(group => group.verdict is :failed) {
     :failed
   } else if groups.any(group => group.verdict is :degraded) {
@@ -64,19 +79,22 @@ pub fn Report.new(results: [CheckedGroup], took: Duration) -> Report {
     :clean
   }
 
-  Report { verdict, took_ms: in_whole_ms(took), groups }
+  Report { verdict, took_ms: in_whole_ms(took), groups, max_age: age_limit?.max_age }
 }
 
-fn describe_group(group: CheckedGroup) -> GroupReport {
+fn describe_group(group: CheckedGroup, age_limit: AgeLimit?) -> GroupReport {
   claim result.name == group.recovery.name and result.target == group.recovery.wanted
   claim result.recovered == group.recovery.recovered()
   claim (result.verdict is :failed) == (result.recovered is none)
-  claim (result.verdict is :clean) == is_flawless(group)
+  claim result.stale == is_stale(group.recovery, age_limit)
+  claim (result.verdict is :clean) == (is_flawless(group) and not result.stale)
   claim describes_all(result.databases, group)
 
   search = group.recovery
   recovered = search.recovered()
+  stale = is_stale(search, age_limit)
   is_clean = recovered == search.wanted
+    and not stale
     and search.members.all(each => each.findings.is_empty())
     and group.bad_files.all(files => files.is_empty())
 
@@ -85,6 +103,7 @@ fn describe_group(group: CheckedGroup) -> GroupReport {
     verdict: if recovered is none { :failed } else if is_clean { :clean } else { :degraded },
     target: search.wanted,
     recovered,
+    stale,
     took_ms: in_whole_ms(group.took),
     setbacks: search.setbacks,
     databases: List.filled_by(search.members.size, index => {
@@ -182,6 +201,11 @@ pub fn Report.as_text(self) -> Text {
   var lines = List<Text>()
   for group in @groups {
     lines.push(group.headline())
+    if group.stale {
+      max_age = @max_age else panic("a group is only stale if there's a limit")
+      lines.push("  STALE: more than {format_duration(max_age)} old")
+    }
+
     for setback in group.setbacks {
       lines.push("  gave up {setback.moment}: {setback.database} {setback.obstacle.text}")
     }

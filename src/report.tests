@@ -32,7 +32,7 @@ fn report_on_groups(groups: [Group], bad_files: Str = "", lost_files: Str = "") 
     bad_files: group.recovery.members.map(searched => unread_among(lost_files, searched)),
   })
 
-  Report(checked, now)
+  Report(checked, none, now)
 }
 
 fn unread_among(lost_files: Str, searched: Member) -> List<BadFile> {
