@@ -17,7 +17,7 @@
 
 ## Other rules
 - A group's target is the newest checkpoint that any of its databases has, at or before `--target`. So a database whose backups have stopped makes the pass a degraded one.
-- A group that passed is stale, and so degraded, if its recovered moment is more than `--max-age` before `--target`, or with no `--target`, before the drill's start. Exactly that old isn't stale. Moments are compared to the nanosecond, and `--max-age` is rounded down to the microsecond.
+- A group that passed is stale, and so degraded, if its recovered moment is more than `--max-age` before `--target`, or with no `--target`, before the drill's start. Exactly that old isn't stale. Moments are compared to the nanosecond, and `--max-age` has to be a whole number of microseconds. It also takes days, as in `7d`.
 - With `--no-times`, two drills that find the same print the same bytes.
 - The drill tries the chain that reads the fewest bytes, and among mirrors the one that's listed first.
 - The pieces that no restore read are checked once every group's restores have ended. That changes no moment, chain or "gave up" line, and counts in the drill's time but in no group's. A file that goes missing after it was read or checked isn't noticed.

@@ -1,7 +1,7 @@
 // How old a recovered moment may be.
 import time { Timestamp }
 
-pub type MaxAge = Duration where it >= 0s, "can't be negative"
+pub type MaxAge = Duration where it >= 0s
 
 pub data AgeLimit { max_age: MaxAge, as_of: Timestamp }
 
