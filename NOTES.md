@@ -1,8 +1,7 @@
 # Notes
 
 ## Open questions about the spec
-- **Does `--space` count when an unread piece is marked?** It does here: a lost piece that doesn't fit is never "no substitute", since mending it alone would gain nothing. The alternative is to judge it as if there were room.
-- **Should a moment in the future count as fresh?** With no `--target`, a group that's recovered to a moment after the clock's is never stale, so a backup that's dated years ahead would hide that backups had stopped. The drill could refuse such a catalog.
+- **Does a piece outgrow its `peak_bytes` if the database is already larger when the piece starts?** Not here, in an audit or in a restore: only a write or a resize that reaches past `peak_bytes` counts. The alternative is to call the piece damaged, though it restores well.
 
 ## Rules that must always hold
 1. Every restore chain starts with a full copy, and has no gap in its change numbers. A log with a gap inside it is never accepted.
@@ -14,6 +13,9 @@
 7. The drill only exits with 0 if every group passed at its target, and no damage was found.
 8. A drill never exits with 0 if a group's recovered moment is older than my `--max-age` allows.
 9. A drill never exits with 0 while a listed file is missing or has the wrong size, and never counts that file as a substitute.
+10. A moment is only called restorable if each of its group's databases was really rebuilt for it, from undamaged pieces, and had its checkpoint's checksum.
+11. An audit only exits with 0 if every piece was tried and found sound, and no moment is lost.
+12. An audit keeps all of these rules, and never blames a piece for another piece's mistake.
 
 ## Other rules
 - A group's target is the newest checkpoint that any of its databases has, at or before `--target`. So a database whose backups have stopped makes the pass a degraded one.
@@ -21,9 +23,9 @@
 - With `--no-times`, two drills that find the same print the same bytes.
 - The drill tries the chain that reads the fewest bytes, and among mirrors the one that's listed first.
 - The pieces that no restore read are checked once every group's restores have ended. That changes no moment, chain or "gave up" line, and counts in the drill's time but in no group's. A file that goes missing after it was read or checked isn't noticed.
-- An unread piece that's damaged follows its database's other damage, in byte order of the file names. It has no substitute just if mending it alone would let its database reach a moment that the group gave up, and that this database can't reach without it.
+- Without `--audit`, an unread piece that's damaged follows its database's other damage, in byte order of the file names. It has no substitute just if mending it alone would let its database reach a moment that the group gave up, and that this database can't reach without it. So one that doesn't fit in `--space` is never marked.
 - A piece is damaged if it can't be read, has the wrong size or checksum, is malformed, has a gap, outgrows its `peak_bytes`, or turns a right database into a wrong one. The catalog's checksums are taken as the truth.
-- A piece that a restore found damaged has a substitute if undamaged ones get past its part of the chain, from a full copy or from any earlier point of that chain. It has none if mending it alone would let its database reach a moment that the group gave up.
+- Without `--audit`, a piece that a restore found damaged has a substitute if undamaged ones get past its part of the chain, from a full copy or from any earlier point of that chain. It has none if mending it alone would let its database reach a moment that the group gave up.
 - A damaged piece is dropped whole, even a log whose early changes are fine.
 - After a piece proves unreadable or corrupt, the rest of its chain is still read, and its damage reported.
 - An intact piece is only blamed for a wrong database if it gives the same one twice, or if it's a full copy that was read back as itself. Otherwise the scratch disk is at fault, and the drill stops with exit code 2.
@@ -32,4 +34,7 @@
 - A group only moves earlier once each of its databases is verified or out of chains, and then all are restored again. So `--jobs` changes only the times in a report.
 - A group's time runs from the start of its first restore to the end of its last. A database's is that of the restore that was verified.
 - Restored databases aren't kept, and scratch files have no names, so a drill that's killed leaves no data behind, and gives no report. Two drills may share a scratch folder, and each has its own `--space`.
+- Every database is audited before any group's restores begin. Each is one job, and they start in the catalog's order. A job reserves the room of its database's largest piece that fits in `--space`.
+- A log can't start from the checkpoint that it ends at. So it's untried if sound pieces reach no earlier one of its checkpoints.
+- If a piece goes bad after the audit found it sound, and the drill notices, it's listed and marked with the audit's damage, and no moment is restorable through it.
 - A catalog is refused whole if it contradicts itself, has an unknown field or an empty group, or repeats a group, a database or a file.
