@@ -5,7 +5,8 @@ import ./catalog { Change, Kind, Piece }
 import ./chains { Step }
 import ./damage { Damage }
 
-pub type Edit = write(at: Size, bytes: [u8]) | resize(Size)
+// `begin` alters nothing. It says that a log's earlier changes are complete, and this one is next.
+pub type Edit = write(at: Size, bytes: [u8]) | resize(Size) | begin(Change)
 
 // The longest line is "write" and two numbers of 17 digits.
 const max_line_bytes = 64
@@ -132,7 +133,9 @@ fn Decoder.read_some<E>(edit self, bytes: [u8], apply: fn(Edit) fails E | Damage
       proof reads_data(old self, text, self)
       if after_line is none { return text.size }
       spec whole_line = self
+      previous = @change
       if @end_line() is some(size) and @is_in_step() { apply(:resize(size)) }
+      if @change != previous and @change is some(begun) and @is_in_step() { apply(:begin(begun)) }
       proof reads_on(old self, text, whole_line, ['\n'], self)
       prove text + ['\n'] == bytes[..text.size + 1]
       text.size + 1

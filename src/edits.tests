@@ -20,6 +20,7 @@ fn applied(
         image.grow_to(size, '.')
         image.truncate(size)
       }
+      :begin(_) => {}
     })
   }
 
@@ -42,6 +43,19 @@ test "the result doesn't depend on where the chunks end" {
 test "only the step's part of a log is applied" {
   expect applied("abcd", log(0, 3), three_changes, to: 2) == "A\ncd"
   expect applied("abcd", log(0, 3), three_changes, from: 1) == "abc.C"
+}
+
+test "each change of the step is announced before its edits, even if it has none" {
+  var decoder = Decoder(log(0, 3), Step { piece: 0, from: 1, to: 3 }), seen = List<Text>()
+  for chunk in three_changes.bytes.chunks(each(1..12)) {
+    decoder.add(chunk, change => seen.push(match change {
+      :write(_, _) => "write"
+      :resize(_) => "resize"
+      :begin(number) => "{number}"
+    }))
+  }
+
+  expect seen.join(" ") == "2 3 resize write"
 }
 
 test "a gap in a log is damage, even outside the step" {

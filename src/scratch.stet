@@ -38,6 +38,7 @@ pub fn Image.apply(self, change: Edit, room: Size) -> Bool {
       @file.write_at(at, bytes) catch e { fail scratch_failed(e) }
     }
     :resize(size) if size <= room => @file.resize(size) catch e { fail scratch_failed(e) }
+    :begin(_) => {}
     else => return false
   }
 
