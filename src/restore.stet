@@ -110,9 +110,7 @@ fn find_wrong_step(folders: Folders, database: Database, steps: [Step], last_sum
     checksum_after(folders, database, steps[..wrong_count])
   }
 
-  if repeated != wrong_sum {
-    fail Halted { message: "the scratch folder failed: it didn't give back what was written" }
-  }
+  if repeated != wrong_sum { fail scratch.lost_data() }
 
   BadStep { step, damage: :wrong_result(step.to) }
 }

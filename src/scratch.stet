@@ -45,6 +45,11 @@ pub fn Image.apply(self, change: Edit, room: Size) -> Bool {
   true
 }
 
+// Reads back a part that the file should have.
+pub fn Image.read(self, at: Size, size: Size) -> List<u8> {
+  (@file.read_exact(at, size) catch e { fail scratch_failed(e) }) else fail lost_data()
+}
+
 // Reads the whole file back.
 pub fn Image.checksum(self) -> Text {
   claim never uses files except [files.read]
@@ -85,6 +90,10 @@ pub fn Image.discard(take self) {
 
 pub fn halt_if_canceled() {
   if not tasks.yield_now() { fail Halted { message: "the restore was canceled" } }
+}
+
+pub fn lost_data() -> Halted {
+  Halted { message: "the scratch folder failed: it didn't give back what was written" }
 }
 
 fn scratch_failed(error: io.Error) -> Halted {
