@@ -4,7 +4,7 @@ import json { Json }
 import sha256
 import time { Timestamp }
 import ./catalog { Checkpoint, Database, Piece }
-import ./samples { full, hour, last_change, log }
+import ./samples { full, hour, last_change, log, partial }
 
 pub fn checksum(bytes: [u8]) -> Text { codec.hex(sha256.sha256(bytes)) }
 
@@ -63,21 +63,33 @@ pub fn back_up(name: Str, outlines: [(Piece, Harm)]) -> Backups {
 }
 
 // Sound backups of a database that reads "state N" at change N, which is at hour N of 2020. Each
-// word of `names` is a piece's file, and says what it holds, as in a/full-1 or a/log-1-3.
+// word of `names` is a piece's file, and says what it holds, as in a/full-1, a/partial-1-2 or
+// a/log-1-3.
 pub fn back_up_states(name: Str, newest: Int, names: Str) -> Backups {
   var pieces = List<Piece>(), files = List<(Text, List<u8>)>()
   for file in names.words() {
     (outline, contents) = match file.split('-').filter_map(part => part.to_int()) {
       [through] => (full(through), "state {through}\n")
+      [after, through] if file.contains("partial") => {
+        (partial(after, through), "write 6 1\n{through}\n")
+      }
       [after, through] => {
         var changes = ""
         for n in after + 1..=through { changes.add("change {n}\nwrite 6 1\n{n}\n") }
         (log(after, through), changes)
       }
-      else => panic("it's a full copy or a log")
+      else => panic("its name has one change or two")
     }
 
-    pieces.push(Piece { ..outline, file, bytes: contents.size, sha256: checksum(contents) })
+    peak_bytes: Size? = if outline.kind is :full { none } else { 8 }
+    pieces.push(Piece {
+      ..outline,
+      file,
+      bytes: contents.size,
+      sha256: checksum(contents),
+      peak_bytes,
+    })
+
     files.push(("backups/{file}", contents.into_bytes()))
   }
 
@@ -88,6 +100,23 @@ pub fn back_up_states(name: Str, newest: Int, names: Str) -> Backups {
   })
 
   Backups { database: Database(name, checkpoints, pieces), files }
+}
+
+// Gives a piece other contents, as if they had been backed up that way.
+pub fn Backups.rewrite(edit self, file: Str, contents: Str, peak_bytes: Size = 8) {
+  pieces = @database.pieces.map(piece => {
+    if piece.file != file { return piece }
+    Piece {
+      ..piece,
+      bytes: contents.size,
+      sha256: checksum(contents),
+      peak_bytes: piece.peak_bytes.map(_ => peak_bytes),
+    }
+  })
+
+  @database = Database(@database.name, @database.checkpoints, pieces)
+  @files.retain(((path, _)) => path != "backups/{file}")
+  @files.push(("backups/{file}", copy contents.bytes))
 }
 
 pub data BackedUpGroup { name: Text, members: List<Backups> }

@@ -75,7 +75,7 @@ spec fn were_all_read(database: Database, steps: [Step]) -> Bool {
 
 // Reads a piece without applying it. Doing that for the rest of a broken chain finds its damage in
 // one go. Otherwise a lost folder of logs would cost a restore of the full copy for each of them.
-fn inspect(backups: io.Folder, database: Database, step: Step) -> BadStep? {
+pub fn inspect(backups: io.Folder, database: Database, step: Step) -> BadStep? {
   with_second_chances(() => read_step(backups, database, step, _ => true)) catch BadStep(bad) {
     return bad
   }
@@ -148,7 +148,7 @@ fn apply_chain(folders: Folders, database: Database, steps: [Step]) -> Text {
 }
 
 // The work starts over for a piece's second chance, since the piece may be half applied.
-fn with_second_chances<T>(work: fn() -> T fails BadStep | Halted) -> T {
+pub fn with_second_chances<T>(work: fn() -> T fails BadStep | Halted) -> T {
   var retried = Set<Size>()
   loop {
     return work() catch BadStep(bad) {
@@ -159,7 +159,7 @@ fn with_second_chances<T>(work: fn() -> T fails BadStep | Halted) -> T {
 }
 
 // `apply` returns false for an edit that there's no room for.
-fn read_step(
+pub fn read_step(
   backups: io.Folder,
   database: Database,
   step: Step,
@@ -223,11 +223,12 @@ spec fn is_intact(piece: Piece, contents: [u8]) -> Bool {
 
 // The piece is applied as it's read, since a damaged one only spoils a scratch file.
 fn read_piece(backups: io.Folder, piece: Piece, step: Step, apply: fn(Edit) -> Bool fails Halted) {
-  // If the file doesn't change while it's read, it's only accepted if it's intact.
+  // If the file doesn't change while it's read, it's only accepted if it's intact. What `apply`
+  // reads back from a scratch file has no part in that.
   claim never uses files except [files.read, apply]
   claim every contents: List<u8> {
     if succeeds and io.holds(backups.name_of(piece.file), contents) { is_intact(piece, contents) }
-  }
+  } except [apply]
 
   file = open_piece(backups, piece)
   var hash = sha256.Sha256.new(), decoder = Decoder(piece, step), flaw: Damage? = none

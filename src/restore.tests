@@ -1,7 +1,8 @@
-import system { FakeDisk, OpenFile }
+import system { FakeDisk }
 import ./backups { Harm, back_up, checksum }
 import ./chains
 import ./samples { full, hour, log, partial }
+import ./slips { Slip, SlippingDisk }
 
 with Fs, Disk, FileInfo, FileControl = FakeDisk.new()
 
@@ -103,31 +104,6 @@ test "a scratch disk that silently loses a write halts the restore, and no piece
   database = write_chain()
   Disk.write_at.answer_next(:done)
   expect blame(database, each(1, 4)) fails Halted { .. }
-}
-
-// A disk that gets one write wrong, and says that it went well.
-type Slip = lost | garbled | misplaced
-type SlippingDisk { slip: Slip, writes_before: Int }
-
-fn SlippingDisk.next_slip(edit self) -> Slip? {
-  @writes_before -= 1
-  if @writes_before == -1 { @slip } else { none }
-}
-
-SlippingDisk is Disk {
-  fn write_at(edit self, file: OpenFile, at: Int, bytes: [u8]) -> Disk.write_at {
-    match @next_slip() {
-      none => Disk.write_at(file, at, bytes)
-      some(:lost) => :done
-      some(:garbled) => Disk.write_at(file, at, bytes.map(byte => ~byte))
-      some(:misplaced) => Disk.write_at(file, at + 1, bytes)
-    }
-  }
-
-  forward open, open_like, open_to_change, open_above, save_target, draft, draft_in_turn, draft_like
-  forward create_to_replace, publish, copy_range, read_at, read_at_yielding, sync, sync_yielding
-  forward resize, reserve, truncate_and_reopen, size, stat_file, lock, is_locked, sync_parent
-  forward unlink, keep_open, free_space, close, real_path
 }
 
 test "whichever write the scratch disk gets wrong, no sound piece is blamed" {

@@ -1,0 +1,97 @@
+import system { FakeDisk }
+import ./audit { Status }
+import ./backups { Backups, back_up_states }
+import ./scratch { Halted }
+import ./slips { Slip, SlippingDisk }
+
+with Fs, Disk, FileInfo, FileControl = FakeDisk.new()
+
+// Leaves room on the disk for just one copy of the database.
+fn set_up(written: Backups) -> Folders {
+  for (path, contents) in written.files { Fs.files[path] = contents }
+  Fs.free_bytes = 8
+  Folders {
+    backups: io.Folder.open_to_read("backups"),
+    scratch: io.Folder.open_or_create("scratch"),
+  }
+}
+
+fn status_of_log(contents: Str) -> Status {
+  var written = back_up_states("db", 3, "full-1 log-0-3")
+  written.rewrite("log-0-3", contents)
+  examine(set_up(written), written.database, 8).statuses[1]
+}
+
+const second = "change 2\nwrite 6 1\n2\n"
+const third = "change 3\nwrite 6 1\n3\n"
+
+test "a log is damaged where it first goes wrong, even if later changes cover that" {
+  expect status_of_log("change 1\n{second}{third}") == :sound
+  expect status_of_log("change 1\nchange 2\n{third}") == :damaged(:wrong_result(2))
+  expect status_of_log("change 1\n{second}change 3\n") == :damaged(:wrong_result(3))
+  expect status_of_log("change 1\nchange 2\n{third}resize 9\n") == :damaged(:wrong_result(2))
+  expect status_of_log("change 1\nchange 2\nresize 9\nresize 8\n{third}")
+    == :damaged(:outgrows_peak)
+}
+
+test "a flaw in the contents comes first, wherever it is" {
+  expect status_of_log("change 1\nchange 2\nresize 9\n") == :damaged(:gap(2))
+  expect status_of_log("change 1\nchange 2\n{third}?\n") == :damaged(:malformed)
+}
+
+test "a log's changes before its first checkpoint aren't applied" {
+  expect status_of_log("change 1\nresize 99\n{second}{third}") == :sound
+}
+
+// Several pieces start from most checkpoints, and the third in the catalog is miswritten.
+fn branching_backups() -> Backups {
+  var written = back_up_states("db", 5, "full-1 log-1-3 bad/log-1-3 partial-2-4 log-3-5 b/log-3-5")
+  written.rewrite("bad/log-1-3", "{second}{third}resize 2\n")
+  written
+}
+
+const branching_statuses: List<Status> = [
+  :sound,
+  :sound,
+  :damaged(:wrong_result(3)),
+  :sound,
+  :sound,
+  :sound,
+]
+
+test "a piece's mistake is gone before the next is tried, however little can be undone" {
+  written = branching_backups()
+  folders = set_up(written)
+  expect examine(folders, written.database, 8, each(0, 70, 200, 9999)).statuses
+    == branching_statuses
+  expect Fs.open_count() == 2  // Only the two folders are open, so the scratch file is gone.
+}
+
+test "whichever write the scratch disk gets wrong, an audit blames no sound piece" {
+  written = branching_backups()
+  folders = set_up(written)
+  with Disk = SlippingDisk { slip: each(Slip.all), writes_before: each(0..22) } {
+    found = examine(folders, written.database, 8, each(0, 9999)) catch Halted(_) { return }
+    expect found.statuses == branching_statuses
+  }
+}
+
+test "a full scratch disk halts an audit" {
+  written = branching_backups()
+  folders = set_up(written)
+  Fs.free_bytes = 7
+  expect examine(folders, written.database, 8) fails Halted { .. }
+}
+
+test "a piece that goes bad on the way to another takes the blame itself" {
+  written = back_up_states("db", 2, "full-1 log-1-2")
+  folders = set_up(written)
+  var progress = Survey(written.database, 8, [none, none]), work = Bench(folders.scratch, 8, 0)
+  progress.accept(Step { piece: 0, from: none, to: 1 })
+  io.remove("backups/full-1")
+  expect try_piece(folders.backups, progress, edit work, Step {
+    piece: 1,
+    from: 1,
+    to: 2,
+  }) fails BadStep { step: Step { piece: 0, .. }, damage: :unreadable(:missing) }
+}
