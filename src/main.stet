@@ -5,10 +5,13 @@ import settings
 import system
 import time { Timestamp }
 import ./age { AgeLimit, MaxAge }
+import ./audit { Audit }
+import ./auditors
 import ./catalog { Invalid }
 import ./report { Report, Verdict }
 import ./restore { Folders }
 import ./scratch { Halted }
+import ./trials
 import ./unread
 import ./workers { WorkerCount }
 
@@ -20,6 +23,7 @@ data Options {
   jobs: WorkerCount = 4,  // the most databases to restore at once
   target: Timestamp?,     // recover to this moment or before, such as 2027-01-06T02:00:00Z
   max_age: MaxAge?,       // the oldest that a recovered moment may be, such as 24h
+  audit: Bool,            // examine every piece first, and say which moments are restorable
   json: Bool,             // print the report as JSON
   no_times: Bool,         // leave out each time taken, so that reports can be compared
 }
@@ -33,8 +37,13 @@ Options is cli.Cli {
   max_age as "--max-age DURATION"
 }
 
-// All that's ever written is the scratch folder, and the scratch files of a restore.
-claim never uses files except [files.read, io.Folder.open_or_create, restore.restore]
+// All that's ever written is the scratch folder, and the scratch files of a restore or an audit.
+claim never uses files except [
+  files.read,
+  io.Folder.open_or_create,
+  restore.restore,
+  trials.examine,
+]
 
 // The report's verdict has the other exit codes.
 const could_not_run: u8 = 2
@@ -76,7 +85,7 @@ fn drill(options: Options) -> Report {
       and identical(folder, folders.backups)
   }
 
-  claim before Report.new(results, _, _) {
+  claim before Report.new(results, _, _, _) {
     last unread.check_groups returned checked and checked == results
   }
 
@@ -101,15 +110,22 @@ fn drill(options: Options) -> Report {
     else fail Halted { message: "--space must be a size, such as 20G" }
 
   backups = io.Folder.open_to_read(options.backups.path())
-  groups = catalog.parse(backups.read("catalog.json"))
+  var groups = catalog.parse(backups.read("catalog.json"))
   if io.is_within(options.scratch.path(), options.backups.path()) {
     fail Halted { message: "--scratch must be outside the backup folder" }
   }
 
   folders = Folders { backups, scratch: io.Folder.open_or_create(options.scratch.path()) }
   limits = workers.Settings { space, worker_count: options.jobs, limit: options.target }
+  var audits: List<List<Audit>>? = none
+  if options.audit {
+    found = auditors.run(groups, folders, limits)
+    groups = audit.without_damage(groups, found)
+    audits = found
+  }
+
   results = unread.check_groups(folders.backups, workers.run(groups, folders, limits))
-  Report(results, age_limit, Clock.monotonic() - start)
+  Report(results, age_limit, Clock.monotonic() - start, audits)
 }
 
 fn give_up(message: Str) -> u8 {

@@ -3,13 +3,15 @@ import json { Json }
 import printf
 import time { Milliseconds, Timestamp, format_duration }
 import ./age { AgeLimit, MaxAge }
+import ./audit { Audit, Standing }
 import ./catalog { Change }
 import ./member { Member, Plan }
 import ./recovery { Recovery, Setback }
 import ./substitutes
 import ./unread { BadFile, CheckedGroup }
 
-// `degraded` is a pass that met damage, had to settle for an earlier moment, or is stale.
+// `degraded` is a pass that met damage, had to settle for an earlier moment, or is stale. After an
+// audit, so is one with an untried piece.
 pub table Verdict | exit_code: u8 {
   clean           | 0
   degraded        | 3
@@ -36,10 +38,17 @@ pub data GroupReport {
   databases: List<DatabaseReport>,
 }
 
-pub data DatabaseReport { name: Text, verified: Verified?, damaged: List<DamagedPiece> }
+pub data DatabaseReport {
+  name: Text,
+  verified: Verified?,
+  damaged: List<DamagedPiece>,
+  untried: List<UntriedPiece>? = none,  // only after an audit
+}
+
 pub data Verified { change: Change, took_ms: Milliseconds?, chain: List<UsedPiece> }
 pub data UsedPiece { file: Text, has_substitute: Bool }
 pub data DamagedPiece { file: Text, reason: Text, has_substitute: Bool }
+pub data UntriedPiece { file: Text, reason: Text }
 
 // Every database was verified at the moment that was wanted, and no damage was found.
 pub spec fn is_flawless(group: CheckedGroup) -> Bool {
@@ -55,7 +64,12 @@ fn is_stale(search: Recovery, age_limit: AgeLimit?) -> Bool {
   age_limit is some(limit) and search.recovered() is some(moment) and not limit.allows(moment)
 }
 
-pub fn Report.new(results: [CheckedGroup], age_limit: AgeLimit?, took: Duration) -> Report {
+pub fn Report.new(
+  results: [CheckedGroup],
+  age_limit: AgeLimit?,
+  took: Duration,
+  audits: List<List<Audit>>? = none,
+) -> Report {
   // The drill as a whole passes just if every group did, and is clean just if every group is.
   claim (result.verdict is :failed) == results.any(group => group.recovery.recovered() is none)
   claim (result.verdict is :clean) == every group in results {
@@ -70,7 +84,11 @@ pub fn Report.new(results: [CheckedGroup], age_limit: AgeLimit?, took: Duration)
       and describes_all(group.databases, results[index])
   }
 
-  groups = results.map(group => describe_group(group, age_limit))
+  groups = List.filled_by(results.size, index => {
+    drilled = describe_group(results[index], age_limit)
+    if audits is some(found) { with_audits(drilled, results[index], found[index]) } else { drilled }
+  })
+
   verdict: Verdict = if groups.any(group => group.verdict is :failed) {
     :failed
   } else if groups.any(group => group.verdict is :degraded) {
@@ -181,6 +199,45 @@ fn describe_chain(searched: Member, bad_files: [BadFile], plan: Plan) -> List<Us
   })
 }
 
+fn with_audits(take drilled: GroupReport, group: CheckedGroup, audits: [Audit]) -> GroupReport {
+  members = group.recovery.members
+  standings = List.filled_by(members.size, index => {
+    audits[index].standing(members[index], group.bad_files[index])
+  })
+
+  is_clean = audits.all(each => each.statuses.all(status => status is :sound))
+  verdict: Verdict = if drilled.verdict is :clean and not is_clean {
+    :degraded
+  } else {
+    drilled.verdict
+  }
+
+  databases = List.filled_by(members.size, index => {
+    with_standing(drilled.databases[index], standings[index], members[index])
+  })
+
+  GroupReport { ..drilled, verdict, databases }
+}
+
+fn with_standing(drilled: DatabaseReport, standing: Standing, searched: Member) -> DatabaseReport {
+  damaged = standing.damaged.map(bad => DamagedPiece {
+    file: bad.piece.file,
+    reason: bad.damage.reason(),
+    has_substitute: not standing.would_gain_by(bad.piece, searched),
+  })
+
+  untried = standing.untried.map(piece => UntriedPiece {
+    file: piece.file,
+    reason: if piece.room() > searched.space {
+      "it needs more scratch space"
+    } else {
+      "no sound chain leads to it"
+    },
+  })
+
+  DatabaseReport { ..drilled, damaged, untried }
+}
+
 fn in_whole_ms(took: Duration) -> Duration { Duration.from_ms(took.ms()) }
 
 pub fn Report.drop_times(edit self) {
@@ -244,6 +301,10 @@ fn DatabaseReport.lines(self) -> List<Text> {
 
   for piece in @damaged {
     lines.push("    DAMAGED {piece.file}{mark(piece.has_substitute)}: {piece.reason}")
+  }
+
+  if @untried is some(pieces) {
+    for piece in pieces { lines.push("    UNTRIED {piece.file}: {piece.reason}") }
   }
 
   lines
