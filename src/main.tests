@@ -357,6 +357,7 @@ test "an audit of sound backups is clean" with scenarios {
   with_shop([back_up_states("orders", 3, files), billing], () => {
     expect run_audit() == printed(0, """
       shop: PASSED at 2020-01-01T03:00:00Z
+        restorable: 2020-01-01T01:00:00Z to 2020-01-01T03:00:00Z, 2 moments
         orders: verified at change 3
           used orders/full-1
           used orders/partial-1-3
@@ -376,6 +377,9 @@ test "an audit finds the rot that a drill's one chain misses" with scenarios {
     write_file("backups/orders/mirror-4", "state 9\n")
     expect run_audit() == printed(3, """
       shop: PASSED at 2020-01-01T04:00:00Z
+        restorable: 2020-01-01T01:00:00Z to 2020-01-01T01:00:00Z, 1 moment
+        LOST: 2020-01-01T02:00:00Z to 2020-01-01T03:00:00Z, 2 moments, for orders
+        restorable: 2020-01-01T04:00:00Z to 2020-01-01T04:00:00Z, 1 moment
         orders: verified at change 4
           used orders/full-4 (no substitute)
           DAMAGED orders/log-1-2 (no substitute): its checksum isn't the catalog's
@@ -403,6 +407,8 @@ test "a log whose mistake is covered later is dropped whole" with scenarios {
     expect run_audit() == printed(3, """
       shop: PASSED at 2020-01-01T01:00:00Z, 3h0m0s before its target
         gave up 2020-01-01T04:00:00Z: orders has no unbroken chain to it
+        restorable: 2020-01-01T01:00:00Z to 2020-01-01T01:00:00Z, 1 moment
+        LOST: 2020-01-01T02:00:00Z to 2020-01-01T04:00:00Z, 3 moments, for orders
         orders: verified at change 1
           used orders/full-1 (no substitute)
           DAMAGED orders/log-1-4 (no substitute): it gives the wrong database at change 3
@@ -423,6 +429,8 @@ test "an audit looks past the target, and reads the pieces that don't fit" with 
   with_shop([orders], () => {
     expect run_audit("--target 2020-01-01T02:00:00Z") == printed(3, """
       shop: PASSED at 2020-01-01T02:00:00Z
+        restorable: 2020-01-01T01:00:00Z to 2020-01-01T03:00:00Z, 3 moments
+        LOST: 2020-01-01T04:00:00Z to 2020-01-01T04:00:00Z, 1 moment, for orders
         orders: verified at change 2
           used orders/full-1 (no substitute)
           used orders/log-1-2 (no substitute)
@@ -452,6 +460,9 @@ test "a group that fails is audited too" with scenarios {
       shop: FAILED, with no common moment left
         gave up 2020-01-01T03:00:00Z: orders has no unbroken chain to it
         gave up 2020-01-01T02:00:00Z: billing has no unbroken chain to it
+        LOST: 2020-01-01T01:00:00Z to 2020-01-01T01:00:00Z, 1 moment, for billing
+        LOST: 2020-01-01T02:00:00Z to 2020-01-01T02:00:00Z, 1 moment, for orders, billing
+        LOST: 2020-01-01T03:00:00Z to 2020-01-01T03:00:00Z, 1 moment, for orders
         orders: not recovered
           DAMAGED orders/log-1-2 (no substitute): it can't be read: no such file or folder
           DAMAGED orders/log-2-3: it can't be read: no such file or folder
@@ -459,6 +470,9 @@ test "a group that fails is audited too" with scenarios {
           DAMAGED billing/full-1 (no substitute): it gives the wrong database at change 1
 
       wiki: PASSED at 2020-01-01T03:00:00Z
+        restorable: 2020-01-01T01:00:00Z to 2020-01-01T01:00:00Z, 1 moment
+        LOST: 2020-01-01T02:00:00Z to 2020-01-01T02:00:00Z, 1 moment, for pages
+        restorable: 2020-01-01T03:00:00Z to 2020-01-01T03:00:00Z, 1 moment
         pages: verified at change 3
           used pages/full-1 (no substitute)
           used pages/partial-1-3 (no substitute)
@@ -479,6 +493,12 @@ test "an audit's JSON has its new fields in their places" with scenarios {
         "setbacks": [
           {"moment": "2020-01-01T03:00:00Z", "database": "orders", "obstacle": "no_chain"}
         ],
+        "moments": [
+          {"from": "2020-01-01T01:00:00Z", "to": "2020-01-01T01:00:00Z", "count": 1,
+            "lost_for": []},
+          {"from": "2020-01-01T02:00:00Z", "to": "2020-01-01T03:00:00Z", "count": 2,
+            "lost_for": ["orders"]}
+        ],
         "databases": [{
           "name": "orders",
           "verified": {"change": 1, "chain": [{"file": "orders/full-1", "has_substitute": false}]},
@@ -497,5 +517,12 @@ test "an audit's JSON has its new fields in their places" with scenarios {
 test "an untried piece is enough to degrade a pass" with scenarios {
   with_shop([back_up_states("orders", 1, "orders/full-1 orders/log-0-1")], () => {
     expect run_drill().exit_code == 0 and run_audit().exit_code == 3
+  })
+}
+
+test "so is a lost moment, even after the target" with scenarios {
+  with_shop([back_up_states("orders", 2, "orders/full-1")], () => {
+    options = "--target 2020-01-01T01:00:00Z"
+    expect run_drill(options).exit_code == 0 and run_audit(options).exit_code == 3
   })
 }

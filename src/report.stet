@@ -6,12 +6,13 @@ import ./age { AgeLimit, MaxAge }
 import ./audit { Audit, Standing }
 import ./catalog { Change }
 import ./member { Member, Plan }
+import ./moments { Run }
 import ./recovery { Recovery, Setback }
 import ./substitutes
 import ./unread { BadFile, CheckedGroup }
 
 // `degraded` is a pass that met damage, had to settle for an earlier moment, or is stale. After an
-// audit, so is one with an untried piece.
+// audit, so is one with an untried piece or a lost moment.
 pub table Verdict | exit_code: u8 {
   clean           | 0
   degraded        | 3
@@ -35,6 +36,7 @@ pub data GroupReport {
   stale: Bool,
   took_ms: Milliseconds?,
   setbacks: List<Setback>,
+  moments: List<Run>? = none,  // only after an audit
   databases: List<DatabaseReport>,
 }
 
@@ -205,7 +207,9 @@ fn with_audits(take drilled: GroupReport, group: CheckedGroup, audits: [Audit]) 
     audits[index].standing(members[index], group.bad_files[index])
   })
 
+  runs = moments.find_runs(members, standings)
   is_clean = audits.all(each => each.statuses.all(status => status is :sound))
+    and runs.all(run => run.lost_for.is_empty())
   verdict: Verdict = if drilled.verdict is :clean and not is_clean {
     :degraded
   } else {
@@ -216,7 +220,7 @@ fn with_audits(take drilled: GroupReport, group: CheckedGroup, audits: [Audit]) 
     with_standing(drilled.databases[index], standings[index], members[index])
   })
 
-  GroupReport { ..drilled, verdict, databases }
+  GroupReport { ..drilled, verdict, moments: runs, databases }
 }
 
 fn with_standing(drilled: DatabaseReport, standing: Standing, searched: Member) -> DatabaseReport {
@@ -265,6 +269,10 @@ pub fn Report.as_text(self) -> Text {
 
     for setback in group.setbacks {
       lines.push("  gave up {setback.moment}: {setback.database} {setback.obstacle.text}")
+    }
+
+    if group.moments is some(runs) {
+      for run in runs { lines.push("  {run.line()}") }
     }
 
     for database in group.databases { lines.append(database.lines()) }

@@ -1,4 +1,5 @@
 import random
+import ./audit { Status }
 import ./catalog { Database, Group, Piece }
 import ./damage { Damage }
 import ./restore { BadStep, Outcome }
@@ -11,7 +12,12 @@ fn report_on(databases: [Database], bad_files: Str = "", lost_files: Str = "") -
 
 // Drills the groups, a restore each second. Every piece that `bad_files` names is damaged, which
 // only a restore can tell. Those that `lost_files` names are found even if no restore reads them.
-fn report_on_groups(groups: [Group], bad_files: Str = "", lost_files: Str = "") -> Report {
+fn report_on_groups(
+  groups: [Group],
+  bad_files: Str = "",
+  lost_files: Str = "",
+  audits: List<List<Audit>>? = none,
+) -> Report {
   damaged = "{bad_files} {lost_files}"
   var schedule = Schedule(groups, 99, none), now = 0s
   while schedule.next(now) is some(:run(job)) {
@@ -32,7 +38,7 @@ fn report_on_groups(groups: [Group], bad_files: Str = "", lost_files: Str = "") 
     bad_files: group.recovery.members.map(searched => unread_among(lost_files, searched)),
   })
 
-  Report(checked, none, now)
+  Report(checked, none, now, audits)
 }
 
 fn unread_among(lost_files: Str, searched: Member) -> List<BadFile> {
@@ -261,4 +267,31 @@ test "an unread piece is marked just if mending it alone would win a moment that
       }
     }
   }
+}
+
+test "no moment is restorable through a piece that goes bad after its audit" {
+  database = hourly("orders", [full(1), full(5), log(0, 1), log(1, 2), log(2, 5)])
+  statuses: List<Status> = [:sound, :damaged(:malformed), :untried, :sound, :sound]
+  audits: List<List<Audit>> = [
+    [Audit { database, space: 99, statuses, rebuilt: Set.of([1, 2, 3, 4, 5]) }],
+  ]
+  groups = audit.without_damage([Group { name: "shop", databases: [database] }], audits)
+  var report = report_on_groups(groups, "log-2-5", "log-0-1", audits)
+  report.drop_times()
+  expect report.as_text() == """
+    shop: PASSED at 1970-01-01T02:00:00Z, 3h0m0s before its target
+      gave up 1970-01-01T05:00:00Z: orders has no unbroken chain to it
+      LOST: 1970-01-01T00:00:00Z to 1970-01-01T00:00:00Z, 1 moment, for orders
+      restorable: 1970-01-01T01:00:00Z to 1970-01-01T02:00:00Z, 2 moments
+      LOST: 1970-01-01T03:00:00Z to 1970-01-01T05:00:00Z, 3 moments, for orders
+      orders: verified at change 2
+        used full-1 (no substitute)
+        used log-1-2 (no substitute)
+        DAMAGED full-5 (no substitute): its contents are malformed
+        DAMAGED log-0-1: it can't be read: no such file or folder
+        DAMAGED log-2-5 (no substitute): its checksum isn't the catalog's
+
+    degraded: 1 of 1 group passed
+
+    """
 }
