@@ -4,9 +4,10 @@ import random
 import server/scenarios {
   CommandResult, main_host, read_file, read_file_bytes, remove_file, run_command, write_file,
 }
+import ./audit_model { Expected }
 import ./backups { BackedUpGroup, Backups, Harm, back_up, back_up_states, catalog_of, checksum }
 import ./catalog { Database, Piece }
-import ./report { DatabaseReport }
+import ./report { DatabaseReport, GroupReport }
 import ./samples { Sketch, fewest_bytes, full, hour, last_change }
 
 const example = embed "../example/"
@@ -524,5 +525,84 @@ test "so is a lost moment, even after the target" with scenarios {
   with_shop([back_up_states("orders", 2, "orders/full-1")], () => {
     options = "--target 2020-01-01T01:00:00Z"
     expect run_drill(options).exit_code == 0 and run_audit(options).exit_code == 3
+  })
+}
+
+fn first_group(options: Str) -> GroupReport {
+  result = run_command("backups --scratch scratch --json --no-times {options}")
+  json.decode<Report>(result.stdout).groups[0]
+}
+
+fn expect_runs(group: GroupReport, databases: [Database], expected: [Expected]) {
+  shared = List
+    .filled_by(6, at => hour(at))
+    .filter(moment => databases.all(each => each.checkpoints.any(point => point.at == moment)))
+  losers = shared.map(moment => {
+    [0, 1].filter(i => expected[i].lost.has(moment)).map(i => databases[i].name)
+  })
+
+  var done = 0
+  for run in group.moments else panic("it was audited") {
+    expect done == 0 or losers[done - 1] != run.lost_for
+    expect losers[done..done + run.count].all(names => names == run.lost_for)
+    expect (run.from, run.to) == (shared[done], shared[done + run.count - 1])
+    done += run.count
+  }
+
+  expect done == shared.size
+}
+
+test "an audit agrees with the model, and then drills as if the damaged pieces weren't listed" (
+  seed: u64,
+) with scenarios {
+  var rng = random.new(seed)
+  drawn = ["b", "a"].map(name => audit_model.draw(name, edit rng))
+  space = [4, 5, 6, 6, 12][rng.below(5)]
+  options = "--space {space} --target {hour(rng.below(8) - 1)}"
+  expected = drawn.map(each => audit_model.expected_of(each, space))
+  with_shop(drawn.map(each => each.backups), () => {
+    audited = first_group("--audit {options}")
+    expect_runs(audited, drawn.map(each => each.backups.database), expected)
+
+    var members = drawn.map(each => each.backups)
+    for index, edit each in members {
+      expect audited.databases[index].damaged == expected[index].damaged
+      expect audited.databases[index].untried == expected[index].untried
+      bad_files = expected[index].damaged.map(bad => bad.file)
+      pieces = each.database.pieces.filter(piece => not bad_files.has(piece.file))
+      each.database = Database(each.database.name, each.database.checkpoints, pieces)
+    }
+
+    write_file("backups/catalog.json", catalog_of([BackedUpGroup { name: "shop", members }]))
+    plain = first_group(options)
+    expect (audited.recovered, audited.setbacks) == (plain.recovered, plain.setbacks)
+    expect audited.databases.map(each => each.verified)
+      == plain.databases.map(each => each.verified)
+
+    is_spotless = expected.all(each => each.damaged.is_empty() and each.untried.is_empty())
+      and audited.moments is some(runs)
+      and runs.all(run => run.lost_for.is_empty())
+    is_worse = plain.verdict is :clean and not is_spotless
+    expect audited.verdict == if is_worse { :degraded } else { plain.verdict }
+  })
+}
+
+test "whatever fails, an audit blames no sound piece, and the backups are unchanged"
+    with scenarios {
+  with_example(() => {
+    undisturbed = run_audit().stdout
+    result = simulate(() => run_audit("-j 2"))
+    expect result.exit_code != 0
+    if result.stdout.contains(bad_sector) {
+      for line in result.stdout.lines().filter(line => line.contains("DAMAGED")) {
+        expect line.ends_with(bad_sector)
+          or line.contains("orders/partial-100-102")
+          or line.contains("billing/log-42-44")
+      }
+    } else {
+      expect result.stdout == "" or result.stdout == undisturbed
+    }
+
+    for (name, contents) in example { expect read_file_bytes("backups/{name}") == contents }
   })
 }
