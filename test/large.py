@@ -64,11 +64,11 @@ def keep_to_one_core():
         os.sched_setaffinity(0, {min(os.sched_getaffinity(0))})
 
 
-def start(folder, space, is_starved=False, jobs=6):
+def start(folder, space, is_starved=False, jobs=6, options=()):
     """A starved drill has one core, so a file that's left to close in the background lingers."""
     command = [os.environ["PROGRAM"], folder, "--scratch", "scratch", "--space", str(space)]
     with open("report.json", "w") as out:
-        return subprocess.Popen(command + ["--json", "--jobs", str(jobs)], stdout=out,
+        return subprocess.Popen(command + ["--json", "--jobs", str(jobs), *options], stdout=out,
                                 preexec_fn=keep_to_one_core if is_starved else None)
 
 
@@ -102,8 +102,9 @@ def test_large_databases():
         log.write(b"C")
 
     # The space or the workers allow two of the six. Files that are seen twice were open together.
-    for space, jobs, is_starved in ((2 * size, 6, False), (2 * size, 6, True), (6 * size, 2, False)):
-        process, most_at_once = start("large", space, is_starved, jobs), 0
+    limits = ((2 * size, 6, False), (2 * size, 6, True), (6 * size, 2, False))
+    for (space, jobs, is_starved), options in itertools.product(limits, ([], ["--audit"])):
+        process, most_at_once = start("large", space, is_starved, jobs, options), 0
         while process.poll() is None:
             first, second = scratch_files(process), scratch_files(process)
             together = [first[name] for name in first if name in second]
@@ -161,9 +162,55 @@ def test_lost_mirrors():
     assert {used["file"] for used in report["verified"]["chain"] if used["has_substitute"]} == kept
 
 
-def seconds_for_many(space, jobs):
+def test_audit_of_long_chain():
+    """With room for just one copy, no mix of pieces may cost a restore for each log."""
+    count = 5000 * SCALE
+    database = back_up("audit", "db", 1024, count, 1)
+    logs = database["pieces"][1:]
+
+    def read(log):
+        with open("audit/" + log["file"], "rb") as file:
+            return file.read()
+
+    def variant(log, suffix, contents, **fields):
+        with open("audit/" + log["file"] + suffix, "wb") as out:
+            out.write(contents)
+        return dict(log, file=log["file"] + suffix, bytes=len(contents),
+                    sha256=hashlib.sha256(contents).hexdigest(), **fields)
+
+    def edits(log):
+        return read(log).split(b"\n", 1)[1]
+
+    mirrors = [variant(log, "-mirror", read(log)) for log in logs]
+    patchy = [variant(log, "-patchy", read(log)) for log in logs if rng.random() < 0.7]
+    wrong = [variant(log, "-wrong", read(log) + b"resize 1\n") for log in logs]
+    pairs = list(zip(logs, logs[1:]))
+    overlaps = [variant(b, "-overlap", read(a) + read(b), after=a["after"]) for a, b in pairs]
+    partials = [variant(b, "-partial", edits(a) + edits(b), after=a["after"], kind="partial")
+                for a, b in pairs]
+
+    write_catalog("audit", [database])
     began = time.monotonic()
-    assert finish(start("many", space, jobs=jobs), 0)["recovered"] == moment(2)
+    finish(start("audit", 1024), 0)
+    one_restore = time.monotonic() - began
+    for damaged, sound in (([], mirrors), (wrong, patchy + partials + overlaps + mirrors)):
+        write_catalog("audit", [dict(database, pieces=damaged + sound + database["pieces"])])
+        began = time.monotonic()
+        group = finish(start("audit", 1024, options=["--audit"]), 3 if damaged else 0)
+        took = time.monotonic() - began
+        print(f"audited in {took:.1f} s")
+        assert took < 5 + 100 * one_restore, (one_restore, took)
+        assert group["moments"] == [
+            {"from": moment(0), "to": moment(count), "count": count + 1, "lost_for": []}]
+        report = group["databases"][0]
+        assert [piece["file"] for piece in report["damaged"]] == sorted(
+            piece["file"] for piece in damaged)
+        assert report["untried"] == []
+
+
+def seconds_for_many(space, jobs, options=()):
+    began = time.monotonic()
+    assert finish(start("many", space, jobs=jobs, options=options), 0)["recovered"] == moment(2)
     return time.monotonic() - began
 
 
@@ -176,10 +223,13 @@ def test_many_databases():
         for space, jobs in itertools.product((1024, 4096, MIB), (6, 64)):
             took = seconds_for_many(space, jobs)
             assert took < 5 + 30 * alone, (group_size, space, jobs, alone, took)
+        took = seconds_for_many(1024, 64, ["--audit"])
+        assert took < 10 + 60 * alone, (group_size, alone, took)
 
 
 test_large_databases()
 test_long_chain()
 test_lost_folder()
 test_lost_mirrors()
+test_audit_of_long_chain()
 test_many_databases()
