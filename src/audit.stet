@@ -1,6 +1,6 @@
 // What an audit found out about each piece of one database.
 import ./catalog { Change, Database, Group, Piece }
-import ./chains
+import ./chains { Chain }
 import ./damage { Damage }
 import ./member { Member }
 import ./substitutes
@@ -17,15 +17,41 @@ pub data Audit {
 
 // The catalog as it would be without the damaged pieces. `audits` has a list for each group.
 pub fn without_damage(groups: [Group], audits: [List<Audit>]) -> List<Group> {
+  require audits.size == groups.size
+  claim result.size == groups.size and every index, group in result {
+    group.name == groups[index].name
+      and group.databases.size == audits[index].size
+      and every i, database in group.databases { lacks_just_damage(database, audits[index][i]) }
+  }
+
   List.filled_by(groups.size, index => Group {
     name: groups[index].name,
     databases: audits[index].map(each => each.undamaged()),
   })
 }
 
+spec fn lacks_just_damage(database: Database, found: Audit) -> Bool {
+  database.name == found.database.name
+    and is_permutation(database.checkpoints, found.database.checkpoints)
+    and every piece: Piece {
+      database.pieces.has(piece) == found.spares(piece, found.statuses.size)
+    }
+}
+
+// The piece isn't damaged, and is among the first `count`.
+spec fn Audit.spares(self, piece: Piece, count: Int) -> Bool {
+  any index, status in @statuses {
+    index < count and status is not :damaged(_) and @database.pieces[index] == piece
+  }
+}
+
 fn Audit.undamaged(self) -> Database {
+  claim lacks_just_damage(result, self)
+
   var kept = List<Piece>()
   for index, piece in @database.pieces {
+    invariant every each: Piece { kept.has(each) == @spares(each, index) }
+
     if @statuses[index] is not :damaged(_) { kept.push(piece) }
   }
 
@@ -39,28 +65,86 @@ pub data BadPiece { piece: Piece, damage: Damage }
 // Where a database stands once the drill is over too. The pieces are in byte order of their files.
 pub data Standing { damaged: List<BadPiece>, untried: List<Piece>, restorable: Set<Change> }
 
-// The drill only finds damage of its own if a piece went bad after it was audited.
-pub fn Audit.standing(self, searched: Member, bad_files: [BadFile]) -> Standing {
-  pieces = searched.database.pieces
-  var damaged = bad_files.map(bad => BadPiece { piece: pieces[bad.piece], damage: bad.damage })
-    + searched.findings.map(bad => BadPiece { piece: pieces[bad.step.piece], damage: bad.damage })
-  gone_bad = Set.of(damaged.map(bad => bad.piece.file))
+// The database was rebuilt at this change, and a chain of undamaged pieces still leads to it.
+pub spec fn Audit.vouches_for(
+  self,
+  change: Change,
+  searched: Member,
+  bad_files: [BadFile],
+) -> Bool {
+  @rebuilt.has(change) and any chain: Chain {
+    chains.is_chain(searched.database.pieces, chain.steps, change)
+      and every step in chain.steps { substitutes.may_count(step.piece, searched, bad_files) }
+  }
+}
 
+// The audit or the drill found this file damaged.
+pub spec fn Audit.blames(self, file: Str, searched: Member, bad_files: [BadFile]) -> Bool {
+  @condemns(file, @statuses.size) or drill_blames(file, searched, bad_files)
+}
+
+// The file is damaged, and among the first `count` pieces.
+spec fn Audit.condemns(self, file: Str, count: Int) -> Bool {
+  any index, status in @statuses {
+    index < count and status is :damaged(_) and @database.pieces[index].file == file
+  }
+}
+
+spec fn drill_blames(file: Str, searched: Member, bad_files: [BadFile]) -> Bool {
+  (any bad in searched.findings { member.is_file_of(bad.step.piece, file, searched) })
+    or any bad in bad_files { member.is_file_of(bad.piece, file, searched) }
+}
+
+spec fn lists(damaged: [BadPiece], file: Str) -> Bool {
+  any bad in damaged { bad.piece.file == file }
+}
+
+pub fn Audit.standing(self, searched: Member, bad_files: [BadFile]) -> Standing {
+  claim every change in searched.database.changes {
+    result.restorable.has(change) == @vouches_for(change, searched, bad_files)
+  }
+
+  claim every file: Text {
+    lists(result.damaged, file) == @blames(file, searched, bad_files)
+  }
+
+  late = late_damage(searched, bad_files)
+  gone_bad = Set.of(late.map(bad => bad.piece.file))
   var untried = List<Piece>()
   for index, piece in @database.pieces {
-    match @statuses[index] {
-      :untried => if not gone_bad.has(piece.file) { untried.push(piece) }
-      :sound => {}
-      :damaged(damage) => damaged.push(BadPiece { piece, damage })
-    }
+    if @statuses[index] is :untried and not gone_bad.has(piece.file) { untried.push(piece) }
   }
 
   routes = chains.find_routes(searched.database, substitutes.sound_pieces(searched, bad_files))
   Standing {
-    damaged: damaged.sorted_by(bad => bad.piece.file[..]),
+    damaged: (@damage() + late).sorted_by(bad => bad.piece.file[..]),
     untried: untried.sorted_by(piece => piece.file[..]),
     restorable: @rebuilt.filter(change => routes.has(change)),
   }
+}
+
+fn Audit.damage(self) -> List<BadPiece> {
+  claim every file: Text { lists(result, file) == @condemns(file, @statuses.size) }
+
+  var damaged = List<BadPiece>()
+  for index, piece in @database.pieces {
+    invariant every file: Text { lists(damaged, file) == @condemns(file, index) }
+
+    if @statuses[index] is :damaged(damage) { damaged.push(BadPiece { piece, damage }) }
+  }
+
+  damaged
+}
+
+// The drill only finds damage of its own if a piece went bad after it was audited.
+fn late_damage(searched: Member, bad_files: [BadFile]) -> List<BadPiece> {
+  claim every file: Text {
+    lists(result, file) == drill_blames(file, searched, bad_files)
+  }
+
+  pieces = searched.database.pieces
+  searched.findings.map(bad => BadPiece { piece: pieces[bad.step.piece], damage: bad.damage })
+    + bad_files.map(bad => BadPiece { piece: pieces[bad.piece], damage: bad.damage })
 }
 
 // Says whether mending this piece alone would let the database reach another checkpoint. If it

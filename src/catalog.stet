@@ -75,7 +75,8 @@ pub fn Database.new(
 ) -> Database {
   // Nothing in the catalog is lost or made up.
   claim if succeeds {
-    is_permutation(result.checkpoints, old checkpoints)
+    result.name == name
+      and is_permutation(result.checkpoints, old checkpoints)
       and is_permutation(result.pieces, old pieces)
   }
 

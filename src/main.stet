@@ -57,28 +57,49 @@ spec fn is_recent(moment: Timestamp, max_age: Duration, end: Timestamp) -> Bool 
   seconds * 1_000_000_000 + nanos <= max_age.micros() * 1000
 }
 
+spec fn are_as_asked(folders: Folders, limits: workers.Settings, options: Options) -> Bool {
+  (any io.Folder.open_or_create(_) returned opened { identical(opened, folders.scratch) })
+    and (any io.Folder.open_to_read(path) returned opened {
+      path == options.backups.path() and identical(opened, folders.backups)
+    })
+    and parse_space(options.space) == limits.space
+    and limits.worker_count == options.jobs
+    and limits.limit == options.target
+}
+
 fn drill(options: Options) -> Report {
   // The scratch folder is only opened once it's known to be outside the backups.
   claim before io.Folder.open_or_create(path) {
     path == options.scratch.path() and io.is_within(path, options.backups.path()) returned false
   }
 
-  claim before workers.run(_, folders, _) {
-    (any io.Folder.open_or_create(_) returned opened { identical(opened, folders.scratch) })
-      and any io.Folder.open_to_read(path) returned opened {
-        path == options.backups.path() and identical(opened, folders.backups)
+  // The auditors get the catalog's groups. So do the workers, less any damage that an audit found.
+  claim before auditors.run(groups, folders, limits) {
+    are_as_asked(folders, limits, options)
+      and last catalog.parse returned parsed
+      and parsed == groups
+  }
+
+  claim before workers.run(groups, folders, limits) {
+    are_as_asked(folders, limits, options)
+      and last catalog.parse returned parsed
+      and if options.audit {
+        last auditors.run returned found and groups == audit.without_damage(parsed, found)
+      } else {
+        groups == parsed
       }
   }
 
-  // The workers get the catalog's groups and the user's limits.
-  claim before workers.run(groups, _, limits) {
-    (last catalog.parse returned parsed and parsed == groups)
-      and parse_space(options.space) == limits.space
-      and limits.worker_count == options.jobs
-      and limits.limit == options.target
+  claim before Report.new(_, _, _, audits) {
+    if options.audit {
+      last auditors.run returned found and audits == found
+    } else {
+      audits is none
+    }
   }
 
-  // Their results only reach the report once the unread pieces in the same folder are checked.
+  // The workers' results only reach the report once the unread pieces in the same folder are
+  // checked.
   claim before unread.check_groups(folder, results) {
     last workers.run(_, folders, _) returned found
       and found == results

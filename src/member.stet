@@ -86,7 +86,7 @@ pub spec fn is_safe(plan: Plan, database: Database, findings: [Finding], space: 
 }
 
 // The piece fits in the scratch space, and hasn't been found damaged.
-spec fn may_use(index: Size, database: Database, findings: [Finding], space: Size) -> Bool {
+pub spec fn may_use(index: Size, database: Database, findings: [Finding], space: Size) -> Bool {
   database.pieces.get(index) is some(piece)
     and piece.room() <= space
     and every finding in findings { finding.step.piece != index }
@@ -109,6 +109,10 @@ pub spec fn can_reach(
 
 pub spec fn Member.reaches(self, moment: Timestamp) -> Bool {
   can_reach(@database, @findings, @space, moment)
+}
+
+pub spec fn is_file_of(index: Size, file: Str, searched: Member) -> Bool {
+  searched.database.pieces.get(index) is some(piece) and piece.file == file
 }
 
 spec fn marks_usable(

@@ -5,7 +5,7 @@ import time { Milliseconds, Timestamp, format_duration }
 import ./age { AgeLimit, MaxAge }
 import ./audit { Audit, Standing }
 import ./catalog { Change }
-import ./member { Member, Plan }
+import ./member { Member, Plan, is_file_of }
 import ./moments { Run }
 import ./recovery { Recovery, Setback }
 import ./substitutes
@@ -62,6 +62,23 @@ pub spec fn is_flawless(group: CheckedGroup) -> Bool {
   }
 }
 
+// Every piece was tried and found sound, and no moment is lost.
+spec fn is_spotless(group: CheckedGroup, audits: [Audit]) -> Bool {
+  (every each in audits, status in each.statuses { status is :sound }) and every moment: Timestamp {
+    if moments.is_shared(moment, group.recovery.members) { is_restorable(moment, group, audits) }
+  }
+}
+
+spec fn is_restorable(moment: Timestamp, group: CheckedGroup, audits: [Audit]) -> Bool {
+  every index, searched in group.recovery.members {
+    any goal in searched.database.checkpoints {
+      goal.at == moment
+        and audits.get(index) is some(found)
+        and found.vouches_for(goal.change, searched, group.bad_files[index])
+    }
+  }
+}
+
 fn is_stale(search: Recovery, age_limit: AgeLimit?) -> Bool {
   age_limit is some(limit) and search.recovered() is some(moment) and not limit.allows(moment)
 }
@@ -72,10 +89,14 @@ pub fn Report.new(
   took: Duration,
   audits: List<List<Audit>>? = none,
 ) -> Report {
+  require audits is not some(found) or found.size == results.size
+
   // The drill as a whole passes just if every group did, and is clean just if every group is.
   claim (result.verdict is :failed) == results.any(group => group.recovery.recovered() is none)
-  claim (result.verdict is :clean) == every group in results {
-    is_flawless(group) and not is_stale(group.recovery, age_limit)
+  claim (result.verdict is :clean) == every index, group in results {
+    is_flawless(group)
+      and not is_stale(group.recovery, age_limit)
+      and (audits is not some(found) or is_spotless(group, found[index]))
   }
 
   claim result.groups.size == results.size
@@ -83,7 +104,11 @@ pub fn Report.new(
     group.name == results[index].recovery.name
       and group.recovered == results[index].recovery.recovered()
       and group.stale == is_stale(results[index].recovery, age_limit)
-      and describes_all(group.databases, results[index])
+      and if audits is some(found) {
+        describes_audits(group, results[index], found[index])
+      } else {
+        describes_all(group.databases, results[index])
+      }
   }
 
   groups = List.filled_by(results.size, index => {
@@ -142,19 +167,17 @@ spec fn describes(report: DatabaseReport, searched: Member, bad_files: [BadFile]
     and (every i, bad in bad_files {
       is_file_of(bad.piece, report.damaged[searched.findings.size + i].file, searched)
     })
-    and match searched.state {
-      :verified(plan, _) => report.verified is some(restored)
-        and restored.change == plan.goal.change
-        and restored.chain.size == plan.steps.size
-        and every i, piece in restored.chain {
-          is_file_of(plan.steps[i].piece, piece.file, searched)
-        }
-      else => report.verified is none
-    }
+    and describes_restore(report, searched)
 }
 
-spec fn is_file_of(index: Size, file: Str, searched: Member) -> Bool {
-  searched.database.pieces.get(index) is some(piece) and piece.file == file
+spec fn describes_restore(report: DatabaseReport, searched: Member) -> Bool {
+  match searched.state {
+    :verified(plan, _) => report.verified is some(restored)
+      and restored.change == plan.goal.change
+      and restored.chain.size == plan.steps.size
+      and every i, piece in restored.chain { is_file_of(plan.steps[i].piece, piece.file, searched) }
+    else => report.verified is none
+  }
 }
 
 spec fn describes_all(reports: [DatabaseReport], group: CheckedGroup) -> Bool {
@@ -201,11 +224,47 @@ fn describe_chain(searched: Member, bad_files: [BadFile], plan: Plan) -> List<Us
   })
 }
 
+// It gives the restorable moments, each verified chain, and just the pieces that were found
+// damaged.
+spec fn describes_audits(report: GroupReport, group: CheckedGroup, audits: [Audit]) -> Bool {
+  members = group.recovery.members
+  report.moments is some(runs)
+    and moments.are_right(runs, members, moment => is_restorable(moment, group, audits))
+    and audits.size == members.size
+    and report.databases.size == members.size
+    and every i, database in report.databases {
+      database.name == members[i].database.name
+        and describes_restore(database, members[i])
+        and every file: Text {
+          (any piece in database.damaged { piece.file == file })
+            == audits[i].blames(file, members[i], group.bad_files[i])
+        }
+    }
+}
+
 fn with_audits(take drilled: GroupReport, group: CheckedGroup, audits: [Audit]) -> GroupReport {
+  require audits.size == group.recovery.members.size
+  proved require describes_all(drilled.databases, group)
+  claim describes_audits(result, group, audits)
+  claim result.verdict
+    == if old drilled.verdict is :clean and not is_spotless(group, audits) {
+      :degraded
+    } else {
+      old drilled.verdict
+    }
+
+  claim result.name == old drilled.name
+    and result.recovered == old drilled.recovered
+    and result.stale == old drilled.stale
+
   members = group.recovery.members
   standings = List.filled_by(members.size, index => {
     audits[index].standing(members[index], group.bad_files[index])
   })
+
+  prove every moment: Timestamp {
+    moments.is_restorable(moment, members, standings) == is_restorable(moment, group, audits)
+  }
 
   runs = moments.find_runs(members, standings)
   is_clean = audits.all(each => each.statuses.all(status => status is :sound))

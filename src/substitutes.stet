@@ -10,6 +10,11 @@ import ./unread { BadFile }
 
 const trials_per_pass = 64
 
+pub spec fn may_count(index: Size, searched: Member, bad_files: [BadFile]) -> Bool {
+  member.may_use(index, searched.database, searched.findings, searched.space)
+    and every bad in bad_files { bad.piece != index }
+}
+
 // Marks the pieces that can be part of a substitute.
 pub fn sound_pieces(searched: Member, bad_files: [BadFile]) -> List<Bool> {
   claim every index, is_sound in result {
@@ -17,6 +22,9 @@ pub fn sound_pieces(searched: Member, bad_files: [BadFile]) -> List<Bool> {
       or (every bad in bad_files { bad.piece != index })
         and every finding in searched.findings { finding.step.piece != index }
   }
+
+  claim result.size == searched.database.pieces.size
+  claim every index, is_sound in result { is_sound == may_count(index, searched, bad_files) }
 
   var is_sound = member.usable_pieces(searched.database, searched.findings, searched.space)
   for bad in bad_files { is_sound[bad.piece] = false }
