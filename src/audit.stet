@@ -10,7 +10,6 @@ pub type Status = untried | sound | damaged(Damage)
 
 pub data Audit {
   database: Database,
-  space: Size,
   statuses: List<Status>,  // one for each piece
   rebuilt: Set<Change>,    // where the database was rebuilt, and had its checkpoint's checksum
 } where statuses.size == database.pieces.size

@@ -2,7 +2,7 @@
 import cores
 import tasks
 import ./audit { Audit }
-import ./catalog { Group }
+import ./catalog { Database, Group }
 import ./restore { Folders }
 import ./trials
 import ./workers { Settings }
@@ -13,18 +13,42 @@ type Place = (Size, Size)
 data Job { place: Place, room: Size }
 type Turn = run(Job) | all_started
 
+// The scratch space that an audit needs, which is that of the largest piece that fits.
+fn room_for(database: Database, space: Size) -> Size {
+  claim result <= space
+  claim every piece in database.pieces { (piece.room() <= result) == (piece.room() <= space) }
+
+  database.pieces.map(piece => piece.room()).filter(room => room <= space).max() else 0
+}
+
 type Queue {
   space: Size,
   waiting: List<Job>,  // the next is last
   reserved: Map<Place, Size> = Map(),
   finished: Map<Place, Audit> = Map(),
 }
+  claim @reserved.values().sum() <= @space
+  claim every i, job in @waiting {
+    not @reserved.has(job.place) and every j in 0..i { @waiting[j].place != job.place }
+  }
+  claim every method { @space == old @space }
+  claim every method except [finish] {
+    every place, found in @finished { (old @finished).get(place) == found }
+  }
 
 fn Queue.new(groups: [Group], space: Size) -> Queue {
+  claim result.space == space and result.finished.is_empty()
+
   var waiting = List<Job>()
   for group, each in reverse groups {
+    invariant every job in waiting { job.place.0 >= group }
+
     for member, database in reverse each.databases {
-      waiting.push(Job { place: (group, member), room: trials.room_for(database, space) })
+      invariant every job in waiting {
+        job.place.0 > group or job.place.0 == group and job.place.1 >= member
+      }
+
+      waiting.push(Job { place: (group, member), room: room_for(database, space) })
     }
   }
 
@@ -33,6 +57,16 @@ fn Queue.new(groups: [Group], space: Size) -> Queue {
 
 // Returns none if the caller has to wait for a running job to finish.
 fn Queue.next(edit self) -> Turn? {
+  // A job has its room, and no other reservation changes.
+  claim every place: Place {
+    @reserved.get(place)
+      == if result is some(:run(job)) and place == job.place {
+        job.room
+      } else {
+        (old @reserved).get(place)
+      }
+  }
+
   job = @waiting.last() else return :all_started
   if job.room > @space - @reserved.values().sum() { return none }
   _ = @waiting.pop()
@@ -42,11 +76,21 @@ fn Queue.next(edit self) -> Turn? {
 
 // Call this after the job's scratch file is gone.
 fn Queue.finish(edit self, place: Place, take found: Audit) {
+  claim every other: Place {
+    other == place or @reserved.get(other) == (old @reserved).get(other)
+  }
+
+  claim every other: Place {
+    @finished.get(other) == if other == place { old found } else { (old @finished).get(other) }
+  }
+
   _ = @reserved.swap_remove(place)
   @finished[place] = found
 }
 
 fn Queue.collect(edit self, place: Place) -> Audit {
+  claim (old @finished).get(place) == result
+
   @finished.swap_remove(place) else panic("every audit has ended")
 }
 
@@ -56,8 +100,11 @@ const audit_finished = tasks.Notify.new()
 
 // Returns each group's audits, in the catalog's order.
 pub fn run(groups: [Group], folders: Folders, settings: Settings) -> List<List<Audit>> {
+  claim before Queue.new(given, space) { given == groups and space == settings.space }
+  claim before work(given, places) { given == groups and identical(places, folders) }
+
   with Audits = Queue(groups, settings.space) {
-    cores.each(settings.worker_count, _ => work(groups, folders, settings.space))
+    cores.each(settings.worker_count, _ => work(groups, folders))
     List.filled_by(groups.size, group => {
       List.filled_by(groups[group].databases.size, member => Audits.collect((group, member)))
     })
@@ -65,10 +112,34 @@ pub fn run(groups: [Group], folders: Folders, settings: Settings) -> List<List<A
 }
 
 // The wait is only canceled when another worker has failed, and that failure ends the drill.
-fn work(groups: [Group], folders: Folders, space: Size) {
+fn work(groups: [Group], folders: Folders) {
+  claim never uses trials.examine except [carry_out]
+  claim never uses Audits.finish except [carry_out]
+  claim before carry_out(job, given, places) {
+    given == groups
+      and identical(places, folders)
+      and any Audits.next() returned turn { turn == some(:run(job)) }
+  }
+
   while audit_finished.wait_for_item(() => Audits.next()) is :ok(:run(job)) {
-    (group, member) = job.place
-    Audits.finish(job.place, trials.examine(folders, groups[group].databases[member], space))
+    carry_out(job, groups, folders)
     audit_finished.wake_all()
   }
+}
+
+fn carry_out(job: Job, groups: [Group], folders: Folders) {
+  // It audits the job's database in the job's room, and only then gives that back.
+  claim before trials.examine(places, database, room, _) {
+    identical(places, folders)
+      and groups.get(job.place.0)?.databases.get(job.place.1) == database
+      and room == job.room
+      and Audits.finish never called
+  }
+
+  claim before Audits.finish(place, found) {
+    place == job.place and last trials.examine returned made and identical(made, found)
+  }
+
+  (group, member) = job.place
+  Audits.finish(job.place, trials.examine(folders, groups[group].databases[member], job.room))
 }

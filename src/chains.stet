@@ -8,7 +8,7 @@ import ./catalog { Change, Database, Piece }
 pub data Step { piece: Size, from: Change?, to: Change }
 
 // A copy is applied whole, but a log can be joined or left at any of its changes.
-spec fn can_take(piece: Piece, step: Step) -> Bool {
+pub spec fn can_take(piece: Piece, step: Step) -> Bool {
   match piece.kind {
     :full => step.from is none and step.to == piece.through
     :partial => step.from is not none and step.from == piece.after and step.to == piece.through

@@ -272,9 +272,7 @@ test "an unread piece is marked just if mending it alone would win a moment that
 test "no moment is restorable through a piece that goes bad after its audit" {
   database = hourly("orders", [full(1), full(5), log(0, 1), log(1, 2), log(2, 5)])
   statuses: List<Status> = [:sound, :damaged(:malformed), :untried, :sound, :sound]
-  audits: List<List<Audit>> = [
-    [Audit { database, space: 99, statuses, rebuilt: Set.of([1, 2, 3, 4, 5]) }],
-  ]
+  audits: List<List<Audit>> = [[Audit { database, statuses, rebuilt: Set.of([1, 2, 3, 4, 5]) }]]
   groups = audit.without_damage([Group { name: "shop", databases: [database] }], audits)
   var report = report_on_groups(groups, "log-2-5", "log-0-1", audits)
   report.drop_times()

@@ -58,16 +58,17 @@ pub fn restore(folders: Folders, database: Database, plan: Plan) -> Outcome {
   }
 }
 
-spec fn scratch_has_held() -> Bool {
+pub spec fn scratch_has_held() -> Bool {
   Image.new never failed
     and Image.apply never failed
+    and Image.read never failed
     and Image.checksum never failed
     and Image.discard never failed
 }
 
-spec fn are_all_discarded() -> Bool { Image.discard.calls.size == Image.new.calls.size }
+pub spec fn are_all_discarded() -> Bool { Image.discard.calls.size == Image.new.calls.size }
 
-spec fn were_all_read(database: Database, steps: [Step]) -> Bool {
+pub spec fn were_all_read(database: Database, steps: [Step]) -> Bool {
   every step in steps {
     step.piece < database.pieces.size and read_piece(piece: database.pieces[step.piece]) returned _
   }

@@ -15,6 +15,23 @@ pub type Survey {
   cursor: Size = 0,                                 // how far the pass has come
   last_end: Change? = none,                         // where the last trial ended, if it went well
 }
+  claim @statuses.size == @database.pieces.size
+  claim every change, way in @ways_in { way.to == change and @may_take(way, :sound) }
+  claim every method { @database == old @database and @space == old @space }
+
+// It's a real step from nothing or a change that was reached, and its piece fits and has this
+// status.
+pub spec fn Survey.may_take(self, step: Step, status: Status) -> Bool {
+  @statuses.get(step.piece) == status
+    and @database.pieces.get(step.piece) is some(piece)
+    and piece.room() <= @space
+    and chains.can_take(piece, step)
+    and (step.from is not some(from) or @ways_in.has(from))
+}
+
+pub spec fn Survey.may_try(self, trial: Step) -> Bool {
+  @may_take(trial, :untried) and trial.to == @database.pieces[trial.piece].through
+}
 
 // `flaws` has what was found by reading each piece.
 pub fn Survey.new(take database: Database, space: Size, flaws: [Damage?]) -> Survey {
@@ -26,6 +43,9 @@ pub fn Survey.new(take database: Database, space: Size, flaws: [Damage?]) -> Sur
 
 // Returns a piece to try, from the earliest checkpoint that it can start from, to its end.
 pub fn Survey.next_trial(edit self) -> Step? {
+  claim if result is some(trial) { @may_try(trial) }
+  claim @statuses == old @statuses and identical(@ways_in, old @ways_in)
+
   if @last_end.take() is some(change) and @trial_from(change) is some(trial) { return trial }
   while @cursor < @statuses.size {
     @cursor += 1
@@ -49,6 +69,8 @@ fn Survey.trial_from(self, change: Change) -> Step? {
 }
 
 fn Survey.trial_of(self, index: Size) -> Step? {
+  claim if result is some(trial) { @may_try(trial) }
+
   piece = @database.pieces[index]
   if @statuses[index] is not :untried or piece.room() > @space { return none }
   if piece.kind is :full { return Step { piece: index, from: none, to: piece.through } }
@@ -59,8 +81,19 @@ fn Survey.trial_of(self, index: Size) -> Step? {
   Step { piece: index, from, to: piece.through }
 }
 
-// The changes with checkpoints that a step passes or ends at, in order.
+// The step passes or ends at this change's checkpoint. A partial copy leaps over those on its way.
+pub spec fn is_stop(change: Change, step: Step, database: Database) -> Bool {
+  if database.pieces.get(step.piece)?.kind == :log {
+    database.changes.has(change) and (step.from else -1) < change <= step.to
+  } else {
+    change == step.to
+  }
+}
+
 pub fn stops_of(step: Step, database: Database) -> List<Change> {
+  claim every i in 0..result.size, j in 0..i { result[j] < result[i] }
+  claim every change: Change { result.has(change) == is_stop(change, step, database) }
+
   if database.pieces[step.piece].kind is not :log { return [step.to] }
   from = step.from else panic("only a full copy starts from nothing")
   start = database.changes.partition_point(change => change <= from)
@@ -69,17 +102,30 @@ pub fn stops_of(step: Step, database: Database) -> List<Change> {
 
 // The trial gave the right database at each of its stops.
 pub fn Survey.accept(edit self, trial: Step) {
+  proved require @may_try(trial)
+  claim every index, status in @statuses {
+    index == trial.piece or status == (old @statuses)[index]
+  }
+
+  claim every change, _ in @ways_in {
+    (old @ways_in).has(change) or is_stop(change, trial, @database)
+  }
+
   @statuses[trial.piece] = :sound
   @last_end = trial.to
 
-  var from = trial.from
-  for to in stops_of(trial, @database) {
+  stops = stops_of(trial, @database)
+  for index, to in stops {
+    invariant every change, way in @ways_in { way.to == change and @may_take(way, :sound) }
+    invariant @may_take(trial, :sound) and (index == 0 or @ways_in.has(stops[index - 1]))
+
+    from: Change? = if index == 0 { trial.from } else { stops[index - 1] }
+    prove is_stop(to, trial, @database)
+      and (index == 0 or is_stop(stops[index - 1], trial, @database))
     way = Step { piece: trial.piece, from, to }
     if @ways_in.get(to) is not some(known) or cost(way, @database) < cost(known, @database) {
       @ways_in[to] = way
     }
-
-    from = to
   }
 }
 
@@ -91,6 +137,14 @@ fn cost(way: Step, database: Database) -> (Int, Size) {
 
 // If a sound piece has gone bad, the trials start over, so that none of them rests on it.
 pub fn Survey.condemn(edit self, piece: Size, damage: Damage) {
+  claim @statuses[piece] == :damaged(damage)
+  claim every index, status in @statuses {
+    was = (old @statuses)[index]
+    index == piece or status == was or was is :sound and status is :untried
+  }
+
+  claim every change, _ in @ways_in { (old @ways_in).has(change) }
+
   if @statuses[piece] is :sound {
     @statuses = @statuses.map(status => if status is :sound { Status.untried } else { status })
     @ways_in = Map()
@@ -102,8 +156,20 @@ pub fn Survey.condemn(edit self, piece: Size, damage: Damage) {
 
 // Returns the steps to a change that was reached, from one that's at hand or else from nothing.
 pub fn Survey.path_to(self, goal: Change, is_at_hand: fn(Change) -> Bool) -> List<Step> {
+  claim every step in result { @may_take(step, :sound) }
+  claim every i in 1..result.size { result[i].from == result[i - 1].to }
+  claim result.last() is not some(step) or step.to == goal
+
   var steps = List<Step>(), at: Change? = goal
   while at is some(change) and not is_at_hand(change) {
+    invariant every step in steps { @may_take(step, :sound) }
+    invariant every i in 1..steps.size { steps[i - 1].from == steps[i].to }
+    invariant if steps.is_empty() {
+      at == goal
+    } else {
+      steps[0].to == goal and at == steps[steps.size - 1].from
+    }
+
     way = @ways_in.get(change) else panic("a way in starts from a change that was reached")
     if edit steps.last() is some(later) and later.piece == way.piece {
       later.from = way.from
@@ -118,10 +184,5 @@ pub fn Survey.path_to(self, goal: Change, is_at_hand: fn(Change) -> Bool) -> Lis
 }
 
 pub fn Survey.into_audit(take self) -> Audit {
-  Audit {
-    database: @database,
-    space: @space,
-    statuses: @statuses,
-    rebuilt: Set.of(@ways_in.keys()),
-  }
+  Audit { database: @database, statuses: @statuses, rebuilt: Set.of(@ways_in.keys()) }
 }

@@ -6,27 +6,57 @@ import ./catalog { Change, Database }
 import ./chains { Step }
 import ./damage { Damage }
 import ./restore { BadStep, Folders }
-import ./scratch
+import ./scratch { Halted, Image }
 import ./survey { Survey }
 
 // The most that an audit keeps in memory to undo edits. Beyond it, the database is built again.
 const default_history_bytes = 16 << 20
 
-// The scratch space that an audit needs, which is that of the largest piece that fits.
-pub fn room_for(database: Database, space: Size) -> Size {
-  database.pieces.map(piece => piece.room()).filter(room => room <= space).max() else 0
-}
-
+// A piece that needs more than `room` is read, but isn't tried.
 pub fn examine(
   folders: Folders,
   database: Database,
-  space: Size,
+  room: Size,
   max_history_bytes: Size = default_history_bytes,
 ) -> Audit {
+  claim if succeeds {
+    result.database == database
+      and (every change in result.rebuilt { was_right_at(change, database) })
+      and every index, status in result.statuses { status is not :sound or has_passed(index) }
+  }
+
+  claim before try_piece(folder, progress, _, trial) {
+    identical(folder, folders.backups) and progress.database == database and progress.may_try(trial)
+  }
+
+  // It writes to one file, in the scratch folder, which stays within the room and is gone at the
+  // end.
+  claim never uses files except [
+    files.read,
+    Image.new,
+    io.File.write_at,
+    io.File.resize,
+    io.File.close,
+  ]
+  claim before io.File.write_at(_, at, bytes) { at + bytes.size <= room }
+  claim before io.File.resize(_, size) { size <= room }
+  claim before Image.new(folder) {
+    identical(folder, folders.scratch) and Image.new never called
+  }
+
+  claim if succeeds { restore.are_all_discarded() }
+
+  // A fault of that disk gives no result, so it blames no piece.
+  claim if succeeds { restore.scratch_has_held() }
+
   flaws = List.filled_by(database.pieces.size, index => find_flaw(folders.backups, database, index))
-  var progress = Survey(database, space, flaws)
-  var work = Bench(folders.scratch, room_for(database, space), max_history_bytes)
+  var progress = Survey(database, room, flaws)
+  var work = Bench(folders.scratch, room, max_history_bytes)
   while progress.next_trial() is some(trial) {
+    invariant progress.database == database and progress.space == room and work.room == room
+    invariant every change, _ in progress.ways_in { was_right_at(change, database) }
+    invariant every index, status in progress.statuses { status is not :sound or has_passed(index) }
+
     restore.with_second_chances(() => {
       try_piece(folders.backups, progress, edit work, trial)
     }) catch BadStep(bad) {
@@ -41,6 +71,22 @@ pub fn examine(
   progress.into_audit()
 }
 
+// The whole scratch file was read back, and had the checksum of this change's checkpoint.
+spec fn was_right_at(change: Change, database: Database) -> Bool {
+  any Image.checksum(_) returned sum { database.checksum_at(change) == sum }
+}
+
+spec fn has_passed(piece: Int) -> Bool {
+  any try_piece(_, _, _, trial) returned _ { trial.piece == piece }
+}
+
+// The piece was accepted as intact, and the database was right at each of the trial's stops.
+spec fn went_well(trial: Step, database: Database) -> Bool {
+  restore.were_all_read(database, [trial]) and every change: Change {
+    if survey.is_stop(change, trial, database) { was_right_at(change, database) }
+  }
+}
+
 fn find_flaw(backups: io.Folder, database: Database, index: Size) -> Damage? {
   piece = database.pieces[index]
   whole = Step { piece: index, from: piece.after, to: piece.through }
@@ -52,6 +98,9 @@ data Mistake { change: Change, checksum: Text }
 
 // Fails with the piece that's to blame, which may be one that went bad on the way to this one.
 fn try_piece(backups: io.Folder, progress: Survey, edit work: Bench, trial: Step) {
+  claim if succeeds { went_well(trial, progress.database) }
+  claim restore.scratch_has_held() or fails Halted
+
   mistake = find_mistake(backups, progress, edit work, trial) else return
 
   // A bad piece gives the same database every time, and a full copy gives itself. Anything else is
@@ -67,24 +116,50 @@ fn try_piece(backups: io.Folder, progress: Survey, edit work: Bench, trial: Step
 }
 
 fn find_mistake(backups: io.Folder, progress: Survey, edit work: Bench, trial: Step) -> Mistake? {
-  database = progress.database
+  claim if succeeds and result is none { went_well(trial, progress.database) }
+  claim restore.scratch_has_held() or fails Halted
+
   go_to(backups, progress, edit work, trial.from)
-
-  peak = database.pieces[trial.piece].room()
-  var tally = Tally { stops: survey.stops_of(trial, database) }
-  restore.read_step(backups, database, trial, change => {
-    if change is :begin(next) { tally.compare_through(next - 1, edit work, database) }
-    tally.mistake is not none or work.apply(change, peak)
-  })
-
-  tally.compare_through(trial.to, edit work, database)
+  var tally = Tally { stops: survey.stops_of(trial, progress.database) }
+  tally.apply_piece(backups, trial, edit work, progress.database)
+  tally.compare_through(trial.to, edit work, progress.database)
   tally.mistake
 }
 
 // How many of a trial's stops had the right database, before any mistake.
 type Tally { stops: List<Change>, right_count: Size = 0, mistake: Mistake? = none }
+  claim every method { @stops == old @stops }
+
+spec fn Tally.was_right_from(self, start: Int, database: Database) -> Bool {
+  every i, stop in @stops {
+    if start <= i < @right_count { was_right_at(stop, database) }
+  }
+}
+
+// Compares the database at the stops on the way. After a mistake, it only reads the rest.
+fn Tally.apply_piece(
+  edit self,
+  backups: io.Folder,
+  trial: Step,
+  edit work: Bench,
+  database: Database,
+) {
+  claim @was_right_from(old @right_count, database)
+  claim if succeeds { restore.were_all_read(database, [trial]) }
+  claim restore.scratch_has_held() or fails Halted
+
+  peak = database.pieces[trial.piece].room()
+  restore.read_step(backups, database, trial, change => {
+    if change is :begin(next) { @compare_through(next - 1, edit work, database) }
+    @mistake is not none or work.apply(change, peak)
+  })
+}
 
 fn Tally.compare_through(edit self, last: Int, edit work: Bench, database: Database) {
+  claim @was_right_from(old @right_count, database)
+  claim if succeeds and @mistake is none and @stops.get(@right_count) is some(next) { next > last }
+  claim if succeeds { restore.scratch_has_held() }
+
   while @mistake is none and @stops.get(@right_count) is some(change) and change <= last {
     checksum = work.checksum()
     if checksum == database.checksum_at(change) {
@@ -98,6 +173,8 @@ fn Tally.compare_through(edit self, last: Int, edit work: Bench, database: Datab
 
 // Gives the bench the right database at `start`, or with none, empties it.
 fn go_to(backups: io.Folder, progress: Survey, edit work: Bench, start: Change?) {
+  claim restore.scratch_has_held() or fails Halted
+
   goal = start else return work.rewind_to(none)
   if work.is_at(goal) { return }
 
