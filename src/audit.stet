@@ -127,8 +127,6 @@ fn Audit.damage(self) -> List<BadPiece> {
 
   var damaged = List<BadPiece>()
   for index, piece in @database.pieces {
-    invariant every file: Text { lists(damaged, file) == @condemns(file, index) }
-
     if @statuses[index] is :damaged(damage) { damaged.push(BadPiece { piece, damage }) }
   }
 

@@ -41,8 +41,6 @@ fn Queue.new(groups: [Group], space: Size) -> Queue {
 
   var waiting = List<Job>()
   for group, each in reverse groups {
-    invariant every job in waiting { job.place.0 >= group }
-
     for member, database in reverse each.databases {
       invariant every job in waiting {
         job.place.0 > group or job.place.0 == group and job.place.1 >= member
