@@ -35,6 +35,7 @@
 - A group's time runs from the start of its first restore to the end of its last. A database's is that of the restore that was verified.
 - Restored databases aren't kept, and scratch files have no names, so a drill that's killed leaves no data behind, and gives no report. Two drills may share a scratch folder, and each has its own `--space`.
 - Every database is audited before any group's restores begin. Each is one job, and they start in the catalog's order. A job reserves the room of its database's largest piece that fits in `--space`.
+- A run's count of moments has no commas, as in `5001 moments`.
 - A log can't start from the checkpoint that it ends at. So it's untried if sound pieces reach no earlier one of its checkpoints.
 - If a piece goes bad after the audit found it sound, and the drill notices, it's listed and marked with the audit's damage, and no moment is restorable through it.
 - A catalog is refused whole if it contradicts itself, has an unknown field or an empty group, or repeats a group, a database or a file.
