@@ -1,7 +1,8 @@
 # Notes
 
 ## Open questions about the spec
-- **Does a piece outgrow its `peak_bytes` if the database is already larger when the piece starts?** Not here, in an audit or in a restore: only a write or a resize that reaches past `peak_bytes` counts. The alternative is to call the piece damaged, though it restores well.
+- **May a rehearsal exit with 0 though a piece that's set aside is missing, or wasn't audited?** Here it may. With `--without`, the drill "exits as if the catalog didn't list those pieces", so rules 9 and 11 are taken to be about the pieces that remain. The alternative is to check the others too, but then no rehearsal could be clean while a site is really down.
+- **Should `--without` excuse a mistake in the catalog's entry for a piece that it sets aside?** Not here: the whole catalog is checked first, and refused as usual.
 
 ## Rules that must always hold
 1. Every restore chain starts with a full copy, and has no gap in its change numbers. A log with a gap inside it is never accepted.
@@ -16,6 +17,8 @@
 10. A moment is only called restorable if each of its group's databases was really rebuilt for it, from undamaged pieces, and had its checkpoint's checksum.
 11. An audit only exits with 0 if every piece was tried and found sound, and no moment is lost.
 12. An audit keeps all of these rules, and never blames a piece for another piece's mistake.
+13. A piece that's set aside is in no restore's chain, and never counts as a substitute.
+14. With `--without`, a group gets the latest moment that its remaining sound pieces can reach, and never one after my target.
 
 ## Other rules
 - A group's target is the newest checkpoint that any of its databases has, at or before `--target`. So a database whose backups have stopped makes the pass a degraded one.
@@ -25,6 +28,7 @@
 - The pieces that no restore read are checked once every group's restores have ended. That changes no moment, chain or "gave up" line, and counts in the drill's time but in no group's. A file that goes missing after it was read or checked isn't noticed.
 - Without `--audit`, an unread piece that's damaged follows its database's other damage, in byte order of the file names. It has no substitute just if mending it alone would let its database reach a moment that the group gave up, and that this database can't reach without it. So one that doesn't fit in `--space` is never marked.
 - A piece is damaged if it can't be read, has the wrong size or checksum, is malformed, has a gap, outgrows its `peak_bytes`, or turns a right database into a wrong one. The catalog's checksums are taken as the truth.
+- Only a write or a resize that reaches past `peak_bytes` outgrows it. A piece isn't damaged just because the database is already larger when it starts.
 - Without `--audit`, a piece that a restore found damaged has a substitute if undamaged ones get past its part of the chain, from a full copy or from any earlier point of that chain. It has none if mending it alone would let its database reach a moment that the group gave up.
 - A damaged piece is dropped whole, even a log whose early changes are fine.
 - After a piece proves unreadable or corrupt, the rest of its chain is still read, and its damage reported.
@@ -39,3 +43,5 @@
 - A log can't start from the checkpoint that it ends at. So it's untried if sound pieces reach no earlier one of its checkpoints.
 - If a piece goes bad after the audit found it sound, and the drill notices, it's listed and marked with the audit's damage, and no moment is restorable through it.
 - A catalog is refused whole if it contradicts itself, has an unknown field or an empty group, or repeats a group, a database or a file.
+- A PATH of `--without` is compared with the catalog's `file` byte for byte, and never looked up on the disk. So `./local`, `local//`, `/` and an empty PATH cover nothing. The report gives a PATH without its last `/`, and twice if it was given twice.
+- Every PATH that covers no piece is named, before the scratch folder is made.
