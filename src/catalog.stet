@@ -137,6 +137,10 @@ fn contradiction(checkpoints: [Checkpoint], pieces: [Piece]) -> Text? {
   none
 }
 
+pub fn Database.with_only(self, is_kept: fn(Piece) -> Bool) -> Database {
+  Database { ..self, pieces: @pieces.filter(is_kept) }
+}
+
 pub fn Database.checkpoint_at(self, moment: Timestamp) -> Checkpoint? {
   claim if result is some(found) { found.at == moment and @checkpoints.has(found) }
   claim every each in @checkpoints { each.at != moment or result == each }
