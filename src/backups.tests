@@ -64,11 +64,14 @@ pub fn back_up(name: Str, outlines: [(Piece, Harm)]) -> Backups {
 
 // Sound backups of a database that reads "state N" at change N, which is at hour N of 2020. Each
 // word of `names` is a piece's file, and says what it holds, as in a/full-1, a/partial-1-2 or
-// a/log-1-3.
+// a/log-1-3. A log of one change can also be a/log-2.
 pub fn back_up_states(name: Str, newest: Int, names: Str) -> Backups {
   var pieces = List<Piece>(), files = List<(Text, List<u8>)>()
   for file in names.words() {
     (outline, contents) = match file.split('-').filter_map(part => part.to_int()) {
+      [through] if file.contains("log") => {
+        (log(through - 1, through), "change {through}\nwrite 6 1\n{through}\n")
+      }
       [through] => (full(through), "state {through}\n")
       [after, through] if file.contains("partial") => {
         (partial(after, through), "write 6 1\n{through}\n")

@@ -8,6 +8,7 @@ import ./age { AgeLimit, MaxAge }
 import ./audit { Audit }
 import ./auditors
 import ./catalog { Invalid }
+import ./rehearsal { Coverage, Typos }
 import ./report { Report, Verdict }
 import ./restore { Folders }
 import ./scratch { Halted }
@@ -24,6 +25,7 @@ data Options {
   target: Timestamp?,     // recover to this moment or before, such as 2027-01-06T02:00:00Z
   max_age: MaxAge?,       // the oldest that a recovered moment may be, such as 24h
   audit: Bool,            // examine every piece first, and say which moments are restorable
+  without: List<Text>,    // set aside the catalog's pieces in this file or folder
   json: Bool,             // print the report as JSON
   no_times: Bool,         // leave out each time taken, so that reports can be compared
 }
@@ -34,7 +36,8 @@ Options is cli.Cli {
   space as "--space SIZE",
   jobs as "-j --jobs N",
   target as "--target TIME",
-  max_age as "--max-age DURATION"
+  max_age as "--max-age DURATION",
+  without as "--without PATH"
 }
 
 // All that's ever written is the scratch folder, and the scratch files of a restore or an audit.
@@ -90,7 +93,7 @@ fn drill(options: Options) -> Report {
       }
   }
 
-  claim before Report.new(_, _, _, audits) {
+  claim before Report.new(_, _, _, audits, _) {
     if options.audit {
       last auditors.run returned found and audits == found
     } else {
@@ -106,7 +109,7 @@ fn drill(options: Options) -> Report {
       and identical(folder, folders.backups)
   }
 
-  claim before Report.new(results, _, _, _) {
+  claim before Report.new(results, _, _, _, _) {
     last unread.check_groups returned checked and checked == results
   }
 
@@ -132,6 +135,12 @@ fn drill(options: Options) -> Report {
 
   backups = io.Folder.open_to_read(options.backups.path())
   var groups = catalog.parse(backups.read("catalog.json"))
+  var without: List<Coverage>? = none
+  if not options.without.is_empty() {
+    without = rehearsal.check_paths(groups, options.without)
+    groups = rehearsal.set_aside(groups, options.without)
+  }
+
   if io.is_within(options.scratch.path(), options.backups.path()) {
     fail Halted { message: "--scratch must be outside the backup folder" }
   }
@@ -146,7 +155,7 @@ fn drill(options: Options) -> Report {
   }
 
   results = unread.check_groups(folders.backups, workers.run(groups, folders, limits))
-  Report(results, age_limit, Clock.monotonic() - start, audits)
+  Report(results, age_limit, Clock.monotonic() - start, audits, without)
 }
 
 fn give_up(message: Str) -> u8 {
@@ -180,6 +189,7 @@ fn main() -> u8 {
   var found = drill(options) catch e {
     return match e {
       Invalid(invalid) => give_up("catalog.json: {invalid.message}")
+      Typos(typos) => give_up(typos.message())
       Halted(halted) => give_up(halted.message)
       io.Error(error) => give_up(error.unquoted())
     }

@@ -606,3 +606,174 @@ test "whatever fails, an audit blames no sound piece, and the backups are unchan
     for (name, contents) in example { expect read_file_bytes("backups/{name}") == contents }
   })
 }
+
+// Three hours of backups, listed in local/ and then again in offsite/.
+fn at_two_sites(name: Str) -> Backups {
+  files = ["local", "offsite"].flat_map(site => {
+    ["full-1", "log-2", "log-3"].map(file => "{site}/{name}/{file}")
+  })
+
+  back_up_states(name, 3, files.join(" "))
+}
+
+test "a rehearsal is clean if the off-site copies are enough" with scenarios {
+  with_shop([at_two_sites("orders"), at_two_sites("billing")], () => {
+    expect run_drill("--no-times --without local") == printed(0, """
+      without local: 6 pieces
+
+      shop: PASSED at 2020-01-01T03:00:00Z
+        orders: verified at change 3
+          used offsite/orders/full-1 (no substitute)
+          used offsite/orders/log-2 (no substitute)
+          used offsite/orders/log-3 (no substitute)
+        billing: verified at change 3
+          used offsite/billing/full-1 (no substitute)
+          used offsite/billing/log-2 (no substitute)
+          used offsite/billing/log-3 (no substitute)
+
+      clean: 1 of 1 group passed
+      """)
+  })
+}
+
+test "a rehearsal keeps its target, and moves earlier if a log has no mirror" with scenarios {
+  var billing = at_two_sites("billing")
+  billing.database = billing.database.with_only(piece => piece.file != "offsite/billing/log-3")
+  with_shop([at_two_sites("orders"), billing], () => {
+    expect run_drill("--no-times --without local/") == printed(3, """
+      without local: 6 pieces
+
+      shop: PASSED at 2020-01-01T02:00:00Z, 1h0m0s before its target
+        gave up 2020-01-01T03:00:00Z: billing has no unbroken chain to it
+        orders: verified at change 2
+          used offsite/orders/full-1 (no substitute)
+          used offsite/orders/log-2 (no substitute)
+        billing: verified at change 2
+          used offsite/billing/full-1 (no substitute)
+          used offsite/billing/log-2 (no substitute)
+
+      degraded: 1 of 1 group passed
+      """)
+  })
+}
+
+test "a rehearsal's JSON has its paths just before the groups" with scenarios {
+  orders = back_up_states("orders", 2, """
+    local/orders/full-1 local/orders/log-2 local-2/orders/full-1 local-2/orders/log-2
+    offsite/orders/full-1
+    """)
+  with_shop([orders], () => {
+    expect run_drill("--no-times --without local --json") == printed(0, json.pretty(`
+      {"verdict": "clean", "without": [{"path": "local", "pieces": 2}], "groups": [{
+        "name": "shop", "verdict": "clean",
+        "target": "2020-01-01T02:00:00Z", "recovered": "2020-01-01T02:00:00Z", "stale": false,
+        "setbacks": [],
+        "databases": [{
+          "name": "orders",
+          "verified": {"change": 2, "chain": [
+            {"file": "local-2/orders/full-1", "has_substitute": true},
+            {"file": "local-2/orders/log-2", "has_substitute": false}
+          ]},
+          "damaged": []
+        }]
+      }]}
+      `))
+    expect run_drill("--without local --json").stdout.cut_text("without").0.contains("took_ms")
+  })
+}
+
+test "each path has a line in the order given, which counts every group" with scenarios {
+  groups = [
+    BackedUpGroup { name: "shop", members: [at_two_sites("orders")] },
+    BackedUpGroup { name: "wiki", members: [at_two_sites("pages")] },
+  ]
+
+  with_groups(groups, () => {
+    paths = "--without offsite/orders/full-1 --without local --without local/orders"
+    expect run_drill("--no-times {paths}") == printed(1, """
+      without offsite/orders/full-1: 1 piece
+      without local: 6 pieces
+      without local/orders: 3 pieces
+
+      shop: FAILED, with no common moment left
+        gave up 2020-01-01T03:00:00Z: orders has no unbroken chain to it
+        orders: not recovered
+
+      wiki: PASSED at 2020-01-01T03:00:00Z
+        pages: verified at change 3
+          used offsite/pages/full-1 (no substitute)
+          used offsite/pages/log-2 (no substitute)
+          used offsite/pages/log-3 (no substitute)
+
+      failed: 1 of 2 groups passed
+      """)
+  })
+}
+
+test "a piece that's set aside is no substitute for a damaged one" with scenarios {
+  with_shop([at_two_sites("orders")], () => {
+    write_file("backups/offsite/orders/log-3", "change 3\nwrite 6 1\n9\n")
+    expect run_drill("--no-times --without local") == printed(3, """
+      without local: 3 pieces
+
+      shop: PASSED at 2020-01-01T02:00:00Z, 1h0m0s before its target
+        gave up 2020-01-01T03:00:00Z: orders has no unbroken chain to it
+        orders: verified at change 2
+          used offsite/orders/full-1 (no substitute)
+          used offsite/orders/log-2 (no substitute)
+          DAMAGED offsite/orders/log-3 (no substitute): its checksum isn't the catalog's
+
+      degraded: 1 of 1 group passed
+      """)
+  })
+}
+
+test "a rehearsal finds another chain to the target, and none past it" with scenarios {
+  orders = back_up_states("orders", 3, """
+    local/orders/full-1 local/orders/log-2 local/orders/log-3
+    local/orders/full-2 local/orders/full-3
+    """)
+  with_shop([orders], () => {
+    options = "--without local/orders/full-2 --target 2020-01-01T02:00:00Z"
+    expect run_drill("--no-times {options}") == printed(0, """
+      without local/orders/full-2: 1 piece
+
+      shop: PASSED at 2020-01-01T02:00:00Z
+        orders: verified at change 2
+          used local/orders/full-1 (no substitute)
+          used local/orders/log-2 (no substitute)
+
+      clean: 1 of 1 group passed
+      """)
+  })
+}
+
+test "each path that covers no piece is named as it was given, with no report" with scenarios {
+  with_shop([at_two_sites("orders")], () => {
+    expect run_drill("--no-times --without local --without offsite/ord")
+      == refusal(`--without "offsite/ord" covers no piece`)
+    expect run_drill("--json --without local// --without ''")
+      == refusal(`--without "local//" covers no piece; --without "" covers no piece`)
+  })
+}
+
+test "a piece that's set aside is neither checked nor audited, but the others are" with scenarios {
+  with_shop([at_two_sites("orders")], () => {
+    options = each("--no-times", "--no-times --audit")
+    undisturbed = run_drill("--without local {options}")
+    remove_file("backups/local/orders/full-1")
+    write_file("backups/local/orders/log-2", "")
+    expect run_drill("--without local {options}") == undisturbed and undisturbed.exit_code == 0
+    expect run_drill("--without local/orders/full-1 {options}").exit_code == 3
+  })
+}
+
+test "a path can't forge a line" with scenarios {
+  var orders = back_up_states("orders", 1, "full-1")
+  forged = Piece { ..orders.database.pieces[0], file: "a\nclean/full-1" }
+  orders.database = Database("orders", orders.database.checkpoints, [forged])
+  with_shop([orders], () => {
+    result = run_drill("--without 'a\nclean'")
+    expect result.exit_code == 1 and not result.stdout.contains("\nclean")
+  })
+}

@@ -2,6 +2,8 @@
 // own folders are looked up, and no file is compared with every path.
 import ./catalog { Group }
 
+fn trimmed(path: Str) -> Text { path.trim_suffix("/") }
+
 // The file itself, and each folder that it lies under.
 fn paths_covering(file: Str) -> List<Text> {
   var paths: List<Text> = [file]
@@ -14,7 +16,7 @@ fn paths_covering(file: Str) -> List<Text> {
 
 // The catalog as it would be without the pieces that the paths cover.
 pub fn set_aside(groups: [Group], paths: [Text]) -> List<Group> {
-  given = Set.of(paths)
+  given = Set.of(paths.map(trimmed))
   groups.map(group => Group {
     name: group.name,
     databases: group.databases.map(database => {
@@ -26,8 +28,12 @@ pub fn set_aside(groups: [Group], paths: [Text]) -> List<Group> {
 // A path, and how many of the catalog's pieces it covers.
 pub data Coverage { path: Text, pieces: Int }
 
-pub fn count_covered(groups: [Group], paths: [Text]) -> List<Coverage> {
-  var counts = Map.of(paths, path => (path, 0))
+pub fn Coverage.line(self) -> Text {
+  "without {@path}: {@pieces} {if @pieces == 1 { "piece" } else { "pieces" }}"
+}
+
+fn count_covered(groups: [Group], paths: [Text]) -> List<Coverage> {
+  var counts = Map.of(paths, path => (trimmed(path), 0))
   for group in groups {
     for database in group.databases {
       for piece in database.pieces {
@@ -38,5 +44,23 @@ pub fn count_covered(groups: [Group], paths: [Text]) -> List<Coverage> {
     }
   }
 
-  paths.map(path => Coverage { path, pieces: counts[path] })
+  paths.map(trimmed).map(path => Coverage { path, pieces: counts[path] })
+}
+
+// The paths that cover no piece, as they were given.
+pub data Typos { paths: List<Text> }
+
+pub fn Typos.message(self) -> Text {
+  @paths.map(path => "--without \"{path}\" covers no piece").join("; ")
+}
+
+pub fn check_paths(groups: [Group], paths: [Text]) -> List<Coverage> {
+  counted = count_covered(groups, paths)
+  var typos = List<Text>()
+  for index, path in paths {
+    if counted[index].pieces == 0 { typos.push(path) }
+  }
+
+  if not typos.is_empty() { fail Typos { paths: typos } }
+  counted
 }

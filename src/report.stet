@@ -8,6 +8,7 @@ import ./catalog { Change }
 import ./member { Member, Plan, is_file_of }
 import ./moments { Run }
 import ./recovery { Recovery, Setback }
+import ./rehearsal { Coverage }
 import ./substitutes
 import ./unread { BadFile, CheckedGroup }
 
@@ -22,6 +23,7 @@ pub table Verdict | exit_code: u8 {
 pub data Report {
   verdict: Verdict,
   took_ms: Milliseconds?,
+  without: List<Coverage>? = none,  // only in a rehearsal
   groups: List<GroupReport>,
   max_age: MaxAge? = none,
 }
@@ -88,6 +90,7 @@ pub fn Report.new(
   age_limit: AgeLimit?,
   took: Duration,
   audits: List<List<Audit>>? = none,
+  without: List<Coverage>? = none,
 ) -> Report {
   require audits is not some(found) or found.size == results.size
 
@@ -124,7 +127,7 @@ pub fn Report.new(
     :clean
   }
 
-  Report { verdict, took_ms: in_whole_ms(took), groups, max_age: age_limit?.max_age }
+  Report { verdict, took_ms: in_whole_ms(took), without, groups, max_age: age_limit?.max_age }
 }
 
 fn describe_group(group: CheckedGroup, age_limit: AgeLimit?) -> GroupReport {
@@ -319,6 +322,11 @@ pub fn Report.as_json(self) -> Text { json.pretty(json.encode(self)) + "\n" }
 
 pub fn Report.as_text(self) -> Text {
   var lines = List<Text>()
+  if @without is some(paths) {
+    for path in paths { lines.push(path.line()) }
+    lines.push("")
+  }
+
   for group in @groups {
     lines.push(group.headline())
     if group.stale {
