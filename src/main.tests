@@ -777,3 +777,52 @@ test "a path can't forge a line" with scenarios {
     expect result.exit_code == 1 and not result.stdout.contains("\nclean")
   })
 }
+
+// The slow model of what a path covers, which compares whole names.
+fn lies_in(file: Str, path: Str) -> Bool {
+  names = path.split('/').list()
+  file.split('/').list().first_items(names.size) == names
+}
+
+test "a rehearsal prints just what a drill of a catalog that was edited by hand does" (seed: u64)
+    with scenarios {
+  var rng = random.new(seed)
+  members = [
+    draw_backups("a", edit rng),
+    draw_backups("a/b", edit rng),
+    audit_model.draw("a-2", edit rng).backups,
+  ]
+
+  groups = [
+    BackedUpGroup { name: "first", members: copy members[..2] },
+    BackedUpGroup { name: "second", members: copy members[2..] },
+  ]
+
+  files = members.flat_map(each => each.database.pieces.map(piece => piece.file))
+  var paths = List<Text>(), heading = ""
+  for _ in 0..=rng.below(5) {
+    file = files[rng.below(files.size)]
+    path = if rng.below(8) == 0 { file.cut_last('/').0 } else { file[..] }
+    count = files.count(each => lies_in(each, path))
+    heading.add("without {path}: {count.with_noun("piece")}\n")
+    paths.push(path)
+  }
+
+  var edited = copy groups
+  for edit group in edited {
+    for edit each in group.members {
+      pieces = each.database.pieces.filter(piece => not paths.any(at => lies_in(piece.file, at)))
+      each.database = Database(each.database.name, each.database.checkpoints, pieces)
+    }
+  }
+
+  limits = "--space {4 + rng.below(9)} --target {hour(rng.below(8))} --max-age {rng.below(5)}h"
+  command = "backups --scratch scratch --no-times {limits}" + ["", " --audit"][rng.below(2)]
+  with_groups(groups, () => {
+    rehearsed = run_command(command + paths.map(path => " --without {path}").join(""))
+    write_file("backups/catalog.json", catalog_of(edited))
+    plain = run_command(command)
+    expect rehearsed
+      == CommandResult { exit_code: plain.exit_code, stdout: "{heading}\n{plain.stdout}" }
+  })
+}

@@ -162,6 +162,25 @@ def test_lost_mirrors():
     assert {used["file"] for used in report["verified"]["chain"] if used["has_substitute"]} == kept
 
 
+def test_rehearsal():
+    """The local site is really gone. It's set aside by its folder, and then piece by piece."""
+    count = 10_000 * SCALE
+    database = back_up("sites", "db", 1024, count, 1)
+    local = [dict(piece, file="local/" + piece["file"]) for piece in database["pieces"]]
+    write_catalog("sites", [dict(database, pieces=local + database["pieces"])])
+    times = []
+    for counts in ({"local": count + 1}, {piece["file"]: 1 for piece in local}):
+        began = time.monotonic()
+        group = finish(start("sites", MIB, options=[f"--without={path}" for path in counts]), 0)
+        times.append(time.monotonic() - began)
+        assert group["databases"][0]["verified"]["chain"] == [
+            {"file": piece["file"], "has_substitute": False} for piece in database["pieces"]]
+        with open("report.json") as report:
+            assert json.load(report)["without"] == [
+                {"path": path, "pieces": pieces} for path, pieces in counts.items()]
+    assert times[1] < 5 + 5 * times[0], times
+
+
 def test_audit_of_long_chain():
     """With room for just one copy, no mix of pieces may cost a restore for each log."""
     count = 5000 * SCALE
@@ -231,5 +250,6 @@ test_large_databases()
 test_long_chain()
 test_lost_folder()
 test_lost_mirrors()
+test_rehearsal()
 test_audit_of_long_chain()
 test_many_databases()
