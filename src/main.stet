@@ -7,7 +7,7 @@ import time { Timestamp }
 import ./age { AgeLimit, MaxAge }
 import ./audit { Audit }
 import ./auditors
-import ./catalog { Invalid }
+import ./catalog { Group, Invalid }
 import ./rehearsal { Coverage, Typos }
 import ./report { Report, Verdict }
 import ./restore { Folders }
@@ -70,26 +70,32 @@ spec fn are_as_asked(folders: Folders, limits: workers.Settings, options: Option
     and limits.limit == options.target
 }
 
+spec fn left_of(parsed: [Group], options: Options) -> [Group] {
+  if options.without.is_empty() { parsed } else { rehearsal.set_aside(parsed, options.without) }
+}
+
 fn drill(options: Options) -> Report {
   // The scratch folder is only opened once it's known to be outside the backups.
   claim before io.Folder.open_or_create(path) {
     path == options.scratch.path() and io.is_within(path, options.backups.path()) returned false
   }
 
-  // The auditors get the catalog's groups. So do the workers, less any damage that an audit found.
+  // The auditors get the catalog's groups, less what's set aside. So do the workers, less any
+  // damage that an audit found.
   claim before auditors.run(groups, folders, limits) {
     are_as_asked(folders, limits, options)
       and last catalog.parse returned parsed
-      and parsed == groups
+      and groups == left_of(parsed, options)
   }
 
   claim before workers.run(groups, folders, limits) {
     are_as_asked(folders, limits, options)
       and last catalog.parse returned parsed
       and if options.audit {
-        last auditors.run returned found and groups == audit.without_damage(parsed, found)
+        last auditors.run returned found
+          and groups == audit.without_damage(left_of(parsed, options), found)
       } else {
-        groups == parsed
+        groups == left_of(parsed, options)
       }
   }
 
@@ -114,6 +120,9 @@ fn drill(options: Options) -> Report {
   }
 
   claim if succeeds { last Report.new returned made and made == result }
+
+  // A rehearsal never passes for an ordinary drill.
+  claim if succeeds { (result.without is none) == options.without.is_empty() }
 
   // Old backups never pass as clean, and recent ones are never called stale.
   claim if succeeds {

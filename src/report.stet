@@ -102,6 +102,7 @@ pub fn Report.new(
       and (audits is not some(found) or is_spotless(group, found[index]))
   }
 
+  claim result.without == without
   claim result.groups.size == results.size
   claim every index, group in result.groups {
     group.name == results[index].recovery.name
