@@ -43,5 +43,5 @@
 - A log can't start from the checkpoint that it ends at. So it's untried if sound pieces reach no earlier one of its checkpoints.
 - If a piece goes bad after the audit found it sound, and the drill notices, it's listed and marked with the audit's damage, and no moment is restorable through it.
 - A catalog is refused whole if it contradicts itself, has an unknown field or an empty group, or repeats a group, a database or a file.
-- A PATH of `--without` is compared with the catalog's `file` byte for byte, and never looked up on the disk. So `./local`, `local//`, `/` and an empty PATH cover nothing. The report gives a PATH without its last `/`, and twice if it was given twice.
+- A PATH of `--without` is compared with the catalog's `file` byte for byte, and never looked up on the disk. So `./local`, `local//`, `/` and an empty PATH cover nothing. The report drops one `/` at a PATH's end, and lists a PATH twice if it was given twice.
 - Every PATH that covers no piece is named, before the scratch folder is made.
