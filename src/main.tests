@@ -140,8 +140,40 @@ test "unread pieces follow the other damage by name, even those after the target
         orders: verified at change 3
           used mirror/full-3 (no substitute)
           DAMAGED orders/full-3: its checksum isn't the catalog's
-          DAMAGED archive/log-3-4: it can't be read: no such file or folder
-          DAMAGED orders/full-1: its size is 3, which isn't the catalog's
+          DAMAGED archive/log-3-4 (no substitute): it can't be read: no such file or folder
+          DAMAGED orders/full-1 (no substitute): its size is 3, which isn't the catalog's
+
+      degraded: 1 of 1 group passed
+      """)
+  })
+}
+
+test "a lost only copy has no substitute, though the target doesn't need it" with scenarios {
+  with_shop([back_up_states("orders", 2, "orders/full-1 orders/full-2")], () => {
+    remove_file("backups/orders/full-1")
+    expect run_drill("--no-times") == printed(3, """
+      shop: PASSED at 2020-01-01T02:00:00Z
+        orders: verified at change 2
+          used orders/full-2 (no substitute)
+          DAMAGED orders/full-1 (no substitute): it can't be read: no such file or folder
+
+      degraded: 1 of 1 group passed
+      """)
+  })
+}
+
+test "nor has a piece whose moment the detour leaps over" with scenarios {
+  files = "orders/full-1 orders/partial-1-2 orders/partial-2-3 orders/partial-1-3"
+  var orders = back_up_states("orders", 3, files)
+  orders.rewrite("orders/partial-1-3", "write 6 1\n3\n".repeat(3))
+  with_shop([orders], () => {
+    write_file("backups/orders/partial-1-2", "write 6 1\n9\n")
+    expect run_drill("--no-times") == printed(3, """
+      shop: PASSED at 2020-01-01T03:00:00Z
+        orders: verified at change 3
+          used orders/full-1 (no substitute)
+          used orders/partial-1-3 (no substitute)
+          DAMAGED orders/partial-1-2 (no substitute): its checksum isn't the catalog's
 
       degraded: 1 of 1 group passed
       """)
