@@ -8,7 +8,7 @@ import ./audit_model { Expected }
 import ./backups { BackedUpGroup, Backups, Harm, back_up, back_up_states, catalog_of, checksum }
 import ./catalog { Database, Piece }
 import ./report { DatabaseReport, GroupReport }
-import ./samples { Sketch, fewest_bytes, full, hour, last_change }
+import ./samples { Sketch, fewest_bytes, full, hour, last_change, would_gain }
 
 const example = embed "../example/"
 
@@ -207,6 +207,12 @@ fn expect_lost_files_count(report: DatabaseReport, database: Database, space: In
       and not is_lost(piece)
       and not report.damaged.any(each => each.file == piece.file)
   })
+
+  for piece in database.pieces.filter(piece => piece.room() <= space) {
+    if would_gain(left, piece, database) {
+      expect not report.damaged.any(each => each.file == piece.file and each.has_substitute)
+    }
+  }
 
   restored = report.verified else return
   for used in restored.chain {

@@ -3,7 +3,7 @@ import ./audit { Status }
 import ./catalog { Database, Group, Piece }
 import ./damage { Damage }
 import ./restore { BadStep, Outcome }
-import ./samples { Sketch, fewest_bytes, full, hour, hourly, last_change, log, partial }
+import ./samples { Sketch, fewest_bytes, full, hour, hourly, last_change, log, partial, would_gain }
 import ./schedule { Schedule }
 
 fn report_on(databases: [Database], bad_files: Str = "", lost_files: Str = "") -> Report {
@@ -222,6 +222,11 @@ fn has_sound_mirror(file: Str, database: Database, lost: [Text]) -> Bool {
   database.pieces.any(other => not lost.has(other.file) and Piece { ..other, file } == piece)
 }
 
+fn is_missed(file: Str, database: Database, lost: [Text]) -> Bool {
+  piece = database.pieces.first_where(piece => piece.file == file) else panic("it's listed")
+  would_gain(database.pieces.filter(other => not lost.has(other.file)), piece, database)
+}
+
 test "damage that cost the group time has no substitute, and damage that was made good has one" (
   seed: u64,
 ) {
@@ -239,31 +244,25 @@ test "damage that cost the group time has no substitute, and damage that was mad
         }
 
         if group.recovered == group.target or has_sound_mirror(piece.file, database, lost) {
-          expect piece.has_substitute
+          expect piece.has_substitute == not is_missed(piece.file, database, lost)
         }
       }
     }
   }
 }
 
-test "an unread piece is marked just if mending it alone would win a moment that was given up" (
-  seed: u64,
-) {
+test "an unread piece is marked just if mending it alone would win a checkpoint" (seed: u64) {
   var rng = random.new(seed)
   for _ in 0..10 {
     var lost_files = ""
     first = draw_database("a", edit rng, edit lost_files)
     databases = [first, draw_database("b", edit rng, edit lost_files)]
     group = report_on(databases, lost_files: lost_files).groups[0]
-    given_up = first.changes.filter(at => group.recovered is not some(kept) or kept < hour(at))
+    lost = lost_files.words().map(file => Text(file))
     for index, database in databases {
-      sound = database.pieces.filter(piece => not lost_files.words().has(piece.file))
       for found in group.databases[index].damaged {
         if found.reason == Damage.wrong_checksum.reason() { continue }  // A restore read it.
-        mended = sound + database.pieces.filter(piece => piece.file == found.file)
-        expect found.has_substitute == not given_up.any(change => {
-          fewest_bytes(sound, change) is none and fewest_bytes(mended, change) is not none
-        })
+        expect found.has_substitute == not is_missed(found.file, database, lost)
       }
     }
   }

@@ -81,3 +81,10 @@ pub fn fewest_bytes(pieces: [Piece], goal: Int, at: Int = -1) -> Int? {
 
   costs.min()
 }
+
+// Says whether one more piece brings any of the database's checkpoints within reach.
+pub fn would_gain(pieces: [Piece], mended: Piece, database: Database) -> Bool {
+  database.changes.any(change => {
+    fewest_bytes(pieces, change) is none and fewest_bytes(pieces + [mended], change) is not none
+  })
+}
