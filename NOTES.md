@@ -26,10 +26,10 @@
 - With `--no-times`, two drills that find the same print the same bytes.
 - The drill tries the chain that reads the fewest bytes, and among mirrors the one that's listed first.
 - The pieces that no restore read are checked once every group's restores have ended. That changes no moment, chain or "gave up" line, and counts in the drill's time but in no group's. A file that goes missing after it was read or checked isn't noticed.
-- Without `--audit`, an unread piece that's damaged follows its database's other damage, in byte order of the file names. It has no substitute just if mending it alone would let its database reach a moment that the group gave up, and that this database can't reach without it. So one that doesn't fit in `--space` is never marked.
+- Without `--audit`, an unread piece that's damaged follows its database's other damage, in byte order of the file names. It has no substitute just if mending it alone would let its database reach a checkpoint that it otherwise can't, whatever `--target` is. So one that doesn't fit in `--space` is never marked.
 - A piece is damaged if it can't be read, has the wrong size or checksum, is malformed, has a gap, outgrows its `peak_bytes`, or turns a right database into a wrong one. The catalog's checksums are taken as the truth.
 - Only a write or a resize that reaches past `peak_bytes` outgrows it. A piece isn't damaged just because the database is already larger when it starts.
-- Without `--audit`, a piece that a restore found damaged has a substitute if undamaged ones get past its part of the chain, from a full copy or from any earlier point of that chain. It has none if mending it alone would let its database reach a moment that the group gave up.
+- Without `--audit`, a piece that a restore found damaged has a substitute if undamaged ones get past its part of the chain, from a full copy or from any earlier point of that chain. It has none if mending it alone would let its database reach a checkpoint that it otherwise can't.
 - A damaged piece is dropped whole, even a log whose early changes are fine.
 - After a piece proves unreadable or corrupt, the rest of its chain is still read, and its damage reported.
 - An intact piece is only blamed for a wrong database if it gives the same one twice, or if it's a full copy that was read back as itself. Otherwise the scratch disk is at fault, and the drill stops with exit code 2.

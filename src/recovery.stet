@@ -139,11 +139,6 @@ pub fn Recovery.recovered(self) -> Timestamp? {
   if are_verified(@members) { @target } else { none }
 }
 
-// Once the search is over, says whether the group wanted this moment and fell short of it.
-pub fn Recovery.gave_up(self, moment: Timestamp) -> Bool {
-  @wanted is some(latest) and moment <= latest and (@target is not some(kept) or kept < moment)
-}
-
 pub fn Recovery.is_busy(self) -> Bool { have_work(@members) }
 
 fn are_verified(members: [Member]) -> Bool { members.all(each => each.state is :verified(_, _)) }

@@ -156,7 +156,7 @@ fn describe_group(group: CheckedGroup, age_limit: AgeLimit?) -> GroupReport {
     took_ms: in_whole_ms(group.took),
     setbacks: search.setbacks,
     databases: List.filled_by(search.members.size, index => {
-      describe_database(search.members[index], group.bad_files[index], search)
+      describe_database(search.members[index], group.bad_files[index])
     }),
   }
 }
@@ -190,12 +190,12 @@ spec fn describes_all(reports: [DatabaseReport], group: CheckedGroup) -> Bool {
   }
 }
 
-fn describe_database(searched: Member, bad_files: [BadFile], search: Recovery) -> DatabaseReport {
+fn describe_database(searched: Member, bad_files: [BadFile]) -> DatabaseReport {
   claim describes(result, searched, bad_files)
 
   found = searched.findings.map(finding => (finding.step.piece, finding.damage))
     + bad_files.map(bad => (bad.piece, bad.damage))
-  had_substitute = substitutes.had_substitutes(searched, bad_files, at => search.gave_up(at))
+  had_substitute = substitutes.had_substitutes(searched, bad_files)
   var damaged = List<DamagedPiece>()
   for position, (piece, damage) in found {
     damaged.push(DamagedPiece {

@@ -163,7 +163,7 @@ test "a sound mirror is a substitute, even if the log that overlaps it is damage
 test "a piece that was replaced at the target can still cost the group an earlier moment" {
   orders = hourly("orders", [full(0), log(0, 5), partial(0, 5, 2)])
   billing = hourly("billing", [full(0), log(0, 4), log(4, 5)])
-  expect without_substitute([orders, billing], "log-0-5").is_empty()
+  expect without_substitute([orders, billing], "log-0-5") == ["log-0-5"]
   expect without_substitute([orders, billing], "log-0-5 log-4-5") == ["log-0-5"]
 }
 
@@ -172,7 +172,11 @@ test "a piece that doesn't fit in the scratch space is no substitute" {
   orders = hourly("orders", [full(0), log(0, 5), full(5, bytes)])
   restored = report_on([orders]).groups[0].databases[0].verified else panic("it passes")
   expect restored.chain.map(piece => piece.has_substitute) == [fits, fits]
-  expect without_substitute([orders], "log-0-5").is_empty() == fits
+
+  // Only the log leads to the hours in between, but a partial copy leaps over them.
+  expect without_substitute([orders], "log-0-5") == ["log-0-5"]
+  leaping = hourly("orders", [full(0), partial(0, 5), full(5, bytes)])
+  expect without_substitute([leaping], "partial-0-5").is_empty() == fits
 }
 
 test "a lost piece that was never tried is no substitute for one that broke a chain" {
@@ -181,15 +185,15 @@ test "a lost piece that was never tried is no substitute for one that broke a ch
   expect without_substitute([orders], "full-0 log-0-5", "log-0-5-mirror") == ["full-0", "log-0-5"]
 }
 
-test "a lost piece is only marked if its database needs it for a moment that was given up" {
+test "a lost piece is only marked if it fits, and its database needs it for some checkpoint" {
   billing = hourly("billing", [full(4)])
   (bytes, fits) = each((Size(99), true), (Size(100), false))
   pieces = [full(3), full(4), full(5, bytes)]
   expect without_substitute([hourly("orders", pieces), billing], "", "full-3 full-5").join(" ")
-    == if fits { "full-5" } else { "" }
+    == if fits { "full-3 full-5" } else { "full-3" }
 
   with_log = hourly("orders", pieces + [log(4, 5)])
-  expect without_substitute([with_log, billing], "", "full-3 full-5").is_empty()
+  expect without_substitute([with_log, billing], "", "full-3 full-5") == ["full-3"]
 }
 
 // Six pieces of any kind, of which some have a mirror. About a third are added to `bad_files`.

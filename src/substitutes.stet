@@ -2,7 +2,6 @@
 //
 // That takes a search without each piece in turn, which is slow for many thousands of logs. So one
 // pass over the pieces runs 64 such trials, each in its own bit.
-import time { Timestamp }
 import ./catalog { Change, Database, Span }
 import ./chains { Step }
 import ./member { Member }
@@ -32,20 +31,15 @@ pub fn sound_pieces(searched: Member, bad_files: [BadFile]) -> List<Bool> {
 }
 
 // Says for each finding, and then for each bad file, whether there was a way around its piece. It
-// mustn't be all that's missing for a moment that the group gave up, and a finding also needs a
-// detour in the chain that it broke.
-pub fn had_substitutes(
-  searched: Member,
-  bad_files: [BadFile],
-  gave_up: fn(Timestamp) -> Bool,
-) -> List<Bool> {
+// mustn't be all that's missing for any checkpoint, and a finding also needs a detour in the chain
+// that it broke.
+pub fn had_substitutes(searched: Member, bad_files: [BadFile]) -> List<Bool> {
   database = searched.database
   spans = database.pieces.map(piece => database.span_of(piece))
   sound = in_every_trial(sound_pieces(searched, bad_files))
   reached = reach(database, spans, sound)
-  lost = database.checkpoints
-    .filter(checkpoint => gave_up(checkpoint.at))
-    .map(checkpoint => position_of(database, checkpoint.change))
+  lost = database.changes
+    .map(change => position_of(database, change))
     .filter(position => reached[position] == 0)
 
   var answers = List<Bool>()

@@ -15,8 +15,7 @@ fn verdicts(pieces: [Piece], attempts: [Str]) -> List<Bool> {
     searched.finish(:damaged(steps.map(step => BadStep { step, damage: :malformed })), 1s)
   }
 
-  latest_left = searched.routes_in(99).keys().max() else -1
-  had_substitutes(searched, [], moment => moment > hour(latest_left))
+  had_substitutes(searched, [])
 }
 
 test "pieces that are found together are judged one by one" {
@@ -41,11 +40,15 @@ test "damage elsewhere in the chain doesn't count against a piece that was repla
 
 test "one detour can replace several pieces, and may begin or end inside a log" {
   run = [full(0), partial(0, 1), partial(1, 2), partial(2, 3), partial(3, 5), partial(0, 3, 9)]
-  expect verdicts(run, ["partial-0-1 partial-1-2 partial-2-3 partial-3-5"])
-    == [true, true, true, false]
+  whole_run = "partial-0-1 partial-1-2 partial-2-3 partial-3-5"
+  expect verdicts(run, [whole_run]) == [false, true, true, false]  // Nothing else leads to 1.
+  expect verdicts(run + [full(1, 99)], [whole_run]) == [true, false, true, false]
+  expect verdicts(run + [full(1, 99), full(2, 99)], [whole_run]) == [true, true, true, false]
   expect verdicts([full(0), log(0, 3), log(3, 5), partial(2, 5, 9)], ["log-0-3 log-3-5"])
     == [false, true]
-  expect verdicts([full(2), log(0, 5), full(3, 11)], ["full-2 log-0-5"]) == [true, false]
+  expect verdicts([full(2), log(0, 5), full(3, 11)], ["full-2 log-0-5"]) == [false, false]
+  expect verdicts([full(0), partial(0, 2), log(2, 5), full(3, 12)], ["full-0 partial-0-2 log-2-5"])
+    == [false, true, false]
   expect verdicts([full(2), log(0, 5), full(1, 11)], ["full-2 log-0-5"]) == [false, false]
 }
 
@@ -92,8 +95,7 @@ test "a chain can have more damage than one pass holds" {
   searched.aim_at(hour(150))
   plan = searched.start(99) else panic("there's a plan")
   searched.finish(:damaged(plan.steps[1..].map(step => BadStep { step, damage: :malformed })), 1s)
-  expect had_substitutes(searched, [], moment => moment > hour(63))
-    == List.filled_by(150, after => after is not 63 | 64 | 149)
+  expect had_substitutes(searched, []) == List.filled_by(150, after => after is not 63 | 64 | 149)
 }
 
 test "there can be more bad files than one pass holds" {
@@ -106,6 +108,6 @@ test "there can be more bad files than one pass holds" {
   }
 
   // That's every short log but one, and only log-64-65 would take the database any further.
-  expect had_substitutes(searched, bad_files.reversed(), moment => moment > hour(64))
+  expect had_substitutes(searched, bad_files.reversed())
     == bad_files.reversed().map(bad => searched.database.pieces[bad.piece].file != "log-64-65")
 }
