@@ -795,14 +795,98 @@ test "each path that covers no piece is named as it was given, with no report" w
   })
 }
 
-test "a piece that's set aside is neither checked nor audited, but the others are" with scenarios {
-  with_shop([at_two_sites("orders")], () => {
-    options = each("--no-times", "--no-times --audit")
-    undisturbed = run_drill("--without local {options}")
+test "a piece that's set aside is checked like any unread piece" with scenarios {
+  with_shop([at_two_sites("orders"), at_two_sites("billing")], () => {
     remove_file("backups/local/orders/full-1")
-    write_file("backups/local/orders/log-2", "")
-    expect run_drill("--without local {options}") == undisturbed and undisturbed.exit_code == 0
-    expect run_drill("--without local/orders/full-1 {options}").exit_code == 3
+    write_file("backups/local/billing/full-1", "XXXXXXXX")
+    write_file("backups/local/billing/log-3", "")
+    expect run_drill("--no-times --without local") == printed(3, """
+      without local: 6 pieces
+
+      shop: PASSED at 2020-01-01T03:00:00Z
+        orders: verified at change 3
+          used offsite/orders/full-1 (no substitute)
+          used offsite/orders/log-2 (no substitute)
+          used offsite/orders/log-3 (no substitute)
+          DAMAGED local/orders/full-1: it can't be read: no such file or folder
+        billing: verified at change 3
+          used offsite/billing/full-1 (no substitute)
+          used offsite/billing/log-2 (no substitute)
+          used offsite/billing/log-3 (no substitute)
+          DAMAGED local/billing/log-3: its size is 0, which isn't the catalog's
+
+      degraded: 1 of 1 group passed
+      """)
+  })
+}
+
+test "mending a piece that's set aside also puts it back" with scenarios {
+  orders = back_up_states("orders", 3, """
+    local/orders/full-1 local/orders/log-2 local/orders/log-3
+    offsite/orders/full-1 offsite/orders/log-2 vault/orders/full-1 archive/orders/full-1
+    """)
+  with_shop([orders], () => {
+    remove_file("backups/local/orders/log-3")
+    remove_file("backups/vault/orders/full-1")
+    remove_file("backups/archive/orders/full-1")
+    expect run_drill("--no-times --without local") == printed(3, """
+      without local: 3 pieces
+
+      shop: PASSED at 2020-01-01T02:00:00Z, 1h0m0s before its target
+        gave up 2020-01-01T03:00:00Z: orders has no unbroken chain to it
+        orders: verified at change 2
+          used offsite/orders/full-1 (no substitute)
+          used offsite/orders/log-2 (no substitute)
+          DAMAGED archive/orders/full-1: it can't be read: no such file or folder
+          DAMAGED local/orders/log-3 (no substitute): it can't be read: no such file or folder
+          DAMAGED vault/orders/full-1: it can't be read: no such file or folder
+
+      degraded: 1 of 1 group passed
+      """)
+  })
+}
+
+test "a piece that's set aside is still audited" with scenarios {
+  with_shop([at_two_sites("orders")], () => {
+    opening = """
+      without local: 3 pieces
+
+      shop: PASSED at 2020-01-01T03:00:00Z
+        restorable: 2020-01-01T01:00:00Z to 2020-01-01T03:00:00Z, 3 moments
+        orders: verified at change 3
+          used offsite/orders/full-1 (no substitute)
+          used offsite/orders/log-2 (no substitute)
+          used offsite/orders/log-3 (no substitute)
+      """
+    expect run_audit("--without local") == printed(0, "{opening}\n\nclean: 1 of 1 group passed")
+
+    write_file("backups/local/orders/full-1", "XXXXXXXX")
+    expect run_audit("--without local") == printed(3, """
+      {opening}
+          DAMAGED local/orders/full-1: its checksum isn't the catalog's
+
+      degraded: 1 of 1 group passed
+      """)
+  })
+}
+
+test "it leads an audit to other pieces, but makes no moment restorable" with scenarios {
+  orders = back_up_states("orders", 3, """
+    local/orders/full-1 local/orders/log-2 local/orders/log-3
+    offsite/orders/log-2 offsite/orders/full-3
+    """)
+  with_shop([orders], () => {
+    expect run_audit("--without local") == printed(3, """
+      without local: 3 pieces
+
+      shop: PASSED at 2020-01-01T03:00:00Z
+        LOST: 2020-01-01T01:00:00Z to 2020-01-01T02:00:00Z, 2 moments, for orders
+        restorable: 2020-01-01T03:00:00Z to 2020-01-01T03:00:00Z, 1 moment
+        orders: verified at change 3
+          used offsite/orders/full-3 (no substitute)
+
+      degraded: 1 of 1 group passed
+      """)
   })
 }
 
