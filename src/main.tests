@@ -906,7 +906,47 @@ fn lies_in(file: Str, path: Str) -> Bool {
   file.split('/').list().first_items(names.size) == names
 }
 
-test "a rehearsal prints just what a drill of a catalog that was edited by hand does" (seed: u64)
+// The model of a rehearsal takes its restores from a drill of a catalog that was edited by hand,
+// and its damage from that drill and the disk, or else from an audit of the whole catalog.
+fn expect_rehearsed(
+  report: DatabaseReport,
+  edited: DatabaseReport,
+  whole: DatabaseReport,
+  database: Database,
+  paths: [Text],
+  space: Int,
+) {
+  aside = database.pieces.filter(piece => paths.any(path => lies_in(piece.file, path)))
+  expect report.verified == edited.verified and report.untried == whole.untried
+  if whole.untried is none {
+    expect report.damaged.filter(bad => not aside.any(piece => piece.file == bad.file))
+      == edited.damaged
+    for piece in aside {
+      expect report.damaged.count(bad => bad.file == piece.file)
+        == if is_lost(piece) { 1 } else { 0 }
+    }
+  } else {
+    expect report.damaged.map(bad => "{bad.file}: {bad.reason}")
+      == whole.damaged.map(bad => "{bad.file}: {bad.reason}")
+  }
+
+  left = database.pieces.filter(piece => {
+    piece.room() <= space
+      and not aside.has(piece)
+      and not report.damaged.any(bad => bad.file == piece.file)
+  })
+
+  for piece in database.pieces.filter(piece => aside.has(piece) or whole.untried is not none) {
+    bad = report.damaged.first_where(each => each.file == piece.file) else continue
+    expect bad.has_substitute == (piece.room() > space or not would_gain(left, piece, database))
+  }
+}
+
+fn databases_in(found: Report) -> List<DatabaseReport> {
+  found.groups.flat_map(group => group.databases)
+}
+
+test "a rehearsal restores as if the catalog was edited by hand, but hides no damage" (seed: u64)
     with scenarios {
   var rng = random.new(seed)
   members = [
@@ -930,21 +970,43 @@ test "a rehearsal prints just what a drill of a catalog that was edited by hand 
     paths.push(path)
   }
 
-  var edited = copy groups
-  for edit group in edited {
-    for edit each in group.members {
-      pieces = each.database.pieces.filter(piece => not paths.any(at => lies_in(piece.file, at)))
-      each.database = Database(each.database.name, each.database.checkpoints, pieces)
-    }
-  }
-
-  limits = "--space {4 + rng.below(9)} --target {hour(rng.below(8))} --max-age {rng.below(5)}h"
-  command = "backups --scratch scratch --no-times {limits}" + ["", " --audit"][rng.below(2)]
+  (space, is_audit) = (4 + rng.below(9), rng.below(2) == 1)
+  limits = "--space {space} --target {hour(rng.below(8))} --max-age {rng.below(5)}h"
+  command = "backups --scratch scratch --no-times {limits}" + if is_audit { " --audit" } else { "" }
+  rehearse = command + paths.map(path => " --without {path}").join("")
   with_groups(groups, () => {
-    rehearsed = run_command(command + paths.map(path => " --without {path}").join(""))
+    result = run_command(rehearse)
+    rehearsed = json.decode<Report>(run_command("{rehearse} --json").stdout)
+    expect result.stdout.starts_with("{heading}\n")
+    expect result.exit_code == rehearsed.verdict.exit_code
+
+    // An audit may only find a piece damaged by way of those that are set aside.
+    whole = databases_in(json.decode<Report>(run_command("{command} --json").stdout))
+    if is_audit {
+      paths.append(whole.flat_map(each => each.damaged.map(bad => bad.file)))
+    }
+
+    var edited = copy groups
+    for edit group in edited {
+      for edit each in group.members {
+        pieces = each.database.pieces.filter(piece => not paths.any(at => lies_in(piece.file, at)))
+        each.database = Database(each.database.name, each.database.checkpoints, pieces)
+      }
+    }
+
     write_file("backups/catalog.json", catalog_of(edited))
-    plain = run_command(command)
-    expect rehearsed
-      == CommandResult { exit_code: plain.exit_code, stdout: "{heading}\n{plain.stdout}" }
+    plain = json.decode<Report>(run_command("{command} --json").stdout)
+    for i, found in databases_in(rehearsed) {
+      expect_rehearsed(found, databases_in(plain)[i], whole[i], members[i].database, paths, space)
+    }
+
+    for i, group in rehearsed.groups {
+      is_worse = plain.groups[i].verdict is :clean and group.databases.any(each => {
+        not each.damaged.is_empty() or each.untried is some([_, ..])
+      })
+
+      verdict: Verdict = if is_worse { :degraded } else { plain.groups[i].verdict }
+      expect group == GroupReport { ..plain.groups[i], verdict, databases: group.databases }
+    }
   })
 }
