@@ -1,8 +1,7 @@
 # Notes
 
 ## Open questions about the spec
-- **May a rehearsal exit with 0 though a piece that's set aside is missing, or wasn't audited?** Here it may. With `--without`, the drill "exits as if the catalog didn't list those pieces", so rules 9 and 11 are taken to be about the pieces that remain. The alternative is to check the others too, but then no rehearsal could be clean while a site is really down.
-- **Should `--without` excuse a mistake in the catalog's entry for a piece that it sets aside?** Not here: the whole catalog is checked first, and refused as usual.
+None.
 
 ## Rules that must always hold
 1. Every restore chain starts with a full copy, and has no gap in its change numbers. A log with a gap inside it is never accepted.
@@ -13,9 +12,9 @@
 6. The drill never changes my backups, and never blames one for a fault of the scratch disk.
 7. The drill only exits with 0 if every group passed at its target, and no damage was found.
 8. A drill never exits with 0 if a group's recovered moment is older than my `--max-age` allows.
-9. A drill never exits with 0 while a listed file is missing or has the wrong size, and never counts that file as a substitute.
+9. A drill never exits with 0 if a listed file, set aside or not, was missing or had the wrong size when last read or checked, and never counts that file as a substitute.
 10. A moment is only called restorable if each of its group's databases was really rebuilt for it, from undamaged pieces, and had its checkpoint's checksum.
-11. An audit only exits with 0 if every piece was tried and found sound, and no moment is lost.
+11. An audit only exits with 0 if every piece, set aside or not, was tried and found sound, and no moment is lost.
 12. An audit keeps all of these rules, and never blames a piece for another piece's mistake.
 13. A piece that's set aside is in no restore's chain, and never counts as a substitute.
 14. With `--without`, a group gets the latest moment that its remaining sound pieces can reach, and never one after my target.
@@ -26,7 +25,7 @@
 - With `--no-times`, two drills that find the same print the same bytes.
 - The drill tries the chain that reads the fewest bytes, and among mirrors the one that's listed first.
 - The pieces that no restore read are checked once every group's restores have ended. That changes no moment, chain or "gave up" line, and counts in the drill's time but in no group's. A file that goes missing after it was read or checked isn't noticed.
-- Without `--audit`, an unread piece that's damaged follows its database's other damage, in byte order of the file names. It has no substitute just if mending it alone would let its database reach a checkpoint that it otherwise can't, whatever `--target` is. So one that doesn't fit in `--space` is never marked.
+- Without `--audit`, an unread piece that's damaged, set aside or not, follows its database's other damage, in byte order of the file names. It has no substitute just if mending it alone would let its database reach a checkpoint that it otherwise can't, whatever `--target` is. So one that doesn't fit in `--space` is never marked.
 - A piece is damaged if it can't be read, has the wrong size or checksum, is malformed, has a gap, outgrows its `peak_bytes`, or turns a right database into a wrong one. The catalog's checksums are taken as the truth.
 - Only a write or a resize that reaches past `peak_bytes` outgrows it. A piece isn't damaged just because the database is already larger when it starts.
 - Without `--audit`, a piece that a restore found damaged has a substitute if undamaged ones get past its part of the chain, from a full copy or from any earlier point of that chain. It has none if mending it alone would let its database reach a checkpoint that it otherwise can't.
@@ -42,6 +41,6 @@
 - A run's count of moments has no commas, as in `5001 moments`.
 - A log can't start from the checkpoint that it ends at. So it's untried if sound pieces reach no earlier one of its checkpoints.
 - If a piece goes bad after the audit found it sound, and the drill notices, it's listed and marked with the audit's damage, and no moment is restorable through it.
-- A catalog is refused whole if it contradicts itself, has an unknown field or an empty group, or repeats a group, a database or a file.
+- A catalog is refused whole if it contradicts itself, has an unknown field or an empty group, or repeats a group, a database or a file. `--without` excuses no such mistake.
 - A PATH of `--without` is compared with the catalog's `file` byte for byte, and never looked up on the disk. So `./local`, `local//`, `/` and an empty PATH cover nothing. The report drops one `/` at a PATH's end, and lists a PATH twice if it was given twice.
 - Every PATH that covers no piece is named, before the scratch folder is made.

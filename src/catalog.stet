@@ -30,12 +30,16 @@ pub data Piece {
   bytes: Size,
   sha256: Checksum,
   peak_bytes: Size? = none,  // the largest that the database gets while this piece is applied
+  // A rehearsal checks and audits a piece that it has set aside, but doesn't restore from it.
+  is_set_aside: Bool = false,
 }
   where (kind is :full) == (after is none),
     "must have `after` unless it's a full copy, which can't",
     (kind is :full) == (peak_bytes is none),
     "must have `peak_bytes` unless it's a full copy, which can't",
     (after else -1) < through, "must have `after` below `through`"
+
+pub Piece is Json { skip is_set_aside }
 
 // The scratch space that a database needs while this piece is applied.
 pub fn Piece.room(self) -> Size {
@@ -137,8 +141,9 @@ fn contradiction(checkpoints: [Checkpoint], pieces: [Piece]) -> Text? {
   none
 }
 
-pub fn Database.with_only(self, is_kept: fn(Piece) -> Bool) -> Database {
-  Database { ..self, pieces: @pieces.filter(is_kept) }
+pub fn Database.with_set_aside(self, is_covered: fn(Str) -> Bool) -> Database {
+  pieces = @pieces.map(piece => Piece { ..piece, is_set_aside: is_covered(piece.file) })
+  Database { ..self, pieces }
 }
 
 pub fn Database.checkpoint_at(self, moment: Timestamp) -> Checkpoint? {

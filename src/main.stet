@@ -70,7 +70,7 @@ spec fn are_as_asked(folders: Folders, limits: workers.Settings, options: Option
     and limits.limit == options.target
 }
 
-spec fn left_of(parsed: [Group], options: Options) -> [Group] {
+spec fn as_rehearsed(parsed: [Group], options: Options) -> [Group] {
   if options.without.is_empty() { parsed } else { rehearsal.set_aside(parsed, options.without) }
 }
 
@@ -80,12 +80,12 @@ fn drill(options: Options) -> Report {
     path == options.scratch.path() and io.is_within(path, options.backups.path()) returned false
   }
 
-  // The auditors get the catalog's groups, less what's set aside. So do the workers, less any
-  // damage that an audit found.
+  // The auditors get the catalog's groups, with what's set aside marked. So do the workers, less
+  // any damage that an audit found.
   claim before auditors.run(groups, folders, limits) {
     are_as_asked(folders, limits, options)
       and last catalog.parse returned parsed
-      and groups == left_of(parsed, options)
+      and groups == as_rehearsed(parsed, options)
   }
 
   claim before workers.run(groups, folders, limits) {
@@ -93,9 +93,9 @@ fn drill(options: Options) -> Report {
       and last catalog.parse returned parsed
       and if options.audit {
         last auditors.run returned found
-          and groups == audit.without_damage(left_of(parsed, options), found)
+          and groups == audit.without_damage(as_rehearsed(parsed, options), found)
       } else {
-        groups == left_of(parsed, options)
+        groups == as_rehearsed(parsed, options)
       }
   }
 

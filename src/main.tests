@@ -676,7 +676,8 @@ test "a rehearsal is clean if the off-site copies are enough" with scenarios {
 
 test "a rehearsal keeps its target, and moves earlier if a log has no mirror" with scenarios {
   var billing = at_two_sites("billing")
-  billing.database = billing.database.with_only(piece => piece.file != "offsite/billing/log-3")
+  pieces = billing.database.pieces.filter(piece => piece.file != "offsite/billing/log-3")
+  billing.database = Database("billing", billing.database.checkpoints, pieces)
   with_shop([at_two_sites("orders"), billing], () => {
     expect run_drill("--no-times --without local/") == printed(3, """
       without local: 6 pieces
@@ -887,6 +888,15 @@ test "it leads an audit to other pieces, but makes no moment restorable" with sc
 
       degraded: 1 of 1 group passed
       """)
+  })
+}
+
+test "a catalog can't set a piece aside" with scenarios {
+  with_shop([at_two_sites("orders")], () => {
+    written = read_file("backups/catalog.json") else panic("it was just written")
+    write_file("backups/catalog.json", written.replace(`"kind"`, `"is_set_aside":true,"kind"`))
+    result = run_drill()
+    expect result.exit_code == 2 and result.stderr.contains("isn't allowed here")
   })
 }
 

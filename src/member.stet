@@ -76,19 +76,21 @@ pub spec fn running_plan(each: Member) -> Plan? {
 }
 
 // The plan is a whole chain to one of the database's checkpoints. It has no piece that was found
-// damaged, and asks for enough room, but no more than there is.
+// damaged or is set aside, and asks for enough room, but no more than there is.
 pub spec fn is_safe(plan: Plan, database: Database, findings: [Finding], space: Size) -> Bool {
   database.checkpoints.has(plan.goal)
     and chains.is_chain(database.pieces, plan.steps, plan.goal.change)
     and (every step in plan.steps, finding in findings { step.piece != finding.step.piece })
+    and (every step in plan.steps { not database.pieces[step.piece].is_set_aside })
     and (every step in plan.steps { database.pieces[step.piece].room() <= plan.room })
     and plan.room <= space
 }
 
-// The piece fits in the scratch space, and hasn't been found damaged.
+// The piece fits in the scratch space, isn't set aside, and hasn't been found damaged.
 pub spec fn may_use(index: Size, database: Database, findings: [Finding], space: Size) -> Bool {
   database.pieces.get(index) is some(piece)
     and piece.room() <= space
+    and not piece.is_set_aside
     and every finding in findings { finding.step.piece != index }
 }
 
@@ -128,11 +130,11 @@ spec fn marks_usable(
 
 pub fn Member.new(take database: Database, space: Size) -> Member { Member { database, space } }
 
-// Marks the pieces that fit in `space`, and aren't among the findings.
+// Marks the pieces that fit in `space`, and are neither set aside nor among the findings.
 pub fn usable_pieces(database: Database, findings: [Finding], space: Size) -> List<Bool> {
   claim marks_usable(result, database, findings, space)
 
-  var is_usable = database.pieces.map(piece => piece.room() <= space)
+  var is_usable = database.pieces.map(piece => piece.room() <= space and not piece.is_set_aside)
   for finding in findings { is_usable[finding.step.piece] = false }
   is_usable
 }

@@ -25,32 +25,35 @@ fn paths_covering(file: Str) -> List<Text> {
   paths
 }
 
-// `left` is the whole catalog, less just the pieces that the paths cover.
-pub spec fn is_without(left: [Group], whole: [Group], paths: [Text]) -> Bool {
-  left.size == whole.size and every index, group in left {
+// `marked` is the whole catalog, with just the pieces that the paths cover set aside.
+spec fn is_marked(marked: [Group], whole: [Group], paths: [Text]) -> Bool {
+  marked.size == whole.size and every index, group in marked {
     group.name == whole[index].name
       and group.databases.size == whole[index].databases.size
       and every i, database in group.databases {
-        lacks_just_covered(database, whole[index].databases[i], paths)
+        marks_just_covered(database, whole[index].databases[i], paths)
       }
   }
 }
 
-spec fn lacks_just_covered(left: Database, whole: Database, paths: [Text]) -> Bool {
-  left.name == whole.name and left.checkpoints == whole.checkpoints and every piece: Piece {
-    left.pieces.has(piece)
-      == (whole.pieces.has(piece) and every path in paths { not covers(trimmed(path), piece.file) })
-  }
+spec fn marks_just_covered(marked: Database, whole: Database, paths: [Text]) -> Bool {
+  marked.name == whole.name
+    and marked.checkpoints == whole.checkpoints
+    and marked.pieces.size == whole.pieces.size
+    and every index, piece in whole.pieces {
+      is_set_aside = any path in paths { covers(trimmed(path), piece.file) }
+      marked.pieces[index] == Piece { ..piece, is_set_aside }
+    }
 }
 
 pub fn set_aside(groups: [Group], paths: [Text]) -> List<Group> {
-  claim is_without(result, groups, paths)
+  claim is_marked(result, groups, paths)
 
   given = Set.of(paths.map(trimmed))
   groups.map(group => Group {
     name: group.name,
     databases: group.databases.map(database => {
-      database.with_only(piece => not paths_covering(piece.file).any(path => given.has(path)))
+      database.with_set_aside(file => paths_covering(file).any(path => given.has(path)))
     }),
   })
 }

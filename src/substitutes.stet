@@ -16,13 +16,14 @@ pub spec fn may_count(index: Size, searched: Member, bad_files: [BadFile]) -> Bo
 
 // Marks the pieces that can be part of a substitute.
 pub fn sound_pieces(searched: Member, bad_files: [BadFile]) -> List<Bool> {
+  claim result.size == searched.database.pieces.size
   claim every index, is_sound in result {
     not is_sound
       or (every bad in bad_files { bad.piece != index })
+        and not searched.database.pieces[index].is_set_aside
         and every finding in searched.findings { finding.step.piece != index }
   }
 
-  claim result.size == searched.database.pieces.size
   claim every index, is_sound in result { is_sound == may_count(index, searched, bad_files) }
 
   var is_sound = member.usable_pieces(searched.database, searched.findings, searched.space)

@@ -171,8 +171,10 @@ def test_rehearsal():
     times = []
     for counts in ({"local": count + 1}, {piece["file"]: 1 for piece in local}):
         began = time.monotonic()
-        group = finish(start("sites", MIB, options=[f"--without={path}" for path in counts]), 0)
+        group = finish(start("sites", MIB, options=[f"--without={path}" for path in counts]), 3)
         times.append(time.monotonic() - began)
+        assert [piece["file"] for piece in group["databases"][0]["damaged"]] == sorted(
+            piece["file"] for piece in local)
         assert group["databases"][0]["verified"]["chain"] == [
             {"file": piece["file"], "has_substitute": False} for piece in database["pieces"]]
         with open("report.json") as report:
