@@ -1,6 +1,7 @@
 import system { FakeDisk }
 import ./backups { Harm, back_up, checksum }
 import ./chains
+import ./meddling { MeddledDisk, Meddling }
 import ./samples { full, hour, log, partial }
 import ./slips { Slip, SlippingDisk }
 
@@ -136,4 +137,19 @@ test "one restore finds all the damage further along its chain" {
 test "a database can grow and shrink on the way" {
   database = chain_ending_in("change 4\nresize 7\nwrite 5 2\nD!\nresize 6\nchange 5\n")
   expect blame(database).is_empty()
+}
+
+test "a full copy that changes during its restore is damaged" {
+  small = write_chain()
+  var pieces = copy small.pieces, checkpoints = copy small.checkpoints
+  contents = "x".repeat(100_000)
+  pieces[0] = Piece { ..pieces[0], bytes: contents.size, sha256: checksum(contents) }
+  checkpoints[1].sha256 = checksum(contents)
+  database = Database("db", checkpoints, pieces)
+  Fs.files["backups/db/full-1"] = copy contents.bytes
+
+  change = each(Meddling.all)
+  with Disk = MeddledDisk(change, "backups/db/full-1") {
+    expect blame(database, 1) == [(0, change.damage(contents.size))]
+  }
 }

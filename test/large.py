@@ -1,5 +1,6 @@
 #!/usr/bin/env python3
 """Drills large backups with the built program, $PROGRAM. An argument multiplies their sizes."""
+import contextlib
 import datetime
 import glob
 import hashlib
@@ -8,6 +9,7 @@ import json
 import os
 import random
 import shutil
+import signal
 import subprocess
 import sys
 import time
@@ -122,6 +124,53 @@ def test_large_databases():
     process.wait()
     assert all(entry.stat().st_size == 0 for entry in os.scandir("scratch"))
     shutil.rmtree("scratch")
+
+
+def has_open(process, file):
+    for descriptor in glob.glob(f"/proc/{process.pid}/fd/*"):
+        with contextlib.suppress(OSError):  # It was closed meanwhile.
+            if os.readlink(descriptor).endswith(file):
+                return True
+    return False
+
+
+def pause_in_restore(folder, size):
+    """Returns a drill that's paused in the first half of restoring its full copy."""
+    for _ in range(20):
+        process = start(folder, size)
+        while process.poll() is None and not any(scratch_files(process).values()):
+            pass
+        process.send_signal(signal.SIGSTOP)
+        time.sleep(0.05)
+        if has_open(process, "/full-0") and sum(scratch_files(process).values()) < size / 2:
+            return process
+        process.kill()
+        process.wait()
+    raise AssertionError("every pause came too late")
+
+
+def test_change_during_restore():
+    size, file = 64 * MIB * SCALE, "changing/db/full-0"
+    database = back_up("changing", "db", size, 0, 1)
+    database["pieces"].append(dict(database["pieces"][0], file="db/mirror"))
+    shutil.copy(file, "changing/db/mirror")
+    write_catalog("changing", [database])
+    with open("byte", "w") as out:
+        out.write("?")
+
+    for change, reason in (
+            (lambda: os.truncate(file, 5), "its size is 5,"),
+            (lambda: os.truncate(file, size + 1), f"its size is {size + 1},"),
+            (lambda: os.rename("byte", file), "its size is 1,"),
+            (lambda: os.remove(file), "it can't be read: no such file or folder")):
+        shutil.copy("changing/db/mirror", file)
+        process = pause_in_restore("changing", size)
+        change()
+        process.send_signal(signal.SIGCONT)
+        report = finish(process, 3)["databases"][0]
+        [damaged] = report["damaged"]
+        assert damaged["file"] == "db/full-0" and damaged["reason"].startswith(reason), damaged
+        assert report["verified"]["chain"] == [{"file": "db/mirror", "has_substitute": False}]
 
 
 def test_long_chain():
@@ -249,6 +298,8 @@ def test_many_databases():
 
 
 test_large_databases()
+if os.path.exists("/proc/self/fd"):
+    test_change_during_restore()
 test_long_chain()
 test_lost_folder()
 test_lost_mirrors()
