@@ -1,6 +1,7 @@
 import system { FakeDisk }
 import ./audit { Status }
 import ./backups { Backups, back_up_states }
+import ./meddling { MeddledDisk, Meddling }
 import ./scratch { Halted }
 import ./slips { Slip, SlippingDisk }
 
@@ -94,4 +95,21 @@ test "a piece that goes bad on the way to another takes the blame itself" {
     from: 1,
     to: 2,
   }) fails BadStep { step: Step { piece: 0, .. }, damage: :unreadable(:missing) }
+}
+
+test "whichever piece changes during whichever read, just that one is blamed for it" {
+  written = back_up_states("db", 5, "full-1 mirror-1 log-1-3 partial-2-4 log-3-5 b/log-3-5")
+  folders = set_up(written)
+  Fs.free_bytes = 99
+  (index, change) = (each(0..6), each(Meddling.all))
+  piece = written.database.pieces[index]
+  backups: Path = "backups"
+  path = backups.inside(piece.file) else panic("it's a plain path")
+  with Disk = MeddledDisk(change, path, each(1..=8)) {
+    found = examine(folders, written.database, 8, 0)
+    has_changed = io.stat(path)?.size != piece.bytes
+    expect found.statuses[index]
+      == if has_changed { :damaged(change.damage(piece.bytes)) } else { :sound }
+    expect found.statuses.count(status => status is :damaged(_)) == if has_changed { 1 } else { 0 }
+  }
 }
