@@ -24,7 +24,7 @@ None.
 - A group that passed is stale, and so degraded, if its recovered moment is more than `--max-age` before `--target`, or with no `--target`, before the drill's start. Exactly that old isn't stale. Moments are compared to the nanosecond, and `--max-age` has to be a whole number of microseconds. It also takes days, as in `7d`.
 - With `--no-times`, two drills that find the same print the same bytes.
 - The drill tries the chain that reads the fewest bytes, and among mirrors the one that's listed first.
-- The pieces that no restore read are checked once every group's restores have ended. That changes no moment, chain or "gave up" line, and counts in the drill's time but in no group's. A file that goes missing after it was read or checked isn't noticed.
+- The pieces that no restore read are checked once every group's restores have ended. That changes no moment, chain or "gave up" line, and counts in the drill's time but in no group's.
 - Without `--audit`, an unread piece that's damaged, set aside or not, follows its database's other damage, in byte order of the file names. It has no substitute just if mending it alone would let its database reach a checkpoint that it otherwise can't, whatever `--target` is. So one that doesn't fit in `--space` is never marked.
 - A piece is damaged if it can't be read, has the wrong size or checksum, is malformed, has a gap, outgrows its `peak_bytes`, or turns a right database into a wrong one. The catalog's checksums are taken as the truth.
 - Only a write or a resize that reaches past `peak_bytes` outgrows it. A piece isn't damaged just because the database is already larger when it starts.
@@ -32,7 +32,7 @@ None.
 - A damaged piece is dropped whole, even a log whose early changes are fine.
 - After a piece proves unreadable or corrupt, the rest of its chain is still read, and its damage reported.
 - An intact piece is only blamed for a wrong database if it gives the same one twice, or if it's a full copy that was read back as itself. Otherwise the scratch disk is at fault, and the drill stops with exit code 2.
-- A piece gets a second chance after a disk error. A link, a pipe or a file that the user may not read counts as unreadable. A piece that's cut short while it's being read stops the drill with exit code 2.
+- A piece gets a second chance after a disk error. A link, a pipe or a file that the user may not read counts as unreadable. A read that times out stops the drill with exit code 2, as does a piece that's cut short but has its size again by the time that it's checked.
 - A piece that needs more than `--space` isn't damaged, but is left out of plans, which can move its group earlier.
 - A group only moves earlier once each of its databases is verified or out of chains, and then all are restored again. So `--jobs` changes only the times in a report.
 - A group's time runs from the start of its first restore to the end of its last. A database's is that of the restore that was verified.

@@ -215,6 +215,13 @@ fn open_piece(backups: io.Folder, piece: Piece) -> io.File {
   file
 }
 
+// Fails if the file is gone or has another size by now. This goes by its name, since a file that's
+// open doesn't show that it has been replaced or deleted.
+fn recheck(backups: io.Folder, piece: Piece) {
+  found = backups.stat(piece.file)
+  if found?.kind != :file or found?.size != piece.bytes { _ = open_piece(backups, piece) }
+}
+
 // It has the catalog's size and checksum, and if it's a log, there's no gap inside it.
 spec fn is_intact(piece: Piece, contents: [u8]) -> Bool {
   contents.size == piece.bytes
@@ -237,7 +244,10 @@ fn read_piece(backups: io.Folder, piece: Piece, step: Step, apply: fn(Edit) -> B
   spec fresh = decoder
   spec var seen: List<u8> = []
   proof edits.reads_nothing(decoder)
-  while input.fill(1) > 0 {
+  while (input.fill(1) catch e {
+    recheck(backups, piece)
+    fail e
+  }) > 0 {
     invariant input.name == file.name
       and input.end == system.no_limit
       and seen.size == input.position()
@@ -271,7 +281,8 @@ fn read_piece(backups: io.Folder, piece: Piece, step: Step, apply: fn(Edit) -> B
 
   prove fresh.is_completed_by(edits.Rest { bytes: seen }.bytes) == edits.has_no_gap(piece, seen)
 
-  // A wrong checksum comes first, because it explains any flaw in the contents.
+  // A changed file explains a wrong checksum, and that explains any flaw in the contents.
+  recheck(backups, piece)
   if codec.hex(hash.digest()) != piece.sha256 { fail Damage.wrong_checksum }
   if flaw is some(found) { fail found }
   decoder.finish()
