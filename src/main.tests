@@ -180,6 +180,28 @@ test "nor has a piece whose moment the detour leaps over" with scenarios {
   })
 }
 
+test "lost partial copies are listed in the order that their chains were tried" with scenarios {
+  orders = back_up_states("orders", 4, """
+    orders/full-1 logs/log-2 logs/log-3 logs/log-4 old/partial-1-2 old/partial-1-3 old/partial-1-4
+    """)
+  with_shop([orders], () => {
+    for change in 2..=4 { remove_file("backups/old/partial-1-{change}") }
+    expect run_drill("--no-times") == printed(3, """
+      shop: PASSED at 2020-01-01T04:00:00Z
+        orders: verified at change 4
+          used orders/full-1 (no substitute)
+          used logs/log-2 (no substitute)
+          used logs/log-3 (no substitute)
+          used logs/log-4 (no substitute)
+          DAMAGED old/partial-1-4: it can't be read: no such file or folder
+          DAMAGED old/partial-1-3: it can't be read: no such file or folder
+          DAMAGED old/partial-1-2: it can't be read: no such file or folder
+
+      degraded: 1 of 1 group passed
+      """)
+  })
+}
+
 // An early full copy and five other pieces, some with a mirror. About a fifth have come to harm.
 fn draw_backups(name: Str, edit rng: random.Rng) -> Backups {
   var outlines = List<(Piece, Harm)>()

@@ -195,6 +195,23 @@ def test_lost_folder():
     assert len(damaged) == count and all(piece["has_substitute"] for piece in damaged)
 
 
+def test_lost_partials():
+    """A week of hourly partial copies is gone, and each is in a chain of its own."""
+    size = 32 * MIB * SCALE
+    database = back_up("partials", "db", size, 168, 1)
+    full, *logs = database["pieces"]
+    lost = [dict(log, kind="partial", file=f"gone/{log['through']}", after=0, bytes=100)
+            for log in logs]
+    for kept, recovered in ((logs, 168), ([], 0)):
+        write_catalog("partials", [dict(database, pieces=[full] + lost + kept)])
+        group = finish(start("partials", size), 3)
+        report = group["databases"][0]
+        assert group["recovered"] == moment(recovered)
+        assert [piece["file"] for piece in report["damaged"]] == [
+            piece["file"] for piece in reversed(lost)]
+        assert group["took_ms"] < 1000 + 20 * report["verified"]["took_ms"], group["took_ms"]
+
+
 def test_lost_mirrors():
     """Every log has a mirror that no restore needs, and all but each tenth of those are gone."""
     count = 5000 * SCALE
@@ -302,6 +319,7 @@ if os.path.exists("/proc/self/fd"):
     test_change_during_restore()
 test_long_chain()
 test_lost_folder()
+test_lost_partials()
 test_lost_mirrors()
 test_rehearsal()
 test_audit_of_long_chain()
