@@ -1,4 +1,5 @@
 import io
+import random
 import system { FakeDisk }
 import ./backups { Backups, Harm, back_up }
 import ./catalog { Piece }
@@ -85,4 +86,27 @@ test "a group gets the latest moment that its sound pieces reach" (
     outlines.map(list => list.filter(((_, harm)) => harm is :unharmed).map(pair => pair.0))
   while for_sound.any(pieces => fewest_bytes(pieces, expected) is none) { expected -= 1 }
   expect results[0].recovery.recovered() == hour(expected)
+}
+
+fn bytes_read() -> Int {
+  Disk.read_at_yielding.calls.sum(call => if call.result is :ok(count) { count } else { 0 })
+}
+
+test "however many pieces are lost or rotten, the backups are only read a few times" (seed: u64) {
+  var rng = random.new(seed), outlines: List<(Piece, Harm)> = [(full(0), :unharmed)]
+  harms = Harm.all.filter(harm => harm is not :miswritten)
+  for _ in 0..40 {
+    piece = Sketch.draw(edit rng).piece()
+    is_lost = piece.kind is :full or rng.below(2) == 0
+    outlines.push((piece, if is_lost { :missing } else { harms[rng.below(harms.size)] }))
+  }
+
+  // A database starts as its name, so this one is much larger than its logs.
+  written = back_up("a".repeat(250), outlines)
+  _ = run([group_of("shop", [written])], set_up([written], 255), Settings {
+    space: 255,
+    worker_count: 2,
+  })
+
+  expect 2 * 250 <= bytes_read() <= 4 * written.files.sum(file => file.1.size)
 }
