@@ -1,7 +1,7 @@
 # Notes
 
 ## Open questions about the spec
-None.
+- **Should a group's sound databases still be restored at each moment that another's lost files rule out?** Here they are. So if one database has lost 168 partial copies and has no logs, a sound one beside it is restored 169 times. Skipping those restores would be quick, but would change the report, since only they can find a miswritten piece at those moments.
 
 ## Rules that must always hold
 1. Every restore chain starts with a full copy, and has no gap in its change numbers. A log with a gap inside it is never accepted.

@@ -8,6 +8,14 @@ import ./damage { Damage }
 // `begin` alters nothing. It says that a log's earlier changes are complete, and this one is next.
 pub type Edit = write(at: Size, bytes: [u8]) | resize(Size) | begin(Change)
 
+pub fn Edit.fits_in(self, room: Size) -> Bool {
+  match self {
+    :write(at, bytes) => at + bytes.size <= room
+    :resize(size) => size <= room
+    :begin(_) => true
+  }
+}
+
 // The longest line is "write" and two numbers of 17 digits.
 const max_line_bytes = 64
 

@@ -5,8 +5,9 @@ import ./chains { Chain, Routes, Step }
 import ./damage { Damage }
 import ./restore { Outcome }
 
-// `room` is the scratch space that the restore needs.
-pub data Plan { goal: Checkpoint, steps: List<Step>, room: Size }
+// `room` is the scratch space that the restore needs. Straight after a broken chain, a plan has
+// that outcome's `is_flawless`, and is screened before it's restored.
+pub data Plan { goal: Checkpoint, steps: List<Step>, room: Size, is_flawless: List<Bool>? = none }
 
 // A piece that was found damaged. `chain` is where its chain is among the member's broken ones.
 pub data Finding { step: Step, damage: Damage, chain: Size }
@@ -20,6 +21,7 @@ pub type Member {
   pub readonly broken_chains: List<List<Step>> = [],
   pub readonly read_pieces: Set<Size> = Set(),  // those that a restore has read, or tried to
   pub readonly state: State = :no_plan,
+  is_flawless: List<Bool>? = none,  // from the last restore, if it met damage
 }
   claim if plan_in(@state) is some(plan) { is_safe(plan, @database, @findings, @space) }
   claim every method { carries_on(old self, self) }
@@ -46,7 +48,7 @@ pub spec fn learns(earlier: Member, later: Member, outcome: Outcome) -> Bool {
   reads_its_plan(earlier, later) and match outcome {
     :verified => later.findings == earlier.findings
       and (later.state is not :verified(plan, _) or earlier.state == :running(plan))
-    :damaged(found) => later.state is not :verified(_, _)
+    :damaged(found, _) => later.state is not :verified(_, _)
       and later.findings.size == known + found.size
       and every i, bad in found {
         later.findings[known + i].step == bad.step
@@ -156,7 +158,7 @@ pub fn Member.aim_at(edit self, target: Timestamp?) {
 
   @state = :no_plan
   if target is some(moment) and plan_for(@database, @findings, @space, moment) is some(plan) {
-    @state = :waiting(plan)
+    @state = :waiting(Plan { ..plan, is_flawless: @is_flawless })
   }
 }
 
@@ -197,18 +199,22 @@ pub fn Member.finish(edit self, outcome: Outcome, took: Duration) {
     old @state is :running(tried) and plan.goal.at == tried.goal.at
   }
 
-  claim if outcome is :damaged(_) and old @state is :running(tried) {
+  claim if outcome is :damaged(_, _) and old @state is :running(tried) {
     (@state is :waiting(_)) == @reaches(tried.goal.at)
   }
 
   :running(plan) = copy @state else panic("only a running restore can finish")
 
-  // A restore reads all of its chain, even past a damaged piece.
+  // All of the chain has been read by now, even past a damaged piece.
   @read_pieces.extend(plan.steps.map(step => step.piece))
   match outcome {
-    :verified => @state = :verified(plan, took)
-    :damaged(found) => {
+    :verified => {
+      @state = :verified(plan, took)
+      @is_flawless = none
+    }
+    :damaged(found, is_flawless) => {
       @state = :no_plan
+      @is_flawless = is_flawless
       chain = @broken_chains.size
       @broken_chains.push(plan.steps)
       @findings.append(found.map(bad => Finding { step: bad.step, damage: bad.damage, chain }))

@@ -6,7 +6,7 @@ fn Member.attempt(edit self, bad_file: Str = "") -> Text {
   plan = @start(@space) else return "no plan"
   files = plan.steps.map(step => @database.pieces[step.piece].file)
   outcome: Outcome = if files.find_where(file => file == bad_file) is some(at) {
-    :damaged([BadStep { step: plan.steps[at], damage: :wrong_checksum }])
+    :damaged([BadStep { step: plan.steps[at], damage: :wrong_checksum }], [])
   } else {
     :verified
   }

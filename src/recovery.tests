@@ -18,7 +18,7 @@ fn drill(
     recovery.finish(
       index,
       if step is some(found) {
-        :damaged([BadStep { step: found, damage: :malformed }])
+        :damaged([BadStep { step: found, damage: :malformed }], [])
       } else {
         :verified
       },

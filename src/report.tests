@@ -25,7 +25,7 @@ fn report_on_groups(
     bad_steps = job.plan.steps.filter(step => damaged.words().has(pieces[step.piece].file))
     var outcome = Outcome.verified
     if not bad_steps.is_empty() {
-      outcome = :damaged(bad_steps.map(step => BadStep { step, damage: :wrong_checksum }))
+      outcome = :damaged(bad_steps.map(step => BadStep { step, damage: :wrong_checksum }), [])
     }
 
     now += 1s

@@ -9,12 +9,15 @@ import ./damage { Damage }
 import ./edits { Decoder, Edit }
 import ./member { Plan }
 import ./scratch { Halted, Image }
+import ./screening
 
 pub data Folders { backups: io.Folder, scratch: io.Folder }
 
 pub data BadStep { step: Step, damage: Damage }
 pub type BadSteps = List<BadStep> where it.size > 0
-pub type Outcome = verified | damaged(BadSteps)
+
+// `is_flawless` marks the pieces that needn't be read again to screen the database's next chain.
+pub type Outcome = verified | damaged(BadSteps, is_flawless: List<Bool>)
 
 pub fn restore(folders: Folders, database: Database, plan: Plan) -> Outcome {
   require plan.steps.all(step => database.pieces[step.piece].room() <= plan.room)
@@ -48,13 +51,19 @@ pub fn restore(folders: Folders, database: Database, plan: Plan) -> Outcome {
   claim if succeeds { scratch_has_held() }
 
   steps = plan.steps
+  var is_flawless = plan.is_flawless else List.filled(database.pieces.size, false)
+  if plan.is_flawless is not none {
+    flaws = screening.find_damage(folders.backups, database, steps, edit is_flawless)
+    if not flaws.is_empty() { return :damaged(flaws, is_flawless) }
+  }
+
   {
     found = checksum_after(folders, database, steps)
     if found == plan.goal.sha256 { return :verified }
-    :damaged([find_wrong_step(folders, database, steps, found)])
+    :damaged([find_wrong_step(folders, database, steps, found)], is_flawless)
   } catch BadStep(bad) {
-    rest = steps.filter(step => step.to > bad.step.to)
-    :damaged([bad] + rest.filter_map(step => inspect(folders.backups, database, step)))
+    rest = steps.filter(step => step.to > bad.step.to and not is_flawless[step.piece])
+    :damaged([bad] + rest.filter_map(step => inspect(folders.backups, database, step)), is_flawless)
   }
 }
 
@@ -76,8 +85,15 @@ pub spec fn were_all_read(database: Database, steps: [Step]) -> Bool {
 
 // Reads a piece without applying it. Doing that for the rest of a broken chain finds its damage in
 // one go. Otherwise a lost folder of logs would cost a restore of the full copy for each of them.
-pub fn inspect(backups: io.Folder, database: Database, step: Step) -> BadStep? {
-  with_second_chances(() => read_step(backups, database, step, _ => true)) catch BadStep(bad) {
+pub fn inspect(
+  backups: io.Folder,
+  database: Database,
+  step: Step,
+  room: Size = Size.largest(),
+) -> BadStep? {
+  with_second_chances(() => {
+    read_step(backups, database, step, change => change.fits_in(room))
+  }) catch BadStep(bad) {
     return bad
   }
 

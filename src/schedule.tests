@@ -38,7 +38,7 @@ test "a database that can never fit doesn't hang the drill" {
 test "damage counts however long its restore took" {
   var schedule = Schedule([group_of("a", [6])], 10, none)
   job = schedule.job(0s)
-  outcome = Outcome.damaged([BadStep { step: job.plan.steps[0], damage: :malformed }])
+  outcome = Outcome.damaged([BadStep { step: job.plan.steps[0], damage: :malformed }], [])
   schedule.finish(job, outcome, each(0s, 2h, 1000h))
   search = schedule.results()[0].recovery
   expect search.recovered() is none and search.members[0].findings.size == 1

@@ -33,13 +33,11 @@ pub fn Image.apply(self, change: Edit, room: Size) -> Bool {
     io.File.write_at never failed and io.File.resize never failed
   }
 
+  if not change.fits_in(room) { return false }
   match change {
-    :write(at, bytes) if at + bytes.size <= room => {
-      @file.write_at(at, bytes) catch e { fail scratch_failed(e) }
-    }
-    :resize(size) if size <= room => @file.resize(size) catch e { fail scratch_failed(e) }
+    :write(at, bytes) => @file.write_at(at, bytes) catch e { fail scratch_failed(e) }
+    :resize(size) => @file.resize(size) catch e { fail scratch_failed(e) }
     :begin(_) => {}
-    else => return false
   }
 
   true

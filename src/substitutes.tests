@@ -12,7 +12,7 @@ fn verdicts(pieces: [Piece], attempts: [Str]) -> List<Bool> {
     plan = searched.start(99) else panic("there's a plan")
     steps =
       plan.steps.filter(step => bad_files.words().has(searched.database.pieces[step.piece].file))
-    searched.finish(:damaged(steps.map(step => BadStep { step, damage: :malformed })), 1s)
+    searched.finish(:damaged(steps.map(step => BadStep { step, damage: :malformed }), []), 1s)
   }
 
   had_substitutes(searched, [])
@@ -94,7 +94,10 @@ test "a chain can have more damage than one pass holds" {
   var searched = Member(with_long_chain(), 99)
   searched.aim_at(hour(150))
   plan = searched.start(99) else panic("there's a plan")
-  searched.finish(:damaged(plan.steps[1..].map(step => BadStep { step, damage: :malformed })), 1s)
+  searched.finish(
+    :damaged(plan.steps[1..].map(step => BadStep { step, damage: :malformed }), []),
+    1s,
+  )
   expect had_substitutes(searched, []) == List.filled_by(150, after => after is not 63 | 64 | 149)
 }
 

@@ -62,7 +62,7 @@ test "a piece that was read before its group moved earlier isn't checked again" 
   while search.start(99) is some((index, plan)) {
     is_bad = index == 1 and plan.goal.change == 5
     bad_step = BadStep { step: plan.steps[0], damage: :wrong_checksum }
-    search.finish(index, if is_bad { :damaged([bad_step]) } else { :verified }, 1s)
+    search.finish(index, if is_bad { :damaged([bad_step], []) } else { :verified }, 1s)
   }
 
   // No file is on the disk, so each one that's checked is blamed.

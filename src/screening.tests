@@ -1,0 +1,40 @@
+import random
+import system { FakeDisk }
+import ./audit_model
+import ./member { Plan }
+import ./restore { Folders, Outcome }
+
+with Fs, Disk, FileInfo, FileControl = FakeDisk.new()
+
+fn blamed_in(outcome: Outcome) -> List<BadStep> {
+  if outcome is :damaged(found, _) { found } else { [] }
+}
+
+test "a screened chain gets the blame that a plain restore gives, whatever chains came before" (
+  seed: u64,
+) {
+  var rng = random.new(seed)
+  io.make_folders("backups")
+  folders = Folders {
+    backups: io.Folder.open_to_read("backups"),
+    scratch: io.Folder.open_or_create("scratch"),
+  }
+
+  for round in 0..8 {
+    written = audit_model.draw("db{round}", edit rng).backups
+    database = written.database
+    for (path, contents) in written.files {
+      if rng.below(5) > 0 { Fs.files[path] = contents }
+    }
+
+    var is_flawless = List.filled(database.pieces.size, false)
+    for goal in database.checkpoints + database.checkpoints.reversed() {
+      is_usable = database.pieces.map(_ => rng.below(5) > 0)
+      steps = chains.cheapest_chain(database, is_usable, goal.change) else continue
+      plan = Plan { goal, steps, room: 6 }
+      screened = restore.restore(folders, database, Plan { ..plan, is_flawless })
+      expect blamed_in(screened) == blamed_in(restore.restore(folders, database, plan))
+      if screened is :damaged(_, known) { is_flawless = known }
+    }
+  }
+}
