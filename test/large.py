@@ -295,6 +295,59 @@ def test_audit_of_long_chain():
         assert report["untried"] == []
 
 
+def back_up_busy(name, size, outlines):
+    """Backs up a database that's wholly overwritten by each change."""
+    database = back_up("busy", name, size, 0, 1)
+    states = {n: bytes([n]) * size for n in range(1, outlines[-1][2] + 1)}
+    database["checkpoints"] += [
+        {"at": moment(n), "change": n, "sha256": hashlib.sha256(state).hexdigest()}
+        for n, state in states.items()]
+
+    def edit(change):
+        return b"write 0 %d\n%s\n" % (size, states[change])
+
+    for kind, after, through in outlines:
+        contents = edit(through) if kind == "partial" else b"".join(
+            b"change %d\n" % n + edit(n) for n in range(after + 1, through + 1))
+        file = f"{name}/{kind}-{through}"
+        with open(f"busy/{file}", "wb") as out:
+            out.write(contents)
+        database["pieces"].append(dict(
+            kind=kind, file=file, after=after, through=through, peak_bytes=size,
+            bytes=len(contents), sha256=hashlib.sha256(contents).hexdigest()))
+    return database
+
+
+def bytes_read():
+    """This counts the children that have ended, and unlike a time, is the same on any machine."""
+    with open("/proc/self/io") as counts:
+        return int(counts.readline().split()[1])
+
+
+def test_audit_of_busy_database():
+    """Each change overwrites more than an audit keeps in memory, and there's room for 3 copies."""
+    size, count = 17 * MIB, 16
+    overlaps = [("log", max(n - 3, 0), n) for n in range(2, count + 1, 2)]
+    partials = [outline for n in range(1, count + 1)
+                for outline in (("log", n - 1, n), ("partial", (n - 1) // 4 * 4, n))]
+    for outlines in (overlaps, partials):
+        database, costs = back_up_busy("db", size, outlines), []
+        for last in (count // 2, count):
+            write_catalog("busy", [dict(
+                database, checkpoints=database["checkpoints"][:last + 1],
+                pieces=[piece for piece in database["pieces"] if piece["through"] <= last])])
+            before = bytes_read()
+            process = start("busy", 3 * size, options=["--audit"])
+            while process.poll() is None:
+                first, second = scratch_files(process), scratch_files(process)
+                assert sum(first[name] for name in first if name in second) <= 3 * size, first
+                time.sleep(0.001)
+            finish(process, 0)
+            costs.append(bytes_read() - before)
+        assert costs[1] < 2.3 * costs[0], costs
+        shutil.rmtree("busy")
+
+
 def seconds_for_many(space, jobs, options=()):
     began = time.monotonic()
     assert finish(start("many", space, jobs=jobs, options=options), 0)["recovered"] == moment(2)
@@ -323,4 +376,6 @@ test_lost_partials()
 test_lost_mirrors()
 test_rehearsal()
 test_audit_of_long_chain()
+if os.path.exists("/proc/self/io"):
+    test_audit_of_busy_database()
 test_many_databases()
