@@ -105,6 +105,40 @@ pub fn back_up_states(name: Str, newest: Int, names: Str) -> Backups {
   Backups { database: Database(name, checkpoints, pieces), files }
 }
 
+// Sound backups of a database that holds its change number in three digits, at each hour.
+pub fn back_up_counter(name: Str, outlines: [Piece]) -> Backups {
+  var pieces = List<Piece>(), files = List<(Text, List<u8>)>()
+  for index, outline in outlines {
+    var contents = ""
+    match outline.kind {
+      :full => contents = outline.through.zero_pad(3)
+      :partial => contents = "write 0 3\n{outline.through.zero_pad(3)}\n"
+      :log => for n in (outline.after else 0) + 1..=outline.through {
+        contents.add("change {n}\nwrite 0 3\n{n.zero_pad(3)}\n")
+      }
+    }
+
+    pieces.push(Piece {
+      ..outline,
+      file: "{name}/{index}",
+      bytes: contents.size,
+      sha256: checksum(contents),
+      peak_bytes: outline.after.map(_ => Size(3)),
+    })
+
+    files.push(("backups/{name}/{index}", contents.into_bytes()))
+  }
+
+  newest = outlines.map(outline => outline.through).max() else 0
+  checkpoints = List.filled_by(newest + 1, change => Checkpoint {
+    at: hour(change),
+    change,
+    sha256: checksum(change.zero_pad(3)),
+  })
+
+  Backups { database: Database(name, checkpoints, pieces), files }
+}
+
 // Gives a piece other contents, as if they had been backed up that way.
 pub fn Backups.rewrite(edit self, file: Str, contents: Str, peak_bytes: Size = 8) {
   pieces = @database.pieces.map(piece => {

@@ -1,7 +1,10 @@
+import random
 import system { FakeDisk }
 import ./audit { Status }
-import ./backups { Backups, back_up_states }
+import ./backups { Backups, back_up_counter, back_up_states }
+import ./catalog { Piece }
 import ./meddling { MeddledDisk, Meddling }
+import ./samples { full, log, partial }
 import ./scratch { Halted }
 import ./slips { Slip, SlippingDisk }
 
@@ -112,4 +115,50 @@ test "whichever piece changes during whichever read, just that one is blamed for
       == if has_changed { :damaged(change.damage(piece.bytes)) } else { :sound }
     expect found.statuses.count(status => status is :damaged(_)) == if has_changed { 1 } else { 0 }
   }
+}
+
+// How often each kind of piece is made, in hours. A partial copy is built on the last midnight
+// that's at least `lag` hours back.
+data Routine {
+  log_every: Few,
+  overlap: Overlap,
+  has_mirrors: Bool,
+  partial_every: Few,
+  day: Few,
+  lag: Few,
+}
+
+type Few = Int where 1 <= it <= 4
+type Overlap = Int where 0 <= it <= 3
+
+fn Routine.outlines(self, hours: Int) -> List<Piece> {
+  var outlines: List<Piece> = [full(0)]
+  for n in 1..=hours {
+    if n % @log_every == 0 {
+      outlines.grow_by(if @has_mirrors { 2 } else { 1 }, log(max(n - @log_every - @overlap, 0), n))
+    }
+
+    if n % @partial_every == 0 { outlines.push(partial(max(n - @lag, 0) / @day * @day, n)) }
+  }
+
+  outlines
+}
+
+// Nothing can be undone in memory here, as if every change were a large one.
+fn reads_to_audit(routine: Routine, hours: Int, seed: u64) -> Int {
+  var outlines = routine.outlines(hours), rng = random.new(seed)
+  rng.shuffle(edit outlines)
+  written = back_up_counter("db-{hours}", outlines)
+  folders = set_up(written)
+  Fs.free_bytes = 3 * 3
+  before = Disk.read_at_yielding.calls.size
+  expect examine(folders, written.database, 3, 0).statuses.all(status => status is :sound)
+  Disk.read_at_yielding.calls.size - before
+}
+
+test "with room for three copies, twice the hours take about twice the reads" (
+  routine: Routine,
+  seed: u64,
+) {
+  expect 2 * reads_to_audit(routine, 72, seed) <= 5 * reads_to_audit(routine, 36, seed)
 }
