@@ -1,7 +1,8 @@
 // A scratch file that can be wound back to the checkpoints that it has lately passed.
 //
 // Several pieces may start from one checkpoint, and there may be no scratch space for a second copy
-// of the database. So what each edit overwrites is kept in memory, up to a limit.
+// of the database. So what each edit overwrites is kept in memory, up to a limit. If there's space
+// for spare copies, a checkpoint that's still wanted moves to one as it drops out of memory.
 import io
 import ./catalog { Change }
 import ./edits { Edit }
@@ -21,6 +22,11 @@ fn Entry.weight(self) -> Int {
   }
 }
 
+const copied_at_once = 256 << 10
+
+// `size` is that of the database at the change that it holds.
+type Spare { image: Image, holds: Change? = none, size: Size = 0 }
+
 pub type Bench {
   image: Image,
   pub readonly room: Size,
@@ -29,12 +35,27 @@ pub type Bench {
   history: Deque<Entry> = Deque(),  // oldest first
   history_bytes: Int = 0,
   marks: Set<Change> = Set(),  // those in the history
+  spares: List<Spare>,
+  wanted: List<Change> = [],
 }
-  claim every method { @room == old @room }
+  claim every method { @room == old @room and @spares.size == old @spares.size }
 
-pub fn Bench.new(folder: io.Folder, room: Size, max_history_bytes: Size) -> Bench {
-  Bench { image: Image(folder), room, max_history_bytes }
+// Each spare is another file, which may grow to `room`.
+pub fn Bench.new(
+  folder: io.Folder,
+  room: Size,
+  max_history_bytes: Size,
+  spare_count: Size = 0,
+) -> Bench {
+  var spares = List<Spare>()
+  for _ in 0..spare_count { spares.push(Spare { image: Image(folder) }) }
+  Bench { image: Image(folder), room, max_history_bytes, spares }
 }
+
+pub fn Bench.spare_count(self) -> Size { @spares.size }
+
+// Names the changes that are worth a spare from now on.
+pub fn Bench.want(edit self, take changes: List<Change>) { @wanted = changes }
 
 // Returns false, and changes nothing, if the edit would reach past `peak`.
 pub fn Bench.apply(edit self, change: Edit, peak: Size) -> Bool {
@@ -57,7 +78,7 @@ pub fn Bench.apply(edit self, change: Edit, peak: Size) -> Bool {
 
 fn Bench.keep_bytes(edit self, start: Size, end: Size) {
   if end - start > @max_history_bytes {
-    @forget()
+    while not @history.is_empty() { @drop_oldest() }
   } else if start < end {
     @keep(:old_bytes(start, @image.read(start, end - start)))
   }
@@ -71,9 +92,32 @@ fn Bench.set_size(edit self, size: Size) {
 fn Bench.keep(edit self, take entry: Entry) {
   @history_bytes += entry.weight()
   @history.push_back(entry)
-  while @history_bytes > @max_history_bytes and @history.pop_front() is some(oldest) {
-    @release(oldest)
-  }
+  while @history_bytes > @max_history_bytes { @drop_oldest() }
+}
+
+fn Bench.drop_oldest(edit self) {
+  oldest = @history.pop_front() else panic("there's something to drop")
+  @release(oldest)
+  if oldest is :mark(change) and @wanted.has(change) and @spare_at(change) is none { @save(change) }
+}
+
+fn Bench.spare_at(self, change: Change) -> Size? {
+  @spares.find_where(spare => spare.holds == change)
+}
+
+// The history began at this change, so undoing all of it in a copy gives that database. The copy
+// replaces the earliest that isn't wanted, since a later one may still shorten a rebuild.
+fn Bench.save(edit self, change: Change) {
+  index = @spares.find_min_by(spare => (@is_wanted(spare), spare.holds else -1)) else return
+  edit spare = @spares[index]
+  copy_image(@image, spare.image, @size, @room)
+  spare.size = @size
+  for at in reverse 0..@history.size { undo(@history[at], spare.image, edit spare.size, @room) }
+  spare.holds = change
+}
+
+fn Bench.is_wanted(self, spare: Spare) -> Bool {
+  spare.holds is some(change) and @wanted.has(change)
 }
 
 fn Bench.release(edit self, entry: Entry) {
@@ -95,35 +139,57 @@ pub fn Bench.is_at(self, change: Change) -> Bool {
   @history.last() is some(:mark(latest)) and latest == change
 }
 
-pub fn Bench.can_rewind_to(self, change: Change) -> Bool { @marks.has(change) }
+pub fn Bench.can_rewind_to(self, change: Change) -> Bool {
+  @marks.has(change) or @spare_at(change) is not none
+}
 
 // Goes back to a mark, or with none, to an empty file.
 pub fn Bench.rewind_to(edit self, mark: Change?) {
   change = mark else {
     @forget()
-    return @undo(:old_size(0))
+    return undo(:old_size(0), @image, edit @size, @room)
+  }
+
+  if not @marks.has(change) and @spare_at(change) is some(index) {
+    @forget()
+    @size = @spares[index].size
+    copy_image(@spares[index].image, @image, @size, @room)
+    return @mark(change)
   }
 
   while not @is_at(change) {
     entry = @history.pop_back() else panic("the mark is in the history")
     @release(entry)
-    @undo(entry)
+    undo(entry, @image, edit @size, @room)
   }
 }
 
-fn Bench.undo(edit self, entry: Entry) {
-  fits = match entry {
-    :mark(_) => true
-    :old_bytes(at, bytes) => @image.apply(:write(at, bytes), @room)
-    :old_size(size) => {
-      @size = size
-      @image.apply(:resize(size), @room)
+fn undo(entry: Entry, image: Image, edit size: Size, room: Size) {
+  match entry {
+    :mark(_) => {}
+    :old_bytes(at, bytes) => put_back(:write(at, bytes), image, room)
+    :old_size(earlier) => {
+      size = earlier
+      put_back(:resize(earlier), image, room)
     }
   }
+}
 
-  if not fits { panic("the file has been this large before") }
+fn copy_image(source: Image, target: Image, size: Size, room: Size) {
+  put_back(:resize(size), target, room)
+  for at in 0..size by copied_at_once {
+    scratch.halt_if_canceled()
+    put_back(:write(at, source.read(at, min(size - at, copied_at_once))), target, room)
+  }
+}
+
+fn put_back(change: Edit, image: Image, room: Size) {
+  if not image.apply(change, room) { panic("the database has been this large before") }
 }
 
 pub fn Bench.checksum(self) -> Text { @image.checksum() }
 
-pub fn Bench.discard(take self) { (take @image).discard() }
+pub fn Bench.discard(take self) {
+  (take @image).discard()
+  for spare in take @spares { (take spare.image).discard() }
+}
