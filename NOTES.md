@@ -7,7 +7,7 @@
 1. Every restore chain starts with a full copy, and has no gap in its change numbers. A log with a gap inside it is never accepted.
 2. A group passes only when all of its databases were verified at the same moment.
 3. A piece that was found damaged is never used in a later plan.
-4. The restores never take more scratch space than I allowed.
+4. Restores and audits never take more scratch space than I allowed.
 5. A group gets the latest moment that its sound pieces can reach, and never one after my target.
 6. The drill never changes my backups, and never blames one for a fault of the scratch disk.
 7. The drill only exits with 0 if every group passed at its target, and no damage was found.
@@ -37,7 +37,7 @@
 - A group only moves earlier once each of its databases is verified or out of chains, and then all are restored again. So `--jobs` changes only the times in a report.
 - A group's time runs from the start of its first restore to the end of its last. A database's is that of the restore that was verified.
 - Restored databases aren't kept, and scratch files have no names, so a drill that's killed leaves no data behind, and gives no report. Two drills may share a scratch folder, and each has its own `--space`.
-- Every database is audited before any group's restores begin. Each is one job, and they start in the catalog's order. A job reserves the room of its database's largest piece that fits in `--space`.
+- Every database is audited before any group's restores begin. Each is one job, and they start in the catalog's order. A job reserves the room of its database's largest piece that fits in `--space`. When it first has to rebuild a checkpoint from more than a full copy, it gives that up and waits for three times as much, if `--space` holds that.
 - A run's count of moments has no commas, as in `5001 moments`.
 - A log can't start from the checkpoint that it ends at. So it's untried if sound pieces reach no earlier one of its checkpoints.
 - If a piece goes bad after the audit found it sound, and the drill notices, it's listed and marked with the audit's damage, and no moment is restorable through it.

@@ -4,13 +4,14 @@ import tasks
 import ./audit { Audit }
 import ./catalog { Database, Group }
 import ./restore { Folders }
+import ./scratch { Halted }
 import ./trials
 import ./workers { Settings }
 
 // A database's place in the catalog: its group, and its position there.
 type Place = (Size, Size)
 
-data Job { place: Place, room: Size }
+data Job { place: Place, room: Size, may_have_spares: Bool = false }
 type Turn = run(Job) | all_started
 
 // The scratch space that an audit needs, which is that of the largest piece that fits.
@@ -20,6 +21,8 @@ fn room_for(database: Database, space: Size) -> Size {
 
   database.pieces.map(piece => piece.room()).filter(room => room <= space).max() else 0
 }
+
+fn with_spares(room: Size) -> Int { (1 + trials.spare_count) * room }
 
 type Queue {
   space: Size,
@@ -46,7 +49,12 @@ fn Queue.new(groups: [Group], space: Size) -> Queue {
         job.place.0 > group or job.place.0 == group and job.place.1 >= member
       }
 
-      waiting.push(Job { place: (group, member), room: room_for(database, space) })
+      room = room_for(database, space)
+      waiting.push(Job {
+        place: (group, member),
+        room,
+        may_have_spares: with_spares(room) <= space,
+      })
     }
   }
 
@@ -72,7 +80,20 @@ fn Queue.next(edit self) -> Turn? {
   :run(job)
 }
 
-// Call this after the job's scratch file is gone.
+// Gives a running job this much room in place of its own, if that fits.
+fn Queue.resize(edit self, place: Place, room: Size) -> Bool {
+  require @reserved.has(place)
+  claim every other: Place {
+    @reserved.get(other)
+      == if result and other == place { room } else { (old @reserved).get(other) }
+  }
+
+  if room - @reserved[place] > @space - @reserved.values().sum() { return false }
+  @reserved[place] = room
+  true
+}
+
+// Call this after the job's scratch files are gone.
 fn Queue.finish(edit self, place: Place, take found: Audit) {
   claim every other: Place {
     other == place or @reserved.get(other) == (old @reserved).get(other)
@@ -92,9 +113,9 @@ fn Queue.collect(edit self, place: Place) -> Audit {
   @finished.swap_remove(place) else panic("every audit has ended")
 }
 
-locked port Audits = Queue { next, finish, collect }
+locked port Audits = Queue { next, resize, finish, collect }
 
-const audit_finished = tasks.Notify.new()
+const room_freed = tasks.Notify.new()
 
 // Returns each group's audits, in the catalog's order.
 pub fn run(groups: [Group], folders: Folders, settings: Settings) -> List<List<Audit>> {
@@ -113,21 +134,22 @@ pub fn run(groups: [Group], folders: Folders, settings: Settings) -> List<List<A
 fn work(groups: [Group], folders: Folders) {
   claim never uses trials.examine except [carry_out]
   claim never uses Audits.finish except [carry_out]
+  claim never uses Audits.resize except [reserve_spares]
   claim before carry_out(job, given, places) {
     given == groups
       and identical(places, folders)
       and any Audits.next() returned turn { turn == some(:run(job)) }
   }
 
-  while audit_finished.wait_for_item(() => Audits.next()) is :ok(:run(job)) {
+  while room_freed.wait_for_item(() => Audits.next()) is :ok(:run(job)) {
     carry_out(job, groups, folders)
-    audit_finished.wake_all()
+    room_freed.wake_all()
   }
 }
 
 fn carry_out(job: Job, groups: [Group], folders: Folders) {
   // It audits the job's database in the job's room, and only then gives that back.
-  claim before trials.examine(places, database, room, _) {
+  claim before trials.examine(places, database, room, _, _) {
     identical(places, folders)
       and groups.get(job.place.0)?.databases.get(job.place.1) == database
       and room == job.room
@@ -138,6 +160,31 @@ fn carry_out(job: Job, groups: [Group], folders: Folders) {
     place == job.place and last trials.examine returned made and identical(made, found)
   }
 
+  claim before reserve_spares(asking) { asking == job }
+
   (group, member) = job.place
-  Audits.finish(job.place, trials.examine(folders, groups[group].databases[member], job.room))
+  found =
+    trials.examine(folders, groups[group].databases[member], job.room, () => reserve_spares(job))
+  Audits.finish(job.place, found)
+}
+
+// A job gives up its room while it waits, or several could wait for each other's.
+fn reserve_spares(job: Job) -> Bool {
+  claim before Audits.resize(place, _) { place == job.place }
+  claim if succeeds {
+    if result {
+      last Audits.resize(_, room) returned true and room == 3 * job.room
+    } else {
+      Audits.resize never called
+    }
+  }
+
+  if not job.may_have_spares { return false }
+  _ = Audits.resize(job.place, 0)
+  room_freed.wake_all()
+  if not room_freed.wait_until(() => Audits.resize(job.place, with_spares(job.room))) {
+    fail Halted { message: "the audit was canceled" }
+  }
+
+  true
 }

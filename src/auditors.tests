@@ -2,7 +2,7 @@ import io
 import system { FakeDisk }
 import ./backups { back_up }
 import ./samples { full, hourly, log }
-import ./scratch { Halted }
+import ./scratch { Image }
 
 with Fs, Disk, FileInfo, FileControl = FakeDisk.new()
 
@@ -53,3 +53,28 @@ test "audits that race keep within the space, and find the same in any order" {
 }
 
 test "a scratch disk that fills stops every audit" { expect audit_four(12, 3) fails Halted { .. } }
+
+test "jobs that race for spares all get them, and never hold more than the space" {
+  databases = ["a", "b", "c", "d"].map(name => hourly(name, [full(0, 2)]))
+  space: Size = each(5, 6, 8, 12)
+  folder = io.Folder.open_or_create("scratch")
+  Fs.free_bytes = space
+  with Audits = Queue([Group { name: "shop", databases }], space) {
+    simulate(only: [], () => cores.each(3, _ => {
+      while room_freed.wait_for_item(() => Audits.next()) is :ok(:run(job)) {
+        expect reserve_spares(job) == (space >= 6)
+        image = Image(folder)
+        expect image.apply(:write(0, if space >= 6 { "123456" } else { "12" }), 6)
+        scratch.halt_if_canceled()
+        image.discard()
+        Audits.finish(job.place, Audit {
+          database: databases[0],
+          statuses: [:sound],
+          rebuilt: Set(),
+        })
+
+        room_freed.wake_all()
+      }
+    }))
+  }
+}

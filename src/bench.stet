@@ -6,6 +6,7 @@
 import io
 import ./catalog { Change }
 import ./edits { Edit }
+import ./restore
 import ./scratch { Image }
 
 type Entry = mark(Change) | old_bytes(at: Size, bytes: List<u8>) | old_size(Size)
@@ -47,6 +48,12 @@ pub fn Bench.new(
   max_history_bytes: Size,
   spare_count: Size = 0,
 ) -> Bench {
+  claim if succeeds {
+    result.spare_count() == spare_count and Image.new.calls.size == 1 + spare_count
+  }
+
+  claim if succeeds { restore.scratch_has_held() }
+
   var spares = List<Spare>()
   for _ in 0..spare_count { spares.push(Spare { image: Image(folder) }) }
   Bench { image: Image(folder), room, max_history_bytes, spares }
@@ -60,6 +67,7 @@ pub fn Bench.want(edit self, take changes: List<Change>) { @wanted = changes }
 // Returns false, and changes nothing, if the edit would reach past `peak`.
 pub fn Bench.apply(edit self, change: Edit, peak: Size) -> Bool {
   require peak <= @room
+  claim if succeeds { restore.scratch_has_held() }
 
   match change {
     :write(at, bytes) if at + bytes.size <= peak => {
@@ -96,6 +104,10 @@ fn Bench.keep(edit self, take entry: Entry) {
 }
 
 fn Bench.drop_oldest(edit self) {
+  claim before io.File.write_at(_, at, bytes) { at + bytes.size <= old @room }
+  claim before io.File.resize(_, length) { length <= old @room }
+  claim if succeeds { restore.scratch_has_held() }
+
   oldest = @history.pop_front() else panic("there's something to drop")
   @release(oldest)
   if oldest is :mark(change) and @wanted.has(change) and @spare_at(change) is none { @save(change) }
@@ -145,6 +157,8 @@ pub fn Bench.can_rewind_to(self, change: Change) -> Bool {
 
 // Goes back to a mark, or with none, to an empty file.
 pub fn Bench.rewind_to(edit self, mark: Change?) {
+  claim if succeeds { restore.scratch_has_held() }
+
   change = mark else {
     @forget()
     return undo(:old_size(0), @image, edit @size, @room)
@@ -176,6 +190,8 @@ fn undo(entry: Entry, image: Image, edit size: Size, room: Size) {
 }
 
 fn copy_image(source: Image, target: Image, size: Size, room: Size) {
+  claim if succeeds { restore.scratch_has_held() }
+
   put_back(:resize(size), target, room)
   for at in 0..size by copied_at_once {
     scratch.halt_if_canceled()
@@ -190,6 +206,9 @@ fn put_back(change: Edit, image: Image, room: Size) {
 pub fn Bench.checksum(self) -> Text { @image.checksum() }
 
 pub fn Bench.discard(take self) {
+  claim if succeeds { Image.discard.calls.size == 1 + (old self).spare_count() }
+  claim if succeeds { restore.scratch_has_held() }
+
   (take @image).discard()
   for spare in take @spares { (take spare.image).discard() }
 }

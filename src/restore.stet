@@ -268,6 +268,7 @@ fn read_piece(backups: io.Folder, piece: Piece, step: Step, apply: fn(Edit) -> B
       and input.end == system.no_limit
       and seen.size == input.position()
     invariant hash.has_input(seen) and (flaw is not none or edits.follows(fresh, seen, decoder))
+    invariant scratch_has_held()  // This is for the callers whose `apply` writes to a scratch file.
     invariant every contents: List<u8> {
       if io.holds(file.name, contents) { seen.is_prefix_of(contents) }
     }

@@ -12,8 +12,10 @@ pub type Survey {
   pub readonly space: Size,
   pub readonly statuses: List<Status>,
   pub readonly ways_in: Map<Change, Step> = Map(),  // a sound piece's step to each change reached
-  cursor: Size = 0,                                 // how far the pass has come
-  last_end: Change? = none,                         // where the last trial ended, if it went well
+  cursor: Size = 0,  // how far the pass has come
+  last_end: Change? = none,  // where the last trial ended, if it went well
+  base: Change? = none,  // where the pass's own latest trial started
+  ahead: Size = 0,  // the first waiting piece that starts after that
 }
   claim @statuses.size == @database.pieces.size
   claim every change, way in @ways_in { way.to == change and @may_take(way, :sound) }
@@ -46,13 +48,37 @@ pub fn Survey.next_trial(edit self) -> Step? {
   claim if result is some(trial) { @may_try(trial) }
   claim @statuses == old @statuses and identical(@ways_in, old @ways_in)
 
+  trial = try @choose_trial()
+  while @database.pieces.get(@ahead) is some(piece) {
+    is_waiting = @statuses[@ahead] is :untried and @ahead != trial.piece and piece.room() <= @space
+    if is_waiting and (piece.after else -1) > (@base else -1) { break }
+    @ahead += 1
+  }
+
+  trial
+}
+
+fn Survey.choose_trial(edit self) -> Step? {
   if @last_end.take() is some(change) and @trial_from(change) is some(trial) { return trial }
   while @cursor < @statuses.size {
     @cursor += 1
-    if @trial_of(@cursor - 1) is some(trial) { return trial }
+    trial = @trial_of(@cursor - 1) else continue
+    @base = trial.from
+    return trial
   }
 
   none
+}
+
+// The checkpoints to come back to once a sweep ends: where the pass is, and where it goes next.
+pub fn Survey.return_points(self) -> List<Change> {
+  var points = List<Change>()
+  if @base is some(change) { points.push(change) }
+  if @database.pieces.get(@ahead) is some(piece) {
+    points.push(@database.changes[@database.span_of(piece).start])
+  }
+
+  points
 }
 
 // A piece whose first checkpoint is `change` can't start any earlier, so it may go out of turn.
@@ -149,6 +175,7 @@ pub fn Survey.condemn(edit self, piece: Size, damage: Damage) {
     @statuses = @statuses.map(status => if status is :sound { Status.untried } else { status })
     @ways_in = Map()
     @cursor = 0
+    @ahead = 0
   }
 
   @statuses[piece] = :damaged(damage)

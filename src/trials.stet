@@ -9,14 +9,20 @@ import ./restore { BadStep, Folders }
 import ./scratch { Halted, Image }
 import ./survey { Survey }
 
-// The most that an audit keeps in memory to undo edits. Beyond it, the database is built again.
+// The most that an audit keeps in memory to undo edits. Beyond it, the database comes from a spare
+// copy, or is built again.
 const default_history_bytes = 16 << 20
 
-// A piece that needs more than `room` is read, but isn't tried.
+// There's one for each of a survey's return points.
+pub const spare_count = 2
+
+// A piece that needs more than `room` is read, but isn't tried. `reserve_spares` is only called
+// while there's no scratch file, and returns true once each spare copy has that much room too.
 pub fn examine(
   folders: Folders,
   database: Database,
   room: Size,
+  reserve_spares: fn() -> Bool fails Halted,
   max_history_bytes: Size = default_history_bytes,
 ) -> Audit {
   claim if succeeds {
@@ -29,8 +35,8 @@ pub fn examine(
     identical(folder, folders.backups) and progress.database == database and progress.may_try(trial)
   }
 
-  // It writes to one file, in the scratch folder, which stays within the room and is gone at the
-  // end.
+  // It writes to one file at a time, and to spares once they have room. Each is in the scratch
+  // folder, stays within the room and is gone at the end.
   claim never uses files except [
     files.read,
     Image.new,
@@ -41,9 +47,12 @@ pub fn examine(
   claim before io.File.write_at(_, at, bytes) { at + bytes.size <= room }
   claim before io.File.resize(_, size) { size <= room }
   claim before Image.new(folder) {
-    identical(folder, folders.scratch) and Image.new never called
+    identical(folder, folders.scratch)
+      and Image.new.calls.size - Image.discard.calls.size
+        <= if ask_for_spares returned true { 2 } else { 0 }
   }
 
+  claim before ask_for_spares(_) { restore.are_all_discarded() }
   claim if succeeds { restore.are_all_discarded() }
 
   // A fault of that disk gives no result, so it blames no piece.
@@ -56,7 +65,15 @@ pub fn examine(
     invariant progress.database == database and progress.space == room and work.room == room
     invariant every change, _ in progress.ways_in { was_right_at(change, database) }
     invariant every index, status in progress.statuses { status is not :sound or has_passed(index) }
+    invariant Image.new.calls.size - Image.discard.calls.size == 1 + work.spare_count()
 
+    if work.spare_count() == 0 and needs_replay(progress, work, trial) {
+      work.discard()
+      spares = if ask_for_spares(reserve_spares) { spare_count } else { 0 }
+      work = Bench(folders.scratch, room, max_history_bytes, spares)
+    }
+
+    work.want(progress.return_points())
     restore.with_second_chances(() => {
       try_piece(folders.backups, progress, edit work, trial)
     }) catch BadStep(bad) {
@@ -69,6 +86,17 @@ pub fn examine(
 
   work.discard()
   progress.into_audit()
+}
+
+// A claim can name this, but not a function's parameter.
+fn ask_for_spares(reserve: fn() -> Bool fails Halted) -> Bool { reserve() }
+
+// The trial's start has to be built from nothing, and by more than a full copy. An audit only asks
+// for spares then, since their room could hold up other databases.
+fn needs_replay(progress: Survey, work: Bench, trial: Step) -> Bool {
+  trial.from is some(start)
+    and progress.path_to(start, change => work.can_rewind_to(change)) is [first, _, ..]
+    and first.from is none
 }
 
 // The whole scratch file was read back, and had the checksum of this change's checkpoint.
@@ -182,6 +210,8 @@ fn go_to(backups: io.Folder, progress: Survey, edit work: Bench, start: Change?)
   path = progress.path_to(goal, change => work.can_rewind_to(change))
   work.rewind_to(if path.first() is some(step) { step.from } else { goal })
   for step in path {
+    invariant restore.scratch_has_held()
+
     peak = database.pieces[step.piece].room()
     restore.read_step(backups, database, step, change => work.apply(change, peak))
     work.mark(step.to)

@@ -20,10 +20,17 @@ fn set_up(written: Backups) -> Folders {
   }
 }
 
+// Tries both answers, and only adds room to the disk with a yes.
+fn spares_or_not() -> Bool {
+  is_granted = each(false, true)
+  if is_granted { Fs.free_bytes += 2 * 8 }
+  is_granted
+}
+
 fn status_of_log(contents: Str) -> Status {
   var written = back_up_states("db", 3, "full-1 log-0-3")
   written.rewrite("log-0-3", contents)
-  examine(set_up(written), written.database, 8).statuses[1]
+  examine(set_up(written), written.database, 8, () => false).statuses[1]
 }
 
 const second = "change 2\nwrite 6 1\n2\n"
@@ -66,7 +73,7 @@ const branching_statuses: List<Status> = [
 test "a piece's mistake is gone before the next is tried, however little can be undone" {
   written = branching_backups()
   folders = set_up(written)
-  expect examine(folders, written.database, 8, each(0, 70, 200, 9999)).statuses
+  expect examine(folders, written.database, 8, spares_or_not, each(0, 70, 200, 9999)).statuses
     == branching_statuses
   expect Fs.open_count() == 2  // Only the two folders are open, so the scratch file is gone.
 }
@@ -75,7 +82,10 @@ test "whichever write the scratch disk gets wrong, an audit blames no sound piec
   written = branching_backups()
   folders = set_up(written)
   with Disk = SlippingDisk { slip: each(Slip.all), writes_before: each(0..22) } {
-    found = examine(folders, written.database, 8, each(0, 9999)) catch Halted(_) { return }
+    found = examine(folders, written.database, 8, spares_or_not, each(0, 9999)) catch Halted(_) {
+      return
+    }
+
     expect found.statuses == branching_statuses
   }
 }
@@ -84,7 +94,7 @@ test "a full scratch disk halts an audit" {
   written = branching_backups()
   folders = set_up(written)
   Fs.free_bytes = 7
-  expect examine(folders, written.database, 8) fails Halted { .. }
+  expect examine(folders, written.database, 8, () => false) fails Halted { .. }
 }
 
 test "a piece that goes bad on the way to another takes the blame itself" {
@@ -109,7 +119,7 @@ test "whichever piece changes during whichever read, just that one is blamed for
   backups: Path = "backups"
   path = backups.inside(piece.file) else panic("it's a plain path")
   with Disk = MeddledDisk(change, path, each(1..=8)) {
-    found = examine(folders, written.database, 8, 0)
+    found = examine(folders, written.database, 8, spares_or_not, 0)
     has_changed = io.stat(path)?.size != piece.bytes
     expect found.statuses[index]
       == if has_changed { :damaged(change.damage(piece.bytes)) } else { :sound }
@@ -152,7 +162,8 @@ fn reads_to_audit(routine: Routine, hours: Int, seed: u64) -> Int {
   folders = set_up(written)
   Fs.free_bytes = 3 * 3
   before = Disk.read_at_yielding.calls.size
-  expect examine(folders, written.database, 3, 0).statuses.all(status => status is :sound)
+  expect examine(folders, written.database, 3, () => true, 0).statuses
+    .all(status => status is :sound)
   Disk.read_at_yielding.calls.size - before
 }
 

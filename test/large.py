@@ -324,6 +324,29 @@ def bytes_read():
         return int(counts.readline().split()[1])
 
 
+def audit_within(folder, space):
+    """Expects a clean audit, and returns the most scratch files that it had at once."""
+    process, most_at_once = start(folder, space, options=["--audit"]), 0
+    while process.poll() is None:
+        first, second = scratch_files(process), scratch_files(process)
+        together = [first[name] for name in first if name in second]
+        assert sum(together) <= space, together
+        most_at_once = max(most_at_once, len(together))
+        time.sleep(0.001)
+    finish(process, 0)
+    return most_at_once
+
+
+def test_audits_share_room_for_spares():
+    size, overlaps = 17 * MIB, [("log", 0, 2), ("log", 1, 3)]
+    databases = [back_up_busy(f"db{n}", size, overlaps) for n in range(3)]
+    write_catalog("busy", databases)
+    assert audit_within("busy", 3 * size) == 3
+    write_catalog("busy", databases[:1])
+    assert audit_within("busy", 3 * size - 1) == 1
+    shutil.rmtree("busy")
+
+
 def test_audit_of_busy_database():
     """Each change overwrites more than an audit keeps in memory, and there's room for 3 copies."""
     size, count = 17 * MIB, 16
@@ -337,12 +360,7 @@ def test_audit_of_busy_database():
                 database, checkpoints=database["checkpoints"][:last + 1],
                 pieces=[piece for piece in database["pieces"] if piece["through"] <= last])])
             before = bytes_read()
-            process = start("busy", 3 * size, options=["--audit"])
-            while process.poll() is None:
-                first, second = scratch_files(process), scratch_files(process)
-                assert sum(first[name] for name in first if name in second) <= 3 * size, first
-                time.sleep(0.001)
-            finish(process, 0)
+            audit_within("busy", 3 * size)
             costs.append(bytes_read() - before)
         assert costs[1] < 2.3 * costs[0], costs
         shutil.rmtree("busy")
@@ -378,4 +396,5 @@ test_rehearsal()
 test_audit_of_long_chain()
 if os.path.exists("/proc/self/io"):
     test_audit_of_busy_database()
+    test_audits_share_room_for_spares()
 test_many_databases()
