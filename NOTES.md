@@ -35,7 +35,7 @@
 - A piece gets a second chance after a disk error. A link, a pipe or a file that the user may not read counts as unreadable. A read that times out stops the drill with exit code 2, as does a piece that's cut short but has its size again by the time that it's checked.
 - A piece that needs more than `--space` isn't damaged, but is left out of plans, which can move its group earlier.
 - A group only moves earlier once each of its databases is verified or out of chains, and then all are restored again. So `--jobs` changes only the times in a report.
-- A group's time runs from the start of its first restore to the end of its last. A database's is that of the restore that was verified.
+- A group's time runs from the start of its first restore to the end of its last. A database's is that of the restore that was verified, with any reading ahead after a broken chain.
 - Restored databases aren't kept, and scratch files have no names, so a drill that's killed leaves no data behind, and gives no report. Two drills may share a scratch folder, and each has its own `--space`.
 - Every database is audited before any group's restores begin. Each is one job, and they start in the catalog's order. A job reserves the room of its database's largest piece that fits in `--space`. When it first has to rebuild a checkpoint from more than a full copy, it gives that up and waits for three times as much, if `--space` holds that.
 - A run's count of moments has no commas, as in `5001 moments`.
