@@ -32,7 +32,7 @@ printf '%57s' '' > backups/billing/spare
 for make in mkfifo mkdir 'ln -s spare'; do
   $make backups/billing/log-42-44
   expect_exit 3 --target 2027-01-06T01:00:00Z
-  expect_text "DAMAGED billing/log-42-44: it can't be read"
+  expect_text "DAMAGED billing/log-42-44 (no substitute): it can't be read"
   rm -r backups/billing/log-42-44
 done
 
