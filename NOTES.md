@@ -1,23 +1,17 @@
 # Notes
 
-## Open questions about the spec
-- **Should a group's sound databases still be restored at each moment that another's lost files rule out?** Here they are. So if one database has lost 168 partial copies and has no logs, a sound one beside it is restored 169 times. Skipping those restores would be quick, but would change the report, since only they can find a miswritten piece at those moments.
-
 ## Rules that must always hold
 1. Every restore chain starts with a full copy, and has no gap in its change numbers. A log with a gap inside it is never accepted.
 2. A group passes only when all of its databases were verified at the same moment.
-3. A piece that was found damaged is never used in a later plan.
+3. A piece that was found damaged, or is set aside, is never used in a later plan, and never counts as a substitute.
 4. Restores and audits never take more scratch space than I allowed.
-5. A group gets the latest moment that its sound pieces can reach, and never one after my target.
-6. The drill never changes my backups, and never blames one for a fault of the scratch disk.
-7. The drill only exits with 0 if every group passed at its target, and no damage was found.
-8. A drill never exits with 0 if a group's recovered moment is older than my `--max-age` allows.
-9. A drill never exits with 0 if a listed file, set aside or not, was missing or had the wrong size when last read or checked, and never counts that file as a substitute.
-10. A moment is only called restorable if each of its group's databases was really rebuilt for it, from undamaged pieces, and had its checkpoint's checksum.
-11. An audit only exits with 0 if every piece, set aside or not, was tried and found sound, and no moment is lost.
-12. An audit keeps all of these rules, and never blames a piece for another piece's mistake.
-13. A piece that's set aside is in no restore's chain, and never counts as a substitute.
-14. With `--without`, a group gets the latest moment that its remaining sound pieces can reach, and never one after my target.
+5. A group gets the latest moment that its sound pieces can reach, apart from any that are set aside, and never one after my target.
+6. The drill never changes my backups. It never blames a piece for a fault of the scratch disk, and an audit never blames one for another piece's mistake.
+7. The drill only exits with 0 if all of these are true, of the pieces that are set aside too:
+   - Every group passed at its target, and at a moment that's no older than my `--max-age` allows.
+   - No damage was found, and every listed file was there and had the right size when last read or checked.
+   - In an audit, every piece was tried and found sound, and no moment is lost.
+8. A moment is only called restorable if each of its group's databases was really rebuilt for it, from undamaged pieces, and had its checkpoint's checksum.
 
 ## Other rules
 - A group's target is the newest checkpoint that any of its databases has, at or before `--target`. So a database whose backups have stopped makes the pass a degraded one.
@@ -34,7 +28,7 @@
 - An intact piece is only blamed for a wrong database if it gives the same one twice, or if it's a full copy that was read back as itself. Otherwise the scratch disk is at fault, and the drill stops with exit code 2.
 - A piece gets a second chance after a disk error. A link, a pipe or a file that the user may not read counts as unreadable. A read that times out stops the drill with exit code 2, as does a piece that's cut short but has its size again by the time that it's checked.
 - A piece that needs more than `--space` isn't damaged, but is left out of plans, which can move its group earlier.
-- A group only moves earlier once each of its databases is verified or out of chains, and then all are restored again. So `--jobs` changes only the times in a report.
+- A group only moves earlier once each of its databases is verified or out of chains, so `--jobs` changes only the times in a report. Its sound databases are restored at each moment that it tries.
 - A group's time runs from the start of its first restore to the end of its last. A database's is that of the restore that was verified, with any reading ahead after a broken chain.
 - Restored databases aren't kept, and scratch files have no names, so a drill that's killed leaves no data behind, and gives no report. Two drills may share a scratch folder, and each has its own `--space`.
 - Every database is audited before any group's restores begin. Each is one job, and they start in the catalog's order. A job reserves the room of its database's largest piece that fits in `--space`. When it first has to rebuild a checkpoint from more than a full copy, it gives that up and waits for three times as much, if `--space` holds that.
