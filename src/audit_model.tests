@@ -1,7 +1,7 @@
 // Generated backups with known faults, and a slow model of what an audit should say about them.
 import random
 import time { Timestamp }
-import ./backups { Backups, checksum }
+import ./backups { Backups, Draft, Harm, checksum, overwriting }
 import ./catalog { Checkpoint, Database, Piece }
 import ./damage { Damage }
 import ./report { DamagedPiece, UntriedPiece }
@@ -25,15 +25,11 @@ fn edits_for(change: Int, fault: Fault?) -> Text {
 }
 
 fn contents_of(piece: Piece, fault: Fault?) -> Text {
-  after = piece.after else return if fault is none { state_at(piece.through) } else { "??" }
-  if piece.kind is :partial { return edits_for(piece.through, fault) }
-
-  var contents = ""
-  for change in after + 1..=piece.through {
-    contents.add("change {change}\n{edits_for(change, fault)}")
-  }
-
-  contents
+  overwriting(
+    piece,
+    change => if fault is none { state_at(change) } else { "??" },
+    change => edits_for(change, fault),
+  )
 }
 
 // Some hours have no checkpoint, and between two, the database may stand still or leap ahead.
@@ -71,7 +67,7 @@ fn draw_fault(piece: Piece, edit rng: random.Rng) -> Fault? {
 
 pub fn draw(name: Str, edit rng: random.Rng) -> Drawn {
   checkpoints = draw_checkpoints(edit rng)
-  var pieces = List<Piece>(), files = List<(Text, List<u8>)>(), faults = Map<Text, Fault>()
+  var drafts = List<Draft>(), faults = Map<Text, Fault>()
   for count in 0..2 + rng.below(7) {
     outline = if count == 0 {
       full(checkpoints[0].change)
@@ -81,20 +77,13 @@ pub fn draw(name: Str, edit rng: random.Rng) -> Drawn {
 
     fault = draw_fault(outline, edit rng)
     (file, contents) = ("{name}/{outline.file}-{count}", contents_of(outline, fault))
-    peak_bytes = outline.after.map(_ => Size(5 + rng.below(6) / 5))
-    pieces.push(Piece {
-      ..outline,
-      file,
-      bytes: contents.size,
-      sha256: checksum(contents),
-      peak_bytes,
-    })
-
+    peak_bytes = 5 + rng.below(6) / 5
+    harm: Harm = if fault == :missing { :missing } else { :unharmed }
+    drafts.push(Draft { outline, file, contents, peak_bytes, harm })
     if fault is some(found) { faults[file] = found }
-    if fault != :missing { files.push(("backups/{file}", contents.into_bytes())) }
   }
 
-  Drawn { backups: Backups { database: Database(name, checkpoints, pieces), files }, faults }
+  Drawn { backups: Backups(name, checkpoints, drafts), faults }
 }
 
 fn damage_from(start: Int, piece: Piece, drawn: Drawn) -> Damage? {

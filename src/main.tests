@@ -628,9 +628,7 @@ test "an audit agrees with the model, and then drills as if the damaged pieces w
     for index, edit each in members {
       expect audited.databases[index].damaged == expected[index].damaged
       expect audited.databases[index].untried == expected[index].untried
-      bad_files = expected[index].damaged.map(bad => bad.file)
-      pieces = each.database.pieces.filter(piece => not bad_files.has(piece.file))
-      each.database = Database(each.database.name, each.database.checkpoints, pieces)
+      each.unlist(file => expected[index].damaged.any(bad => bad.file == file))
     }
 
     write_file("backups/catalog.json", catalog_of([BackedUpGroup { name: "shop", members }]))
@@ -698,8 +696,7 @@ test "a rehearsal is clean if the off-site copies are enough" with scenarios {
 
 test "a rehearsal keeps its target, and moves earlier if a log has no mirror" with scenarios {
   var billing = at_two_sites("billing")
-  pieces = billing.database.pieces.filter(piece => piece.file != "offsite/billing/log-3")
-  billing.database = Database("billing", billing.database.checkpoints, pieces)
+  billing.unlist(file => file == "offsite/billing/log-3")
   with_shop([at_two_sites("orders"), billing], () => {
     expect run_drill("--no-times --without local/") == printed(3, """
       without local: 6 pieces
@@ -1020,10 +1017,7 @@ test "a rehearsal restores as if the catalog was edited by hand, but hides no da
 
     var edited = copy groups
     for edit group in edited {
-      for edit each in group.members {
-        pieces = each.database.pieces.filter(piece => not paths.any(at => lies_in(piece.file, at)))
-        each.database = Database(each.database.name, each.database.checkpoints, pieces)
-      }
+      for edit each in group.members { each.unlist(file => paths.any(path => lies_in(file, path))) }
     }
 
     write_file("backups/catalog.json", catalog_of(edited))

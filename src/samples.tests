@@ -1,4 +1,5 @@
-// Small catalogs for tests. Checkpoints are at whole hours, and files are named by their position.
+// Small catalogs for tests. Checkpoints are at whole hours, and a file is named for its piece's
+// kind and changes, as in log-0-3.
 import random
 import time { Timestamp }
 import ./catalog { Change, Checkpoint, Database, Kind, Piece }
