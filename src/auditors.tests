@@ -1,6 +1,7 @@
 import io
 import system { FakeDisk }
 import ./backups { back_up }
+import ./fake_disk { set_up }
 import ./samples { full, hourly, log }
 import ./scratch { Image }
 
@@ -23,18 +24,12 @@ fn audit_four(space: Size, free_bytes: Size) -> List<List<Audit>> {
     back_up("d", [(full(4), :unharmed), (log(4, 5), :unharmed)]),
   ]
 
-  for (path, contents) in written.flat_map(each => each.files) { Fs.files[path] = contents }
   groups = [
     Group { name: "first", databases: written[..3].map(each => each.database) },
     Group { name: "second", databases: [written[3].database] },
   ]
 
-  folders = Folders {
-    backups: io.Folder.open_to_read("backups"),
-    scratch: io.Folder.open_or_create("scratch"),
-  }
-
-  Fs.free_bytes = free_bytes
+  folders = set_up(written, free_bytes)
   simulate(only: [], () => run(groups, folders, Settings { space, worker_count: 3 }))
 }
 

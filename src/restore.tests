@@ -1,6 +1,7 @@
 import system { FakeDisk }
 import ./backups { Harm, back_up, checksum }
 import ./chains
+import ./fake_disk { open_folders, write_backups }
 import ./meddling { MeddledDisk, Meddling }
 import ./samples { full, hour, log, partial }
 import ./slips { Slip, SlippingDisk }
@@ -12,21 +13,16 @@ fn write_chain(harmed: Int = 0, harm: Harm = :unharmed) -> Database {
   outlines = [full(1), partial(1, 2), log(2, 3), log(3, 5)]
   written =
     back_up("db", List.filled_by(4, i => (outlines[i], if i == harmed { harm } else { :unharmed })))
-  for (path, contents) in written.files { Fs.files[path] = contents }
+  write_backups([written])
   written.database
 }
 
 // Returns the positions of the pieces that were blamed, and why.
 fn blame(database: Database, change: Int = 4) -> List<(Size, Damage)> {
-  folders = Folders {
-    backups: io.Folder.open_to_read("backups"),
-    scratch: io.Folder.open_or_create("scratch"),
-  }
-
   steps = chains.cheapest_chain(database, [true; 4], change) else panic("there's a chain")
   goal = database.checkpoint_at(hour(change)) else panic("there's a checkpoint")
   room = database.pieces.map(piece => piece.room()).max() else 0
-  outcome = restore(folders, database, Plan { goal, steps, room })
+  outcome = restore(open_folders(), database, Plan { goal, steps, room })
   expect io.list_names("scratch").is_empty()
   if outcome is :damaged(found, _) { found.map(bad => (bad.step.piece, bad.damage)) } else { [] }
 }

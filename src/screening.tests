@@ -1,8 +1,9 @@
 import random
 import system { FakeDisk }
 import ./audit_model
+import ./fake_disk { open_folders, write_backups }
 import ./member { Plan }
-import ./restore { Folders, Outcome }
+import ./restore { Outcome }
 
 with Fs, Disk, FileInfo, FileControl = FakeDisk.new()
 
@@ -14,19 +15,13 @@ test "a screened chain gets the blame that a plain restore gives, whatever chain
   seed: u64,
 ) {
   var rng = random.new(seed)
-  io.make_folders("backups")
-  folders = Folders {
-    backups: io.Folder.open_to_read("backups"),
-    scratch: io.Folder.open_or_create("scratch"),
-  }
-
+  folders = open_folders()
   for round in 0..8 {
-    written = audit_model.draw("db{round}", edit rng).backups
-    database = written.database
-    for (path, contents) in written.files {
-      if rng.below(5) > 0 { Fs.files[path] = contents }
-    }
+    var written = audit_model.draw("db{round}", edit rng).backups
+    written.files.retain(_ => rng.below(5) > 0)
+    write_backups([written])
 
+    database = written.database
     var is_flawless = List.filled(database.pieces.size, false)
     for goal in database.checkpoints + database.checkpoints.reversed() {
       is_usable = database.pieces.map(_ => rng.below(5) > 0)

@@ -3,22 +3,13 @@ import system { FakeDisk }
 import ./audit { Status }
 import ./backups { Backups, back_up_counter, back_up_states }
 import ./catalog { Piece }
+import ./fake_disk { set_up }
 import ./meddling { MeddledDisk, Meddling }
 import ./samples { full, log, partial }
 import ./scratch { Halted }
 import ./slips { Slip, SlippingDisk }
 
 with Fs, Disk, FileInfo, FileControl = FakeDisk.new()
-
-// Leaves room on the disk for just one copy of the database.
-fn set_up(written: Backups) -> Folders {
-  for (path, contents) in written.files { Fs.files[path] = contents }
-  Fs.free_bytes = 8
-  Folders {
-    backups: io.Folder.open_to_read("backups"),
-    scratch: io.Folder.open_or_create("scratch"),
-  }
-}
 
 // Tries both answers, and only adds room to the disk with a yes.
 fn spares_or_not() -> Bool {
@@ -30,7 +21,7 @@ fn spares_or_not() -> Bool {
 fn status_of_log(contents: Str) -> Status {
   var written = back_up_states("db", 3, "full-1 log-0-3")
   written.rewrite("log-0-3", contents)
-  examine(set_up(written), written.database, 8, () => false).statuses[1]
+  examine(set_up([written], 8), written.database, 8, () => false).statuses[1]
 }
 
 const second = "change 2\nwrite 6 1\n2\n"
@@ -72,7 +63,7 @@ const branching_statuses: List<Status> = [
 
 test "a piece's mistake is gone before the next is tried, however little can be undone" {
   written = branching_backups()
-  folders = set_up(written)
+  folders = set_up([written], 8)
   expect examine(folders, written.database, 8, spares_or_not, each(0, 70, 200, 9999)).statuses
     == branching_statuses
   expect Fs.open_count() == 2  // Only the two folders are open, so the scratch file is gone.
@@ -80,7 +71,7 @@ test "a piece's mistake is gone before the next is tried, however little can be 
 
 test "whichever write the scratch disk gets wrong, an audit blames no sound piece" {
   written = branching_backups()
-  folders = set_up(written)
+  folders = set_up([written], 8)
   with Disk = SlippingDisk { slip: each(Slip.all), writes_before: each(0..22) } {
     found = examine(folders, written.database, 8, spares_or_not, each(0, 9999)) catch Halted(_) {
       return
@@ -92,14 +83,13 @@ test "whichever write the scratch disk gets wrong, an audit blames no sound piec
 
 test "a full scratch disk halts an audit" {
   written = branching_backups()
-  folders = set_up(written)
-  Fs.free_bytes = 7
+  folders = set_up([written], 7)
   expect examine(folders, written.database, 8, () => false) fails Halted { .. }
 }
 
 test "a piece that goes bad on the way to another takes the blame itself" {
   written = back_up_states("db", 2, "full-1 log-1-2")
-  folders = set_up(written)
+  folders = set_up([written], 8)
   var progress = Survey(written.database, 8, [none, none]), work = Bench(folders.scratch, 8, 0)
   progress.accept(Step { piece: 0, from: none, to: 1 })
   io.remove("backups/full-1")
@@ -112,8 +102,7 @@ test "a piece that goes bad on the way to another takes the blame itself" {
 
 test "whichever piece changes during whichever read, just that one is blamed for it" {
   written = back_up_states("db", 5, "full-1 mirror-1 log-1-3 partial-2-4 log-3-5 b/log-3-5")
-  folders = set_up(written)
-  Fs.free_bytes = 99
+  folders = set_up([written], 99)
   (index, change) = (each(0..6), each(Meddling.all))
   piece = written.database.pieces[index]
   backups: Path = "backups"
@@ -159,8 +148,7 @@ fn reads_to_audit(routine: Routine, hours: Int, seed: u64) -> Int {
   var outlines = routine.outlines(hours), rng = random.new(seed)
   rng.shuffle(edit outlines)
   written = back_up_counter("db-{hours}", outlines)
-  folders = set_up(written)
-  Fs.free_bytes = 3 * 3
+  folders = set_up([written], 3 * 3)
   before = Disk.read_at_yielding.calls.size
   expect examine(folders, written.database, 3, () => true, 0).statuses
     .all(status => status is :sound)

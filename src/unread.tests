@@ -1,6 +1,7 @@
 import system { FakeDisk }
 import ./backups { Harm, back_up }
 import ./catalog { Group, Piece }
+import ./fake_disk { open_folders, write_backups }
 import ./restore { BadStep }
 import ./samples { full, hour, hourly }
 import ./scratch { Halted }
@@ -8,15 +9,14 @@ import ./scratch { Halted }
 with Fs, Disk, FileInfo, FileControl = FakeDisk.new()
 
 fn blame(searched: Member) -> List<(Text, Damage)> {
-  io.make_folders("backups")
-  find_bad_files(io.Folder.open_to_read("backups"), searched)
+  find_bad_files(open_folders().backups, searched)
     .map(bad => (Text(searched.database.pieces[bad.piece].file), bad.damage))
 }
 
 // A database with one piece, of three bytes, that no restore has read.
 fn with_one_copy(harm: Harm = :unharmed) -> Member {
   written = back_up("db", [(full(1), harm)])
-  for (path, contents) in written.files { Fs.files[path] = contents }
+  write_backups([written])
   Member(written.database, 0)
 }
 

@@ -1,28 +1,12 @@
-import io
 import random
 import system { FakeDisk }
 import ./backups { Backups, Harm, back_up }
 import ./catalog { Piece }
+import ./fake_disk { set_up }
 import ./samples { Sketch, fewest_bytes, full, hour, last_change, log }
 import ./scratch { Halted }
 
 with Fs, Disk, FileInfo, FileControl = FakeDisk.new()
-
-// Writes the backups, and leaves just `space` free on the disk, so that going over it fails.
-fn set_up(written: [Backups], space: Size) -> Folders {
-  for each in written {
-    for (path, contents) in each.files { Fs.files[path] = contents }
-  }
-
-  io.make_folders("backups")
-  folders = Folders {
-    backups: io.Folder.open_to_read("backups"),
-    scratch: io.Folder.open_or_create("scratch"),
-  }
-
-  Fs.free_bytes = space
-  folders
-}
 
 fn group_of(name: Str, written: [Backups]) -> Group {
   Group { name, databases: written.map(each => each.database) }
