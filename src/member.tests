@@ -1,18 +1,11 @@
-import ./restore { BadStep }
+import ./fake_restore
 import ./samples { full, hour, hourly, log }
 
 // Starts the next restore, has the named piece turn out damaged, and returns the chain's files.
 fn Member.attempt(edit self, bad_file: Str = "") -> Text {
   plan = @start(@space) else return "no plan"
-  files = plan.steps.map(step => @database.pieces[step.piece].file)
-  outcome: Outcome = if files.find_where(file => file == bad_file) is some(at) {
-    :damaged([BadStep { step: plan.steps[at], damage: :wrong_checksum }], [])
-  } else {
-    :verified
-  }
-
-  @finish(outcome, 1s)
-  files.join(" ")
+  @finish(fake_restore.blame_all(plan, @database, bad_file), 1s)
+  plan.steps.map(step => @database.pieces[step.piece].file).join(" ")
 }
 
 test "a damaged piece is routed around, and stays out of plans for other moments" {

@@ -1,5 +1,5 @@
 import ./catalog { Checkpoint, Database, Piece }
-import ./restore { BadStep }
+import ./fake_restore
 import ./samples { Sketches, SmallSize, any_checksum, fewest_bytes, full, hour, hourly, log }
 
 // Runs the restores one at a time. The pieces named in `bad` turn out damaged.
@@ -12,18 +12,9 @@ fn drill(
   var recovery = Recovery(Group { name: "shop", databases: copy databases }, space, limit)
   while recovery.start(space) is some((index, plan)) {
     expect recovery.recovered() is none
-    database = copy recovery.members[index].database
-    step =
-      plan.steps.first_where(step => bad.has("{database.name}/{database.pieces[step.piece].file}"))
-    recovery.finish(
-      index,
-      if step is some(found) {
-        :damaged([BadStep { step: found, damage: :malformed }], [])
-      } else {
-        :verified
-      },
-      1s,
-    )
+    database = databases[index]
+    bad_files = bad.filter_map(name => name.strip_prefix("{database.name}/")).join(" ")
+    recovery.finish(index, fake_restore.blame_first(plan, database, bad_files), 1s)
   }
 
   expect not recovery.is_busy()

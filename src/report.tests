@@ -2,7 +2,7 @@ import random
 import ./audit { Status }
 import ./catalog { Database, Group, Piece }
 import ./damage { Damage }
-import ./restore { BadStep, Outcome }
+import ./fake_restore
 import ./samples { Sketch, fewest_bytes, full, hour, hourly, last_change, log, partial, would_gain }
 import ./schedule { Schedule }
 
@@ -21,15 +21,9 @@ fn report_on_groups(
   damaged = "{bad_files} {lost_files}"
   var schedule = Schedule(groups, 99, none), now = 0s
   while schedule.next(now) is some(:run(job)) {
-    pieces = groups[job.group].databases[job.member].pieces
-    bad_steps = job.plan.steps.filter(step => damaged.words().has(pieces[step.piece].file))
-    var outcome = Outcome.verified
-    if not bad_steps.is_empty() {
-      outcome = :damaged(bad_steps.map(step => BadStep { step, damage: :wrong_checksum }), [])
-    }
-
+    database = groups[job.group].databases[job.member]
     now += 1s
-    schedule.finish(job, outcome, now)
+    schedule.finish(job, fake_restore.blame_all(job.plan, database, damaged), now)
   }
 
   checked = schedule.results().map(group => CheckedGroup {

@@ -1,5 +1,5 @@
 import sim
-import ./restore { BadStep }
+import ./fake_restore
 import ./samples { SmallSize, full, hour, hourly }
 
 fn group_of(name: Str, sizes: [Size]) -> Group {
@@ -36,9 +36,10 @@ test "a database that can never fit doesn't hang the drill" {
 }
 
 test "damage counts however long its restore took" {
-  var schedule = Schedule([group_of("a", [6])], 10, none)
+  group = group_of("a", [6])
+  var schedule = Schedule([group], 10, none)
   job = schedule.job(0s)
-  outcome = Outcome.damaged([BadStep { step: job.plan.steps[0], damage: :malformed }], [])
+  outcome = fake_restore.blame_all(job.plan, group.databases[0], "full-5")
   schedule.finish(job, outcome, each(0s, 2h, 1000h))
   search = schedule.results()[0].recovery
   expect search.recovered() is none and search.members[0].findings.size == 1

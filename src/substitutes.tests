@@ -1,5 +1,5 @@
 import ./catalog { Checkpoint, Piece }
-import ./restore { BadStep }
+import ./fake_restore
 import ./samples {
   Sketches, any_checksum, fewest_bytes, full, hour, hourly, last_change, log, partial,
 }
@@ -10,9 +10,7 @@ fn verdicts(pieces: [Piece], attempts: [Str]) -> List<Bool> {
   searched.aim_at(hour(5))
   for bad_files in attempts {
     plan = searched.start(99) else panic("there's a plan")
-    steps =
-      plan.steps.filter(step => bad_files.words().has(searched.database.pieces[step.piece].file))
-    searched.finish(:damaged(steps.map(step => BadStep { step, damage: :malformed }), []), 1s)
+    searched.finish(fake_restore.blame_all(plan, searched.database, bad_files), 1s)
   }
 
   had_substitutes(searched, [])
@@ -94,10 +92,8 @@ test "a chain can have more damage than one pass holds" {
   var searched = Member(with_long_chain(), 99)
   searched.aim_at(hour(150))
   plan = searched.start(99) else panic("there's a plan")
-  searched.finish(
-    :damaged(plan.steps[1..].map(step => BadStep { step, damage: :malformed }), []),
-    1s,
-  )
+  every_log = plan.steps[1..].map(step => searched.database.pieces[step.piece].file).join(" ")
+  searched.finish(fake_restore.blame_all(plan, searched.database, every_log), 1s)
   expect had_substitutes(searched, []) == List.filled_by(150, after => after is not 63 | 64 | 149)
 }
 

@@ -2,7 +2,7 @@ import system { FakeDisk }
 import ./backups { Harm, back_up }
 import ./catalog { Group, Piece }
 import ./fake_disk { open_folders, write_backups }
-import ./restore { BadStep }
+import ./fake_restore
 import ./samples { full, hour, hourly }
 import ./scratch { Halted }
 
@@ -60,9 +60,8 @@ test "a piece that was read before its group moved earlier isn't checked again" 
   databases = [hourly("a", [full(3), full(4), full(5)]), hourly("b", [full(4), full(5)])]
   var search = Recovery(Group { name: "shop", databases }, 99, none)
   while search.start(99) is some((index, plan)) {
-    is_bad = index == 1 and plan.goal.change == 5
-    bad_step = BadStep { step: plan.steps[0], damage: :wrong_checksum }
-    search.finish(index, if is_bad { :damaged([bad_step], []) } else { :verified }, 1s)
+    bad_file = if index == 1 { "full-5" } else { "" }
+    search.finish(index, fake_restore.blame_all(plan, databases[index], bad_file), 1s)
   }
 
   // No file is on the disk, so each one that's checked is blamed.
