@@ -59,12 +59,16 @@ const example_report = """
   degraded: 1 of 1 group passed
   """
 
-test "the example finds one way around, and moves earlier for the other" with scenarios {
+fn expect_example_unchanged() {
+  for (name, contents) in example { expect read_file_bytes("backups/{name}") == contents }
+}
+
+test "the example gets around one damaged piece, and moves earlier for the other" with scenarios {
   with_example(() => {
     result = run_drill(each("-j 1", "-j 4"))
     expect result.exit_code == 3 and result.stderr == ""
     expect untimed(result.stdout) == example_report
-    for (name, contents) in example { expect read_file_bytes("backups/{name}") == contents }
+    expect_example_unchanged()
   })
 }
 
@@ -162,7 +166,7 @@ test "a lost only copy has no substitute, though the target doesn't need it" wit
   })
 }
 
-test "nor has a piece whose moment the detour leaps over" with scenarios {
+test "a damaged piece has no substitute if the detour leaps over its moment" with scenarios {
   files = "orders/full-1 orders/partial-1-2 orders/partial-2-3 orders/partial-1-3"
   var orders = back_up_states("orders", 3, files)
   orders.rewrite("orders/partial-1-3", "write 6 1\n3\n".repeat(3))
@@ -266,7 +270,7 @@ test "a file that's missing or has the wrong size is reported, and is never a su
   })
 }
 
-test "a group that had to move earlier can be stale for it" with scenarios {
+test "a group that had to move earlier can be stale at that moment" with scenarios {
   orders = back_up_states("orders", 2, "orders/full-1 orders/log-1-2")
   with_shop([orders, back_up_states("billing", 1, "billing/full-1")], () => {
     remove_file("backups/orders/log-1-2")
@@ -390,22 +394,31 @@ test "a drill that can't run says why, and gives no verdict" with scenarios {
 // Two errors in a row on one piece look just like a bad sector, so the report may say that of it.
 const bad_sector = "it can't be read: the system reported an error"
 
-test "whatever fails, there's no false report, and the backups are unchanged" with scenarios {
-  with_example(() => {
-    result = simulate(() => run_drill("-j 2"))
-    expect result.exit_code != 0
-    if result.stdout.contains(bad_sector) {
-      for line in result.stdout.lines().filter(line => line.contains("DAMAGED")) {
-        expect line.ends_with(bad_sector)
-          or line.contains("orders/partial-100-102")
-          or line.contains("billing/log-42-44")
-      }
-    } else {
-      expect result.stdout == "" or untimed(result.stdout) == example_report
+// Drills the example while the machine fails. There may be no report, but never a false one.
+fn expect_no_false_report(options: Str, true_report: Str) {
+  result = simulate(() => run_drill("-j 2 {options}"))
+  expect result.exit_code != 0
+  if result.stdout.contains(bad_sector) {
+    for line in result.stdout.lines().filter(line => line.contains("DAMAGED")) {
+      expect line.ends_with(bad_sector)
+        or line.contains("orders/partial-100-102")
+        or line.contains("billing/log-42-44")
     }
+  } else {
+    shown = if options.contains("--no-times") { result.stdout } else { untimed(result.stdout) }
+    expect result.stdout == "" or shown == true_report
+  }
 
-    for (name, contents) in example { expect read_file_bytes("backups/{name}") == contents }
-  })
+  expect_example_unchanged()
+}
+
+test "whatever fails, a drill gives no false report, and the backups are unchanged" with scenarios {
+  with_example(() => expect_no_false_report("", example_report))
+}
+
+test "whatever fails, an audit blames no sound piece, and the backups are unchanged"
+    with scenarios {
+  with_example(() => expect_no_false_report("--no-times --audit", run_audit().stdout))
 }
 
 fn run_audit(options: Str = "") -> CommandResult { run_drill("--no-times --audit {options}") }
@@ -543,7 +556,7 @@ test "a group that fails is audited too" with scenarios {
   })
 }
 
-test "an audit's JSON has its new fields in their places" with scenarios {
+test "an audit's JSON has its moments and untried pieces in their places" with scenarios {
   var orders = back_up_states("orders", 3, "orders/full-1 orders/partial-1-2 orders/log-2-3")
   orders.rewrite("orders/partial-1-2", "resize 9\nresize 8\nwrite 6 1\n2\n")
   with_shop([orders], () => {
@@ -575,13 +588,13 @@ test "an audit's JSON has its new fields in their places" with scenarios {
   })
 }
 
-test "an untried piece is enough to degrade a pass" with scenarios {
+test "an untried piece is enough to degrade an audit" with scenarios {
   with_shop([back_up_states("orders", 1, "orders/full-1 orders/log-0-1")], () => {
     expect run_drill().exit_code == 0 and run_audit().exit_code == 3
   })
 }
 
-test "so is a lost moment, even after the target" with scenarios {
+test "a lost moment degrades an audit, even if it is after the target" with scenarios {
   with_shop([back_up_states("orders", 2, "orders/full-1")], () => {
     options = "--target 2020-01-01T01:00:00Z"
     expect run_drill(options).exit_code == 0 and run_audit(options).exit_code == 3
@@ -642,26 +655,6 @@ test "an audit agrees with the model, and then drills as if the damaged pieces w
       and runs.all(run => run.lost_for.is_empty())
     is_worse = plain.verdict is :clean and not is_spotless
     expect audited.verdict == if is_worse { :degraded } else { plain.verdict }
-  })
-}
-
-test "whatever fails, an audit blames no sound piece, and the backups are unchanged"
-    with scenarios {
-  with_example(() => {
-    undisturbed = run_audit().stdout
-    result = simulate(() => run_audit("-j 2"))
-    expect result.exit_code != 0
-    if result.stdout.contains(bad_sector) {
-      for line in result.stdout.lines().filter(line => line.contains("DAMAGED")) {
-        expect line.ends_with(bad_sector)
-          or line.contains("orders/partial-100-102")
-          or line.contains("billing/log-42-44")
-      }
-    } else {
-      expect result.stdout == "" or result.stdout == undisturbed
-    }
-
-    for (name, contents) in example { expect read_file_bytes("backups/{name}") == contents }
   })
 }
 
@@ -740,7 +733,7 @@ test "a rehearsal's JSON has its paths just before the groups" with scenarios {
   })
 }
 
-test "each path has a line in the order given, which counts every group" with scenarios {
+test "each --without has a line in the order given, which counts every group" with scenarios {
   groups = [
     BackedUpGroup { name: "shop", members: [at_two_sites("orders")] },
     BackedUpGroup { name: "wiki", members: [at_two_sites("pages")] },
@@ -890,7 +883,7 @@ test "a piece that's set aside is still audited" with scenarios {
   })
 }
 
-test "it leads an audit to other pieces, but makes no moment restorable" with scenarios {
+test "a set-aside piece leads an audit to others, but makes no moment restorable" with scenarios {
   orders = back_up_states("orders", 3, """
     local/orders/full-1 local/orders/log-2 local/orders/log-3
     offsite/orders/log-2 offsite/orders/full-3
@@ -919,7 +912,7 @@ test "a catalog can't set a piece aside" with scenarios {
   })
 }
 
-test "a path can't forge a line" with scenarios {
+test "a path of --without can't forge a line of the report" with scenarios {
   var orders = back_up_states("orders", 1, "full-1")
   forged = Piece { ..orders.database.pieces[0], file: "a\nclean/full-1" }
   orders.database = Database("orders", orders.database.checkpoints, [forged])

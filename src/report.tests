@@ -123,7 +123,7 @@ test "a failed group claims no moment, even for a database that was verified alo
   expect report_on([Database("new", [], [])]).as_text().contains("with no checkpoint to aim for")
 }
 
-test "the JSON has the same facts" {
+test "the JSON report has the same facts as the text" {
   written = json.parse(report_on(shop(), "log-3-5").as_json())
   group = written.at("groups").item(0)
   expect written.at("verdict").text() == "degraded" and written.at("took_ms").int() == 4000
