@@ -1,10 +1,11 @@
 // Real backup files for tests.
 import codec
 import json { Json }
+import random
 import sha256
 import time { Timestamp }
 import ./catalog { Checkpoint, Database, Piece }
-import ./samples { full, hour, last_change, log, partial }
+import ./samples { Sketch, full, hour, last_change, log, partial }
 
 pub fn checksum(bytes: [u8]) -> Text { codec.hex(sha256.sha256(bytes)) }
 
@@ -183,4 +184,18 @@ pub fn catalog_of(groups: [BackedUpGroup]) -> Text {
   })
 
   json.encode(CatalogEntry { groups: entries })
+}
+
+// An early full copy and five other pieces, some with a mirror. About a fifth have come to harm.
+pub fn draw_backups(name: Str, edit rng: random.Rng) -> Backups {
+  var outlines = List<(Piece, Harm)>()
+  for count in 0..6 {
+    piece = if count == 0 { full(0) } else { Sketch.draw(edit rng).piece() }
+    for _ in 0..=rng.below(2) {
+      harm: Harm = if rng.below(4) == 0 { Harm.all[rng.below(Harm.all.size)] } else { :unharmed }
+      outlines.push((piece, harm))
+    }
+  }
+
+  back_up(name, outlines)
 }

@@ -5,21 +5,23 @@ import server/scenarios {
   CommandResult, main_host, read_file, read_file_bytes, remove_file, run_command, write_file,
 }
 import ./audit_model { Expected }
-import ./backups { BackedUpGroup, Backups, Harm, back_up, back_up_states, catalog_of, checksum }
+import ./backups {
+  BackedUpGroup, Backups, Harm, back_up, back_up_states, catalog_of, checksum, draw_backups,
+}
 import ./catalog { Database, Piece }
 import ./report { DatabaseReport, GroupReport }
 import ./samples { Sketch, fewest_bytes, full, hour, last_change, would_gain }
 
-const example = embed "../example/"
+pub const example = embed "../example/"
 
-fn with_example(scene: fn()) {
+pub fn with_example(scene: fn()) {
   scenarios.run(main, autostart: false, () => {
     for (name, contents) in example { write_file("backups/{name}", contents) }
     scene()
   })
 }
 
-fn with_groups(groups: [BackedUpGroup], scene: fn()) {
+pub fn with_groups(groups: [BackedUpGroup], scene: fn()) {
   scenarios.run(main, autostart: false, () => {
     write_file("backups/catalog.json", catalog_of(groups))
     for group in groups {
@@ -32,12 +34,27 @@ fn with_groups(groups: [BackedUpGroup], scene: fn()) {
   })
 }
 
-fn with_shop(take members: List<Backups>, scene: fn()) {
+pub fn with_shop(take members: List<Backups>, scene: fn()) {
   with_groups([BackedUpGroup { name: "shop", members }], scene)
 }
 
-fn run_drill(options: Str = "") -> CommandResult {
+pub fn run_drill(options: Str = "") -> CommandResult {
   run_command("backups --scratch scratch --space 1K {options}".trim())
+}
+
+pub fn run_audit(options: Str = "") -> CommandResult { run_drill("--no-times --audit {options}") }
+
+pub fn printed(exit_code: u8, report: Str) -> CommandResult {
+  CommandResult { exit_code, stdout: "{report}\n" }
+}
+
+pub fn refusal(message: Str) -> CommandResult {
+  CommandResult { exit_code: 2, stderr: "drill: {message}\n" }
+}
+
+// Its file is missing, or has the wrong size.
+pub fn is_lost(piece: Piece) -> Bool {
+  read_file_bytes("backups/{piece.file}")?.size != piece.bytes
 }
 
 // Cuts off the time taken, which is at the end of a line.
@@ -113,10 +130,6 @@ test "every group in the catalog is drilled, so a lost one fails the drill" with
     expect result.exit_code == 1 and result.stdout.starts_with("shop: PASSED")
     expect untimed(result.stdout).ends_with("inbox: not recovered\n\nfailed: 1 of 2 groups passed")
   })
-}
-
-fn printed(exit_code: u8, report: Str) -> CommandResult {
-  CommandResult { exit_code, stdout: "{report}\n" }
 }
 
 test "a mirror whose file is gone is damaged, and no substitute" with scenarios {
@@ -205,22 +218,6 @@ test "lost partial copies are listed in the order that their chains were tried" 
       """)
   })
 }
-
-// An early full copy and five other pieces, some with a mirror. About a fifth have come to harm.
-fn draw_backups(name: Str, edit rng: random.Rng) -> Backups {
-  var outlines = List<(Piece, Harm)>()
-  for count in 0..6 {
-    piece = if count == 0 { full(0) } else { Sketch.draw(edit rng).piece() }
-    for _ in 0..=rng.below(2) {
-      harm: Harm = if rng.below(4) == 0 { Harm.all[rng.below(Harm.all.size)] } else { :unharmed }
-      outlines.push((piece, harm))
-    }
-  }
-
-  back_up(name, outlines)
-}
-
-fn is_lost(piece: Piece) -> Bool { read_file_bytes("backups/{piece.file}")?.size != piece.bytes }
 
 // This goes by what's on the disk, and not by what the drill happened to look at.
 fn expect_lost_files_count(report: DatabaseReport, database: Database, space: Int) {
@@ -367,10 +364,6 @@ test parse_space {
   "-1"   => none
 }
 
-fn refusal(message: Str) -> CommandResult {
-  CommandResult { exit_code: 2, stderr: "drill: {message}\n" }
-}
-
 test "a drill that can't run says why, and gives no verdict" with scenarios {
   with_example(() => {
     expect run_command("backups --scratch s --space lots")
@@ -420,8 +413,6 @@ test "whatever fails, an audit blames no sound piece, and the backups are unchan
     with scenarios {
   with_example(() => expect_no_false_report("--no-times --audit", run_audit().stdout))
 }
-
-fn run_audit(options: Str = "") -> CommandResult { run_drill("--no-times --audit {options}") }
 
 test "an audit of sound backups is clean" with scenarios {
   files = "orders/full-1 orders/mirror-1 orders/log-0-3 orders/partial-1-3"
@@ -655,377 +646,5 @@ test "an audit agrees with the model, and then drills as if the damaged pieces w
       and runs.all(run => run.lost_for.is_empty())
     is_worse = plain.verdict is :clean and not is_spotless
     expect audited.verdict == if is_worse { :degraded } else { plain.verdict }
-  })
-}
-
-// Three hours of backups, listed in local/ and then again in offsite/.
-fn at_two_sites(name: Str) -> Backups {
-  files = ["local", "offsite"].flat_map(site => {
-    ["full-1", "log-2", "log-3"].map(file => "{site}/{name}/{file}")
-  })
-
-  back_up_states(name, 3, files.join(" "))
-}
-
-test "a rehearsal is clean if the off-site copies are enough" with scenarios {
-  with_shop([at_two_sites("orders"), at_two_sites("billing")], () => {
-    expect run_drill("--no-times --without local") == printed(0, """
-      without local: 6 pieces
-
-      shop: PASSED at 2020-01-01T03:00:00Z
-        orders: verified at change 3
-          used offsite/orders/full-1 (no substitute)
-          used offsite/orders/log-2 (no substitute)
-          used offsite/orders/log-3 (no substitute)
-        billing: verified at change 3
-          used offsite/billing/full-1 (no substitute)
-          used offsite/billing/log-2 (no substitute)
-          used offsite/billing/log-3 (no substitute)
-
-      clean: 1 of 1 group passed
-      """)
-  })
-}
-
-test "a rehearsal keeps its target, and moves earlier if a log has no mirror" with scenarios {
-  var billing = at_two_sites("billing")
-  billing.unlist(file => file == "offsite/billing/log-3")
-  with_shop([at_two_sites("orders"), billing], () => {
-    expect run_drill("--no-times --without local/") == printed(3, """
-      without local: 6 pieces
-
-      shop: PASSED at 2020-01-01T02:00:00Z, 1h0m0s before its target
-        gave up 2020-01-01T03:00:00Z: billing has no unbroken chain to it
-        orders: verified at change 2
-          used offsite/orders/full-1 (no substitute)
-          used offsite/orders/log-2 (no substitute)
-        billing: verified at change 2
-          used offsite/billing/full-1 (no substitute)
-          used offsite/billing/log-2 (no substitute)
-
-      degraded: 1 of 1 group passed
-      """)
-  })
-}
-
-test "a rehearsal's JSON has its paths just before the groups" with scenarios {
-  orders = back_up_states("orders", 2, """
-    local/orders/full-1 local/orders/log-2 local-2/orders/full-1 local-2/orders/log-2
-    offsite/orders/full-1
-    """)
-  with_shop([orders], () => {
-    expect run_drill("--no-times --without local --json") == printed(0, json.pretty(`
-      {"verdict": "clean", "without": [{"path": "local", "pieces": 2}], "groups": [{
-        "name": "shop", "verdict": "clean",
-        "target": "2020-01-01T02:00:00Z", "recovered": "2020-01-01T02:00:00Z", "stale": false,
-        "setbacks": [],
-        "databases": [{
-          "name": "orders",
-          "verified": {"change": 2, "chain": [
-            {"file": "local-2/orders/full-1", "has_substitute": true},
-            {"file": "local-2/orders/log-2", "has_substitute": false}
-          ]},
-          "damaged": []
-        }]
-      }]}
-      `))
-    expect run_drill("--without local --json").stdout.cut_text("without").0.contains("took_ms")
-  })
-}
-
-test "each --without has a line in the order given, which counts every group" with scenarios {
-  groups = [
-    BackedUpGroup { name: "shop", members: [at_two_sites("orders")] },
-    BackedUpGroup { name: "wiki", members: [at_two_sites("pages")] },
-  ]
-
-  with_groups(groups, () => {
-    paths = "--without offsite/orders/full-1 --without local --without local/orders"
-    expect run_drill("--no-times {paths}") == printed(1, """
-      without offsite/orders/full-1: 1 piece
-      without local: 6 pieces
-      without local/orders: 3 pieces
-
-      shop: FAILED, with no common moment left
-        gave up 2020-01-01T03:00:00Z: orders has no unbroken chain to it
-        orders: not recovered
-
-      wiki: PASSED at 2020-01-01T03:00:00Z
-        pages: verified at change 3
-          used offsite/pages/full-1 (no substitute)
-          used offsite/pages/log-2 (no substitute)
-          used offsite/pages/log-3 (no substitute)
-
-      failed: 1 of 2 groups passed
-      """)
-  })
-}
-
-test "a piece that's set aside is no substitute for a damaged one" with scenarios {
-  with_shop([at_two_sites("orders")], () => {
-    write_file("backups/offsite/orders/log-3", "change 3\nwrite 6 1\n9\n")
-    expect run_drill("--no-times --without local") == printed(3, """
-      without local: 3 pieces
-
-      shop: PASSED at 2020-01-01T02:00:00Z, 1h0m0s before its target
-        gave up 2020-01-01T03:00:00Z: orders has no unbroken chain to it
-        orders: verified at change 2
-          used offsite/orders/full-1 (no substitute)
-          used offsite/orders/log-2 (no substitute)
-          DAMAGED offsite/orders/log-3 (no substitute): its checksum isn't the catalog's
-
-      degraded: 1 of 1 group passed
-      """)
-  })
-}
-
-test "a rehearsal finds another chain to the target, and none past it" with scenarios {
-  orders = back_up_states("orders", 3, """
-    local/orders/full-1 local/orders/log-2 local/orders/log-3
-    local/orders/full-2 local/orders/full-3
-    """)
-  with_shop([orders], () => {
-    options = "--without local/orders/full-2 --target 2020-01-01T02:00:00Z"
-    expect run_drill("--no-times {options}") == printed(0, """
-      without local/orders/full-2: 1 piece
-
-      shop: PASSED at 2020-01-01T02:00:00Z
-        orders: verified at change 2
-          used local/orders/full-1 (no substitute)
-          used local/orders/log-2 (no substitute)
-
-      clean: 1 of 1 group passed
-      """)
-  })
-}
-
-test "each path that covers no piece is named as it was given, with no report" with scenarios {
-  with_shop([at_two_sites("orders")], () => {
-    expect run_drill("--no-times --without local --without offsite/ord")
-      == refusal(`--without "offsite/ord" covers no piece`)
-    expect run_drill("--json --without local// --without ''")
-      == refusal(`--without "local//" covers no piece; --without "" covers no piece`)
-  })
-}
-
-test "a piece that's set aside is checked like any unread piece" with scenarios {
-  with_shop([at_two_sites("orders"), at_two_sites("billing")], () => {
-    remove_file("backups/local/orders/full-1")
-    write_file("backups/local/billing/full-1", "XXXXXXXX")
-    write_file("backups/local/billing/log-3", "")
-    expect run_drill("--no-times --without local") == printed(3, """
-      without local: 6 pieces
-
-      shop: PASSED at 2020-01-01T03:00:00Z
-        orders: verified at change 3
-          used offsite/orders/full-1 (no substitute)
-          used offsite/orders/log-2 (no substitute)
-          used offsite/orders/log-3 (no substitute)
-          DAMAGED local/orders/full-1: it can't be read: no such file or folder
-        billing: verified at change 3
-          used offsite/billing/full-1 (no substitute)
-          used offsite/billing/log-2 (no substitute)
-          used offsite/billing/log-3 (no substitute)
-          DAMAGED local/billing/log-3: its size is 0, which isn't the catalog's
-
-      degraded: 1 of 1 group passed
-      """)
-  })
-}
-
-test "mending a piece that's set aside also puts it back" with scenarios {
-  orders = back_up_states("orders", 3, """
-    local/orders/full-1 local/orders/log-2 local/orders/log-3
-    offsite/orders/full-1 offsite/orders/log-2 vault/orders/full-1 archive/orders/full-1
-    """)
-  with_shop([orders], () => {
-    remove_file("backups/local/orders/log-3")
-    remove_file("backups/vault/orders/full-1")
-    remove_file("backups/archive/orders/full-1")
-    expect run_drill("--no-times --without local") == printed(3, """
-      without local: 3 pieces
-
-      shop: PASSED at 2020-01-01T02:00:00Z, 1h0m0s before its target
-        gave up 2020-01-01T03:00:00Z: orders has no unbroken chain to it
-        orders: verified at change 2
-          used offsite/orders/full-1 (no substitute)
-          used offsite/orders/log-2 (no substitute)
-          DAMAGED archive/orders/full-1: it can't be read: no such file or folder
-          DAMAGED local/orders/log-3 (no substitute): it can't be read: no such file or folder
-          DAMAGED vault/orders/full-1: it can't be read: no such file or folder
-
-      degraded: 1 of 1 group passed
-      """)
-  })
-}
-
-test "a piece that's set aside is still audited" with scenarios {
-  with_shop([at_two_sites("orders")], () => {
-    opening = """
-      without local: 3 pieces
-
-      shop: PASSED at 2020-01-01T03:00:00Z
-        restorable: 2020-01-01T01:00:00Z to 2020-01-01T03:00:00Z, 3 moments
-        orders: verified at change 3
-          used offsite/orders/full-1 (no substitute)
-          used offsite/orders/log-2 (no substitute)
-          used offsite/orders/log-3 (no substitute)
-      """
-    expect run_audit("--without local") == printed(0, "{opening}\n\nclean: 1 of 1 group passed")
-
-    write_file("backups/local/orders/full-1", "XXXXXXXX")
-    expect run_audit("--without local") == printed(3, """
-      {opening}
-          DAMAGED local/orders/full-1: its checksum isn't the catalog's
-
-      degraded: 1 of 1 group passed
-      """)
-  })
-}
-
-test "a set-aside piece leads an audit to others, but makes no moment restorable" with scenarios {
-  orders = back_up_states("orders", 3, """
-    local/orders/full-1 local/orders/log-2 local/orders/log-3
-    offsite/orders/log-2 offsite/orders/full-3
-    """)
-  with_shop([orders], () => {
-    expect run_audit("--without local") == printed(3, """
-      without local: 3 pieces
-
-      shop: PASSED at 2020-01-01T03:00:00Z
-        LOST: 2020-01-01T01:00:00Z to 2020-01-01T02:00:00Z, 2 moments, for orders
-        restorable: 2020-01-01T03:00:00Z to 2020-01-01T03:00:00Z, 1 moment
-        orders: verified at change 3
-          used offsite/orders/full-3 (no substitute)
-
-      degraded: 1 of 1 group passed
-      """)
-  })
-}
-
-test "a catalog can't set a piece aside" with scenarios {
-  with_shop([at_two_sites("orders")], () => {
-    written = read_file("backups/catalog.json") else panic("it was just written")
-    write_file("backups/catalog.json", written.replace(`"kind"`, `"is_set_aside":true,"kind"`))
-    result = run_drill()
-    expect result.exit_code == 2 and result.stderr.contains("isn't allowed here")
-  })
-}
-
-test "a path of --without can't forge a line of the report" with scenarios {
-  var orders = back_up_states("orders", 1, "full-1")
-  forged = Piece { ..orders.database.pieces[0], file: "a\nclean/full-1" }
-  orders.database = Database("orders", orders.database.checkpoints, [forged])
-  with_shop([orders], () => {
-    result = run_drill("--without 'a\nclean'")
-    expect result.exit_code == 1 and not result.stdout.contains("\nclean")
-  })
-}
-
-// The slow model of what a path covers, which compares whole names.
-fn lies_in(file: Str, path: Str) -> Bool {
-  names = path.split('/').list()
-  file.split('/').list().first_items(names.size) == names
-}
-
-// The model of a rehearsal takes its restores from a drill of a catalog that was edited by hand,
-// and its damage from that drill and the disk, or else from an audit of the whole catalog.
-fn expect_rehearsed(
-  report: DatabaseReport,
-  edited: DatabaseReport,
-  whole: DatabaseReport,
-  database: Database,
-  paths: [Text],
-  space: Int,
-) {
-  aside = database.pieces.filter(piece => paths.any(path => lies_in(piece.file, path)))
-  expect report.verified == edited.verified and report.untried == whole.untried
-  if whole.untried is none {
-    expect report.damaged.filter(bad => not aside.any(piece => piece.file == bad.file))
-      == edited.damaged
-    for piece in aside {
-      expect report.damaged.count(bad => bad.file == piece.file)
-        == if is_lost(piece) { 1 } else { 0 }
-    }
-  } else {
-    expect report.damaged.map(bad => "{bad.file}: {bad.reason}")
-      == whole.damaged.map(bad => "{bad.file}: {bad.reason}")
-  }
-
-  left = database.pieces.filter(piece => {
-    piece.room() <= space
-      and not aside.has(piece)
-      and not report.damaged.any(bad => bad.file == piece.file)
-  })
-
-  for piece in database.pieces.filter(piece => aside.has(piece) or whole.untried is not none) {
-    bad = report.damaged.first_where(each => each.file == piece.file) else continue
-    expect bad.has_substitute == (piece.room() > space or not would_gain(left, piece, database))
-  }
-}
-
-fn databases_in(found: Report) -> List<DatabaseReport> {
-  found.groups.flat_map(group => group.databases)
-}
-
-test "a rehearsal restores as if the catalog was edited by hand, but hides no damage" (seed: u64)
-    with scenarios {
-  var rng = random.new(seed)
-  members = [
-    draw_backups("a", edit rng),
-    draw_backups("a/b", edit rng),
-    audit_model.draw("a-2", edit rng).backups,
-  ]
-
-  groups = [
-    BackedUpGroup { name: "first", members: copy members[..2] },
-    BackedUpGroup { name: "second", members: copy members[2..] },
-  ]
-
-  files = members.flat_map(each => each.database.pieces.map(piece => piece.file))
-  var paths = List<Text>(), heading = ""
-  for _ in 0..=rng.below(5) {
-    file = files[rng.below(files.size)]
-    path = if rng.below(8) == 0 { file.cut_last('/').0 } else { file[..] }
-    count = files.count(each => lies_in(each, path))
-    heading.add("without {path}: {count.with_noun("piece")}\n")
-    paths.push(path)
-  }
-
-  (space, is_audit) = (4 + rng.below(9), rng.below(2) == 1)
-  limits = "--space {space} --target {hour(rng.below(8))} --max-age {rng.below(5)}h"
-  command = "backups --scratch scratch --no-times {limits}" + if is_audit { " --audit" } else { "" }
-  rehearse = command + paths.map(path => " --without {path}").join("")
-  with_groups(groups, () => {
-    result = run_command(rehearse)
-    rehearsed = json.decode<Report>(run_command("{rehearse} --json").stdout)
-    expect result.stdout.starts_with("{heading}\n")
-    expect result.exit_code == rehearsed.verdict.exit_code
-
-    // An audit may only find a piece damaged by way of those that are set aside.
-    whole = databases_in(json.decode<Report>(run_command("{command} --json").stdout))
-    if is_audit {
-      paths.append(whole.flat_map(each => each.damaged.map(bad => bad.file)))
-    }
-
-    var edited = copy groups
-    for edit group in edited {
-      for edit each in group.members { each.unlist(file => paths.any(path => lies_in(file, path))) }
-    }
-
-    write_file("backups/catalog.json", catalog_of(edited))
-    plain = json.decode<Report>(run_command("{command} --json").stdout)
-    for i, found in databases_in(rehearsed) {
-      expect_rehearsed(found, databases_in(plain)[i], whole[i], members[i].database, paths, space)
-    }
-
-    for i, group in rehearsed.groups {
-      is_worse = plain.groups[i].verdict is :clean and group.databases.any(each => {
-        not each.damaged.is_empty() or each.untried is some([_, ..])
-      })
-
-      verdict: Verdict = if is_worse { :degraded } else { plain.groups[i].verdict }
-      expect group == GroupReport { ..plain.groups[i], verdict, databases: group.databases }
-    }
   })
 }
