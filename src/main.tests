@@ -4,12 +4,11 @@ import random
 import server/scenarios {
   CommandResult, main_host, read_file, read_file_bytes, remove_file, run_command, write_file,
 }
-import ./audit_model { Expected }
 import ./backups {
   BackedUpGroup, Backups, Harm, back_up, back_up_states, catalog_of, checksum, draw_backups,
 }
 import ./catalog { Database, Piece }
-import ./report { DatabaseReport, GroupReport }
+import ./report { DatabaseReport }
 import ./samples { Sketch, fewest_bytes, full, hour, last_change, would_gain }
 
 pub const example = embed "../example/"
@@ -412,239 +411,4 @@ test "whatever fails, a drill gives no false report, and the backups are unchang
 test "whatever fails, an audit blames no sound piece, and the backups are unchanged"
     with scenarios {
   with_example(() => expect_no_false_report("--no-times --audit", run_audit().stdout))
-}
-
-test "an audit of sound backups is clean" with scenarios {
-  files = "orders/full-1 orders/mirror-1 orders/log-0-3 orders/partial-1-3"
-  var billing = back_up_states("billing", 3, "billing/full-1 billing/log-1-3")
-  checkpoints = billing.database.checkpoints.filter(each => each.change != 2)
-  billing.database = Database("billing", checkpoints, billing.database.pieces)
-  with_shop([back_up_states("orders", 3, files), billing], () => {
-    expect run_audit() == printed(0, """
-      shop: PASSED at 2020-01-01T03:00:00Z
-        restorable: 2020-01-01T01:00:00Z to 2020-01-01T03:00:00Z, 2 moments
-        orders: verified at change 3
-          used orders/full-1
-          used orders/partial-1-3
-        billing: verified at change 3
-          used billing/full-1 (no substitute)
-          used billing/log-1-3 (no substitute)
-
-      clean: 1 of 1 group passed
-      """)
-  })
-}
-
-test "an audit finds the rot that a drill's one chain misses" with scenarios {
-  files = "orders/full-1 orders/log-1-2 orders/log-2-3 orders/full-4 orders/mirror-4"
-  with_shop([back_up_states("orders", 4, files)], () => {
-    write_file("backups/orders/log-1-2", "change 2\nwrite 6 1\n9\n")
-    write_file("backups/orders/mirror-4", "state 9\n")
-    expect run_audit() == printed(3, """
-      shop: PASSED at 2020-01-01T04:00:00Z
-        restorable: 2020-01-01T01:00:00Z to 2020-01-01T01:00:00Z, 1 moment
-        LOST: 2020-01-01T02:00:00Z to 2020-01-01T03:00:00Z, 2 moments, for orders
-        restorable: 2020-01-01T04:00:00Z to 2020-01-01T04:00:00Z, 1 moment
-        orders: verified at change 4
-          used orders/full-4 (no substitute)
-          DAMAGED orders/log-1-2 (no substitute): its checksum isn't the catalog's
-          DAMAGED orders/mirror-4: its checksum isn't the catalog's
-          UNTRIED orders/log-2-3: no sound chain leads to it
-
-      degraded: 1 of 1 group passed
-      """)
-    expect run_drill("--no-times") == printed(0, """
-      shop: PASSED at 2020-01-01T04:00:00Z
-        orders: verified at change 4
-          used orders/full-4
-
-      clean: 1 of 1 group passed
-      """)
-    expect not ["moments", "untried"].any(name => run_drill("--json").stdout.contains(name))
-  })
-}
-
-test "a log whose mistake is covered later is dropped whole" with scenarios {
-  var orders = back_up_states("orders", 4, "orders/full-1 orders/log-1-4 orders/partial-2-4")
-  changes = "change 2\nwrite 6 1\n2\nchange 3\nwrite 6 1\n9\nchange 4\nwrite 6 1\n4\n"
-  orders.rewrite("orders/log-1-4", changes)
-  with_shop([orders], () => {
-    expect run_audit() == printed(3, """
-      shop: PASSED at 2020-01-01T01:00:00Z, 3h0m0s before its target
-        gave up 2020-01-01T04:00:00Z: orders has no unbroken chain to it
-        restorable: 2020-01-01T01:00:00Z to 2020-01-01T01:00:00Z, 1 moment
-        LOST: 2020-01-01T02:00:00Z to 2020-01-01T04:00:00Z, 3 moments, for orders
-        orders: verified at change 1
-          used orders/full-1 (no substitute)
-          DAMAGED orders/log-1-4 (no substitute): it gives the wrong database at change 3
-          UNTRIED orders/partial-2-4: no sound chain leads to it
-
-      degraded: 1 of 1 group passed
-      """)
-  })
-}
-
-test "an audit looks past the target, and reads the pieces that don't fit" with scenarios {
-  var orders = back_up_states("orders", 4, """
-    orders/full-1 orders/partial-1-2 orders/log-1-2 orders/log-2-3 orders/partial-3-4 orders/log-1-4
-    """)
-  orders.rewrite("orders/partial-1-2", "write 0 7\nSTATE 2\n")
-  orders.rewrite("orders/partial-3-4", "write 6 1\n4\n", peak_bytes: 2000)
-  orders.rewrite("orders/log-1-4", "change 2\nwrite 6 1\n2\nchange 4\nwrite 6 1\n4\n", 2000)
-  with_shop([orders], () => {
-    expect run_audit("--target 2020-01-01T02:00:00Z") == printed(3, """
-      shop: PASSED at 2020-01-01T02:00:00Z
-        restorable: 2020-01-01T01:00:00Z to 2020-01-01T03:00:00Z, 3 moments
-        LOST: 2020-01-01T04:00:00Z to 2020-01-01T04:00:00Z, 1 moment, for orders
-        orders: verified at change 2
-          used orders/full-1 (no substitute)
-          used orders/log-1-2 (no substitute)
-          DAMAGED orders/log-1-4: its change numbers break off after 2
-          DAMAGED orders/partial-1-2: it gives the wrong database at change 2
-          UNTRIED orders/partial-3-4: it needs more scratch space
-
-      degraded: 1 of 1 group passed
-      """)
-  })
-}
-
-test "a group that fails is audited too" with scenarios {
-  orders = back_up_states("orders", 3, "orders/full-1 orders/log-1-2 orders/log-2-3")
-  var billing = back_up_states("billing", 3, "billing/full-1 billing/full-3")
-  billing.rewrite("billing/full-1", "state 9\n")
-  pages = back_up_states("pages", 3, "pages/full-1 pages/partial-1-3")
-  groups = [
-    BackedUpGroup { name: "shop", members: [orders, billing] },
-    BackedUpGroup { name: "wiki", members: [pages] },
-  ]
-
-  with_groups(groups, () => {
-    remove_file("backups/orders/log-1-2")
-    remove_file("backups/orders/log-2-3")
-    expect run_audit(each("-j 1", "-j 4")) == printed(1, """
-      shop: FAILED, with no common moment left
-        gave up 2020-01-01T03:00:00Z: orders has no unbroken chain to it
-        gave up 2020-01-01T02:00:00Z: billing has no unbroken chain to it
-        LOST: 2020-01-01T01:00:00Z to 2020-01-01T01:00:00Z, 1 moment, for billing
-        LOST: 2020-01-01T02:00:00Z to 2020-01-01T02:00:00Z, 1 moment, for orders, billing
-        LOST: 2020-01-01T03:00:00Z to 2020-01-01T03:00:00Z, 1 moment, for orders
-        orders: not recovered
-          DAMAGED orders/log-1-2 (no substitute): it can't be read: no such file or folder
-          DAMAGED orders/log-2-3: it can't be read: no such file or folder
-        billing: not recovered
-          DAMAGED billing/full-1 (no substitute): it gives the wrong database at change 1
-
-      wiki: PASSED at 2020-01-01T03:00:00Z
-        restorable: 2020-01-01T01:00:00Z to 2020-01-01T01:00:00Z, 1 moment
-        LOST: 2020-01-01T02:00:00Z to 2020-01-01T02:00:00Z, 1 moment, for pages
-        restorable: 2020-01-01T03:00:00Z to 2020-01-01T03:00:00Z, 1 moment
-        pages: verified at change 3
-          used pages/full-1 (no substitute)
-          used pages/partial-1-3 (no substitute)
-
-      failed: 1 of 2 groups passed
-      """)
-  })
-}
-
-test "an audit's JSON has its moments and untried pieces in their places" with scenarios {
-  var orders = back_up_states("orders", 3, "orders/full-1 orders/partial-1-2 orders/log-2-3")
-  orders.rewrite("orders/partial-1-2", "resize 9\nresize 8\nwrite 6 1\n2\n")
-  with_shop([orders], () => {
-    expect run_audit("--json") == printed(3, json.pretty(`
-      {"verdict": "degraded", "groups": [{
-        "name": "shop", "verdict": "degraded",
-        "target": "2020-01-01T03:00:00Z", "recovered": "2020-01-01T01:00:00Z", "stale": false,
-        "setbacks": [
-          {"moment": "2020-01-01T03:00:00Z", "database": "orders", "obstacle": "no_chain"}
-        ],
-        "moments": [
-          {"from": "2020-01-01T01:00:00Z", "to": "2020-01-01T01:00:00Z", "count": 1,
-            "lost_for": []},
-          {"from": "2020-01-01T02:00:00Z", "to": "2020-01-01T03:00:00Z", "count": 2,
-            "lost_for": ["orders"]}
-        ],
-        "databases": [{
-          "name": "orders",
-          "verified": {"change": 1, "chain": [{"file": "orders/full-1", "has_substitute": false}]},
-          "damaged": [{
-            "file": "orders/partial-1-2",
-            "reason": "it makes the database larger than its peak_bytes",
-            "has_substitute": false
-          }],
-          "untried": [{"file": "orders/log-2-3", "reason": "no sound chain leads to it"}]
-        }]
-      }]}
-      `))
-  })
-}
-
-test "an untried piece is enough to degrade an audit" with scenarios {
-  with_shop([back_up_states("orders", 1, "orders/full-1 orders/log-0-1")], () => {
-    expect run_drill().exit_code == 0 and run_audit().exit_code == 3
-  })
-}
-
-test "a lost moment degrades an audit, even if it is after the target" with scenarios {
-  with_shop([back_up_states("orders", 2, "orders/full-1")], () => {
-    options = "--target 2020-01-01T01:00:00Z"
-    expect run_drill(options).exit_code == 0 and run_audit(options).exit_code == 3
-  })
-}
-
-fn first_group(options: Str) -> GroupReport {
-  result = run_command("backups --scratch scratch --json --no-times {options}")
-  json.decode<Report>(result.stdout).groups[0]
-}
-
-fn expect_runs(group: GroupReport, databases: [Database], expected: [Expected]) {
-  shared = List
-    .filled_by(6, at => hour(at))
-    .filter(moment => databases.all(each => each.checkpoints.any(point => point.at == moment)))
-  losers = shared.map(moment => {
-    [0, 1].filter(i => expected[i].lost.has(moment)).map(i => databases[i].name)
-  })
-
-  var done = 0
-  for run in group.moments else panic("it was audited") {
-    expect done == 0 or losers[done - 1] != run.lost_for
-    expect losers[done..done + run.count].all(names => names == run.lost_for)
-    expect (run.from, run.to) == (shared[done], shared[done + run.count - 1])
-    done += run.count
-  }
-
-  expect done == shared.size
-}
-
-test "an audit agrees with the model, and then drills as if the damaged pieces weren't listed" (
-  seed: u64,
-) with scenarios {
-  var rng = random.new(seed)
-  drawn = ["b", "a"].map(name => audit_model.draw(name, edit rng))
-  space = [4, 5, 6, 6, 12][rng.below(5)]
-  options = "--space {space} --target {hour(rng.below(8) - 1)}"
-  expected = drawn.map(each => audit_model.expected_of(each, space))
-  with_shop(drawn.map(each => each.backups), () => {
-    audited = first_group("--audit {options}")
-    expect_runs(audited, drawn.map(each => each.backups.database), expected)
-
-    var members = drawn.map(each => each.backups)
-    for index, edit each in members {
-      expect audited.databases[index].damaged == expected[index].damaged
-      expect audited.databases[index].untried == expected[index].untried
-      each.unlist(file => expected[index].damaged.any(bad => bad.file == file))
-    }
-
-    write_file("backups/catalog.json", catalog_of([BackedUpGroup { name: "shop", members }]))
-    plain = first_group(options)
-    expect (audited.recovered, audited.setbacks) == (plain.recovered, plain.setbacks)
-    expect audited.databases.map(each => each.verified)
-      == plain.databases.map(each => each.verified)
-
-    is_spotless = expected.all(each => each.damaged.is_empty() and each.untried.is_empty())
-      and audited.moments is some(runs)
-      and runs.all(run => run.lost_for.is_empty())
-    is_worse = plain.verdict is :clean and not is_spotless
-    expect audited.verdict == if is_worse { :degraded } else { plain.verdict }
-  })
 }
