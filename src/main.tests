@@ -4,7 +4,7 @@ import json
 import server/scenarios {
   CommandResult, main_host, read_file, read_file_bytes, remove_file, run_command, write_file,
 }
-import ./backups { BackedUpGroup, Backups, catalog_of }
+import ./backups { BackedUpGroup, Backups, back_up_states, catalog_of }
 import ./catalog { Piece }
 
 const example = embed "../example/"
@@ -151,6 +151,16 @@ test "a drill that can't run says why, and gives no verdict" with scenarios {
     main_host().edit_disk(disk => disk.free_bytes = 1 << 20)
     write_file("backups/catalog.json", `{"groups": []}`)
     expect run_drill() == refusal("catalog.json: must have a group")
+  })
+}
+
+test "a catalog is refused if a piece ends where there's no checkpoint" with scenarios {
+  with_shop([back_up_states("orders", 2, "orders/full-1 orders/log-1-2")], () => {
+    written = read_file("backups/catalog.json") else panic("it was just written")
+    longer = written.replace(`"through":2`, `"through":3`).replace("log-1-2", "log-1-3")
+    write_file("backups/catalog.json", longer)
+    expect run_drill()
+      == refusal("catalog.json: orders: orders/log-1-3 ends at change 3, which has no checkpoint")
   })
 }
 

@@ -44,3 +44,20 @@ ln -s ../../elsewhere backups/billing/full-40
 expect_exit 1
 expect_text "DAMAGED billing/full-42 (no substitute): it can't be read"
 expect_text "DAMAGED billing/full-40 (no substitute): it can't be read"
+
+# Nor is a link to a folder followed.
+rm -r backups
+cp -R "$(dirname "$0")/../example" backups
+mv backups/billing backups/moved
+ln -s moved backups/billing
+expect_exit 1
+expect_text "DAMAGED billing/full-42 (no substitute): it can't be read: it's a symbolic link"
+rm backups/billing
+mv backups/moved backups/billing
+
+# A hard link counts as a mirror.
+ln backups/orders/full-100 backups/orders/same-100
+sed '/orders\/full-100/{p;s/full-100/same-100/;}' backups/catalog.json > mirrored.json
+mv mirrored.json backups/catalog.json
+expect_exit 3
+grep -qx '    used orders/full-100' out
