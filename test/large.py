@@ -24,6 +24,17 @@ def moment(minute):
     return (start + datetime.timedelta(minutes=minute)).isoformat() + "Z"
 
 
+def write_piece(folder, contents, piece):
+    """Writes a piece's file, and returns its catalog entry with that file's size and checksum."""
+    with open(f"{folder}/{piece['file']}", "wb") as out:
+        out.write(contents)
+    return dict(piece, bytes=len(contents), sha256=hashlib.sha256(contents).hexdigest())
+
+
+def checkpoint(minute, change, image):
+    return {"at": moment(minute), "change": change, "sha256": hashlib.sha256(image).hexdigest()}
+
+
 def back_up(folder, name, size, log_count, changes_per_log):
     """Writes a full copy and a log for each minute after it, and returns their catalog entry."""
     os.makedirs(f"{folder}/{name}")
@@ -33,13 +44,9 @@ def back_up(folder, name, size, log_count, changes_per_log):
     def add(minute, contents, **piece):
         change = minute * changes_per_log
         file = f"{name}/{piece['kind']}-{minute}"
-        with open(f"{folder}/{file}", "wb") as out:
-            out.write(contents)
-        checksum = hashlib.sha256(contents).hexdigest()
         entry["pieces"].append(
-            dict(piece, file=file, through=change, bytes=len(contents), sha256=checksum))
-        entry["checkpoints"].append(
-            {"at": moment(minute), "change": change, "sha256": hashlib.sha256(image).hexdigest()})
+            write_piece(folder, contents, dict(piece, file=file, through=change)))
+        entry["checkpoints"].append(checkpoint(minute, change, image))
 
     add(0, image, kind="full")
     for minute in range(1, log_count + 1):
@@ -97,22 +104,30 @@ def scratch_files(process):
     return sizes
 
 
+def watch_scratch(process, most_bytes):
+    """Checks a drill's scratch use until it ends, and returns the most files it had at once."""
+    most_at_once = 0
+    while process.poll() is None:
+        # Files that are seen twice were open together.
+        first, second = scratch_files(process), scratch_files(process)
+        together = [first[name] for name in first if name in second]
+        assert sum(together) <= most_bytes, together
+        most_at_once = max(most_at_once, len(together))
+        time.sleep(0.001)
+    return most_at_once
+
+
 def test_large_databases():
     size = 32 * MIB * SCALE
     write_catalog("large", [back_up("large", f"db{n}", size, 3, 10_000) for n in range(6)])
     with open("large/db4/log-3", "r+b") as log:
         log.write(b"C")
 
-    # The space or the workers allow two of the six. Files that are seen twice were open together.
+    # The space or the workers allow two of the six.
     limits = ((2 * size, 6, False), (2 * size, 6, True), (6 * size, 2, False))
     for (space, jobs, is_starved), options in itertools.product(limits, ([], ["--audit"])):
-        process, most_at_once = start("large", space, is_starved, jobs, options), 0
-        while process.poll() is None:
-            first, second = scratch_files(process), scratch_files(process)
-            together = [first[name] for name in first if name in second]
-            assert sum(together) <= 2 * size, together
-            most_at_once = max(most_at_once, len(together))
-            time.sleep(0.001)
+        process = start("large", space, is_starved, jobs, options)
+        most_at_once = watch_scratch(process, 2 * size)
         assert finish(process, 3)["recovered"] == moment(2)
         assert most_at_once == 2 or not os.path.exists("/proc/self/fd"), most_at_once
 
@@ -260,10 +275,7 @@ def test_audit_of_long_chain():
             return file.read()
 
     def variant(log, suffix, contents, **fields):
-        with open("audit/" + log["file"] + suffix, "wb") as out:
-            out.write(contents)
-        return dict(log, file=log["file"] + suffix, bytes=len(contents),
-                    sha256=hashlib.sha256(contents).hexdigest(), **fields)
+        return write_piece("audit", contents, dict(log, file=log["file"] + suffix, **fields))
 
     def edits(log):
         return read(log).split(b"\n", 1)[1]
@@ -299,9 +311,7 @@ def back_up_busy(name, size, outlines):
     """Backs up a database that's wholly overwritten by each change."""
     database = back_up("busy", name, size, 0, 1)
     states = {n: bytes([n]) * size for n in range(1, outlines[-1][2] + 1)}
-    database["checkpoints"] += [
-        {"at": moment(n), "change": n, "sha256": hashlib.sha256(state).hexdigest()}
-        for n, state in states.items()]
+    database["checkpoints"] += [checkpoint(n, n, state) for n, state in states.items()]
 
     def edit(change):
         return b"write 0 %d\n%s\n" % (size, states[change])
@@ -309,12 +319,9 @@ def back_up_busy(name, size, outlines):
     for kind, after, through in outlines:
         contents = edit(through) if kind == "partial" else b"".join(
             b"change %d\n" % n + edit(n) for n in range(after + 1, through + 1))
-        file = f"{name}/{kind}-{through}"
-        with open(f"busy/{file}", "wb") as out:
-            out.write(contents)
-        database["pieces"].append(dict(
-            kind=kind, file=file, after=after, through=through, peak_bytes=size,
-            bytes=len(contents), sha256=hashlib.sha256(contents).hexdigest()))
+        database["pieces"].append(write_piece("busy", contents, dict(
+            kind=kind, file=f"{name}/{kind}-{through}", after=after, through=through,
+            peak_bytes=size)))
     return database
 
 
@@ -326,13 +333,8 @@ def bytes_read():
 
 def audit_within(folder, space):
     """Expects a clean audit, and returns the most scratch files that it had at once."""
-    process, most_at_once = start(folder, space, options=["--audit"]), 0
-    while process.poll() is None:
-        first, second = scratch_files(process), scratch_files(process)
-        together = [first[name] for name in first if name in second]
-        assert sum(together) <= space, together
-        most_at_once = max(most_at_once, len(together))
-        time.sleep(0.001)
+    process = start(folder, space, options=["--audit"])
+    most_at_once = watch_scratch(process, space)
     finish(process, 0)
     return most_at_once
 
