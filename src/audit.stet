@@ -33,12 +33,12 @@ spec fn lacks_just_damage(database: Database, found: Audit) -> Bool {
   database.name == found.database.name
     and is_permutation(database.checkpoints, found.database.checkpoints)
     and every piece: Piece {
-      database.pieces.has(piece) == found.spares(piece, found.statuses.size)
+      database.pieces.has(piece) == found.keeps(piece, found.statuses.size)
     }
 }
 
 // The piece isn't damaged, and is among the first `count`.
-spec fn Audit.spares(self, piece: Piece, count: Int) -> Bool {
+spec fn Audit.keeps(self, piece: Piece, count: Int) -> Bool {
   any index, status in @statuses {
     index < count and status is not :damaged(_) and @database.pieces[index] == piece
   }
@@ -49,7 +49,7 @@ fn Audit.undamaged(self) -> Database {
 
   var kept = List<Piece>()
   for index, piece in @database.pieces {
-    invariant every each: Piece { kept.has(each) == @spares(each, index) }
+    invariant every each: Piece { kept.has(each) == @keeps(each, index) }
 
     if @statuses[index] is not :damaged(_) { kept.push(piece) }
   }

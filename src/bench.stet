@@ -65,11 +65,11 @@ pub fn Bench.spare_count(self) -> Size { @spares.size }
 pub fn Bench.want(edit self, take changes: List<Change>) { @wanted = changes }
 
 // Returns false, and changes nothing, if the edit would reach past `peak`.
-pub fn Bench.apply(edit self, change: Edit, peak: Size) -> Bool {
+pub fn Bench.apply(edit self, next_edit: Edit, peak: Size) -> Bool {
   require peak <= @room
   claim if succeeds { restore.scratch_has_held() }
 
-  match change {
+  match next_edit {
     :write(at, bytes) if at + bytes.size <= peak => {
       @keep_bytes(at, min(at + bytes.size, @size))
       @set_size(max(at + bytes.size, @size))
@@ -81,7 +81,7 @@ pub fn Bench.apply(edit self, change: Edit, peak: Size) -> Bool {
     else => {}
   }
 
-  @image.apply(change, peak)
+  @image.apply(next_edit, peak)
 }
 
 fn Bench.keep_bytes(edit self, start: Size, end: Size) {
@@ -199,8 +199,8 @@ fn copy_image(source: Image, target: Image, size: Size, room: Size) {
   }
 }
 
-fn put_back(change: Edit, image: Image, room: Size) {
-  if not image.apply(change, room) { panic("the database has been this large before") }
+fn put_back(next_edit: Edit, image: Image, room: Size) {
+  if not image.apply(next_edit, room) { panic("the database has been this large before") }
 }
 
 pub fn Bench.checksum(self) -> Text { @image.checksum() }

@@ -11,7 +11,7 @@ fn applied(
 ) -> Text {
   var image = copy start.bytes, decoder = Decoder(piece, Step { piece: 0, from, to })
   for chunk in contents.chunks(chunk_size) {
-    decoder.add(chunk, change => match change {
+    decoder.add(chunk, next_edit => match next_edit {
       :write(at, bytes) => {
         image.grow_to(at + bytes.size, '.')
         image[at..at + bytes.size].copy_from(bytes)
@@ -48,7 +48,7 @@ test "only the step's part of a log is applied" {
 test "each change of the step is announced before its edits, even if it has none" {
   var decoder = Decoder(log(0, 3), Step { piece: 0, from: 1, to: 3 }), seen = List<Text>()
   for chunk in three_changes.bytes.chunks(each(1..12)) {
-    decoder.add(chunk, change => seen.push(match change {
+    decoder.add(chunk, next_edit => seen.push(match next_edit {
       :write(_, _) => "write"
       :resize(_) => "resize"
       :begin(number) => "{number}"

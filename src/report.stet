@@ -55,7 +55,7 @@ pub data DamagedPiece { file: Text, reason: Text, has_substitute: Bool }
 pub data UntriedPiece { file: Text, reason: Text }
 
 // Every database was verified at the moment that was wanted, and no damage was found.
-pub spec fn is_flawless(group: CheckedGroup) -> Bool {
+pub spec fn passed_without_damage(group: CheckedGroup) -> Bool {
   group.recovery.wanted is some(moment) and every index, each in group.recovery.members {
     each.findings.is_empty()
       and group.bad_files[index].is_empty()
@@ -97,7 +97,7 @@ pub fn Report.new(
   // The drill as a whole passes just if every group did, and is clean just if every group is.
   claim (result.verdict is :failed) == results.any(group => group.recovery.recovered() is none)
   claim (result.verdict is :clean) == every index, group in results {
-    is_flawless(group)
+    passed_without_damage(group)
       and not is_stale(group.recovery, age_limit)
       and (audits is not some(found) or is_spotless(group, found[index]))
   }
@@ -136,7 +136,7 @@ fn describe_group(group: CheckedGroup, age_limit: AgeLimit?) -> GroupReport {
   claim result.recovered == group.recovery.recovered()
   claim (result.verdict is :failed) == (result.recovered is none)
   claim result.stale == is_stale(group.recovery, age_limit)
-  claim (result.verdict is :clean) == (is_flawless(group) and not result.stale)
+  claim (result.verdict is :clean) == (passed_without_damage(group) and not result.stale)
   claim describes_all(result.databases, group)
 
   search = group.recovery

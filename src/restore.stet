@@ -92,7 +92,7 @@ pub fn inspect(
   room: Size = Size.largest(),
 ) -> BadStep? {
   with_second_chances(() => {
-    read_step(backups, database, step, change => change.fits_in(room))
+    read_step(backups, database, step, next_edit => next_edit.fits_in(room))
   }) catch BadStep(bad) {
     return bad
   }
@@ -152,7 +152,7 @@ fn apply_chain(folders: Folders, database: Database, steps: [Step]) -> Text {
       folders.backups,
       database,
       step,
-      change => image.apply(change, room),
+      next_edit => image.apply(next_edit, room),
     ) catch BadStep(bad) {
       image.discard()
       fail bad
@@ -279,8 +279,8 @@ fn read_piece(backups: io.Folder, piece: Piece, step: Step, apply: fn(Edit) -> B
     hash.add(chunk)
     proof hash.add_appends_input(hash_before, seen, chunk)
     if flaw is none {
-      decoder.add(chunk, change => {
-        if not apply(change) { fail Damage.outgrows_peak }
+      decoder.add(chunk, next_edit => {
+        if not apply(next_edit) { fail Damage.outgrows_peak }
       }) catch Damage(found) {
         flaw = found
       }

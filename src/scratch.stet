@@ -26,15 +26,15 @@ pub fn Image.new(folder: io.Folder) -> Image {
 }
 
 // Returns false, and changes nothing, if the edit would reach past `room`.
-pub fn Image.apply(self, change: Edit, room: Size) -> Bool {
+pub fn Image.apply(self, next_edit: Edit, room: Size) -> Bool {
   claim before io.File.write_at(_, at, bytes) { at + bytes.size <= room }
   claim before io.File.resize(_, size) { size <= room }
   claim if succeeds {
     io.File.write_at never failed and io.File.resize never failed
   }
 
-  if not change.fits_in(room) { return false }
-  match change {
+  if not next_edit.fits_in(room) { return false }
+  match next_edit {
     :write(at, bytes) => @file.write_at(at, bytes) catch e { fail scratch_failed(e) }
     :resize(size) => @file.resize(size) catch e { fail scratch_failed(e) }
     :begin(_) => {}

@@ -1,13 +1,13 @@
 // Works out which pieces have no substitute. A substitute may be a mirror, or a whole other route.
 //
 // That takes a search without each piece in turn, which is slow for many thousands of logs. So one
-// pass over the pieces runs 64 such trials, each in its own bit.
+// pass over the pieces runs 64 such searches, each in its own lane, which is one bit of a u64.
 import ./catalog { Change, Database, Span }
 import ./chains { Step }
 import ./member { Member }
 import ./unread { BadFile }
 
-const trials_per_pass = 64
+const lanes_per_pass = 64
 
 pub spec fn may_count(index: Size, searched: Member, bad_files: [BadFile]) -> Bool {
   member.may_use(index, searched.database, searched.findings, searched.space)
@@ -37,7 +37,7 @@ pub fn sound_pieces(searched: Member, bad_files: [BadFile]) -> List<Bool> {
 pub fn had_substitutes(searched: Member, bad_files: [BadFile]) -> List<Bool> {
   database = searched.database
   spans = database.pieces.map(piece => database.span_of(piece))
-  sound = in_every_trial(sound_pieces(searched, bad_files))
+  sound = in_every_lane(sound_pieces(searched, bad_files))
   reached = reach(database, spans, sound)
   lost = database.changes
     .map(change => position_of(database, change))
@@ -46,17 +46,17 @@ pub fn had_substitutes(searched: Member, bad_files: [BadFile]) -> List<Bool> {
   var answers = List<Bool>()
   for found_together in searched.findings.chunks_by(finding => finding.chain) {
     stops = stops_on(database, searched.broken_chains[found_together[0].chain])
-    for batch in found_together.chunks(trials_per_pass) {
+    for batch in found_together.chunks(lanes_per_pass) {
       steps = batch.map(finding => finding.step)
       replaced_in = find_detours(database, spans, sound, steps, stops)
         & ~find_missing_links(searched, spans, sound, steps.map(step => step.piece), lost)
-      for trial in 0..steps.size { answers.push((replaced_in & bit(trial)) != 0) }
+      for lane in 0..steps.size { answers.push((replaced_in & bit(lane)) != 0) }
     }
   }
 
-  for batch in bad_files.chunks(trials_per_pass) {
+  for batch in bad_files.chunks(lanes_per_pass) {
     missed_in = find_missing_links(searched, spans, sound, batch.map(bad => bad.piece), lost)
-    for trial in 0..batch.size { answers.push((missed_in & bit(trial)) == 0) }
+    for lane in 0..batch.size { answers.push((missed_in & bit(lane)) == 0) }
   }
 
   answers
@@ -87,8 +87,8 @@ fn find_detours(
   stops: [Size],
 ) -> u64 {
   var reached_in = List.filled(database.changes.size, u64(0))
-  for trial, step in steps {
-    if step.from is some(from) { reached_in[position_of(database, from)] |= bit(trial) }
+  for lane, step in steps {
+    if step.from is some(from) { reached_in[position_of(database, from)] |= bit(lane) }
   }
 
   mark_earlier_stops(edit reached_in, stops)
@@ -96,8 +96,8 @@ fn find_detours(
   mark_earlier_stops(edit reached_in, stops)
 
   var found: u64 = 0
-  for trial, step in steps {
-    found |= reached_in[position_of(database, step.to)] & bit(trial)
+  for lane, step in steps {
+    found |= reached_in[position_of(database, step.to)] & bit(lane)
   }
 
   found
@@ -118,8 +118,8 @@ fn find_missing_links(
 ) -> u64 {
   database = searched.database
   var present_in = copy sound
-  for trial, piece in damaged {
-    if database.pieces[piece].room() <= searched.space { present_in[piece] |= bit(trial) }
+  for lane, piece in damaged {
+    if database.pieces[piece].room() <= searched.space { present_in[piece] |= bit(lane) }
   }
 
   reached_in = reach(database, spans, present_in)
@@ -135,21 +135,21 @@ pub fn irreplaceable_steps(database: Database, is_usable: [Bool], steps: [Step])
   spans = database.pieces.map(piece => database.span_of(piece))
 
   var found = List<Step>()
-  for batch in steps.chunks(trials_per_pass) {
-    var present_in = in_every_trial(is_usable)
-    for trial, step in batch { present_in[step.piece] &= ~bit(trial) }
+  for batch in steps.chunks(lanes_per_pass) {
+    var present_in = in_every_lane(is_usable)
+    for lane, step in batch { present_in[step.piece] &= ~bit(lane) }
     reached_in = reach(database, spans, present_in)[position_of(database, last.to)]
-    for trial, step in batch {
-      if (reached_in & bit(trial)) == 0 { found.push(step) }
+    for lane, step in batch {
+      if (reached_in & bit(lane)) == 0 { found.push(step) }
     }
   }
 
   found
 }
 
-fn bit(trial: Size) -> u64 { u64(1) << trial }
+fn bit(lane: Size) -> u64 { u64(1) << lane }
 
-fn in_every_trial(is_usable: [Bool]) -> List<u64> {
+fn in_every_lane(is_usable: [Bool]) -> List<u64> {
   is_usable.map(usable => if usable { u64.max_value() } else { u64(0) })
 }
 
@@ -157,7 +157,7 @@ fn position_of(database: Database, change: Change) -> Size {
   database.changes.partition_point(each => each < change)
 }
 
-// Takes the trials that each piece is present in, and returns those that each change is reached in.
+// Takes the lanes that each piece is present in, and returns those that each change is reached in.
 fn reach(database: Database, spans: [Span], present_in: [u64]) -> List<u64> {
   var reached_in = List.filled(database.changes.size, u64(0))
   spread(edit reached_in, database, spans, present_in)

@@ -9,7 +9,7 @@ import ./damage { Damage }
 
 pub type Survey {
   pub readonly database: Database,
-  pub readonly space: Size,
+  pub readonly room: Size,  // the scratch space that this audit's job has for one copy
   pub readonly statuses: List<Status>,
   pub readonly ways_in: Map<Change, Step> = Map(),  // a sound piece's step to each change reached
   cursor: Size = 0,  // how far the pass has come
@@ -19,14 +19,14 @@ pub type Survey {
 }
   claim @statuses.size == @database.pieces.size
   claim every change, way in @ways_in { way.to == change and @may_take(way, :sound) }
-  claim every method { @database == old @database and @space == old @space }
+  claim every method { @database == old @database and @room == old @room }
 
 // It's a real step from nothing or a change that was reached, and its piece fits and has this
 // status.
 pub spec fn Survey.may_take(self, step: Step, status: Status) -> Bool {
   @statuses.get(step.piece) == status
     and @database.pieces.get(step.piece) is some(piece)
-    and piece.room() <= @space
+    and piece.room() <= @room
     and chains.can_take(piece, step)
     and (step.from is not some(from) or @ways_in.has(from))
 }
@@ -36,11 +36,11 @@ pub spec fn Survey.may_try(self, trial: Step) -> Bool {
 }
 
 // `flaws` has what was found by reading each piece.
-pub fn Survey.new(take database: Database, space: Size, flaws: [Damage?]) -> Survey {
+pub fn Survey.new(take database: Database, room: Size, flaws: [Damage?]) -> Survey {
   require flaws.size == database.pieces.size
 
   statuses = flaws.map(flaw => flaw.map(found => Status.damaged(found)) else :untried)
-  Survey { database, space, statuses }
+  Survey { database, room, statuses }
 }
 
 // Returns a piece to try, from the earliest checkpoint that it can start from, to its end.
@@ -50,7 +50,7 @@ pub fn Survey.next_trial(edit self) -> Step? {
 
   trial = try @choose_trial()
   while @database.pieces.get(@ahead) is some(piece) {
-    is_waiting = @statuses[@ahead] is :untried and @ahead != trial.piece and piece.room() <= @space
+    is_waiting = @statuses[@ahead] is :untried and @ahead != trial.piece and piece.room() <= @room
     if is_waiting and (piece.after else -1) > (@base else -1) { break }
     @ahead += 1
   }
@@ -98,7 +98,7 @@ fn Survey.trial_of(self, index: Size) -> Step? {
   claim if result is some(trial) { @may_try(trial) }
 
   piece = @database.pieces[index]
-  if @statuses[index] is not :untried or piece.room() > @space { return none }
+  if @statuses[index] is not :untried or piece.room() > @room { return none }
   if piece.kind is :full { return Step { piece: index, from: none, to: piece.through } }
 
   span = @database.span_of(piece)

@@ -62,7 +62,7 @@ pub fn examine(
   var progress = Survey(database, room, flaws)
   var work = Bench(folders.scratch, room, max_history_bytes)
   while progress.next_trial() is some(trial) {
-    invariant progress.database == database and progress.space == room and work.room == room
+    invariant progress.database == database and progress.room == room and work.room == room
     invariant every change, _ in progress.ways_in { was_right_at(change, database) }
     invariant every index, status in progress.statuses { status is not :sound or has_passed(index) }
     invariant Image.new.calls.size - Image.discard.calls.size == 1 + work.spare_count()
@@ -177,9 +177,9 @@ fn Tally.apply_piece(
   claim restore.scratch_has_held() or fails Halted
 
   peak = database.pieces[trial.piece].room()
-  restore.read_step(backups, database, trial, change => {
-    if change is :begin(next) { @compare_through(next - 1, edit work, database) }
-    @mistake is not none or work.apply(change, peak)
+  restore.read_step(backups, database, trial, next_edit => {
+    if next_edit is :begin(change) { @compare_through(change - 1, edit work, database) }
+    @mistake is not none or work.apply(next_edit, peak)
   })
 }
 
@@ -213,7 +213,7 @@ fn go_to(backups: io.Folder, progress: Survey, edit work: Bench, start: Change?)
     invariant restore.scratch_has_held()
 
     peak = database.pieces[step.piece].room()
-    restore.read_step(backups, database, step, change => work.apply(change, peak))
+    restore.read_step(backups, database, step, next_edit => work.apply(next_edit, peak))
     work.mark(step.to)
   }
 
