@@ -1,7 +1,7 @@
 // drill BACKUPS --scratch FOLDER --space SIZE
 import cli
 import io
-import settings
+import settings as units
 import system
 import time { Timestamp }
 import ./age { AgeLimit, MaxAge }
@@ -51,7 +51,7 @@ claim never uses files except [
 // The report's verdict has the other exit codes.
 const could_not_run: u8 = 2
 
-fn parse_space(text: Str) -> Size? { Size.of(try settings.SizeBase.binary.parse_size(text)) }
+fn parse_space(text: Str) -> Size? { Size.of(try units.SizeBase.binary.parse_size(text)) }
 
 // The moment is at most `max_age` before `end`.
 spec fn is_recent(moment: Timestamp, max_age: Duration, end: Timestamp) -> Bool {
@@ -60,14 +60,14 @@ spec fn is_recent(moment: Timestamp, max_age: Duration, end: Timestamp) -> Bool 
   seconds * 1_000_000_000 + nanos <= max_age.micros() * 1000
 }
 
-spec fn are_as_asked(folders: Folders, limits: workers.Settings, options: Options) -> Bool {
+spec fn are_as_asked(folders: Folders, settings: workers.Settings, options: Options) -> Bool {
   (any io.Folder.open_or_create(_) returned opened { identical(opened, folders.scratch) })
     and (any io.Folder.open_to_read(path) returned opened {
       path == options.backups.path() and identical(opened, folders.backups)
     })
-    and parse_space(options.space) == limits.space
-    and limits.worker_count == options.jobs
-    and limits.limit == options.target
+    and parse_space(options.space) == settings.space
+    and settings.worker_count == options.jobs
+    and settings.target_time == options.target
 }
 
 spec fn as_rehearsed(parsed: [Group], options: Options) -> [Group] {
@@ -82,14 +82,14 @@ fn drill(options: Options) -> Report {
 
   // The auditors get the catalog's groups, with what's set aside marked. So do the workers, less
   // any damage that an audit found.
-  claim before auditors.run(groups, folders, limits) {
-    are_as_asked(folders, limits, options)
+  claim before auditors.run(groups, folders, settings) {
+    are_as_asked(folders, settings, options)
       and last catalog.parse returned parsed
       and groups == as_rehearsed(parsed, options)
   }
 
-  claim before workers.run(groups, folders, limits) {
-    are_as_asked(folders, limits, options)
+  claim before workers.run(groups, folders, settings) {
+    are_as_asked(folders, settings, options)
       and last catalog.parse returned parsed
       and if options.audit {
         last auditors.run returned found
@@ -155,15 +155,15 @@ fn drill(options: Options) -> Report {
   }
 
   folders = Folders { backups, scratch: io.Folder.open_or_create(options.scratch.path()) }
-  limits = workers.Settings { space, worker_count: options.jobs, limit: options.target }
+  settings = workers.Settings { space, worker_count: options.jobs, target_time: options.target }
   var audits: List<List<Audit>>? = none
   if options.audit {
-    found = auditors.run(groups, folders, limits)
+    found = auditors.run(groups, folders, settings)
     groups = audit.without_damage(groups, found)
     audits = found
   }
 
-  results = unread.check_groups(folders.backups, workers.run(groups, folders, limits))
+  results = unread.check_groups(folders.backups, workers.run(groups, folders, settings))
   Report(results, age_limit, Clock.monotonic() - start, audits, without)
 }
 

@@ -151,13 +151,13 @@ pub fn Member.routes_in(self, space: Size) -> Routes {
   chains.find_routes(@database, is_usable)
 }
 
-// Drops whatever was planned or verified, and plans for `target` if there's a chain to it.
-pub fn Member.aim_at(edit self, target: Timestamp?) {
-  claim @state is :no_plan or @state is :waiting(plan) and target == plan.goal.at
-  claim (@state is :waiting(_)) == (target is some(moment) and @reaches(moment))
+// Drops whatever was planned or verified, and plans for `aim` if there's a chain to it.
+pub fn Member.aim_at(edit self, aim: Timestamp?) {
+  claim @state is :no_plan or @state is :waiting(plan) and aim == plan.goal.at
+  claim (@state is :waiting(_)) == (aim is some(moment) and @reaches(moment))
 
   @state = :no_plan
-  if target is some(moment) and plan_for(@database, @findings, @space, moment) is some(plan) {
+  if aim is some(moment) and plan_for(@database, @findings, @space, moment) is some(plan) {
     @state = :waiting(Plan { ..plan, is_flawless: @is_flawless })
   }
 }

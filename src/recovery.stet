@@ -1,7 +1,8 @@
 // One group's search for a moment at which all of its databases can be verified.
 //
-// The target only moves once every database has been verified at it, or has run out of chains. That
-// can cost some restores, but it makes the findings the same however the restores are scheduled.
+// The search only moves earlier once every database has been verified, or has run out of chains.
+// That can cost some restores, but it makes the findings the same however the restores are
+// scheduled.
 part proofs/recovery
 
 import time { Timestamp }
@@ -22,20 +23,20 @@ pub data Setback { moment: Timestamp, database: Text, obstacle: Obstacle }
 pub type Recovery {
   pub readonly name: Text,
   pub readonly members: List<Member>,
-  pub readonly wanted: Timestamp?,  // the newest checkpoint of any member, up to the user's limit
-  pub readonly target: Timestamp?,  // none once no moment is left to try
+  pub readonly target: Timestamp?,  // the newest checkpoint of any member, up to --target
+  pub readonly aim: Timestamp?,     // the moment that it is trying, or none once none is left
   pub readonly setbacks: List<Setback> = [],
 }
   claim @members.size > 0
-  // Whatever is planned, running or verified is for the one target.
+  // Whatever is planned, running or verified is for the same moment.
   claim every each in @members {
-    if member.plan_in(each.state) is some(plan) { @target == plan.goal.at }
+    if member.plan_in(each.state) is some(plan) { @aim == plan.goal.at }
   }
-  claim if @target is some(moment) { @wanted is some(latest) and moment <= latest }
+  claim if @aim is some(moment) { @target is some(latest) and moment <= latest }
   // A moment is only given up if some database has no chain to it.
-  claim @wanted is not some(latest) or is_latest(@target, @members, latest)
+  claim @target is not some(latest) or is_latest(@aim, @members, latest)
   // The search only stops when it has passed, or has no moment left to try.
-  claim @target is none
+  claim @aim is none
     or @members.any(each => each.state is :waiting(_) | :running(_))
     or @members.all(each => each.state is :verified(_, _))
   claim every method { carries_on(old self, self) }
@@ -56,7 +57,7 @@ pub spec fn is_latest(chosen: Timestamp?, members: [Member], latest: Timestamp) 
 // No database drops out of the group, and none forgets its damage.
 pub spec fn carries_on(earlier: Recovery, later: Recovery) -> Bool {
   later.name == earlier.name
-    and later.wanted == earlier.wanted
+    and later.target == earlier.target
     and every_member(earlier, later, (_, was, now) => member.carries_on(was, now))
 }
 
@@ -85,9 +86,9 @@ spec fn every_member(
 }
 
 // The group's search before any restore has ended.
-pub spec fn is_fresh(search: Recovery, group: Group, space: Size, limit: Timestamp?) -> Bool {
+pub spec fn is_fresh(search: Recovery, group: Group, space: Size, target_time: Timestamp?) -> Bool {
   search.name == group.name
-    and is_newest(search.wanted, group, limit)
+    and is_newest(search.target, group, target_time)
     and search.members.size == group.databases.size
     and every index, each in search.members {
       each.database == group.databases[index]
@@ -98,33 +99,31 @@ pub spec fn is_fresh(search: Recovery, group: Group, space: Size, limit: Timesta
     }
 }
 
-// It's the newest checkpoint that any of the group's databases has, at or before the limit.
-pub spec fn is_newest(wanted: Timestamp?, group: Group, limit: Timestamp?) -> Bool {
+// It's the newest checkpoint that any of the group's databases has, at or before `target_time`.
+pub spec fn is_newest(target: Timestamp?, group: Group, target_time: Timestamp?) -> Bool {
   (every database in group.databases, each in database.checkpoints {
-    if is_within(each.at, limit) { wanted is some(moment) and each.at <= moment }
+    if is_within(each.at, target_time) { target is some(moment) and each.at <= moment }
   })
-    and (wanted is not some(moment)
-      or is_within(moment, limit) and any database in group.databases {
+    and (target is not some(moment)
+      or is_within(moment, target_time) and any database in group.databases {
         any each in database.checkpoints { each.at == moment }
       })
 }
 
-spec fn is_within(moment: Timestamp, limit: Timestamp?) -> Bool {
-  limit is not some(last) or moment <= last
+spec fn is_within(moment: Timestamp, target_time: Timestamp?) -> Bool {
+  target_time is not some(last) or moment <= last
 }
 
-pub fn Recovery.new(group: Group, space: Size, limit: Timestamp?) -> Recovery {
-  claim is_fresh(result, group, space, limit)
+pub fn Recovery.new(group: Group, space: Size, target_time: Timestamp?) -> Recovery {
+  claim is_fresh(result, group, space, target_time)
 
   moments = group.databases.flat_map(database => database.checkpoints.map(each => each.at))
-  wanted = moments.filter(moment => limit is not some(last) or moment <= last).max()
+  target = moments.filter(moment => target_time is not some(last) or moment <= last).max()
   var members = group.databases.map(database => Member(database, space))
-  var setbacks = List<Setback>(), target: Timestamp? = none
-  if wanted is some(moment) {
-    target = aim_at_or_before(edit members, moment, edit setbacks)
-  }
+  var setbacks = List<Setback>(), aim: Timestamp? = none
+  if target is some(moment) { aim = aim_at_or_before(edit members, moment, edit setbacks) }
 
-  Recovery { name: group.name, members, wanted, target, setbacks }
+  Recovery { name: group.name, members, target, aim, setbacks }
 }
 
 // The moment at which the group has passed, if it has.
@@ -134,9 +133,9 @@ pub fn Recovery.recovered(self) -> Timestamp? {
   }
 
   // Once the search is over, no later moment could have been recovered, nor any if it failed.
-  claim if not @is_busy() and @wanted is some(latest) { is_latest(result, @members, latest) }
+  claim if not @is_busy() and @target is some(latest) { is_latest(result, @members, latest) }
 
-  if are_verified(@members) { @target } else { none }
+  if are_verified(@members) { @aim } else { none }
 }
 
 pub fn Recovery.is_busy(self) -> Bool { have_work(@members) }
@@ -180,10 +179,10 @@ pub fn Recovery.finish(edit self, index: Size, outcome: Outcome, took: Duration)
   })
 
   @members[index].finish(outcome, took)
-  proof stays_latest(old @members, @members, @target, @wanted)
+  proof stays_latest(old @members, @members, @aim, @target)
   if have_work(@members) or are_verified(@members) { return }
-  latest = @target else panic("a restore was running, so there's a target")
-  @target = aim_at_or_before(edit @members, latest, edit @setbacks)
+  latest = @aim else panic("a restore was running, so there's an aim")
+  @aim = aim_at_or_before(edit @members, latest, edit @setbacks)
 }
 
 // Plans every member for the latest moment that they can all reach, and returns that moment.
@@ -208,9 +207,9 @@ fn aim_at_or_before(
 
   claim is_latest(result, members, latest) and (result is not some(moment) or moment <= latest)
 
-  target = latest_reachable(members, latest, edit setbacks)
-  for edit each in members { each.aim_at(target) }
-  target
+  aim = latest_reachable(members, latest, edit setbacks)
+  for edit each in members { each.aim_at(aim) }
+  aim
 }
 
 // Returns the latest moment, up to `latest`, to which every member has a chain. On the way back, it

@@ -7,9 +7,9 @@ fn drill(
   databases: [Database],
   bad: [Str] = [],
   space: Size = 99,
-  limit: Timestamp? = none,
+  target_time: Timestamp? = none,
 ) -> Recovery {
-  var recovery = Recovery(Group { name: "shop", databases: copy databases }, space, limit)
+  var recovery = Recovery(Group { name: "shop", databases: copy databases }, space, target_time)
   while recovery.start(space) is some((index, plan)) {
     expect recovery.recovered() is none
     database = databases[index]
@@ -29,7 +29,7 @@ fn with_logs(name: Str) -> Database { hourly(name, [full(0), log(0, 2), log(2, 4
 
 test "damage with no way around moves the whole group earlier" {
   recovery = drill([with_logs("a"), with_logs("b")], ["b/log-4-5"])
-  expect recovery.wanted == hour(5) and recovery.recovered() == hour(4)
+  expect recovery.target == hour(5) and recovery.recovered() == hour(4)
   expect recovery.setbacks == [setback(5, "b", :no_chain)]
 }
 
@@ -45,16 +45,16 @@ test "a group fails if its databases can only be restored to different moments" 
   expect drill([with_logs("a"), with_logs("b")], ["a/full-0"]).recovered() is none
 }
 
-test "the limit is never passed" {
-  expect drill([with_logs("a")], limit: hour(3)).recovered() == hour(3)
-  expect drill([with_logs("a")], limit: hour(1_000_000)).recovered() == hour(5)
-  expect drill([with_logs("a")], limit: hour(-1)).recovered() is none
+test "a group is never recovered to a moment after --target" {
+  expect drill([with_logs("a")], target_time: hour(3)).recovered() == hour(3)
+  expect drill([with_logs("a")], target_time: hour(1_000_000)).recovered() == hour(5)
+  expect drill([with_logs("a")], target_time: hour(-1)).recovered() is none
 }
 
 test "a database whose backups have stopped holds the group back, and is named" {
   only_checkpoint = Checkpoint { at: hour(1), change: 7, sha256: any_checksum }
   recovery = drill([Database("stale", [only_checkpoint], [full(7)]), with_logs("a")])
-  expect recovery.wanted == hour(5) and recovery.recovered() == hour(1)
+  expect recovery.target == hour(5) and recovery.recovered() == hour(1)
   expect recovery.setbacks == [setback(5, "stale", :no_checkpoint)]
   expect drill([with_logs("a"), Database("new", [], [])]).recovered() is none
 }

@@ -54,9 +54,9 @@ pub data UsedPiece { file: Text, has_substitute: Bool }
 pub data DamagedPiece { file: Text, reason: Text, has_substitute: Bool }
 pub data UntriedPiece { file: Text, reason: Text }
 
-// Every database was verified at the moment that was wanted, and no damage was found.
+// Every database was verified at the group's target, and no damage was found.
 pub spec fn passed_without_damage(group: CheckedGroup) -> Bool {
-  group.recovery.wanted is some(moment) and every index, each in group.recovery.members {
+  group.recovery.target is some(moment) and every index, each in group.recovery.members {
     each.findings.is_empty()
       and group.bad_files[index].is_empty()
       and each.state is :verified(plan, _)
@@ -132,7 +132,7 @@ pub fn Report.new(
 }
 
 fn describe_group(group: CheckedGroup, age_limit: AgeLimit?) -> GroupReport {
-  claim result.name == group.recovery.name and result.target == group.recovery.wanted
+  claim result.name == group.recovery.name and result.target == group.recovery.target
   claim result.recovered == group.recovery.recovered()
   claim (result.verdict is :failed) == (result.recovered is none)
   claim result.stale == is_stale(group.recovery, age_limit)
@@ -142,7 +142,7 @@ fn describe_group(group: CheckedGroup, age_limit: AgeLimit?) -> GroupReport {
   search = group.recovery
   recovered = search.recovered()
   stale = is_stale(search, age_limit)
-  is_clean = recovered == search.wanted
+  is_clean = recovered == search.target
     and not stale
     and search.members.all(each => each.findings.is_empty())
     and group.bad_files.all(files => files.is_empty())
@@ -150,7 +150,7 @@ fn describe_group(group: CheckedGroup, age_limit: AgeLimit?) -> GroupReport {
   GroupReport {
     name: search.name,
     verdict: if recovered is none { :failed } else if is_clean { :clean } else { :degraded },
-    target: search.wanted,
+    target: search.target,
     recovered,
     stale,
     took_ms: in_whole_ms(group.took),

@@ -50,14 +50,14 @@ spec fn none_fits(groups: [GroupResult], free: Int) -> Bool {
   }
 }
 
-pub fn Schedule.new(groups: [Group], space: Size, limit: Timestamp?) -> Schedule {
+pub fn Schedule.new(groups: [Group], space: Size, target_time: Timestamp?) -> Schedule {
   claim result.space == space and result.groups.size == groups.size
   claim every index, each in result.groups {
-    recovery.is_fresh(each.recovery, groups[index], space, limit)
+    recovery.is_fresh(each.recovery, groups[index], space, target_time)
   }
 
   Schedule {
-    groups: groups.map(group => GroupResult { recovery: Recovery(group, space, limit) }),
+    groups: groups.map(group => GroupResult { recovery: Recovery(group, space, target_time) }),
     space,
   }
 }

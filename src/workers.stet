@@ -13,19 +13,19 @@ locked port Jobs = Schedule { next, finish, results }
 
 const job_finished = tasks.Notify.new()
 
-pub data Settings { space: Size, worker_count: WorkerCount, limit: Timestamp? = none }
+pub data Settings { space: Size, worker_count: WorkerCount, target_time: Timestamp? = none }
 
 pub fn run(groups: [Group], folders: Folders, settings: Settings) -> List<GroupResult> {
   // The schedule and the workers have the same groups, and the results are the schedule's.
-  claim before Schedule.new(given, space, limit) {
-    given == groups and space == settings.space and limit == settings.limit
+  claim before Schedule.new(given, space, target_time) {
+    given == groups and space == settings.space and target_time == settings.target_time
   }
 
   claim before work(given, places, _) { given == groups and identical(places, folders) }
   claim if succeeds { last Schedule.results returned found and found == result }
 
   start = Clock.monotonic()
-  with Jobs = Schedule(groups, settings.space, settings.limit) {
+  with Jobs = Schedule(groups, settings.space, settings.target_time) {
     cores.each(settings.worker_count, _ => work(groups, folders, start))
     Jobs.results()
   }

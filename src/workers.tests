@@ -58,14 +58,14 @@ fn outlines_of(draws: Draws) -> List<(Piece, Harm)> {
 test "a group gets the latest moment that its sound pieces reach" (
   first: Draws,
   second: Draws,
-  limit: samples.SmallChange,
+  hours_back: samples.SmallChange,
 ) {
   outlines = [outlines_of(first), outlines_of(second)]
   written = [back_up("a", outlines[0]), back_up("b", outlines[1])]
-  settings = Settings { space: 9, worker_count: 2, limit: hour(last_change - limit) }
+  settings = Settings { space: 9, worker_count: 2, target_time: hour(last_change - hours_back) }
   results = run([group_of("shop", written)], set_up(written, 9), settings)
 
-  var expected = last_change - limit
+  var expected = last_change - hours_back
   for_sound =
     outlines.map(list => list.filter(((_, harm)) => harm is :unharmed).map(pair => pair.0))
   while for_sound.any(pieces => fewest_bytes(pieces, expected) is none) { expected -= 1 }

@@ -80,8 +80,9 @@ test "a rehearsal restores as if the catalog was edited by hand, but hides no da
   }
 
   (space, is_audit) = (4 + rng.below(9), rng.below(2) == 1)
-  limits = "--space {space} --target {hour(rng.below(8))} --max-age {rng.below(5)}h"
-  command = "backups --scratch scratch --no-times {limits}" + if is_audit { " --audit" } else { "" }
+  options = "--space {space} --target {hour(rng.below(8))} --max-age {rng.below(5)}h"
+  command = "backups --scratch scratch --no-times {options}"
+    + if is_audit { " --audit" } else { "" }
   rehearse = command + paths.map(path => " --without {path}").join("")
   with_groups(groups, () => {
     result = run_command(rehearse)
