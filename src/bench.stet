@@ -4,7 +4,7 @@
 // of the database. So what each edit overwrites is kept in memory, up to a limit. If there's space
 // for spare copies, a checkpoint that's still wanted moves to one as it drops out of memory.
 import io
-import ./catalog { Change }
+import ./catalog { Change, before_any_change }
 import ./edits { Edit }
 import ./restore
 import ./scratch { Image }
@@ -120,7 +120,8 @@ fn Bench.spare_at(self, change: Change) -> Size? {
 // The history began at this change, so undoing all of it in a copy gives that database. The copy
 // replaces the earliest that isn't wanted, since a later one may still shorten a rebuild.
 fn Bench.save(edit self, change: Change) {
-  index = @spares.find_min_by(spare => (@is_wanted(spare), spare.holds else -1)) else return
+  index = @spares.find_min_by(spare => (@is_wanted(spare), spare.holds else before_any_change))
+    else return
   edit spare = @spares[index]
   copy_image(@image, spare.image, @size, @room)
   spare.size = @size

@@ -5,6 +5,9 @@ import time { Timestamp }
 // A database numbers its changes, and each number is one more than the last.
 pub type Change = Int where it >= 0, "can't be negative"
 
+// Stands for there being no database yet, so that it comes before every change in a comparison.
+pub const before_any_change = -1
+
 pub type Checksum = Text
   where it.size == 64 and it.bytes.all(byte => byte is '0'..='9' | 'a'..='f'),
     "must be 64 hex digits in lower case"
@@ -37,9 +40,16 @@ pub data Piece {
     "must have `after` unless it's a full copy, which can't",
     (kind is :full) == (peak_bytes is none),
     "must have `peak_bytes` unless it's a full copy, which can't",
-    (after else -1) < through, "must have `after` below `through`"
+    after is not some(start) or start < through, "must have `after` below `through`"
 
 pub Piece is Json { skip is_set_aside }
+
+// The earliest change that this piece can be applied to. A full copy needs no database.
+pub fn Piece.start(self) -> Int {
+  claim if @kind is :full { result < 0 } else { result == @after }
+
+  @after else before_any_change
+}
 
 // The scratch space that a database needs while this piece is applied.
 pub fn Piece.room(self) -> Size {
@@ -57,9 +67,7 @@ pub type Database {
   claim every i in 0..@changes.size, j in 0..i { @changes[j] < @changes[i] }
   claim every i in 0..@checkpoints.size, j in 0..i { @checkpoints[j].at < @checkpoints[i].at }
   claim every checkpoint in @checkpoints { @changes.has(checkpoint.change) }
-  claim every i in 0..@pieces.size, j in 0..i {
-    (@pieces[j].after else -1) <= (@pieces[i].after else -1)
-  }
+  claim every i in 0..@pieces.size, j in 0..i { @pieces[j].start() <= @pieces[i].start() }
   claim every piece in @pieces { meets_checkpoints(piece, @changes) }
 
 // A piece ends at a checkpoint, and a partial copy is built on one.
@@ -85,7 +93,7 @@ pub fn Database.new(
   }
 
   checkpoints.sort_by(checkpoint => checkpoint.at)
-  pieces.sort_by_int(piece => piece.after else -1)
+  pieces.sort_by_int(piece => piece.start())
   if contradiction(checkpoints, pieces) is some(problem) {
     fail Invalid { message: "{name}: {problem}" }
   }
@@ -94,7 +102,9 @@ pub fn Database.new(
   for index, checkpoint in checkpoints {
     invariant changes.last() == if index == 0 { none } else { checkpoints[index - 1].change }
 
-    if checkpoint.change > (changes.last() else -1) { changes.push(checkpoint.change) }
+    if checkpoint.change > (changes.last() else before_any_change) {
+      changes.push(checkpoint.change)
+    }
   }
 
   Database { name, checkpoints, changes, pieces }

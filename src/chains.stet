@@ -93,20 +93,14 @@ pub fn find_routes(database: Database, is_usable: [Bool]) -> Routes {
 
     // This piece has nothing more to give, and it gave the earlier ones nothing new to do.
     prove is_exhausted(piece, routes, database.changes)
-    prove piece.kind is :full or grew_from(piece.after else -1, earlier, routes, database.changes)
+    prove piece.kind is :full or grew_from(piece.start(), earlier, routes, database.changes)
     prove every other in 0..index {
       if is_usable[other] {
         is_exhausted(database.pieces[other], routes, database.changes)
       }
     } by {
       if piece.kind is not :full {
-        stays_exhausted(
-          database.pieces[other],
-          piece.after else -1,
-          earlier,
-          routes,
-          database.changes,
-        )
+        stays_exhausted(database.pieces[other], piece.start(), earlier, routes, database.changes)
       } else {
         prove database.pieces[other].kind is :full
       }
@@ -128,7 +122,7 @@ fn offer_log(
   proved require are_sound(routes, database.pieces, is_usable)
   claim are_sound(routes, database.pieces, is_usable)
   claim is_exhausted(database.pieces[index], routes, database.changes)
-  claim grew_from(database.pieces[index].after else -1, old routes, routes, database.changes)
+  claim grew_from(database.pieces[index].start(), old routes, routes, database.changes)
 
   log = database.pieces[index]
   var entry: (Change, i128)? = none  // the cheapest place so far to join the log, and its cost

@@ -64,7 +64,7 @@ pub fn Sketch.piece(self) -> Piece {
 }
 
 // The slow model: tries every chain from `at` to `goal`, and returns the fewest bytes that one
-// reads.
+// reads. At -1 there is no database yet, so only a full copy fits.
 pub fn fewest_bytes(pieces: [Piece], goal: Int, at: Int = -1) -> Int? {
   if at == goal { return 0 }
   var costs = List<Int>()

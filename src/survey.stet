@@ -3,7 +3,7 @@
 // One pass over the pieces is enough, because they're sorted by where they start. A later piece can
 // only lead on from a checkpoint that this one could have started from, or that's past it.
 import ./audit { Audit, Status }
-import ./catalog { Change, Database }
+import ./catalog { Change, Database, before_any_change }
 import ./chains { Step }
 import ./damage { Damage }
 
@@ -51,7 +51,7 @@ pub fn Survey.next_trial(edit self) -> Step? {
   trial = try @choose_trial()
   while @database.pieces.get(@ahead) is some(piece) {
     is_waiting = @statuses[@ahead] is :untried and @ahead != trial.piece and piece.room() <= @room
-    if is_waiting and (piece.after else -1) > (@base else -1) { break }
+    if is_waiting and piece.start() > (@base else before_any_change) { break }
     @ahead += 1
   }
 
@@ -85,8 +85,10 @@ pub fn Survey.return_points(self) -> List<Change> {
 // Then logs in a row take one sweep, and their mirrors another.
 fn Survey.trial_from(self, change: Change) -> Step? {
   earlier = @database.changes[..@database.changes.partition_point(each => each < change)]
-  first = @database.pieces.partition_point(each => (each.after else -1) <= (earlier.last() else -1))
-  end = @database.pieces.partition_point(each => (each.after else -1) <= change)
+  first = @database.pieces.partition_point(
+    each => each.start() <= (earlier.last() else before_any_change)
+  )
+  end = @database.pieces.partition_point(each => each.start() <= change)
   for index in first..end {
     if @trial_of(index) is some(trial) { return trial }
   }
@@ -110,7 +112,7 @@ fn Survey.trial_of(self, index: Size) -> Step? {
 // The step passes or ends at this change's checkpoint. A partial copy leaps over those on its way.
 pub spec fn is_stop(change: Change, step: Step, database: Database) -> Bool {
   if database.pieces.get(step.piece)?.kind == :log {
-    database.changes.has(change) and (step.from else -1) < change <= step.to
+    database.changes.has(change) and (step.from else before_any_change) < change <= step.to
   } else {
     change == step.to
   }

@@ -7,7 +7,7 @@ spec fn is_exhausted(piece: Piece, routes: Routes, changes: [Change]) -> Bool {
     :full => routes.has(piece.through)
     :partial => piece.after is not some(base) or not routes.has(base) or routes.has(piece.through)
     :log => every from in changes, to in changes {
-      if (piece.after else -1) <= from < to <= piece.through and routes.has(from) { routes.has(to) }
+      if piece.start() <= from < to <= piece.through and routes.has(from) { routes.has(to) }
     }
   }
 }
@@ -36,7 +36,7 @@ proof fn stays_exhausted(
   changes: [Change],
 ) {
   require is_exhausted(piece, earlier, changes), grew_from(start, earlier, later, changes)
-  require (piece.after else -1) <= start
+  require piece.start() <= start
   claim is_exhausted(piece, later, changes)
 }
 
