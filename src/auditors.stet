@@ -2,14 +2,11 @@
 import cores
 import tasks
 import ./audit { Audit }
-import ./catalog { Database, Group }
+import ./catalog { Database, Group, Place }
 import ./restore { Folders }
 import ./scratch { Halted }
 import ./trials
 import ./workers { Settings }
-
-// A database's place in the catalog: its group, and its position there.
-type Place = (Size, Size)
 
 data Job { place: Place, room: Size, may_have_spares: Bool = false }
 type Turn = run(Job) | all_started
@@ -46,12 +43,12 @@ fn Queue.new(groups: [Group], space: Size) -> Queue {
   for group, each in reverse groups {
     for member, database in reverse each.databases {
       invariant every job in waiting {
-        job.place.0 > group or job.place.0 == group and job.place.1 >= member
+        job.place.group > group or job.place.group == group and job.place.member >= member
       }
 
       room = room_for(database, space)
       waiting.push(Job {
-        place: (group, member),
+        place: Place { group, member },
         room,
         may_have_spares: with_spares(room) <= space,
       })
@@ -125,7 +122,10 @@ pub fn run(groups: [Group], folders: Folders, settings: Settings) -> List<List<A
   with Audits = Queue(groups, settings.space) {
     cores.each(settings.worker_count, _ => work(groups, folders))
     List.filled_by(groups.size, group => {
-      List.filled_by(groups[group].databases.size, member => Audits.collect((group, member)))
+      List.filled_by(groups[group].databases.size, member => Audits.collect(Place {
+        group,
+        member,
+      }))
     })
   }
 }
@@ -151,7 +151,7 @@ fn carry_out(job: Job, groups: [Group], folders: Folders) {
   // It audits the job's database in the job's room, and only then gives that back.
   claim before trials.examine(places, database, room, _, _) {
     identical(places, folders)
-      and groups.get(job.place.0)?.databases.get(job.place.1) == database
+      and groups.get(job.place.group)?.databases.get(job.place.member) == database
       and room == job.room
       and Audits.finish never called
   }
@@ -162,9 +162,8 @@ fn carry_out(job: Job, groups: [Group], folders: Folders) {
 
   claim before reserve_spares(asking) { asking == job }
 
-  (group, member) = job.place
-  found =
-    trials.examine(folders, groups[group].databases[member], job.room, () => reserve_spares(job))
+  database = groups[job.place.group].databases[job.place.member]
+  found = trials.examine(folders, database, job.room, () => reserve_spares(job))
   Audits.finish(job.place, found)
 }
 

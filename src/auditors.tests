@@ -10,8 +10,8 @@ with Fs, Disk, FileInfo, FileControl = FakeDisk.new()
 test "an audit waits for the room of its largest piece that fits" {
   databases = [hourly("a", [full(0, 2), full(1, 6), full(2, 11)]), hourly("b", [full(0, 4)])]
   var queue = Queue([Group { name: "first", databases }, Group { name: "second", databases }], 10)
-  expect queue.next() == :run(Job { place: (0, 0), room: 6 })
-  expect queue.next() == :run(Job { place: (0, 1), room: 4 })
+  expect queue.next() == :run(Job { place: Place { group: 0, member: 0 }, room: 6 })
+  expect queue.next() == :run(Job { place: Place { group: 0, member: 1 }, room: 4 })
   expect queue.next() is none
 }
 

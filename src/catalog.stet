@@ -78,6 +78,9 @@ pub spec fn meets_checkpoints(piece: Piece, changes: [Change]) -> Bool {
 
 pub data Group { name: Text, databases: List<Database> } where databases.size > 0
 
+// A database's place in the catalog: its group's position, and its own in that group.
+pub data Place { group: Size, member: Size }
+
 pub data Invalid { message: Text }
 
 pub fn Database.new(

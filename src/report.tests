@@ -21,7 +21,7 @@ fn report_on_groups(
   damaged = "{bad_files} {lost_files}"
   var schedule = Schedule(groups, 99, none), now = 0s
   while schedule.next(now) is some(:run(job)) {
-    database = groups[job.group].databases[job.member]
+    database = groups[job.place.group].databases[job.place.member]
     now += 1s
     schedule.finish(job, fake_restore.blame_all(job.plan, database, damaged), now)
   }

@@ -1,12 +1,12 @@
 // Hands out the restores of all the groups, as far as the scratch space allows.
 import time { Timestamp }
-import ./catalog { Group }
+import ./catalog { Group, Place }
 import ./member { Plan, State }
 import ./recovery { Recovery }
 import ./restore { Outcome }
 
 // Times are measured from the start of the drill.
-pub data Job { group: Size, member: Size, plan: Plan, began: Duration }
+pub data Job { place: Place, plan: Plan, began: Duration }
 pub type Turn = run(Job) | all_done
 
 // `took` is from the start of the group's first restore to the end of its last.
@@ -15,16 +15,16 @@ pub data GroupResult { recovery: Recovery, began: Duration? = none, took: Durati
 pub type Schedule {
   groups: List<GroupResult>,
   space: Size,
-  reserved: Map<(Size, Size), Size> = Map(),  // each running job's room, by group and member
-  is_stalled: Bool = false,                   // nothing can start until a job finishes
+  reserved: Map<Place, Size> = Map(),  // each running job's room
+  is_stalled: Bool = false,            // nothing can start until a job finishes
 }
   // Each running restore has its plan's room reserved, nothing else has any, and it all fits.
   claim every group, each in @groups, index, restored in each.recovery.members {
-    @reserved.get((group, index)) == member.running_plan(restored)?.room
+    @reserved.get(Place { group, member: index }) == member.running_plan(restored)?.room
       and restored.space == @space
   }
-  claim every key, _ in @reserved {
-    key.0 < @groups.size and key.1 < @groups[key.0].recovery.members.size
+  claim every place, _ in @reserved {
+    place.group < @groups.size and place.member < @groups[place.group].recovery.members.size
   }
   claim @reserved.values().sum() <= @space
   claim if @is_stalled {
@@ -63,8 +63,8 @@ pub fn Schedule.new(groups: [Group], space: Size, target_time: Timestamp?) -> Sc
 }
 
 spec fn Schedule.state_of(self, job: Job) -> State? {
-  group = try @groups.get(job.group)
-  group.recovery.members.get(job.member)?.state
+  group = try @groups.get(job.place.group)
+  group.recovery.members.get(job.place.member)?.state
 }
 
 // Returns none if the caller has to wait for a running job to finish.
@@ -74,12 +74,12 @@ pub fn Schedule.next(edit self, now: Duration) -> Turn? {
     (old self).state_of(job) == :waiting(job.plan) and @state_of(job) == :running(job.plan)
   }
 
-  claim every key: (Size, Size) {
-    @reserved.get(key)
-      == if result is some(:run(job)) and key == (job.group, job.member) {
+  claim every place: Place {
+    @reserved.get(place)
+      == if result is some(:run(job)) and place == job.place {
         job.plan.room
       } else {
-        (old @reserved).get(key)
+        (old @reserved).get(place)
       }
   }
 
@@ -97,8 +97,9 @@ pub fn Schedule.next(edit self, now: Duration) -> Turn? {
   for group in 0..@groups.size {
     (index, plan) = @groups[group].recovery.start(free) else continue
     @groups[group].began = @groups[group].began else now
-    @reserved[(group, index)] = plan.room
-    return :run(Job { group, member: index, plan, began: now })
+    place = Place { group, member: index }
+    @reserved[place] = plan.room
+    return :run(Job { place, plan, began: now })
   }
 
   // Every plan fits in the whole space, so with nothing running, nothing is waiting either.
@@ -110,23 +111,22 @@ pub fn Schedule.next(edit self, now: Duration) -> Turn? {
 pub fn Schedule.finish(edit self, job: Job, outcome: Outcome, now: Duration) {
   claim every index, each in @groups {
     was = (old @groups)[index].recovery
-    if index == job.group {
-      recovery.learns(was, each.recovery, job.member, outcome)
+    if index == job.place.group {
+      recovery.learns(was, each.recovery, job.place.member, outcome)
     } else {
       each.recovery == was
     }
   }
 
   // Only this job's room is given back.
-  claim every key: (Size, Size) {
-    @reserved.get(key)
-      == if key == (job.group, job.member) { none } else { (old @reserved).get(key) }
+  claim every place: Place {
+    @reserved.get(place) == if place == job.place { none } else { (old @reserved).get(place) }
   }
 
-  _ = @reserved.swap_remove((job.group, job.member))
+  _ = @reserved.swap_remove(job.place)
   @is_stalled = false
-  edit group = @groups[job.group]
-  group.recovery.finish(job.member, outcome, now - job.began)
+  edit group = @groups[job.place.group]
+  group.recovery.finish(job.place.member, outcome, now - job.began)
   group.took = max(group.took, now - (group.began else panic("the group began with a job")))
 }
 

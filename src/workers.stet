@@ -53,7 +53,7 @@ fn carry_out(job: Job, groups: [Group], folders: Folders, start: MonotonicTime) 
   claim before restore.restore(places, database, plan) {
     identical(places, folders)
       and plan == job.plan
-      and groups.get(job.group)?.databases.get(job.member) == database
+      and groups.get(job.place.group)?.databases.get(job.place.member) == database
       and Jobs.finish never called
   }
 
@@ -64,6 +64,6 @@ fn carry_out(job: Job, groups: [Group], folders: Folders, start: MonotonicTime) 
 
   claim if succeeds { Jobs.finish called }
 
-  outcome = restore.restore(folders, groups[job.group].databases[job.member], job.plan)
+  outcome = restore.restore(folders, groups[job.place.group].databases[job.place.member], job.plan)
   Jobs.finish(job, outcome, Clock.monotonic() - start)
 }
