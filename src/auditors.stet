@@ -3,10 +3,9 @@ import cores
 import tasks
 import ./audit { Audit }
 import ./catalog { Database, Group, Place }
-import ./restore { Folders }
 import ./scratch { Halted }
+import ./setup { Folders, Settings }
 import ./trials
-import ./workers { Settings }
 
 data Job { place: Place, room: Size, may_have_spares: Bool = false }
 type Turn = run(Job) | all_started

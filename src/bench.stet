@@ -6,7 +6,6 @@
 import io
 import ./catalog { Change, before_any_change }
 import ./edits { Edit }
-import ./restore
 import ./scratch { Image }
 
 type Entry = mark(Change) | old_bytes(at: Size, bytes: List<u8>) | old_size(Size)
@@ -52,7 +51,7 @@ pub fn Bench.new(
     result.spare_count() == spare_count and Image.new.calls.size == 1 + spare_count
   }
 
-  claim if succeeds { restore.scratch_has_held() }
+  claim if succeeds { scratch.has_held() }
 
   var spares = List<Spare>()
   for _ in 0..spare_count { spares.push(Spare { image: Image(folder) }) }
@@ -67,7 +66,7 @@ pub fn Bench.want(edit self, take changes: List<Change>) { @wanted = changes }
 // Returns false, and changes nothing, if the edit would reach past `peak`.
 pub fn Bench.apply(edit self, next_edit: Edit, peak: Size) -> Bool {
   require peak <= @room
-  claim if succeeds { restore.scratch_has_held() }
+  claim if succeeds { scratch.has_held() }
 
   match next_edit {
     :write(at, bytes) if at + bytes.size <= peak => {
@@ -106,7 +105,7 @@ fn Bench.keep(edit self, take entry: Entry) {
 fn Bench.drop_oldest(edit self) {
   claim before io.File.write_at(_, at, bytes) { at + bytes.size <= old @room }
   claim before io.File.resize(_, length) { length <= old @room }
-  claim if succeeds { restore.scratch_has_held() }
+  claim if succeeds { scratch.has_held() }
 
   oldest = @history.pop_front() else panic("there's something to drop")
   @release(oldest)
@@ -158,7 +157,7 @@ pub fn Bench.can_rewind_to(self, change: Change) -> Bool {
 
 // Goes back to a mark, or with none, to an empty file.
 pub fn Bench.rewind_to(edit self, mark: Change?) {
-  claim if succeeds { restore.scratch_has_held() }
+  claim if succeeds { scratch.has_held() }
 
   change = mark else {
     @forget()
@@ -191,7 +190,7 @@ fn undo(entry: Entry, image: Image, edit size: Size, room: Size) {
 }
 
 fn copy_image(source: Image, target: Image, size: Size, room: Size) {
-  claim if succeeds { restore.scratch_has_held() }
+  claim if succeeds { scratch.has_held() }
 
   put_back(:resize(size), target, room)
   for at in 0..size by copied_at_once {
@@ -208,7 +207,7 @@ pub fn Bench.checksum(self) -> Text { @image.checksum() }
 
 pub fn Bench.discard(take self) {
   claim if succeeds { Image.discard.calls.size == 1 + (old self).spare_count() }
-  claim if succeeds { restore.scratch_has_held() }
+  claim if succeeds { scratch.has_held() }
 
   (take @image).discard()
   for spare in take @spares { (take spare.image).discard() }

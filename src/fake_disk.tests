@@ -2,7 +2,7 @@
 import io
 import system { FakeDisk }
 import ./backups { Backups }
-import ./restore { Folders }
+import ./setup { Folders }
 
 with Fs, Disk, FileInfo, FileControl = FakeDisk.new()
 

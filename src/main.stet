@@ -10,11 +10,12 @@ import ./auditors
 import ./catalog { Group, Invalid }
 import ./rehearsal { Coverage, Typos }
 import ./report { Report, Verdict }
-import ./restore { Folders }
+import ./restore
 import ./scratch { Halted }
+import ./setup { Folders, Settings, WorkerCount }
 import ./trials
 import ./unread
-import ./workers { WorkerCount }
+import ./workers
 
 // Restores each group of databases in BACKUPS/catalog.json to one common moment, and verifies it.
 data Options {
@@ -60,7 +61,7 @@ spec fn is_recent(moment: Timestamp, max_age: Duration, end: Timestamp) -> Bool 
   seconds * 1_000_000_000 + nanos <= max_age.micros() * 1000
 }
 
-spec fn are_as_asked(folders: Folders, settings: workers.Settings, options: Options) -> Bool {
+spec fn are_as_asked(folders: Folders, settings: Settings, options: Options) -> Bool {
   (any io.Folder.open_or_create(_) returned opened { identical(opened, folders.scratch) })
     and (any io.Folder.open_to_read(path) returned opened {
       path == options.backups.path() and identical(opened, folders.backups)
@@ -155,7 +156,7 @@ fn drill(options: Options) -> Report {
   }
 
   folders = Folders { backups, scratch: io.Folder.open_or_create(options.scratch.path()) }
-  settings = workers.Settings { space, worker_count: options.jobs, target_time: options.target }
+  settings = Settings { space, worker_count: options.jobs, target_time: options.target }
   var audits: List<List<Audit>>? = none
   if options.audit {
     found = auditors.run(groups, folders, settings)

@@ -10,8 +10,7 @@ import ./edits { Decoder, Edit }
 import ./member { Plan }
 import ./scratch { Halted, Image }
 import ./screening
-
-pub data Folders { backups: io.Folder, scratch: io.Folder }
+import ./setup { Folders }
 
 pub data BadStep { step: Step, damage: Damage }
 pub type BadSteps = List<BadStep> where it.size > 0
@@ -43,12 +42,12 @@ pub fn restore(folders: Folders, database: Database, plan: Plan) -> Outcome {
   claim before io.File.resize(_, size) { size <= plan.room }
 
   // There's one such file at a time, and the last is gone before there's an outcome.
-  claim before Image.new(_) { are_all_discarded() }
-  claim if succeeds { are_all_discarded() }
+  claim before Image.new(_) { scratch.is_cleared() }
+  claim if succeeds { scratch.is_cleared() }
 
   // It's in the scratch folder, and a fault of its disk gives no outcome, so it blames no piece.
   claim before Image.new(folder) { identical(folder, folders.scratch) }
-  claim if succeeds { scratch_has_held() }
+  claim if succeeds { scratch.has_held() }
 
   steps = plan.steps
   var is_flawless = plan.is_flawless else List.filled(database.pieces.size, false)
@@ -66,16 +65,6 @@ pub fn restore(folders: Folders, database: Database, plan: Plan) -> Outcome {
     :damaged([bad] + rest.filter_map(step => inspect(folders.backups, database, step)), is_flawless)
   }
 }
-
-pub spec fn scratch_has_held() -> Bool {
-  Image.new never failed
-    and Image.apply never failed
-    and Image.read never failed
-    and Image.checksum never failed
-    and Image.discard never failed
-}
-
-pub spec fn are_all_discarded() -> Bool { Image.discard.calls.size == Image.new.calls.size }
 
 pub spec fn were_all_read(database: Database, steps: [Step]) -> Bool {
   every step in steps {
@@ -103,7 +92,7 @@ pub fn inspect(
 // Every piece is intact, yet the database is wrong, so one of them was wrong when it was written.
 // This halves the chain until it has a step that turns a right database into a wrong one.
 fn find_wrong_step(folders: Folders, database: Database, steps: [Step], last_sum: Str) -> BadStep {
-  claim scratch_has_held() and are_all_discarded() or fails Halted
+  claim scratch.has_held() and scratch.is_cleared() or fails Halted
 
   var right_count = 0, wrong_count = steps.size, wrong_sum: Text = last_sum
   while wrong_count - right_count > 1 {
@@ -137,13 +126,13 @@ fn checksum_after(folders: Folders, database: Database, steps: [Step]) -> Text {
     were_all_read(database, steps) and last Image.checksum returned sum and sum == result
   }
 
-  claim scratch_has_held() and are_all_discarded() or fails Halted
+  claim scratch.has_held() and scratch.is_cleared() or fails Halted
 
   with_second_chances(() => apply_chain(folders, database, steps))
 }
 
 fn apply_chain(folders: Folders, database: Database, steps: [Step]) -> Text {
-  claim scratch_has_held() and are_all_discarded() or fails Halted
+  claim scratch.has_held() and scratch.is_cleared() or fails Halted
 
   image = Image(folders.scratch)
   for step in steps {
@@ -268,7 +257,7 @@ fn read_piece(backups: io.Folder, piece: Piece, step: Step, apply: fn(Edit) -> B
       and input.end == system.no_limit
       and seen.size == input.position()
     invariant hash.has_input(seen) and (flaw is not none or edits.follows(fresh, seen, decoder))
-    invariant scratch_has_held()  // This is for the callers whose `apply` writes to a scratch file.
+    invariant scratch.has_held()  // This is for the callers whose `apply` writes to a scratch file.
     invariant every contents: List<u8> {
       if io.holds(file.name, contents) { seen.is_prefix_of(contents) }
     }

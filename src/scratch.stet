@@ -10,6 +10,18 @@ pub data Halted { message: Text }
 
 pub type Image { file: io.File }
 
+// No call on a scratch file has failed so far.
+pub spec fn has_held() -> Bool {
+  Image.new never failed
+    and Image.apply never failed
+    and Image.read never failed
+    and Image.checksum never failed
+    and Image.discard never failed
+}
+
+// Each scratch file that was made so far is gone again.
+pub spec fn is_cleared() -> Bool { Image.discard.calls.size == Image.new.calls.size }
+
 // The file loses its name at once, so its space comes back however the program ends.
 pub fn Image.new(folder: io.Folder) -> Image {
   // It only removes the file that it has just created, and changes nothing else.

@@ -5,8 +5,9 @@ import ./bench { Bench }
 import ./catalog { Change, Database }
 import ./chains { Step }
 import ./damage { Damage }
-import ./restore { BadStep, Folders }
+import ./restore { BadStep }
 import ./scratch { Halted, Image }
+import ./setup { Folders }
 import ./survey { Survey }
 
 // The most that an audit keeps in memory to undo edits. Beyond it, the database comes from a spare
@@ -52,11 +53,11 @@ pub fn examine(
         <= if ask_for_spares returned true { 2 } else { 0 }
   }
 
-  claim before ask_for_spares(_) { restore.are_all_discarded() }
-  claim if succeeds { restore.are_all_discarded() }
+  claim before ask_for_spares(_) { scratch.is_cleared() }
+  claim if succeeds { scratch.is_cleared() }
 
   // A fault of that disk gives no result, so it blames no piece.
-  claim if succeeds { restore.scratch_has_held() }
+  claim if succeeds { scratch.has_held() }
 
   flaws = List.filled_by(database.pieces.size, index => find_flaw(folders.backups, database, index))
   var progress = Survey(database, room, flaws)
@@ -127,7 +128,7 @@ data Mistake { change: Change, checksum: Text }
 // Fails with the piece that's to blame, which may be one that went bad on the way to this one.
 fn try_piece(backups: io.Folder, progress: Survey, edit work: Bench, trial: Step) {
   claim if succeeds { went_well(trial, progress.database) }
-  claim restore.scratch_has_held() or fails Halted
+  claim scratch.has_held() or fails Halted
 
   mistake = find_mistake(backups, progress, edit work, trial) else return
 
@@ -145,7 +146,7 @@ fn try_piece(backups: io.Folder, progress: Survey, edit work: Bench, trial: Step
 
 fn find_mistake(backups: io.Folder, progress: Survey, edit work: Bench, trial: Step) -> Mistake? {
   claim if succeeds and result is none { went_well(trial, progress.database) }
-  claim restore.scratch_has_held() or fails Halted
+  claim scratch.has_held() or fails Halted
 
   go_to(backups, progress, edit work, trial.from)
   var tally = Tally { stops: survey.stops_of(trial, progress.database) }
@@ -174,7 +175,7 @@ fn Tally.apply_piece(
 ) {
   claim @was_right_from(old @right_count, database)
   claim if succeeds { restore.were_all_read(database, [trial]) }
-  claim restore.scratch_has_held() or fails Halted
+  claim scratch.has_held() or fails Halted
 
   peak = database.pieces[trial.piece].room()
   restore.read_step(backups, database, trial, next_edit => {
@@ -186,7 +187,7 @@ fn Tally.apply_piece(
 fn Tally.compare_through(edit self, last: Int, edit work: Bench, database: Database) {
   claim @was_right_from(old @right_count, database)
   claim if succeeds and @mistake is none and @stops.get(@right_count) is some(next) { next > last }
-  claim if succeeds { restore.scratch_has_held() }
+  claim if succeeds { scratch.has_held() }
 
   while @mistake is none and @stops.get(@right_count) is some(change) and change <= last {
     checksum = work.checksum()
@@ -201,7 +202,7 @@ fn Tally.compare_through(edit self, last: Int, edit work: Bench, database: Datab
 
 // Gives the bench the right database at `start`, or with none, empties it.
 fn go_to(backups: io.Folder, progress: Survey, edit work: Bench, start: Change?) {
-  claim restore.scratch_has_held() or fails Halted
+  claim scratch.has_held() or fails Halted
 
   goal = start else return work.rewind_to(none)
   if work.is_at(goal) { return }
@@ -210,7 +211,7 @@ fn go_to(backups: io.Folder, progress: Survey, edit work: Bench, start: Change?)
   path = progress.path_to(goal, change => work.can_rewind_to(change))
   work.rewind_to(if path.first() is some(step) { step.from } else { goal })
   for step in path {
-    invariant restore.scratch_has_held()
+    invariant scratch.has_held()
 
     peak = database.pieces[step.piece].room()
     restore.read_step(backups, database, step, next_edit => work.apply(next_edit, peak))

@@ -1,19 +1,14 @@
 // Runs the schedule's restores on several threads.
 import cores
 import tasks
-import time { Timestamp }
 import ./catalog { Group }
-import ./restore { Folders }
+import ./restore
 import ./schedule { GroupResult, Job, Schedule }
-
-// The runtime starts no more threads than this.
-pub type WorkerCount = Int where 1 <= it <= 256
+import ./setup { Folders, Settings }
 
 locked port Jobs = Schedule { next, finish, results }
 
 const job_finished = tasks.Notify.new()
-
-pub data Settings { space: Size, worker_count: WorkerCount, target_time: Timestamp? = none }
 
 pub fn run(groups: [Group], folders: Folders, settings: Settings) -> List<GroupResult> {
   // The schedule and the workers have the same groups, and the results are the schedule's.

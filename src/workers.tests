@@ -63,6 +63,7 @@ test "a group gets the latest moment that its sound pieces reach" (
   outlines = [outlines_of(first), outlines_of(second)]
   written = [back_up("a", outlines[0]), back_up("b", outlines[1])]
   settings = Settings { space: 9, worker_count: 2, target_time: hour(last_change - hours_back) }
+
   results = run([group_of("shop", written)], set_up(written, 9), settings)
 
   var expected = last_change - hours_back
