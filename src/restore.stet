@@ -107,16 +107,10 @@ fn find_wrong_step(folders: Folders, database: Database, steps: [Step], last_sum
     }
   }
 
-  // A bad piece gives the same database every time, and a full copy gives itself. Anything else is
-  // the scratch disk's doing.
   step = steps[wrong_count - 1]
-  repeated = if wrong_count == 1 {
-    database.pieces[step.piece].sha256
-  } else {
-    checksum_after(folders, database, steps[..wrong_count])
-  }
-
-  if repeated != wrong_sum { fail scratch.lost_data() }
+  scratch.rule_out_disk(database.pieces[step.piece], wrong_sum, () => {
+    checksum_after(folders, database, steps[..wrong_count]) == wrong_sum
+  })
 
   BadStep { step, damage: :wrong_result(step.to) }
 }

@@ -3,6 +3,7 @@ import codec
 import io
 import sha256
 import tasks
+import ./catalog { Piece }
 import ./edits { Edit }
 
 // The drill can't go on, and no piece is to blame.
@@ -96,6 +97,17 @@ pub fn Image.discard(take self) {
   Image { file } = take self
   file.resize(0) catch e { fail scratch_failed(e) }
   file.close() catch e { fail scratch_failed(e) }
+}
+
+// Call this before blaming a piece that gave a wrong database. A bad piece gives the same database
+// every time, and a full copy gives itself. Anything else is the scratch disk's doing.
+pub fn rule_out_disk<E>(
+  piece: Piece,
+  wrong_sum: Str,
+  happens_again: fn() -> Bool fails E | Halted,
+) {
+  is_confirmed = if piece.kind is :full { wrong_sum == piece.sha256 } else { happens_again() }
+  if not is_confirmed { fail lost_data() }
 }
 
 pub fn halt_if_canceled() {

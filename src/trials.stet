@@ -131,16 +131,10 @@ fn try_piece(backups: io.Folder, progress: Survey, edit work: Bench, trial: Step
   claim scratch.has_held() or fails Halted
 
   mistake = find_mistake(backups, progress, edit work, trial) else return
-
-  // A bad piece gives the same database every time, and a full copy gives itself. Anything else is
-  // the scratch disk's doing.
-  is_confirmed = if trial.from is none {
-    mistake.checksum == progress.database.pieces[trial.piece].sha256
-  } else {
+  scratch.rule_out_disk(progress.database.pieces[trial.piece], mistake.checksum, () => {
     find_mistake(backups, progress, edit work, trial) == mistake
-  }
+  })
 
-  if not is_confirmed { fail scratch.lost_data() }
   fail BadStep { step: trial, damage: :wrong_result(mistake.change) }
 }
 
