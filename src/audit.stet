@@ -90,7 +90,7 @@ spec fn Audit.condemns(self, file: Str, count: Int) -> Bool {
 }
 
 spec fn drill_blames(file: Str, searched: Member, bad_files: [BadFile]) -> Bool {
-  (any bad in searched.findings { member.is_file_of(bad.step.piece, file, searched) })
+  (any bad in searched.findings { member.is_file_of(bad.piece, file, searched) })
     or any bad in bad_files { member.is_file_of(bad.piece, file, searched) }
 }
 
@@ -140,7 +140,7 @@ fn late_damage(searched: Member, bad_files: [BadFile]) -> List<BadPiece> {
   }
 
   pieces = searched.database.pieces
-  searched.findings.map(bad => BadPiece { piece: pieces[bad.step.piece], damage: bad.damage })
+  searched.findings.map(bad => BadPiece { piece: pieces[bad.piece], damage: bad.damage })
     + bad_files.map(bad => BadPiece { piece: pieces[bad.piece], damage: bad.damage })
 }
 

@@ -11,6 +11,9 @@ pub type Damage =
   | outgrows_peak
   | wrong_result(at: Change)
 
+// A piece that was found damaged, by its position among its database's pieces.
+pub data Finding { piece: Size, damage: Damage }
+
 // A disk error may be a passing one, so a piece gets a second chance after one.
 pub fn Damage.may_pass(self) -> Bool { self is :unreadable(:other) }
 

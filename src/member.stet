@@ -2,15 +2,19 @@
 import time { Timestamp }
 import ./catalog { Checkpoint, Database }
 import ./chains { Chain, Routes, Step }
-import ./damage { Damage }
-import ./restore { Outcome }
+import ./damage { Finding }
 
 // `room` is the scratch space that the restore needs. Straight after a broken chain, a plan has
 // that outcome's `is_flawless`, and is screened before it's restored.
 pub data Plan { goal: Checkpoint, steps: List<Step>, room: Size, is_flawless: List<Bool>? = none }
 
-// A piece that was found damaged. `chain` is where its chain is among the member's broken ones.
-pub data Finding { step: Step, damage: Damage, chain: Size }
+pub type Findings = List<Finding> where it.size > 0
+
+// `is_flawless` marks the pieces that needn't be read again to screen the database's next chain.
+pub type Outcome = verified | damaged(Findings, is_flawless: List<Bool>)
+
+// A chain that met damage, and the steps whose pieces its restore blamed.
+pub data BrokenChain { steps: List<Step>, breaks: List<Step> }
 
 pub type State = no_plan | waiting(Plan) | running(Plan) | verified(Plan, took: Duration)
 
@@ -18,7 +22,7 @@ pub type Member {
   pub readonly database: Database,
   pub readonly space: Size,  // the size of the whole scratch space
   pub readonly findings: List<Finding> = [],
-  pub readonly broken_chains: List<List<Step>> = [],
+  pub readonly broken_chains: List<BrokenChain> = [],
   pub readonly read_pieces: Set<Size> = Set(),  // those that a restore has read, or tried to
   pub readonly state: State = :no_plan,
   is_flawless: List<Bool>? = none,  // from the last restore, if it met damage
@@ -44,16 +48,11 @@ pub spec fn learns_nothing(earlier: Member, later: Member) -> Bool {
 // Just the pieces that the restore blamed are added to the findings. The database only counts as
 // verified if the restore said so, and then for the plan that was running.
 pub spec fn learns(earlier: Member, later: Member, outcome: Outcome) -> Bool {
-  known = earlier.findings.size
   reads_its_plan(earlier, later) and match outcome {
     :verified => later.findings == earlier.findings
       and (later.state is not :verified(plan, _) or earlier.state == :running(plan))
-    :damaged(found, _) => later.state is not :verified(_, _)
-      and later.findings.size == known + found.size
-      and every i, bad in found {
-        later.findings[known + i].step == bad.step
-          and later.findings[known + i].damage == bad.damage
-      }
+    :damaged(found, _) =>
+      later.state is not :verified(_, _) and later.findings == earlier.findings + found
   }
 }
 
@@ -82,7 +81,7 @@ pub spec fn running_plan(each: Member) -> Plan? {
 pub spec fn is_safe(plan: Plan, database: Database, findings: [Finding], space: Size) -> Bool {
   database.checkpoints.has(plan.goal)
     and chains.is_chain(database.pieces, plan.steps, plan.goal.change)
-    and (every step in plan.steps, finding in findings { step.piece != finding.step.piece })
+    and (every step in plan.steps, finding in findings { step.piece != finding.piece })
     and (every step in plan.steps { not database.pieces[step.piece].is_set_aside })
     and (every step in plan.steps { database.pieces[step.piece].room() <= plan.room })
     and plan.room <= space
@@ -93,7 +92,7 @@ pub spec fn may_use(index: Size, database: Database, findings: [Finding], space:
   database.pieces.get(index) is some(piece)
     and piece.room() <= space
     and not piece.is_set_aside
-    and every finding in findings { finding.step.piece != index }
+    and every finding in findings { finding.piece != index }
 }
 
 // The database has a checkpoint at this moment, and some chain of such pieces leads to it.
@@ -137,7 +136,7 @@ pub fn usable_pieces(database: Database, findings: [Finding], space: Size) -> Li
   claim marks_usable(result, database, findings, space)
 
   var is_usable = database.pieces.map(piece => piece.room() <= space and not piece.is_set_aside)
-  for finding in findings { is_usable[finding.step.piece] = false }
+  for finding in findings { is_usable[finding.piece] = false }
   is_usable
 }
 
@@ -215,9 +214,10 @@ pub fn Member.finish(edit self, outcome: Outcome, took: Duration) {
     :damaged(found, is_flawless) => {
       @state = :no_plan
       @is_flawless = is_flawless
-      chain = @broken_chains.size
-      @broken_chains.push(plan.steps)
-      @findings.append(found.map(bad => Finding { step: bad.step, damage: bad.damage, chain }))
+      blamed = Set.of(found.map(finding => finding.piece))
+      breaks = plan.steps.filter(step => blamed.has(step.piece))
+      @broken_chains.push(BrokenChain { steps: plan.steps, breaks })
+      @findings.extend(found)
       @aim_at(plan.goal.at)
     }
   }

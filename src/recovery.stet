@@ -8,8 +8,7 @@ part proofs/recovery
 import time { Timestamp }
 import ./catalog { Group }
 import ./chains { Routes }
-import ./member { Member, Plan }
-import ./restore { Outcome }
+import ./member { Member, Outcome, Plan }
 
 pub table Obstacle | text: Str {
   no_checkpoint    | "has no checkpoint then"

@@ -166,7 +166,7 @@ spec fn describes(report: DatabaseReport, searched: Member, bad_files: [BadFile]
   report.name == searched.database.name
     and report.damaged.size == searched.findings.size + bad_files.size
     and (every i, finding in searched.findings {
-      is_file_of(finding.step.piece, report.damaged[i].file, searched)
+      is_file_of(finding.piece, report.damaged[i].file, searched)
     })
     and (every i, bad in bad_files {
       is_file_of(bad.piece, report.damaged[searched.findings.size + i].file, searched)
@@ -193,7 +193,7 @@ spec fn describes_all(reports: [DatabaseReport], group: CheckedGroup) -> Bool {
 fn describe_database(searched: Member, bad_files: [BadFile]) -> DatabaseReport {
   claim describes(result, searched, bad_files)
 
-  found = searched.findings.map(finding => (finding.step.piece, finding.damage))
+  found = searched.findings.map(finding => (finding.piece, finding.damage))
     + bad_files.map(bad => (bad.piece, bad.damage))
   had_substitute = substitutes.had_substitutes(searched, bad_files)
   var damaged = List<DamagedPiece>()

@@ -5,18 +5,12 @@ import sha256
 import system
 import ./catalog { Database, Piece }
 import ./chains { Step }
-import ./damage { Damage }
+import ./damage { Damage, Finding }
 import ./edits { Decoder, Edit }
-import ./member { Plan }
+import ./member { Outcome, Plan }
 import ./scratch { Halted, Image }
 import ./screening
 import ./setup { Folders }
-
-pub data BadStep { step: Step, damage: Damage }
-pub type BadSteps = List<BadStep> where it.size > 0
-
-// `is_flawless` marks the pieces that needn't be read again to screen the database's next chain.
-pub type Outcome = verified | damaged(BadSteps, is_flawless: List<Bool>)
 
 pub fn restore(folders: Folders, database: Database, plan: Plan) -> Outcome {
   require plan.steps.all(step => database.pieces[step.piece].room() <= plan.room)
@@ -60,8 +54,9 @@ pub fn restore(folders: Folders, database: Database, plan: Plan) -> Outcome {
     found = checksum_after(folders, database, steps)
     if found == plan.goal.sha256 { return :verified }
     :damaged([find_wrong_step(folders, database, steps, found)], is_flawless)
-  } catch BadStep(bad) {
-    rest = steps.filter(step => step.to > bad.step.to and not is_flawless[step.piece])
+  } catch Finding(bad) {
+    broken = steps.find_where(step => step.piece == bad.piece) else panic("it's in the chain")
+    rest = steps[broken + 1..].filter(step => not is_flawless[step.piece])
     :damaged([bad] + rest.filter_map(step => inspect(folders.backups, database, step)), is_flawless)
   }
 }
@@ -79,10 +74,10 @@ pub fn inspect(
   database: Database,
   step: Step,
   room: Size = Size.largest(),
-) -> BadStep? {
+) -> Finding? {
   with_second_chances(() => {
     read_step(backups, database, step, next_edit => next_edit.fits_in(room))
-  }) catch BadStep(bad) {
+  }) catch Finding(bad) {
     return bad
   }
 
@@ -91,7 +86,7 @@ pub fn inspect(
 
 // Every piece is intact, yet the database is wrong, so one of them was wrong when it was written.
 // This halves the chain until it has a step that turns a right database into a wrong one.
-fn find_wrong_step(folders: Folders, database: Database, steps: [Step], last_sum: Str) -> BadStep {
+fn find_wrong_step(folders: Folders, database: Database, steps: [Step], last_sum: Str) -> Finding {
   claim scratch.has_held() and scratch.is_cleared() or fails Halted
 
   var right_count = 0, wrong_count = steps.size, wrong_sum: Text = last_sum
@@ -112,7 +107,7 @@ fn find_wrong_step(folders: Folders, database: Database, steps: [Step], last_sum
     checksum_after(folders, database, steps[..wrong_count]) == wrong_sum
   })
 
-  BadStep { step, damage: :wrong_result(step.to) }
+  Finding { piece: step.piece, damage: :wrong_result(step.to) }
 }
 
 fn checksum_after(folders: Folders, database: Database, steps: [Step]) -> Text {
@@ -136,7 +131,7 @@ fn apply_chain(folders: Folders, database: Database, steps: [Step]) -> Text {
       database,
       step,
       next_edit => image.apply(next_edit, room),
-    ) catch BadStep(bad) {
+    ) catch Finding(bad) {
       image.discard()
       fail bad
     }
@@ -148,11 +143,11 @@ fn apply_chain(folders: Folders, database: Database, steps: [Step]) -> Text {
 }
 
 // The work starts over for a piece's second chance, since the piece may be half applied.
-pub fn with_second_chances<T>(work: fn() -> T fails BadStep | Halted) -> T {
+pub fn with_second_chances<T>(work: fn() -> T fails Finding | Halted) -> T {
   var retried = Set<Size>()
   loop {
-    return work() catch BadStep(bad) {
-      if bad.damage.may_pass() and retried.add(bad.step.piece) { continue }
+    return work() catch Finding(bad) {
+      if bad.damage.may_pass() and retried.add(bad.piece) { continue }
       fail bad
     }
   }
@@ -167,9 +162,9 @@ pub fn read_step(
 ) {
   read_piece(backups, database.pieces[step.piece], step, apply) catch e {
     match e {
-      Damage(damage) => fail BadStep { step, damage }
+      Damage(damage) => fail Finding { piece: step.piece, damage }
       Halted(halted) => fail halted
-      io.Error(error) => fail BadStep { step, damage: damage_from(error) }
+      io.Error(error) => fail Finding { piece: step.piece, damage: damage_from(error) }
     }
   }
 }

@@ -24,7 +24,7 @@ fn blame(database: Database, change: Int = 4) -> List<(Size, Damage)> {
   room = database.pieces.map(piece => piece.room()).max() else 0
   outcome = restore(open_folders(), database, Plan { goal, steps, room })
   expect io.list_names("scratch").is_empty()
-  if outcome is :damaged(found, _) { found.map(bad => (bad.step.piece, bad.damage)) } else { [] }
+  if outcome is :damaged(found, _) { found.map(bad => (bad.piece, bad.damage)) } else { [] }
 }
 
 test "a sound chain is verified at each of its changes" {

@@ -1,9 +1,8 @@
 // Hands out the restores of all the groups, as far as the scratch space allows.
 import time { Timestamp }
 import ./catalog { Group, Place }
-import ./member { Plan, State }
+import ./member { Outcome, Plan, State }
 import ./recovery { Recovery }
-import ./restore { Outcome }
 
 // Times are measured from the start of the drill.
 pub data Job { place: Place, plan: Plan, began: Duration }

@@ -5,7 +5,8 @@
 import io
 import ./catalog { Database }
 import ./chains { Step }
-import ./restore { BadStep }
+import ./damage { Finding }
+import ./restore
 
 // Returns what a restore would blame before it compared the database, or nothing if the chain is
 // worth restoring. `is_flawless` marks the pieces that no step of any chain could find a flaw in.
@@ -14,12 +15,12 @@ pub fn find_damage(
   database: Database,
   steps: [Step],
   edit is_flawless: [Bool],
-) -> List<BadStep> {
+) -> List<Finding> {
   // A restore wastes nothing by finding that its first piece is bad, so that one is read last.
   later = find_flaws(backups, database, steps[1..], edit is_flawless)
   if later.is_empty() { return [] }
 
-  var found = List<BadStep>()
+  var found = List<Finding>()
   for bad in find_flaws(backups, database, steps[..1], edit is_flawless) + later {
     if bad.damage is not :outgrows_peak {
       found.push(bad)
@@ -27,8 +28,9 @@ pub fn find_damage(
     }
 
     // A restore only sees that in the changes that it applies, and applies none after damage.
-    room = if found.is_empty() { database.pieces[bad.step.piece].room() } else { Size.largest() }
-    if restore.inspect(backups, database, bad.step, room) is some(seen) { found.push(seen) }
+    room = if found.is_empty() { database.pieces[bad.piece].room() } else { Size.largest() }
+    step = steps.first_where(each => each.piece == bad.piece) else panic("it's in the chain")
+    if restore.inspect(backups, database, step, room) is some(seen) { found.push(seen) }
   }
 
   found
@@ -40,14 +42,14 @@ fn find_flaws(
   database: Database,
   steps: [Step],
   edit is_flawless: [Bool],
-) -> List<BadStep> {
-  var found = List<BadStep>()
+) -> List<Finding> {
+  var found = List<Finding>()
   for step in steps {
     if is_flawless[step.piece] { continue }
     piece = database.pieces[step.piece]
     whole = Step { piece: step.piece, from: piece.after, to: piece.through }
     if restore.inspect(backups, database, whole, piece.room()) is some(bad) {
-      found.push(BadStep { step, damage: bad.damage })
+      found.push(Finding { piece: step.piece, damage: bad.damage })
     } else {
       is_flawless[step.piece] = true
     }

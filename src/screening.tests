@@ -2,12 +2,12 @@ import random
 import system { FakeDisk }
 import ./audit_model
 import ./fake_disk { open_folders, write_backups }
-import ./member { Plan }
-import ./restore { Outcome }
+import ./member { Outcome, Plan }
+import ./restore
 
 with Fs, Disk, FileInfo, FileControl = FakeDisk.new()
 
-fn blamed_in(outcome: Outcome) -> List<BadStep> {
+fn blamed_in(outcome: Outcome) -> List<Finding> {
   if outcome is :damaged(found, _) { found } else { [] }
 }
 

@@ -21,7 +21,7 @@ pub fn sound_pieces(searched: Member, bad_files: [BadFile]) -> List<Bool> {
     not is_sound
       or (every bad in bad_files { bad.piece != index })
         and not searched.database.pieces[index].is_set_aside
-        and every finding in searched.findings { finding.step.piece != index }
+        and every finding in searched.findings { finding.piece != index }
   }
 
   claim every index, is_sound in result { is_sound == may_count(index, searched, bad_files) }
@@ -44,10 +44,9 @@ pub fn had_substitutes(searched: Member, bad_files: [BadFile]) -> List<Bool> {
     .filter(position => reached[position] == 0)
 
   var answers = List<Bool>()
-  for found_together in searched.findings.chunks_by(finding => finding.chain) {
-    stops = stops_on(database, searched.broken_chains[found_together[0].chain])
-    for batch in found_together.chunks(lanes_per_pass) {
-      steps = batch.map(finding => finding.step)
+  for chain in searched.broken_chains {
+    stops = stops_on(database, chain.steps)
+    for steps in chain.breaks.chunks(lanes_per_pass) {
       replaced_in = find_detours(database, spans, sound, steps, stops)
         & ~find_missing_links(searched, spans, sound, steps.map(step => step.piece), lost)
       for lane in 0..steps.size { answers.push((replaced_in & bit(lane)) != 0) }

@@ -4,8 +4,8 @@ import ./audit { Audit }
 import ./bench { Bench }
 import ./catalog { Change, Database }
 import ./chains { Step }
-import ./damage { Damage }
-import ./restore { BadStep }
+import ./damage { Damage, Finding }
+import ./restore
 import ./scratch { Halted, Image }
 import ./setup { Folders }
 import ./survey { Survey }
@@ -77,8 +77,8 @@ pub fn examine(
     work.want(progress.return_points())
     restore.with_second_chances(() => {
       try_piece(folders.backups, progress, edit work, trial)
-    }) catch BadStep(bad) {
-      progress.condemn(bad.step.piece, bad.damage)
+    }) catch Finding(bad) {
+      progress.condemn(bad.piece, bad.damage)
       continue
     }
 
@@ -135,7 +135,7 @@ fn try_piece(backups: io.Folder, progress: Survey, edit work: Bench, trial: Step
     find_mistake(backups, progress, edit work, trial) == mistake
   })
 
-  fail BadStep { step: trial, damage: :wrong_result(mistake.change) }
+  fail Finding { piece: trial.piece, damage: :wrong_result(mistake.change) }
 }
 
 fn find_mistake(backups: io.Folder, progress: Survey, edit work: Bench, trial: Step) -> Mistake? {

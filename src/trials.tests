@@ -97,7 +97,7 @@ test "a piece that goes bad on the way to another takes the blame itself" {
     piece: 1,
     from: 1,
     to: 2,
-  }) fails BadStep { step: Step { piece: 0, .. }, damage: :unreadable(:missing) }
+  }) fails Finding { piece: 0, damage: :unreadable(:missing) }
 }
 
 test "whichever piece changes during whichever read, just that one is blamed for it" {
