@@ -1,6 +1,8 @@
 import system { FakeDisk }
 import ./backups { Harm, back_up, checksum }
+import ./catalog { Piece }
 import ./chains
+import ./damage { Damage }
 import ./fake_disk { open_folders, write_backups }
 import ./meddling { MeddledDisk, Meddling }
 import ./samples { full, hour, log, partial }

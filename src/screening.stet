@@ -6,7 +6,7 @@ import io
 import ./catalog { Database }
 import ./chains { Step }
 import ./damage { Finding }
-import ./restore
+import ./reading
 
 // Returns what a restore would blame before it compared the database, or nothing if the chain is
 // worth restoring. `is_flawless` marks the pieces that no step of any chain could find a flaw in.
@@ -30,7 +30,7 @@ pub fn find_damage(
     // A restore only sees that in the changes that it applies, and applies none after damage.
     room = if found.is_empty() { database.pieces[bad.piece].room() } else { Size.largest() }
     step = steps.first_where(each => each.piece == bad.piece) else panic("it's in the chain")
-    if restore.inspect(backups, database, step, room) is some(seen) { found.push(seen) }
+    if reading.inspect(backups, database, step, room) is some(seen) { found.push(seen) }
   }
 
   found
@@ -48,7 +48,7 @@ fn find_flaws(
     if is_flawless[step.piece] { continue }
     piece = database.pieces[step.piece]
     whole = Step { piece: step.piece, from: piece.after, to: piece.through }
-    if restore.inspect(backups, database, whole, piece.room()) is some(bad) {
+    if reading.inspect(backups, database, whole, piece.room()) is some(bad) {
       found.push(Finding { piece: step.piece, damage: bad.damage })
     } else {
       is_flawless[step.piece] = true

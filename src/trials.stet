@@ -5,7 +5,7 @@ import ./bench { Bench }
 import ./catalog { Change, Database }
 import ./chains { Step }
 import ./damage { Damage, Finding }
-import ./restore
+import ./reading
 import ./scratch { Halted, Image }
 import ./setup { Folders }
 import ./survey { Survey }
@@ -75,7 +75,7 @@ pub fn examine(
     }
 
     work.want(progress.return_points())
-    restore.with_second_chances(() => {
+    reading.with_second_chances(() => {
       try_piece(folders.backups, progress, edit work, trial)
     }) catch Finding(bad) {
       progress.condemn(bad.piece, bad.damage)
@@ -111,7 +111,7 @@ spec fn has_passed(piece: Int) -> Bool {
 
 // The piece was accepted as intact, and the database was right at each of the trial's stops.
 spec fn went_well(trial: Step, database: Database) -> Bool {
-  restore.were_all_read(database, [trial]) and every change: Change {
+  reading.were_all_read(database, [trial]) and every change: Change {
     if survey.is_stop(change, trial, database) { was_right_at(change, database) }
   }
 }
@@ -119,7 +119,7 @@ spec fn went_well(trial: Step, database: Database) -> Bool {
 fn find_flaw(backups: io.Folder, database: Database, index: Size) -> Damage? {
   piece = database.pieces[index]
   whole = Step { piece: index, from: piece.after, to: piece.through }
-  restore.inspect(backups, database, whole)?.damage
+  reading.inspect(backups, database, whole)?.damage
 }
 
 // The first checkpoint at which the database was wrong, and the checksum that it had there.
@@ -168,11 +168,11 @@ fn Tally.apply_piece(
   database: Database,
 ) {
   claim @was_right_from(old @right_count, database)
-  claim if succeeds { restore.were_all_read(database, [trial]) }
+  claim if succeeds { reading.were_all_read(database, [trial]) }
   claim scratch.has_held() or fails Halted
 
   peak = database.pieces[trial.piece].room()
-  restore.read_step(backups, database, trial, next_edit => {
+  reading.read_step(backups, database, trial, next_edit => {
     if next_edit is :begin(change) { @compare_through(change - 1, edit work, database) }
     @mistake is not none or work.apply(next_edit, peak)
   })
@@ -208,7 +208,7 @@ fn go_to(backups: io.Folder, progress: Survey, edit work: Bench, start: Change?)
     invariant scratch.has_held()
 
     peak = database.pieces[step.piece].room()
-    restore.read_step(backups, database, step, next_edit => work.apply(next_edit, peak))
+    reading.read_step(backups, database, step, next_edit => work.apply(next_edit, peak))
     work.mark(step.to)
   }
 

@@ -3,8 +3,8 @@
 import io
 import ./damage { Damage }
 import ./member { Member }
+import ./reading
 import ./recovery { Recovery }
-import ./restore
 import ./schedule { GroupResult }
 
 // A piece that no restore read, and whose file can't be opened or has the wrong size.
@@ -47,14 +47,14 @@ spec fn misses_none(bad_files: [BadFile], searched: Member, backups: io.Folder) 
   every index, piece in searched.database.pieces {
     searched.read_pieces.has(index)
       or (any bad in bad_files { bad.piece == index })
-      or restore.had_its_size(backups, piece)
+      or reading.had_its_size(backups, piece)
   }
 }
 
 // Only an unread piece is blamed, and for just what its check found.
 spec fn invents_none(bad_files: [BadFile], searched: Member) -> Bool {
   every bad in bad_files {
-    not searched.read_pieces.has(bad.piece) and any restore.check_file(_, piece) returned found {
+    not searched.read_pieces.has(bad.piece) and any reading.check_file(_, piece) returned found {
       searched.database.pieces.get(bad.piece) == piece and found == bad.damage
     }
   }
@@ -69,7 +69,7 @@ fn find_bad_files(backups: io.Folder, searched: Member) -> List<BadFile> {
   pieces = searched.database.pieces
   var found = List<BadFile>()
   for index, piece in pieces {
-    if not searched.read_pieces.has(index) and restore.check_file(backups, piece) is some(damage) {
+    if not searched.read_pieces.has(index) and reading.check_file(backups, piece) is some(damage) {
       found.push(BadFile { piece: index, damage })
     }
   }
