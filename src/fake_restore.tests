@@ -7,11 +7,11 @@ import ./member { Outcome, Plan }
 pub fn blame_all(plan: Plan, database: Database, bad_files: Str) -> Outcome {
   bad_steps = plan.steps.filter(step => bad_files.words().has(database.pieces[step.piece].file))
   if bad_steps.is_empty() { return :verified }
-  :damaged(bad_steps.map(step => Finding { piece: step.piece, damage: :wrong_checksum }), [])
+  :damaged(bad_steps.map(step => Finding { piece: step.piece, damage: :wrong_checksum }))
 }
 
 // Blames only the first of those pieces, as a restore does if they were written wrong.
 pub fn blame_first(plan: Plan, database: Database, bad_files: Str) -> Outcome {
-  :damaged(found, _) = blame_all(plan, database, bad_files) else return :verified
-  :damaged([found[0]], [])
+  :damaged(found) = blame_all(plan, database, bad_files) else return :verified
+  :damaged([found[0]])
 }

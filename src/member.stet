@@ -4,14 +4,11 @@ import ./catalog { Checkpoint, Database }
 import ./chains { Chain, Routes, Step }
 import ./damage { Finding }
 
-// `room` is the scratch space that the restore needs. Straight after a broken chain, a plan has
-// that outcome's `is_flawless`, and is screened before it's restored.
-pub data Plan { goal: Checkpoint, steps: List<Step>, room: Size, is_flawless: List<Bool>? = none }
+// `room` is the scratch space that the restore needs.
+pub data Plan { goal: Checkpoint, steps: List<Step>, room: Size }
 
 pub type Findings = List<Finding> where it.size > 0
-
-// `is_flawless` marks the pieces that needn't be read again to screen the database's next chain.
-pub type Outcome = verified | damaged(Findings, is_flawless: List<Bool>)
+pub type Outcome = verified | damaged(Findings)
 
 // A chain that met damage, and the steps whose pieces its restore blamed.
 pub data BrokenChain { steps: List<Step>, breaks: List<Step> }
@@ -25,7 +22,6 @@ pub type Member {
   pub readonly broken_chains: List<BrokenChain> = [],
   pub readonly read_pieces: Set<Size> = Set(),  // those that a restore has read, or tried to
   pub readonly state: State = :no_plan,
-  is_flawless: List<Bool>? = none,  // from the last restore, if it met damage
 }
   claim if plan_in(@state) is some(plan) { is_safe(plan, @database, @findings, @space) }
   claim every method { carries_on(old self, self) }
@@ -51,7 +47,7 @@ pub spec fn learns(earlier: Member, later: Member, outcome: Outcome) -> Bool {
   reads_its_plan(earlier, later) and match outcome {
     :verified => later.findings == earlier.findings
       and (later.state is not :verified(plan, _) or earlier.state == :running(plan))
-    :damaged(found, _) =>
+    :damaged(found) =>
       later.state is not :verified(_, _) and later.findings == earlier.findings + found
   }
 }
@@ -157,7 +153,7 @@ pub fn Member.aim_at(edit self, aim: Timestamp?) {
 
   @state = :no_plan
   if aim is some(moment) and plan_for(@database, @findings, @space, moment) is some(plan) {
-    @state = :waiting(Plan { ..plan, is_flawless: @is_flawless })
+    @state = :waiting(plan)
   }
 }
 
@@ -198,7 +194,7 @@ pub fn Member.finish(edit self, outcome: Outcome, took: Duration) {
     old @state is :running(tried) and plan.goal.at == tried.goal.at
   }
 
-  claim if outcome is :damaged(_, _) and old @state is :running(tried) {
+  claim if outcome is :damaged(_) and old @state is :running(tried) {
     (@state is :waiting(_)) == @reaches(tried.goal.at)
   }
 
@@ -207,13 +203,9 @@ pub fn Member.finish(edit self, outcome: Outcome, took: Duration) {
   // All of the chain has been read by now, even past a damaged piece.
   @read_pieces.extend(plan.steps.map(step => step.piece))
   match outcome {
-    :verified => {
-      @state = :verified(plan, took)
-      @is_flawless = none
-    }
-    :damaged(found, is_flawless) => {
+    :verified => @state = :verified(plan, took)
+    :damaged(found) => {
       @state = :no_plan
-      @is_flawless = is_flawless
       blamed = Set.of(found.map(finding => finding.piece))
       breaks = plan.steps.filter(step => blamed.has(step.piece))
       @broken_chains.push(BrokenChain { steps: plan.steps, breaks })

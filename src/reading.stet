@@ -15,17 +15,36 @@ pub spec fn were_all_read(database: Database, steps: [Step]) -> Bool {
   }
 }
 
-// Reads a piece without applying it. Doing that for the rest of a broken chain finds its damage in
-// one go. Otherwise a lost folder of logs would cost a restore of the full copy for each of them.
-pub fn inspect(
+// `finding` is the damage that a piece has wherever it's used. Outgrowing its peak only counts in
+// the changes that a chain applies, so that's noted apart.
+pub data Inspection { finding: Finding?, outgrows_peak: Bool }
+
+// Reads all of a piece, and applies none of it.
+pub fn inspect(backups: io.Folder, database: Database, index: Size) -> Inspection {
+  piece = database.pieces[index]
+  whole = Step { piece: index, from: piece.after, to: piece.through }
+  var outgrows_peak = false
+  finding = find_damage(backups, database, whole, next_edit => {
+    if not next_edit.fits_in(piece.room()) { outgrows_peak = true }
+    true
+  })
+
+  Inspection { finding, outgrows_peak }
+}
+
+// Returns the damage that applying this step would meet.
+pub fn dry_run(backups: io.Folder, database: Database, step: Step) -> Finding? {
+  peak = database.pieces[step.piece].room()
+  find_damage(backups, database, step, next_edit => next_edit.fits_in(peak))
+}
+
+fn find_damage(
   backups: io.Folder,
   database: Database,
   step: Step,
-  room: Size = Size.largest(),
+  allows: fn(Edit) -> Bool,
 ) -> Finding? {
-  with_second_chances(() => {
-    read_step(backups, database, step, next_edit => next_edit.fits_in(room))
-  }) catch Finding(bad) {
+  with_second_chances(() => read_step(backups, database, step, allows)) catch Finding(bad) {
     return bad
   }
 

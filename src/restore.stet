@@ -6,10 +6,10 @@ import ./damage { Finding }
 import ./member { Outcome, Plan }
 import ./reading
 import ./scratch { Halted, Image }
-import ./screening
+import ./screening { Screen }
 import ./setup { Folders }
 
-pub fn restore(folders: Folders, database: Database, plan: Plan) -> Outcome {
+pub fn restore(folders: Folders, database: Database, plan: Plan, edit screen: Screen) -> Outcome {
   require plan.steps.all(step => database.pieces[step.piece].room() <= plan.room)
 
   // Nothing counts as verified unless it was read back, and had the checkpoint's checksum.
@@ -41,23 +41,13 @@ pub fn restore(folders: Folders, database: Database, plan: Plan) -> Outcome {
   claim if succeeds { scratch.has_held() }
 
   steps = plan.steps
-  var is_flawless = plan.is_flawless else List.filled(database.pieces.size, false)
-  if plan.is_flawless is not none {
-    flaws = screening.find_damage(folders.backups, database, steps, edit is_flawless)
-    if not flaws.is_empty() { return :damaged(flaws, is_flawless) }
-  }
-
   {
+    if screen.find_break(folders.backups, database, steps) is some(bad) { fail bad }
     found = checksum_after(folders, database, steps)
     if found == plan.goal.sha256 { return :verified }
-    :damaged([find_wrong_step(folders, database, steps, found)], is_flawless)
+    :damaged([find_wrong_step(folders, database, steps, found)])
   } catch Finding(bad) {
-    broken = steps.find_where(step => step.piece == bad.piece) else panic("it's in the chain")
-    rest = steps[broken + 1..].filter(step => not is_flawless[step.piece])
-    :damaged(
-      [bad] + rest.filter_map(step => reading.inspect(folders.backups, database, step)),
-      is_flawless,
-    )
+    :damaged([bad] + screen.damage_after(folders.backups, database, steps, bad.piece))
   }
 }
 

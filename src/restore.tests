@@ -24,9 +24,9 @@ fn blame(database: Database, change: Int = 4) -> List<(Size, Damage)> {
   steps = chains.cheapest_chain(database, [true; 4], change) else panic("there's a chain")
   goal = database.checkpoint_at(hour(change)) else panic("there's a checkpoint")
   room = database.pieces.map(piece => piece.room()).max() else 0
-  outcome = restore(open_folders(), database, Plan { goal, steps, room })
+  outcome = screening.restore_unscreened(open_folders(), database, Plan { goal, steps, room })
   expect io.list_names("scratch").is_empty()
-  if outcome is :damaged(found, _) { found.map(bad => (bad.piece, bad.damage)) } else { [] }
+  if outcome is :damaged(found) { found.map(bad => (bad.piece, bad.damage)) } else { [] }
 }
 
 test "a sound chain is verified at each of its changes" {

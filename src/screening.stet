@@ -1,59 +1,77 @@
-// Finds a chain's damage without restoring it, and remembers the pieces that have none.
+// Finds a chain's damage without restoring it.
 //
 // Each of many lost partial copies is in a chain of its own, and those chains mustn't each cost
-// another pass over the full copy.
+// another pass over the full copy. So after a chain breaks, the next is read before it's restored.
 import io
-import ./catalog { Database }
+import ./catalog { Database, Place }
 import ./chains { Step }
 import ./damage { Finding }
-import ./reading
+import ./reading { Inspection }
 
-// Returns what a restore would blame before it compared the database, or nothing if the chain is
-// worth restoring. `is_flawless` marks the pieces that no step of any chain could find a flaw in.
-pub fn find_damage(
-  backups: io.Folder,
-  database: Database,
-  steps: [Step],
-  edit is_flawless: [Bool],
-) -> List<Finding> {
-  // A restore wastes nothing by finding that its first piece is bad, so that one is read last.
-  later = find_flaws(backups, database, steps[1..], edit is_flawless)
-  if later.is_empty() { return [] }
-
-  var found = List<Finding>()
-  for bad in find_flaws(backups, database, steps[..1], edit is_flawless) + later {
-    if bad.damage is not :outgrows_peak {
-      found.push(bad)
-      continue
-    }
-
-    // A restore only sees that in the changes that it applies, and applies none after damage.
-    room = if found.is_empty() { database.pieces[bad.piece].room() } else { Size.largest() }
-    step = steps.first_where(each => each.piece == bad.piece) else panic("it's in the chain")
-    if reading.inspect(backups, database, step, room) is some(seen) { found.push(seen) }
-  }
-
-  found
+// What one database has read ahead since it was last verified.
+pub type Screen {
+  is_on: Bool = false,                         // its last chain broke
+  inspections: Map<Size, Inspection> = Map(),  // by piece, so that each is only inspected once
 }
 
-// Reads each piece as if all of its changes were applied, unless it's known to be flawless.
-fn find_flaws(
+// Returns the piece that a restore would stop at, or none if the chain is worth restoring.
+pub fn Screen.find_break(
+  edit self,
   backups: io.Folder,
   database: Database,
   steps: [Step],
-  edit is_flawless: [Bool],
-) -> List<Finding> {
-  var found = List<Finding>()
-  for step in steps {
-    if is_flawless[step.piece] { continue }
-    piece = database.pieces[step.piece]
-    whole = Step { piece: step.piece, from: piece.after, to: piece.through }
-    if reading.inspect(backups, database, whole, piece.room()) is some(bad) {
-      found.push(Finding { piece: step.piece, damage: bad.damage })
-    } else {
-      is_flawless[step.piece] = true
-    }
+) -> Finding? {
+  if not @is_on { return none }
+
+  // A restore wastes nothing by finding that its first piece is bad, so that one is read last.
+  for step in steps[1..] {
+    later = @break_at(backups, database, step) else continue
+    return @break_at(backups, database, steps[0]) else later
   }
 
-  found
+  none
+}
+
+fn Screen.break_at(edit self, backups: io.Folder, database: Database, step: Step) -> Finding? {
+  seen = @inspect(backups, database, step.piece)
+
+  // A restore only minds that in the changes that it applies.
+  if seen.outgrows_peak { reading.dry_run(backups, database, step) } else { seen.finding }
+}
+
+// Reads the rest of a chain that broke at this piece, to find its damage in one go. Otherwise a
+// lost folder of logs would cost a new chain for each of them.
+pub fn Screen.damage_after(
+  edit self,
+  backups: io.Folder,
+  database: Database,
+  steps: [Step],
+  piece: Size,
+) -> List<Finding> {
+  broken = steps.find_where(step => step.piece == piece) else panic("the piece is in the chain")
+  steps[broken + 1..].filter_map(step => @inspect(backups, database, step.piece).finding)
+}
+
+fn Screen.inspect(edit self, backups: io.Folder, database: Database, piece: Size) -> Inspection {
+  if not @inspections.has(piece) {
+    @inspections[piece] = reading.inspect(backups, database, piece)
+  }
+
+  @inspections[piece]
+}
+
+// Keeps each database's screen from one restore to the next, which may be on another worker.
+pub type ScreenStore { kept: Map<Place, Screen> = Map() }
+
+pub fn ScreenStore.new() -> ScreenStore { ScreenStore {} }
+
+// Takes out the screen that was kept, or else gives a new one, which is off.
+pub fn ScreenStore.take_out(edit self, place: Place) -> Screen {
+  @kept.swap_remove(place) else Screen {}
+}
+
+// Has the database's next chain screened.
+pub fn ScreenStore.switch_on(edit self, place: Place, take screen: Screen) {
+  screen.is_on = true
+  @kept[place] = screen
 }

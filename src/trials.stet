@@ -4,7 +4,7 @@ import ./audit { Audit }
 import ./bench { Bench }
 import ./catalog { Change, Database }
 import ./chains { Step }
-import ./damage { Damage, Finding }
+import ./damage { Finding }
 import ./reading
 import ./scratch { Halted, Image }
 import ./setup { Folders }
@@ -59,7 +59,10 @@ pub fn examine(
   // A fault of that disk gives no result, so it blames no piece.
   claim if succeeds { scratch.has_held() }
 
-  flaws = List.filled_by(database.pieces.size, index => find_flaw(folders.backups, database, index))
+  flaws = List.filled_by(database.pieces.size, index => {
+    reading.inspect(folders.backups, database, index).finding?.damage
+  })
+
   var progress = Survey(database, room, flaws)
   var work = Bench(folders.scratch, room, max_history_bytes)
   while progress.next_trial() is some(trial) {
@@ -114,12 +117,6 @@ spec fn went_well(trial: Step, database: Database) -> Bool {
   reading.were_all_read(database, [trial]) and every change: Change {
     if survey.is_stop(change, trial, database) { was_right_at(change, database) }
   }
-}
-
-fn find_flaw(backups: io.Folder, database: Database, index: Size) -> Damage? {
-  piece = database.pieces[index]
-  whole = Step { piece: index, from: piece.after, to: piece.through }
-  reading.inspect(backups, database, whole)?.damage
 }
 
 // The first checkpoint at which the database was wrong, and the checksum that it had there.

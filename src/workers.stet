@@ -4,9 +4,11 @@ import tasks
 import ./catalog { Group }
 import ./restore
 import ./schedule { GroupResult, Job, Schedule }
+import ./screening { ScreenStore }
 import ./setup { Folders, Settings }
 
 locked port Jobs = Schedule { next, finish, results }
+locked port Screens = ScreenStore { take_out, switch_on }
 
 const job_finished = tasks.Notify.new()
 
@@ -20,7 +22,7 @@ pub fn run(groups: [Group], folders: Folders, settings: Settings) -> List<GroupR
   claim if succeeds { last Schedule.results returned found and found == result }
 
   start = Clock.monotonic()
-  with Jobs = Schedule(groups, settings.space, settings.target_time) {
+  with Jobs = Schedule(groups, settings.space, settings.target_time), Screens = ScreenStore() {
     cores.each(settings.worker_count, _ => work(groups, folders, start))
     Jobs.results()
   }
@@ -45,7 +47,7 @@ fn work(groups: [Group], folders: Folders, start: MonotonicTime) {
 fn carry_out(job: Job, groups: [Group], folders: Folders, start: MonotonicTime) {
   // It restores the job's database by the job's plan, once.
   claim restore.restore.calls.size <= 1
-  claim before restore.restore(places, database, plan) {
+  claim before restore.restore(places, database, plan, _) {
     identical(places, folders)
       and plan == job.plan
       and groups.get(job.place.group)?.databases.get(job.place.member) == database
@@ -59,6 +61,9 @@ fn carry_out(job: Job, groups: [Group], folders: Folders, start: MonotonicTime) 
 
   claim if succeeds { Jobs.finish called }
 
-  outcome = restore.restore(folders, groups[job.place.group].databases[job.place.member], job.plan)
+  database = groups[job.place.group].databases[job.place.member]
+  var screen = Screens.take_out(job.place)
+  outcome = restore.restore(folders, database, job.plan, edit screen)
+  if outcome is :damaged(_) { Screens.switch_on(job.place, screen) }
   Jobs.finish(job, outcome, Clock.monotonic() - start)
 }
