@@ -3,8 +3,6 @@ import ./catalog { Change, Database, Group, Piece }
 import ./chains { Chain }
 import ./damage { Damage }
 import ./member { Member }
-import ./substitutes
-import ./unread { BadFile }
 
 pub type Status = untried | sound | damaged(Damage)
 
@@ -65,21 +63,17 @@ pub data BadPiece { piece: Piece, damage: Damage }
 pub data Standing { damaged: List<BadPiece>, untried: List<Piece>, restorable: Set<Change> }
 
 // The database was rebuilt at this change, and a chain of undamaged pieces still leads to it.
-pub spec fn Audit.vouches_for(
-  self,
-  change: Change,
-  searched: Member,
-  bad_files: [BadFile],
-) -> Bool {
+pub spec fn Audit.vouches_for(self, change: Change, searched: Member) -> Bool {
   @rebuilt.has(change) and any chain: Chain {
-    chains.is_chain(searched.database.pieces, chain.steps, change)
-      and every step in chain.steps { substitutes.may_count(step.piece, searched, bad_files) }
+    chains.is_chain(searched.database.pieces, chain.steps, change) and every step in chain.steps {
+      member.may_use(step.piece, searched.database, searched.findings, searched.space)
+    }
   }
 }
 
 // The audit or the drill found this file damaged.
-pub spec fn Audit.blames(self, file: Str, searched: Member, bad_files: [BadFile]) -> Bool {
-  @condemns(file, @statuses.size) or drill_blames(file, searched, bad_files)
+pub spec fn Audit.blames(self, file: Str, searched: Member) -> Bool {
+  @condemns(file, @statuses.size) or drill_blames(file, searched)
 }
 
 // The file is damaged, and among the first `count` pieces.
@@ -89,32 +83,29 @@ spec fn Audit.condemns(self, file: Str, count: Int) -> Bool {
   }
 }
 
-spec fn drill_blames(file: Str, searched: Member, bad_files: [BadFile]) -> Bool {
-  (any bad in searched.findings { member.is_file_of(bad.piece, file, searched) })
-    or any bad in bad_files { member.is_file_of(bad.piece, file, searched) }
+spec fn drill_blames(file: Str, searched: Member) -> Bool {
+  any bad in searched.findings { member.is_file_of(bad.piece, file, searched) }
 }
 
 spec fn lists(damaged: [BadPiece], file: Str) -> Bool {
   any bad in damaged { bad.piece.file == file }
 }
 
-pub fn Audit.standing(self, searched: Member, bad_files: [BadFile]) -> Standing {
+pub fn Audit.standing(self, searched: Member) -> Standing {
   claim every change in searched.database.changes {
-    result.restorable.has(change) == @vouches_for(change, searched, bad_files)
+    result.restorable.has(change) == @vouches_for(change, searched)
   }
 
-  claim every file: Text {
-    lists(result.damaged, file) == @blames(file, searched, bad_files)
-  }
+  claim every file: Text { lists(result.damaged, file) == @blames(file, searched) }
 
-  late = late_damage(searched, bad_files)
+  late = late_damage(searched)
   gone_bad = Set.of(late.map(bad => bad.piece.file))
   var untried = List<Piece>()
   for index, piece in @database.pieces {
     if @statuses[index] is :untried and not gone_bad.has(piece.file) { untried.push(piece) }
   }
 
-  routes = chains.find_routes(searched.database, substitutes.sound_pieces(searched, bad_files))
+  routes = chains.find_routes(searched.database, searched.sound_pieces())
   Standing {
     damaged: (@damage() + late).sorted_by(bad => bad.piece.file[..]),
     untried: untried.sorted_by(piece => piece.file[..]),
@@ -134,14 +125,11 @@ fn Audit.damage(self) -> List<BadPiece> {
 }
 
 // The drill only finds damage of its own if a piece went bad after it was audited.
-fn late_damage(searched: Member, bad_files: [BadFile]) -> List<BadPiece> {
-  claim every file: Text {
-    lists(result, file) == drill_blames(file, searched, bad_files)
-  }
+fn late_damage(searched: Member) -> List<BadPiece> {
+  claim every file: Text { lists(result, file) == drill_blames(file, searched) }
 
   pieces = searched.database.pieces
   searched.findings.map(bad => BadPiece { piece: pieces[bad.piece], damage: bad.damage })
-    + bad_files.map(bad => BadPiece { piece: pieces[bad.piece], damage: bad.damage })
 }
 
 // Says whether mending this piece alone would let the database reach another checkpoint. If it

@@ -17,15 +17,18 @@ pub type State = no_plan | waiting(Plan) | running(Plan) | verified(Plan, took: 
 
 pub type Member {
   pub readonly database: Database,
-  pub readonly space: Size,  // the size of the whole scratch space
-  pub readonly findings: List<Finding> = [],
+  pub readonly space: Size,                   // the size of the whole scratch space
+  pub readonly findings: List<Finding> = [],  // in the order that they were found
   pub readonly broken_chains: List<BrokenChain> = [],
   pub readonly read_pieces: Set<Size> = Set(),  // those that a restore has read, or tried to
   pub readonly state: State = :no_plan,
 }
   claim if plan_in(@state) is some(plan) { is_safe(plan, @database, @findings, @space) }
+  claim if @state is :verified(plan, _) {
+    every step in plan.steps { @read_pieces.has(step.piece) }
+  }
   claim every method { carries_on(old self, self) }
-  claim every method except [finish] { learns_nothing(old self, self) }
+  claim every method except [finish, add_unread] { learns_nothing(old self, self) }
 
 // It's still the same database, and no damage has been forgotten.
 pub spec fn carries_on(earlier: Member, later: Member) -> Bool {
@@ -58,6 +61,15 @@ spec fn reads_its_plan(earlier: Member, later: Member) -> Bool {
     later.read_pieces.has(piece)
       == (earlier.read_pieces.has(piece) or any step in plan.steps { step.piece == piece })
   }
+}
+
+// These findings are added, and nothing else changes.
+pub spec fn gains(earlier: Member, later: Member, found: [Finding]) -> Bool {
+  carries_on(earlier, later)
+    and later.findings == earlier.findings + found
+    and later.broken_chains == earlier.broken_chains
+    and later.read_pieces == earlier.read_pieces
+    and later.state == earlier.state
 }
 
 pub spec fn plan_in(state: State) -> Plan? {
@@ -128,12 +140,24 @@ spec fn marks_usable(
 pub fn Member.new(take database: Database, space: Size) -> Member { Member { database, space } }
 
 // Marks the pieces that fit in `space`, and are neither set aside nor among the findings.
-pub fn usable_pieces(database: Database, findings: [Finding], space: Size) -> List<Bool> {
+fn usable_pieces(database: Database, findings: [Finding], space: Size) -> List<Bool> {
   claim marks_usable(result, database, findings, space)
 
   var is_usable = database.pieces.map(piece => piece.room() <= space and not piece.is_set_aside)
   for finding in findings { is_usable[finding.piece] = false }
   is_usable
+}
+
+// Marks the pieces that are left to restore from, and so to be part of a substitute.
+pub fn Member.sound_pieces(self) -> List<Bool> {
+  claim marks_usable(result, @database, @findings, @space)
+  claim every index, is_sound in result {
+    not is_sound
+      or not @database.pieces[index].is_set_aside
+        and every finding in @findings { finding.piece != index }
+  }
+
+  usable_pieces(@database, @findings, @space)
 }
 
 // The routes that avoid the findings, and fit in `space`.
@@ -213,4 +237,13 @@ pub fn Member.finish(edit self, outcome: Outcome, took: Duration) {
       @aim_at(plan.goal.at)
     }
   }
+}
+
+// Once the search is over, this adds the damage of pieces that no restore read.
+pub fn Member.add_unread(edit self, found: [Finding]) {
+  proved require @state is :no_plan | :verified(_, _)
+  proved require every finding in found { not @read_pieces.has(finding.piece) }
+  claim gains(old self, self, found)
+
+  @findings.extend(found)
 }

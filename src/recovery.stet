@@ -8,6 +8,7 @@ part proofs/recovery
 import time { Timestamp }
 import ./catalog { Group }
 import ./chains { Routes }
+import ./damage { Finding }
 import ./member { Member, Outcome, Plan }
 
 pub table Obstacle | text: Str {
@@ -39,7 +40,7 @@ pub type Recovery {
     or @members.any(each => each.state is :waiting(_) | :running(_))
     or @members.all(each => each.state is :verified(_, _))
   claim every method { carries_on(old self, self) }
-  claim every method except [finish] { learns_nothing(old self, self) }
+  claim every method except [finish, add_unread] { learns_nothing(old self, self) }
 
 pub spec fn all_reach(members: [Member], moment: Timestamp) -> Bool {
   every each in members { each.reaches(moment) }
@@ -182,6 +183,20 @@ pub fn Recovery.finish(edit self, index: Size, outcome: Outcome, took: Duration)
   if have_work(@members) or are_verified(@members) { return }
   latest = @aim else panic("a restore was running, so there's an aim")
   @aim = aim_at_or_before(edit @members, latest, edit @setbacks)
+}
+
+// Gives each member the damage of its pieces that no restore read. That changes no moment or chain.
+pub fn Recovery.add_unread(edit self, found: [List<Finding>]) {
+  require not @is_busy(), found.size == @members.size
+  proved require every index, each in @members, finding in found[index] {
+    not each.read_pieces.has(finding.piece)
+  }
+
+  claim @aim == old @aim and @setbacks == old @setbacks
+  claim every_member(old self, self, (index, was, now) => member.gains(was, now, found[index]))
+
+  for index, edit each in @members { each.add_unread(found[index]) }
+  proof stays_latest(old @members, @members, @aim, @target)
 }
 
 // Plans every member for the latest moment that they can all reach, and returns that moment.

@@ -9,8 +9,8 @@ import ./member { Member, Plan, is_file_of }
 import ./moments { Run }
 import ./recovery { Recovery, Setback }
 import ./rehearsal { Coverage }
+import ./schedule { GroupResult }
 import ./substitutes
-import ./unread { BadFile, CheckedGroup }
 
 // `degraded` is a pass that met damage, had to settle for an earlier moment, or is stale. After an
 // audit, so is one with an untried piece or a lost moment.
@@ -55,28 +55,25 @@ pub data DamagedPiece { file: Text, reason: Text, has_substitute: Bool }
 pub data UntriedPiece { file: Text, reason: Text }
 
 // Every database was verified at the group's target, and no damage was found.
-pub spec fn passed_without_damage(group: CheckedGroup) -> Bool {
+pub spec fn passed_without_damage(group: GroupResult) -> Bool {
   group.recovery.target is some(moment) and every index, each in group.recovery.members {
-    each.findings.is_empty()
-      and group.bad_files[index].is_empty()
-      and each.state is :verified(plan, _)
-      and plan.goal.at == moment
+    each.findings.is_empty() and each.state is :verified(plan, _) and plan.goal.at == moment
   }
 }
 
 // Every piece was tried and found sound, and no moment is lost.
-spec fn is_spotless(group: CheckedGroup, audits: [Audit]) -> Bool {
+spec fn is_spotless(group: GroupResult, audits: [Audit]) -> Bool {
   (every each in audits, status in each.statuses { status is :sound }) and every moment: Timestamp {
     if moments.is_shared(moment, group.recovery.members) { is_restorable(moment, group, audits) }
   }
 }
 
-spec fn is_restorable(moment: Timestamp, group: CheckedGroup, audits: [Audit]) -> Bool {
+spec fn is_restorable(moment: Timestamp, group: GroupResult, audits: [Audit]) -> Bool {
   every index, searched in group.recovery.members {
     any goal in searched.database.checkpoints {
       goal.at == moment
         and audits.get(index) is some(found)
-        and found.vouches_for(goal.change, searched, group.bad_files[index])
+        and found.vouches_for(goal.change, searched)
     }
   }
 }
@@ -86,7 +83,7 @@ fn is_stale(search: Recovery, age_limit: AgeLimit?) -> Bool {
 }
 
 pub fn Report.new(
-  results: [CheckedGroup],
+  results: [GroupResult],
   age_limit: AgeLimit?,
   took: Duration,
   audits: List<List<Audit>>? = none,
@@ -131,7 +128,7 @@ pub fn Report.new(
   Report { verdict, took_ms: in_whole_ms(took), without, groups, max_age: age_limit?.max_age }
 }
 
-fn describe_group(group: CheckedGroup, age_limit: AgeLimit?) -> GroupReport {
+fn describe_group(group: GroupResult, age_limit: AgeLimit?) -> GroupReport {
   claim result.name == group.recovery.name and result.target == group.recovery.target
   claim result.recovered == group.recovery.recovered()
   claim (result.verdict is :failed) == (result.recovered is none)
@@ -145,7 +142,6 @@ fn describe_group(group: CheckedGroup, age_limit: AgeLimit?) -> GroupReport {
   is_clean = recovered == search.target
     and not stale
     and search.members.all(each => each.findings.is_empty())
-    and group.bad_files.all(files => files.is_empty())
 
   GroupReport {
     name: search.name,
@@ -156,20 +152,17 @@ fn describe_group(group: CheckedGroup, age_limit: AgeLimit?) -> GroupReport {
     took_ms: in_whole_ms(group.took),
     setbacks: search.setbacks,
     databases: List.filled_by(search.members.size, index => {
-      describe_database(search.members[index], group.bad_files[index])
+      describe_database(search.members[index])
     }),
   }
 }
 
 // It names each piece that was found damaged, and the chain that was verified, if one was.
-spec fn describes(report: DatabaseReport, searched: Member, bad_files: [BadFile]) -> Bool {
+spec fn describes(report: DatabaseReport, searched: Member) -> Bool {
   report.name == searched.database.name
-    and report.damaged.size == searched.findings.size + bad_files.size
+    and report.damaged.size == searched.findings.size
     and (every i, finding in searched.findings {
       is_file_of(finding.piece, report.damaged[i].file, searched)
-    })
-    and (every i, bad in bad_files {
-      is_file_of(bad.piece, report.damaged[searched.findings.size + i].file, searched)
     })
     and describes_restore(report, searched)
 }
@@ -184,23 +177,20 @@ spec fn describes_restore(report: DatabaseReport, searched: Member) -> Bool {
   }
 }
 
-spec fn describes_all(reports: [DatabaseReport], group: CheckedGroup) -> Bool {
-  reports.size == group.recovery.members.size and every i, report in reports {
-    describes(report, group.recovery.members[i], group.bad_files[i])
-  }
+spec fn describes_all(reports: [DatabaseReport], group: GroupResult) -> Bool {
+  reports.size == group.recovery.members.size
+    and every i, report in reports { describes(report, group.recovery.members[i]) }
 }
 
-fn describe_database(searched: Member, bad_files: [BadFile]) -> DatabaseReport {
-  claim describes(result, searched, bad_files)
+fn describe_database(searched: Member) -> DatabaseReport {
+  claim describes(result, searched)
 
-  found = searched.findings.map(finding => (finding.piece, finding.damage))
-    + bad_files.map(bad => (bad.piece, bad.damage))
-  had_substitute = substitutes.had_substitutes(searched, bad_files)
+  had_substitute = substitutes.had_substitutes(searched)
   var damaged = List<DamagedPiece>()
-  for position, (piece, damage) in found {
+  for position, finding in searched.findings {
     damaged.push(DamagedPiece {
-      file: searched.database.pieces[piece].file,
-      reason: damage.reason(),
+      file: searched.database.pieces[finding.piece].file,
+      reason: finding.damage.reason(),
       has_substitute: had_substitute[position],
     })
   }
@@ -209,7 +199,7 @@ fn describe_database(searched: Member, bad_files: [BadFile]) -> DatabaseReport {
     Verified {
       change: plan.goal.change,
       took_ms: in_whole_ms(took),
-      chain: describe_chain(searched, bad_files, plan),
+      chain: describe_chain(searched, plan),
     }
   } else {
     none
@@ -218,9 +208,9 @@ fn describe_database(searched: Member, bad_files: [BadFile]) -> DatabaseReport {
   DatabaseReport { name: searched.database.name, verified, damaged }
 }
 
-fn describe_chain(searched: Member, bad_files: [BadFile], plan: Plan) -> List<UsedPiece> {
+fn describe_chain(searched: Member, plan: Plan) -> List<UsedPiece> {
   database = searched.database
-  is_sound = substitutes.sound_pieces(searched, bad_files)
+  is_sound = searched.sound_pieces()
   irreplaceable = Set.of(substitutes.irreplaceable_steps(database, is_sound, plan.steps))
   plan.steps.map(step => UsedPiece {
     file: database.pieces[step.piece].file,
@@ -230,7 +220,7 @@ fn describe_chain(searched: Member, bad_files: [BadFile], plan: Plan) -> List<Us
 
 // It gives the restorable moments, each verified chain, and just the pieces that were found
 // damaged.
-spec fn describes_audits(report: GroupReport, group: CheckedGroup, audits: [Audit]) -> Bool {
+spec fn describes_audits(report: GroupReport, group: GroupResult, audits: [Audit]) -> Bool {
   members = group.recovery.members
   report.moments is some(runs)
     and moments.are_right(runs, members, moment => is_restorable(moment, group, audits))
@@ -241,12 +231,12 @@ spec fn describes_audits(report: GroupReport, group: CheckedGroup, audits: [Audi
         and describes_restore(database, members[i])
         and every file: Text {
           (any piece in database.damaged { piece.file == file })
-            == audits[i].blames(file, members[i], group.bad_files[i])
+            == audits[i].blames(file, members[i])
         }
     }
 }
 
-fn with_audits(take drilled: GroupReport, group: CheckedGroup, audits: [Audit]) -> GroupReport {
+fn with_audits(take drilled: GroupReport, group: GroupResult, audits: [Audit]) -> GroupReport {
   require audits.size == group.recovery.members.size
   proved require describes_all(drilled.databases, group)
   claim describes_audits(result, group, audits)
@@ -262,9 +252,7 @@ fn with_audits(take drilled: GroupReport, group: CheckedGroup, audits: [Audit]) 
     and result.stale == old drilled.stale
 
   members = group.recovery.members
-  standings = List.filled_by(members.size, index => {
-    audits[index].standing(members[index], group.bad_files[index])
-  })
+  standings = List.filled_by(members.size, index => { audits[index].standing(members[index]) })
 
   prove every moment: Timestamp {
     moments.is_restorable(moment, members, standings) == is_restorable(moment, group, audits)

@@ -1,7 +1,7 @@
 import random
 import ./audit { Status }
 import ./catalog { Database, Group, Piece }
-import ./damage { Damage }
+import ./damage { Damage, Finding }
 import ./fake_restore
 import ./samples { Sketch, fewest_bytes, full, hour, hourly, last_change, log, partial, would_gain }
 import ./schedule { Schedule }
@@ -26,20 +26,20 @@ fn report_on_groups(
     schedule.finish(job, fake_restore.blame_all(job.plan, database, damaged), now)
   }
 
-  checked = schedule.results().map(group => CheckedGroup {
-    recovery: group.recovery,
-    took: group.took,
-    bad_files: group.recovery.members.map(searched => unread_among(lost_files, searched)),
-  })
+  var checked = schedule.results()
+  for edit group in checked {
+    found = group.recovery.members.map(searched => unread_among(lost_files, searched))
+    group.recovery.add_unread(found)
+  }
 
   Report(checked, none, now, audits)
 }
 
-fn unread_among(lost_files: Str, searched: Member) -> List<BadFile> {
-  var found = List<BadFile>()
+fn unread_among(lost_files: Str, searched: Member) -> List<Finding> {
+  var found = List<Finding>()
   for index, piece in searched.database.pieces {
     if lost_files.words().has(piece.file) and not searched.read_pieces.has(index) {
-      found.push(BadFile { piece: index, damage: :unreadable(:missing) })
+      found.push(Finding { piece: index, damage: :unreadable(:missing) })
     }
   }
 

@@ -5,39 +5,15 @@
 import ./catalog { Change, Database, Span }
 import ./chains { Step }
 import ./member { Member }
-import ./unread { BadFile }
 
 const lanes_per_pass = 64
 
-pub spec fn may_count(index: Size, searched: Member, bad_files: [BadFile]) -> Bool {
-  member.may_use(index, searched.database, searched.findings, searched.space)
-    and every bad in bad_files { bad.piece != index }
-}
-
-// Marks the pieces that can be part of a substitute.
-pub fn sound_pieces(searched: Member, bad_files: [BadFile]) -> List<Bool> {
-  claim result.size == searched.database.pieces.size
-  claim every index, is_sound in result {
-    not is_sound
-      or (every bad in bad_files { bad.piece != index })
-        and not searched.database.pieces[index].is_set_aside
-        and every finding in searched.findings { finding.piece != index }
-  }
-
-  claim every index, is_sound in result { is_sound == may_count(index, searched, bad_files) }
-
-  var is_sound = member.usable_pieces(searched.database, searched.findings, searched.space)
-  for bad in bad_files { is_sound[bad.piece] = false }
-  is_sound
-}
-
-// Says for each finding, and then for each bad file, whether there was a way around its piece. It
-// mustn't be all that's missing for any checkpoint, and a finding also needs a detour in the chain
-// that it broke.
-pub fn had_substitutes(searched: Member, bad_files: [BadFile]) -> List<Bool> {
+// Says for each finding whether there was a way around its piece. It mustn't be all that's missing
+// for any checkpoint, and one that broke a chain also needs a detour there.
+pub fn had_substitutes(searched: Member) -> List<Bool> {
   database = searched.database
   spans = database.pieces.map(piece => database.span_of(piece))
-  sound = in_every_lane(sound_pieces(searched, bad_files))
+  sound = in_every_lane(searched.sound_pieces())
   reached = reach(database, spans, sound)
   lost = database.changes
     .map(change => position_of(database, change))
@@ -53,7 +29,7 @@ pub fn had_substitutes(searched: Member, bad_files: [BadFile]) -> List<Bool> {
     }
   }
 
-  for batch in bad_files.chunks(lanes_per_pass) {
+  for batch in searched.findings[answers.size..].chunks(lanes_per_pass) {
     missed_in = find_missing_links(searched, spans, sound, batch.map(bad => bad.piece), lost)
     for lane in 0..batch.size { answers.push((missed_in & bit(lane)) == 0) }
   }

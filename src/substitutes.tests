@@ -1,4 +1,5 @@
 import ./catalog { Checkpoint, Piece }
+import ./damage { Finding }
 import ./fake_restore
 import ./samples {
   Sketches, any_checksum, fewest_bytes, full, hour, hourly, last_change, log, partial,
@@ -13,7 +14,7 @@ fn verdicts(pieces: [Piece], attempts: [Str]) -> List<Bool> {
     searched.finish(fake_restore.blame_all(plan, searched.database, bad_files), 1s)
   }
 
-  had_substitutes(searched, [])
+  had_substitutes(searched)
 }
 
 test "pieces that are found together are judged one by one" {
@@ -94,19 +95,20 @@ test "a chain can have more damage than one pass holds" {
   plan = searched.start(99) else panic("there's a plan")
   every_log = plan.steps[1..].map(step => searched.database.pieces[step.piece].file).join(" ")
   searched.finish(fake_restore.blame_all(plan, searched.database, every_log), 1s)
-  expect had_substitutes(searched, []) == List.filled_by(150, after => after is not 63 | 64 | 149)
+  expect had_substitutes(searched) == List.filled_by(150, after => after is not 63 | 64 | 149)
 }
 
 test "there can be more bad files than one pass holds" {
-  searched = Member(with_long_chain(), 99)
-  var bad_files = List<BadFile>()
+  var searched = Member(with_long_chain(), 99)
+  var bad_files = List<Finding>()
   for index, piece in searched.database.pieces {
     if piece.bytes == 1 and piece.file != "log-63-64" {
-      bad_files.push(BadFile { piece: index, damage: :wrong_size(0) })
+      bad_files.push(Finding { piece: index, damage: :wrong_size(0) })
     }
   }
 
   // That's every short log but one, and only log-64-65 would take the database any further.
-  expect had_substitutes(searched, bad_files.reversed())
+  searched.add_unread(bad_files.reversed())
+  expect had_substitutes(searched)
     == bad_files.reversed().map(bad => searched.database.pieces[bad.piece].file != "log-64-65")
 }

@@ -1,6 +1,7 @@
 import system { FakeDisk }
 import ./backups { Harm, back_up }
 import ./catalog { Group, Piece }
+import ./damage { Damage }
 import ./fake_disk { open_folders, write_backups }
 import ./fake_restore
 import ./samples { full, hour, hourly }
@@ -9,7 +10,7 @@ import ./scratch { Halted }
 with Fs, Disk, FileInfo, FileControl = FakeDisk.new()
 
 fn blame(searched: Member) -> List<(Text, Damage)> {
-  find_bad_files(open_folders().backups, searched)
+  check_member(open_folders().backups, searched)
     .map(bad => (Text(searched.database.pieces[bad.piece].file), bad.damage))
 }
 
@@ -50,7 +51,7 @@ test "an error that says nothing about the piece halts the check" {
   expect blame(searched) fails Halted { .. }
 }
 
-test "bad files come in byte order of their names" {
+test "damaged unread pieces come in byte order of their names" {
   names = ["é", "a/b", "z", "a9", "a-b", "B", "a10"]
   database = hourly("db", names.map(file => Piece { ..full(1), file }))
   expect blame(Member(database, 99)).map(found => found.0).join(" ") == "B a-b a/b a10 a9 z é"
