@@ -1,7 +1,7 @@
 // What an audit found out about each piece of one database.
 import ./catalog { Change, Database, Group, Piece }
 import ./chains { Chain }
-import ./damage { Damage }
+import ./damage { Damage, Finding }
 import ./member { Member }
 
 pub type Status = untried | sound | damaged(Damage)
@@ -57,11 +57,6 @@ fn Audit.undamaged(self) -> Database {
   }
 }
 
-pub data BadPiece { piece: Piece, damage: Damage }
-
-// Where a database stands once the drill is over too. The pieces are in byte order of their files.
-pub data Standing { damaged: List<BadPiece>, untried: List<Piece>, restorable: Set<Change> }
-
 // The database was rebuilt at this change, and a chain of undamaged pieces still leads to it.
 pub spec fn Audit.vouches_for(self, change: Change, searched: Member) -> Bool {
   @rebuilt.has(change) and any chain: Chain {
@@ -71,76 +66,48 @@ pub spec fn Audit.vouches_for(self, change: Change, searched: Member) -> Bool {
   }
 }
 
+// The changes that can be restored, once the drill is over too.
+pub fn Audit.restorable(self, searched: Member) -> Set<Change> {
+  claim every change in searched.database.changes {
+    result.has(change) == @vouches_for(change, searched)
+  }
+
+  routes = chains.find_routes(searched.database, searched.sound_pieces())
+  @rebuilt.filter(change => routes.has(change))
+}
+
 // The audit or the drill found this file damaged.
 pub spec fn Audit.blames(self, file: Str, searched: Member) -> Bool {
-  @condemns(file, @statuses.size) or drill_blames(file, searched)
+  @condemns(file) or any bad in searched.findings { member.is_file_of(bad.piece, file, searched) }
 }
 
-// The file is damaged, and among the first `count` pieces.
-spec fn Audit.condemns(self, file: Str, count: Int) -> Bool {
+spec fn Audit.condemns(self, file: Str) -> Bool {
   any index, status in @statuses {
-    index < count and status is :damaged(_) and @database.pieces[index].file == file
+    status is :damaged(_) and @database.pieces[index].file == file
   }
 }
 
-spec fn drill_blames(file: Str, searched: Member) -> Bool {
-  any bad in searched.findings { member.is_file_of(bad.piece, file, searched) }
-}
-
-spec fn lists(damaged: [BadPiece], file: Str) -> Bool {
-  any bad in damaged { bad.piece.file == file }
-}
-
-pub fn Audit.standing(self, searched: Member) -> Standing {
-  claim every change in searched.database.changes {
-    result.restorable.has(change) == @vouches_for(change, searched)
+pub fn Audit.findings(self) -> List<Finding> {
+  claim every bad in result { @statuses.get(bad.piece) == :damaged(bad.damage) }
+  claim every index, status in @statuses {
+    status is not :damaged(_) or any bad in result { bad.piece == index }
   }
 
-  claim every file: Text { lists(result.damaged, file) == @blames(file, searched) }
+  var found = List<Finding>()
+  for piece, status in @statuses {
+    if status is :damaged(damage) { found.push(Finding { piece, damage }) }
+  }
 
-  late = late_damage(searched)
-  gone_bad = Set.of(late.map(bad => bad.piece.file))
+  found
+}
+
+// The pieces that weren't tried, apart from any that the drill has found damaged since.
+pub fn Audit.untried(self, searched: Member) -> List<Piece> {
+  gone_bad = Set.of(searched.findings.map(bad => searched.database.pieces[bad.piece].file))
   var untried = List<Piece>()
   for index, piece in @database.pieces {
     if @statuses[index] is :untried and not gone_bad.has(piece.file) { untried.push(piece) }
   }
 
-  routes = chains.find_routes(searched.database, searched.sound_pieces())
-  Standing {
-    damaged: (@damage() + late).sorted_by(bad => bad.piece.file[..]),
-    untried: untried.sorted_by(piece => piece.file[..]),
-    restorable: @rebuilt.filter(change => routes.has(change)),
-  }
-}
-
-fn Audit.damage(self) -> List<BadPiece> {
-  claim every file: Text { lists(result, file) == @condemns(file, @statuses.size) }
-
-  var damaged = List<BadPiece>()
-  for index, piece in @database.pieces {
-    if @statuses[index] is :damaged(damage) { damaged.push(BadPiece { piece, damage }) }
-  }
-
-  damaged
-}
-
-// The drill only finds damage of its own if a piece went bad after it was audited.
-fn late_damage(searched: Member) -> List<BadPiece> {
-  claim every file: Text { lists(result, file) == drill_blames(file, searched) }
-
-  pieces = searched.database.pieces
-  searched.findings.map(bad => BadPiece { piece: pieces[bad.piece], damage: bad.damage })
-}
-
-// Says whether mending this piece alone would let the database reach another checkpoint. If it
-// leads to no new one itself, it gives the other pieces nowhere new to start.
-pub fn Standing.would_gain_by(self, piece: Piece, searched: Member) -> Bool {
-  span = searched.database.span_of(piece)
-  changes = searched.database.changes[span.start..span.end]
-  piece.room() <= searched.space and match piece.kind {
-    :full => not @restorable.has(piece.through)
-    :partial => @restorable.has(changes[0]) and not @restorable.has(piece.through)
-    :log => changes.find_where(change => @restorable.has(change)) is some(start)
-      and changes[start..].any(change => not @restorable.has(change))
-  }
+  untried
 }

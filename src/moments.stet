@@ -1,6 +1,6 @@
 // Which of a group's moments can be restored, and for which databases the others are lost.
 import time { Timestamp }
-import ./audit { Standing }
+import ./catalog { Change }
 import ./member { Member }
 
 // Consecutive moments that are lost for just the same databases. With none, they're restorable.
@@ -12,10 +12,10 @@ pub spec fn is_shared(moment: Timestamp, members: [Member]) -> Bool {
   }
 }
 
-pub spec fn is_restorable(moment: Timestamp, members: [Member], standings: [Standing]) -> Bool {
-  standings.size == members.size and every index, each in members {
+pub spec fn is_restorable(moment: Timestamp, members: [Member], restorable: [Set<Change>]) -> Bool {
+  restorable.size == members.size and every index, each in members {
     any goal in each.database.checkpoints {
-      goal.at == moment and standings[index].restorable.has(goal.change)
+      goal.at == moment and restorable[index].has(goal.change)
     }
   }
 }
@@ -32,10 +32,10 @@ pub spec fn are_right(runs: [Run], members: [Member], is_good: fn(Timestamp) -> 
     }
 }
 
-// The runs come oldest first. There's a standing for each member.
-pub fn find_runs(members: [Member], standings: [Standing]) -> List<Run> {
-  require standings.size == members.size
-  claim are_right(result, members, moment => is_restorable(moment, members, standings))
+// The runs come oldest first. `restorable` has each member's restorable changes.
+pub fn find_runs(members: [Member], restorable: [Set<Change>]) -> List<Run> {
+  require restorable.size == members.size
+  claim are_right(result, members, moment => is_restorable(moment, members, restorable))
 
   checkpoints = members[0].database.checkpoints
   var runs = List<Run>()
@@ -56,12 +56,12 @@ pub fn find_runs(members: [Member], standings: [Standing]) -> List<Run> {
 
     invariant every each in checkpoints, run in runs {
       if is_shared(each.at, members) and run.from <= each.at <= run.to {
-        run.lost_for.is_empty() == is_restorable(each.at, members, standings)
+        run.lost_for.is_empty() == is_restorable(each.at, members, restorable)
       }
     }
 
     moment = checkpoint.at
-    lost_for = losers_at(moment, members, standings) else continue
+    lost_for = losers_at(moment, members, restorable) else continue
     if edit runs.last() is some(run) and run.lost_for == lost_for {
       run.to = moment
       run.count += 1
@@ -75,17 +75,17 @@ pub fn find_runs(members: [Member], standings: [Standing]) -> List<Run> {
 
 // Returns none if some database has no checkpoint then, so that it isn't one of the group's
 // moments.
-fn losers_at(moment: Timestamp, members: [Member], standings: [Standing]) -> List<Text>? {
-  require standings.size == members.size
+fn losers_at(moment: Timestamp, members: [Member], restorable: [Set<Change>]) -> List<Text>? {
+  require restorable.size == members.size
   claim (result is not none) == is_shared(moment, members)
   claim if result is some(names) {
-    names.is_empty() == is_restorable(moment, members, standings)
+    names.is_empty() == is_restorable(moment, members, restorable)
   }
 
   var names = List<Text>()
   for index, each in members {
     checkpoint = try each.database.checkpoint_at(moment)
-    if not standings[index].restorable.has(checkpoint.change) { names.push(each.database.name) }
+    if not restorable[index].has(checkpoint.change) { names.push(each.database.name) }
   }
 
   names

@@ -3,8 +3,9 @@ import json { Json }
 import printf
 import time { Milliseconds, Timestamp, format_duration }
 import ./age { AgeLimit, MaxAge }
-import ./audit { Audit, Standing }
-import ./catalog { Change }
+import ./audit { Audit }
+import ./catalog { Change, Piece }
+import ./damage { Finding }
 import ./member { Member, Plan, is_file_of }
 import ./moments { Run }
 import ./recovery { Recovery, Setback }
@@ -82,6 +83,54 @@ fn is_stale(search: Recovery, age_limit: AgeLimit?) -> Bool {
   age_limit is some(limit) and search.recovered() is some(moment) and not limit.allows(moment)
 }
 
+// It names each piece that was found damaged, and the chain that was verified, if one was.
+spec fn describes(report: DatabaseReport, searched: Member) -> Bool {
+  report.name == searched.database.name
+    and report.damaged.size == searched.findings.size
+    and (every i, finding in searched.findings {
+      is_file_of(finding.piece, report.damaged[i].file, searched)
+    })
+    and describes_restore(report, searched)
+}
+
+spec fn describes_restore(report: DatabaseReport, searched: Member) -> Bool {
+  match searched.state {
+    :verified(plan, _) => report.verified is some(restored)
+      and restored.change == plan.goal.change
+      and restored.chain.size == plan.steps.size
+      and every i, piece in restored.chain { is_file_of(plan.steps[i].piece, piece.file, searched) }
+    else => report.verified is none
+  }
+}
+
+spec fn describes_all(reports: [DatabaseReport], group: GroupResult) -> Bool {
+  reports.size == group.recovery.members.size
+    and every i, report in reports { describes(report, group.recovery.members[i]) }
+}
+
+// It gives the chain that was verified, and just the pieces that were found damaged.
+spec fn describes_audit(report: DatabaseReport, searched: Member, audited: Audit) -> Bool {
+  report.name == searched.database.name
+    and describes_restore(report, searched)
+    and every file: Text {
+      lists(report.damaged, file) == audited.blames(file, searched)
+    }
+}
+
+spec fn lists(damaged: [DamagedPiece], file: Str) -> Bool {
+  any piece in damaged { piece.file == file }
+}
+
+// It gives the restorable moments, and describes each database's audit.
+spec fn describes_audits(report: GroupReport, group: GroupResult, audits: [Audit]) -> Bool {
+  members = group.recovery.members
+  report.moments is some(runs)
+    and moments.are_right(runs, members, moment => is_restorable(moment, group, audits))
+    and audits.size == members.size
+    and report.databases.size == members.size
+    and every i, database in report.databases { describes_audit(database, members[i], audits[i]) }
+}
+
 pub fn Report.new(
   results: [GroupResult],
   age_limit: AgeLimit?,
@@ -113,8 +162,11 @@ pub fn Report.new(
   }
 
   groups = List.filled_by(results.size, index => {
-    drilled = describe_group(results[index], age_limit)
-    if audits is some(found) { with_audits(drilled, results[index], found[index]) } else { drilled }
+    describe_group(
+      results[index],
+      age_limit,
+      if audits is some(found) { found[index][..] } else { none },
+    )
   })
 
   verdict: Verdict = if groups.any(group => group.verdict is :failed) {
@@ -128,20 +180,32 @@ pub fn Report.new(
   Report { verdict, took_ms: in_whole_ms(took), without, groups, max_age: age_limit?.max_age }
 }
 
-fn describe_group(group: GroupResult, age_limit: AgeLimit?) -> GroupReport {
+fn describe_group(group: GroupResult, age_limit: AgeLimit?, audits: [Audit]?) -> GroupReport {
+  require audits is not some(found) or found.size == group.recovery.members.size
   claim result.name == group.recovery.name and result.target == group.recovery.target
   claim result.recovered == group.recovery.recovered()
   claim (result.verdict is :failed) == (result.recovered is none)
   claim result.stale == is_stale(group.recovery, age_limit)
-  claim (result.verdict is :clean) == (passed_without_damage(group) and not result.stale)
-  claim describes_all(result.databases, group)
+  claim (result.verdict is :clean)
+    == (passed_without_damage(group)
+      and not result.stale
+      and (audits is not some(found) or is_spotless(group, found)))
+  claim if audits is some(found) {
+    describes_audits(result, group, found)
+  } else {
+    describes_all(result.databases, group)
+  }
 
   search = group.recovery
   recovered = search.recovered()
   stale = is_stale(search, age_limit)
+  runs = audits.map(found => describe_moments(group, found))
   is_clean = recovered == search.target
     and not stale
     and search.members.all(each => each.findings.is_empty())
+    and (audits is not some(found)
+      or found.all(each => each.statuses.all(status => status is :sound)))
+    and (runs is not some(listed) or listed.all(run => run.lost_for.is_empty()))
 
   GroupReport {
     name: search.name,
@@ -151,61 +215,89 @@ fn describe_group(group: GroupResult, age_limit: AgeLimit?) -> GroupReport {
     stale,
     took_ms: in_whole_ms(group.took),
     setbacks: search.setbacks,
+    moments: runs,
     databases: List.filled_by(search.members.size, index => {
-      describe_database(search.members[index])
+      searched = search.members[index]
+      if audits is some(found) {
+        describe_audit(searched, found[index])
+      } else {
+        describe_database(searched)
+      }
     }),
   }
 }
 
-// It names each piece that was found damaged, and the chain that was verified, if one was.
-spec fn describes(report: DatabaseReport, searched: Member) -> Bool {
-  report.name == searched.database.name
-    and report.damaged.size == searched.findings.size
-    and (every i, finding in searched.findings {
-      is_file_of(finding.piece, report.damaged[i].file, searched)
-    })
-    and describes_restore(report, searched)
-}
+fn describe_moments(group: GroupResult, audits: [Audit]) -> List<Run> {
+  proved require audits.size == group.recovery.members.size
+  claim moments.are_right(result, group.recovery.members, at => is_restorable(at, group, audits))
 
-spec fn describes_restore(report: DatabaseReport, searched: Member) -> Bool {
-  match searched.state {
-    :verified(plan, _) => report.verified is some(restored)
-      and restored.change == plan.goal.change
-      and restored.chain.size == plan.steps.size
-      and every i, piece in restored.chain { is_file_of(plan.steps[i].piece, piece.file, searched) }
-    else => report.verified is none
+  members = group.recovery.members
+  restorable = List.filled_by(members.size, index => audits[index].restorable(members[index]))
+  prove every moment: Timestamp {
+    moments.is_restorable(moment, members, restorable) == is_restorable(moment, group, audits)
   }
-}
 
-spec fn describes_all(reports: [DatabaseReport], group: GroupResult) -> Bool {
-  reports.size == group.recovery.members.size
-    and every i, report in reports { describes(report, group.recovery.members[i]) }
+  moments.find_runs(members, restorable)
 }
 
 fn describe_database(searched: Member) -> DatabaseReport {
   claim describes(result, searched)
 
-  had_substitute = substitutes.had_substitutes(searched)
-  var damaged = List<DamagedPiece>()
-  for position, finding in searched.findings {
-    damaged.push(DamagedPiece {
-      file: searched.database.pieces[finding.piece].file,
-      reason: finding.damage.reason(),
-      has_substitute: had_substitute[position],
-    })
+  dead_ends = substitutes.dead_ends(searched)
+  DatabaseReport {
+    name: searched.database.name,
+    verified: describe_restore(searched),
+    damaged: describe_damage(searched.findings, searched.database.pieces, searched, dead_ends),
+  }
+}
+
+fn describe_audit(searched: Member, audited: Audit) -> DatabaseReport {
+  claim describes_audit(result, searched, audited)
+
+  // The drill only has findings of its own if a piece went bad after it was audited.
+  damaged = describe_damage(audited.findings(), audited.database.pieces, searched)
+    + describe_damage(searched.findings, searched.database.pieces, searched)
+  untried = audited.untried(searched).map(piece => describe_untried(piece, searched.space))
+  DatabaseReport {
+    name: searched.database.name,
+    verified: describe_restore(searched),
+    damaged: damaged.sorted_by(piece => piece.file[..]),
+    untried: untried.sorted_by(piece => piece.file[..]),
+  }
+}
+
+// A damaged piece has no substitute if it's all that some checkpoint lacks, or is a dead end.
+fn describe_damage(
+  findings: [Finding],
+  pieces: [Piece],
+  searched: Member,
+  dead_ends: Set<Size> = Set(),
+) -> List<DamagedPiece> {
+  claim result.size == findings.size and every i, finding in findings {
+    pieces.get(finding.piece) is some(piece) and piece.file == result[i].file
   }
 
-  verified: Verified? = if searched.state is :verified(plan, took) {
-    Verified {
-      change: plan.goal.change,
-      took_ms: in_whole_ms(took),
-      chain: describe_chain(searched, plan),
-    }
-  } else {
-    none
-  }
+  missing_links = substitutes.missing_links(findings, pieces, searched)
+  findings.map(finding => DamagedPiece {
+    file: pieces[finding.piece].file,
+    reason: finding.damage.reason(),
+    has_substitute: not missing_links.has(finding.piece) and not dead_ends.has(finding.piece),
+  })
+}
 
-  DatabaseReport { name: searched.database.name, verified, damaged }
+fn describe_untried(piece: Piece, space: Size) -> UntriedPiece {
+  fits = piece.room() <= space
+  reason = if fits { "no sound chain leads to it" } else { "it needs more scratch space" }
+  UntriedPiece { file: piece.file, reason }
+}
+
+fn describe_restore(searched: Member) -> Verified? {
+  :verified(plan, took) = searched.state else return none
+  Verified {
+    change: plan.goal.change,
+    took_ms: in_whole_ms(took),
+    chain: describe_chain(searched, plan),
+  }
 }
 
 fn describe_chain(searched: Member, plan: Plan) -> List<UsedPiece> {
@@ -216,81 +308,6 @@ fn describe_chain(searched: Member, plan: Plan) -> List<UsedPiece> {
     file: database.pieces[step.piece].file,
     has_substitute: not irreplaceable.has(step),
   })
-}
-
-// It gives the restorable moments, each verified chain, and just the pieces that were found
-// damaged.
-spec fn describes_audits(report: GroupReport, group: GroupResult, audits: [Audit]) -> Bool {
-  members = group.recovery.members
-  report.moments is some(runs)
-    and moments.are_right(runs, members, moment => is_restorable(moment, group, audits))
-    and audits.size == members.size
-    and report.databases.size == members.size
-    and every i, database in report.databases {
-      database.name == members[i].database.name
-        and describes_restore(database, members[i])
-        and every file: Text {
-          (any piece in database.damaged { piece.file == file })
-            == audits[i].blames(file, members[i])
-        }
-    }
-}
-
-fn with_audits(take drilled: GroupReport, group: GroupResult, audits: [Audit]) -> GroupReport {
-  require audits.size == group.recovery.members.size
-  proved require describes_all(drilled.databases, group)
-  claim describes_audits(result, group, audits)
-  claim result.verdict
-    == if old drilled.verdict is :clean and not is_spotless(group, audits) {
-      :degraded
-    } else {
-      old drilled.verdict
-    }
-
-  claim result.name == old drilled.name
-    and result.recovered == old drilled.recovered
-    and result.stale == old drilled.stale
-
-  members = group.recovery.members
-  standings = List.filled_by(members.size, index => { audits[index].standing(members[index]) })
-
-  prove every moment: Timestamp {
-    moments.is_restorable(moment, members, standings) == is_restorable(moment, group, audits)
-  }
-
-  runs = moments.find_runs(members, standings)
-  is_clean = audits.all(each => each.statuses.all(status => status is :sound))
-    and runs.all(run => run.lost_for.is_empty())
-  verdict: Verdict = if drilled.verdict is :clean and not is_clean {
-    :degraded
-  } else {
-    drilled.verdict
-  }
-
-  databases = List.filled_by(members.size, index => {
-    with_standing(drilled.databases[index], standings[index], members[index])
-  })
-
-  GroupReport { ..drilled, verdict, moments: runs, databases }
-}
-
-fn with_standing(drilled: DatabaseReport, standing: Standing, searched: Member) -> DatabaseReport {
-  damaged = standing.damaged.map(bad => DamagedPiece {
-    file: bad.piece.file,
-    reason: bad.damage.reason(),
-    has_substitute: not standing.would_gain_by(bad.piece, searched),
-  })
-
-  untried = standing.untried.map(piece => UntriedPiece {
-    file: piece.file,
-    reason: if piece.room() > searched.space {
-      "it needs more scratch space"
-    } else {
-      "no sound chain leads to it"
-    },
-  })
-
-  DatabaseReport { ..drilled, damaged, untried }
 }
 
 fn in_whole_ms(took: Duration) -> Duration { Duration.from_ms(took.ms()) }

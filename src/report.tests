@@ -1,7 +1,7 @@
 import random
 import ./audit { Status }
-import ./catalog { Database, Group, Piece }
-import ./damage { Damage, Finding }
+import ./catalog { Database, Group }
+import ./damage { Damage }
 import ./fake_restore
 import ./samples { Sketch, fewest_bytes, full, hour, hourly, last_change, log, partial, would_gain }
 import ./schedule { Schedule }
@@ -44,6 +44,11 @@ fn unread_among(lost_files: Str, searched: Member) -> List<Finding> {
   }
 
   found
+}
+
+// Says for each of a member's findings whether the report gives it a substitute.
+pub fn had_substitutes(searched: Member) -> List<Bool> {
+  describe_database(searched).damaged.map(piece => piece.has_substitute)
 }
 
 fn shop() -> List<Database> {

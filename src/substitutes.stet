@@ -2,39 +2,56 @@
 //
 // That takes a search without each piece in turn, which is slow for many thousands of logs. So one
 // pass over the pieces runs 64 such searches, each in its own lane, which is one bit of a u64.
-import ./catalog { Change, Database, Span }
+import ./catalog { Change, Database, Kind, Piece, Span }
 import ./chains { Step }
+import ./damage { Finding }
 import ./member { Member }
 
 const lanes_per_pass = 64
 
-// Says for each finding whether there was a way around its piece. It mustn't be all that's missing
-// for any checkpoint, and one that broke a chain also needs a detour there.
-pub fn had_substitutes(searched: Member) -> List<Bool> {
-  database = searched.database
-  spans = database.pieces.map(piece => database.span_of(piece))
-  sound = in_every_lane(searched.sound_pieces())
-  reached = reach(database, spans, sound)
-  lost = database.changes
-    .map(change => position_of(database, change))
-    .filter(position => reached[position] == 0)
+// Returns the findings' pieces that, if mended alone, would let the member reach another
+// checkpoint. They're positions in `pieces`, since an audit's damage isn't among the member's own.
+pub fn missing_links(findings: [Finding], pieces: [Piece], searched: Member) -> Set<Size> {
+  if findings.is_empty() { return Set() }
 
-  var answers = List<Bool>()
+  database = searched.database
+  reached_in = reach(database, spans_of(database), in_every_lane(searched.sound_pieces()))
+  is_reached = reached_in.map(lanes => lanes != 0)
+  Set.of(findings.map(finding => finding.piece).filter(index => {
+    piece = pieces[index]
+    span = database.span_of(piece)
+    piece.room() <= searched.space and leads_further(piece.kind, is_reached[span.start..span.end])
+  }))
+}
+
+// Says whether a piece leads to a change in its span that isn't reached yet. If it doesn't, it
+// gives the other pieces nowhere new to start either.
+fn leads_further(kind: Kind, is_reached: [Bool]) -> Bool {
+  ends_further = not is_reached[is_reached.size - 1]
+  match kind {
+    :full => ends_further
+    :partial => is_reached[0] and ends_further
+    :log => is_reached.find(true) is some(start) and is_reached[start..].has(false)
+  }
+}
+
+// Returns the pieces that broke a chain, and that no sound ones get around.
+pub fn dead_ends(searched: Member) -> Set<Size> {
+  database = searched.database
+  (spans, sound) = (spans_of(database), in_every_lane(searched.sound_pieces()))
+
+  var found = Set<Size>()
   for chain in searched.broken_chains {
     stops = stops_on(database, chain.steps)
-    for steps in chain.breaks.chunks(lanes_per_pass) {
-      replaced_in = find_detours(database, spans, sound, steps, stops)
-        & ~find_missing_links(searched, spans, sound, steps.map(step => step.piece), lost)
-      for lane in 0..steps.size { answers.push((replaced_in & bit(lane)) != 0) }
+    for batch in chain.breaks.chunks(lanes_per_pass) {
+      passed_in = find_detours(database, spans, sound, batch, stops)
+      for lane, step in batch {
+        if (passed_in & bit(lane)) == 0 { found.add(step.piece) }
+      }
     }
   }
 
-  for batch in searched.findings[answers.size..].chunks(lanes_per_pass) {
-    missed_in = find_missing_links(searched, spans, sound, batch.map(bad => bad.piece), lost)
-    for lane in 0..batch.size { answers.push((missed_in & bit(lane)) == 0) }
-  }
-
-  answers
+  found
 }
 
 // The positions of the changes that a chain passes through, in order.
@@ -82,32 +99,10 @@ fn mark_earlier_stops(edit reached_in: [u64], stops: [Size]) {
   for i in reverse 1..stops.size { reached_in[stops[i - 1]] |= reached_in[stops[i]] }
 }
 
-// Sets a piece's bit if mending it alone would bring one of the `lost` changes within reach. That's
-// never so of one that doesn't fit in the scratch space.
-fn find_missing_links(
-  searched: Member,
-  spans: [Span],
-  sound: [u64],
-  damaged: [Size],
-  lost: [Size],
-) -> u64 {
-  database = searched.database
-  var present_in = copy sound
-  for lane, piece in damaged {
-    if database.pieces[piece].room() <= searched.space { present_in[piece] |= bit(lane) }
-  }
-
-  reached_in = reach(database, spans, present_in)
-
-  var found: u64 = 0
-  for position in lost { found |= reached_in[position] }
-  found
-}
-
 // Returns the steps of a chain whose piece is on every usable chain to the same change.
 pub fn irreplaceable_steps(database: Database, is_usable: [Bool], steps: [Step]) -> List<Step> {
   last = steps.last() else return []
-  spans = database.pieces.map(piece => database.span_of(piece))
+  spans = spans_of(database)
 
   var found = List<Step>()
   for batch in steps.chunks(lanes_per_pass) {
@@ -126,6 +121,10 @@ fn bit(lane: Size) -> u64 { u64(1) << lane }
 
 fn in_every_lane(is_usable: [Bool]) -> List<u64> {
   is_usable.map(usable => if usable { u64.max_value() } else { u64(0) })
+}
+
+fn spans_of(database: Database) -> List<Span> {
+  database.pieces.map(piece => database.span_of(piece))
 }
 
 fn position_of(database: Database, change: Change) -> Size {

@@ -1,6 +1,6 @@
-import ./catalog { Checkpoint, Piece }
-import ./damage { Finding }
+import ./catalog { Checkpoint }
 import ./fake_restore
+import ./report { had_substitutes }
 import ./samples {
   Sketches, any_checksum, fewest_bytes, full, hour, hourly, last_change, log, partial,
 }
@@ -98,7 +98,7 @@ test "a chain can have more damage than one pass holds" {
   expect had_substitutes(searched) == List.filled_by(150, after => after is not 63 | 64 | 149)
 }
 
-test "there can be more bad files than one pass holds" {
+test "of many lost logs that no restore read, only one that would lead further is marked" {
   var searched = Member(with_long_chain(), 99)
   var bad_files = List<Finding>()
   for index, piece in searched.database.pieces {
