@@ -8,6 +8,7 @@ import ./age { AgeLimit, MaxAge }
 import ./audit { Audit }
 import ./auditors
 import ./catalog { Group, Invalid }
+import ./printing
 import ./rehearsal { Coverage, Typos }
 import ./report { Report, Verdict }
 import ./restore
@@ -206,9 +207,8 @@ fn main() -> u8 {
   }
 
   if options.no_times { found.drop_times() }
-  io.write_stdout(if options.json { found.as_json() } else { found.as_text() }) catch e {
-    return give_up("the report was lost: {e}")
-  }
+  output = if options.json { printing.as_json(found) } else { printing.as_text(found) }
+  io.write_stdout(output) catch e { return give_up("the report was lost: {e}") }
 
   found.verdict.exit_code
 }

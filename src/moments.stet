@@ -90,12 +90,3 @@ fn losers_at(moment: Timestamp, members: [Member], restorable: [Set<Change>]) ->
 
   names
 }
-
-pub fn Run.line(self) -> Text {
-  span = "{@from} to {@to}, {@count} {if @count == 1 { "moment" } else { "moments" }}"
-  if @lost_for.is_empty() {
-    "restorable: {span}"
-  } else {
-    "LOST: {span}, for {@lost_for.join(", ")}"
-  }
-}

@@ -11,11 +11,7 @@ import ./chains { Routes }
 import ./damage { Finding }
 import ./member { Member, Outcome, Plan }
 
-pub table Obstacle | text: Str {
-  no_checkpoint    | "has no checkpoint then"
-  no_chain         | "has no unbroken chain to it"
-  no_room          | "needs more scratch space"
-}
+pub type Obstacle = no_checkpoint | no_chain | no_room
 
 // Why a moment was given up.
 pub data Setback { moment: Timestamp, database: Text, obstacle: Obstacle }

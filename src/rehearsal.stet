@@ -61,10 +61,6 @@ pub fn set_aside(groups: [Group], paths: [Text]) -> List<Group> {
 // A path, and how many of the catalog's pieces it covers.
 pub data Coverage { path: Text, pieces: Int }
 
-pub fn Coverage.line(self) -> Text {
-  "without {@path}: {@pieces} {if @pieces == 1 { "piece" } else { "pieces" }}"
-}
-
 fn count_covered(groups: [Group], paths: [Text]) -> List<Coverage> {
   var counts = Map.of(paths, path => (trimmed(path), 0))
   for group in groups {

@@ -35,7 +35,3 @@ test "each path counts all that it covers, even if another covers it too" {
   counted = count_covered(groups, ["a/x", "c", "a", "a/x"])
   expect counted.map(each => "{each.path} {each.pieces}") == ["a/x 2", "c 0", "a 4", "a/x 2"]
 }
-
-test "a count has no commas" {
-  expect Coverage { path: "local", pieces: 5001 }.line() == "without local: 5001 pieces"
-}

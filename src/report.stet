@@ -1,7 +1,6 @@
-// What the drill found, as JSON or as text.
+// Judges what the drill found, and gathers it in a report. printing.stet writes that out.
 import json { Json }
-import printf
-import time { Milliseconds, Timestamp, format_duration }
+import time { Milliseconds, Timestamp }
 import ./age { AgeLimit, MaxAge }
 import ./audit { Audit }
 import ./catalog { Change, Piece }
@@ -322,79 +321,4 @@ pub fn Report.drop_times(edit self) {
       if edit database.verified is some(restored) { restored.took_ms = none }
     }
   }
-}
-
-pub fn Report.as_json(self) -> Text { json.pretty(json.encode(self)) + "\n" }
-
-pub fn Report.as_text(self) -> Text {
-  var lines = List<Text>()
-  if @without is some(paths) {
-    for path in paths { lines.push(path.line()) }
-    lines.push("")
-  }
-
-  for group in @groups {
-    lines.push(group.headline())
-    if group.stale {
-      max_age = @max_age else panic("a group is only stale if there's a limit")
-      lines.push("  STALE: more than {format_duration(max_age)} old")
-    }
-
-    for setback in group.setbacks {
-      lines.push("  gave up {setback.moment}: {setback.database} {setback.obstacle.text}")
-    }
-
-    if group.moments is some(runs) {
-      for run in runs { lines.push("  {run.line()}") }
-    }
-
-    for database in group.databases { lines.append(database.lines()) }
-    lines.push("")
-  }
-
-  passed_count = @groups.count(group => group.verdict is not :failed)
-  total = @groups.size.with_noun("group", "groups")
-  lines.push("{@verdict}: {passed_count} of {total} passed{time_taken(@took_ms)}")
-
-  // Names come from the catalog, so they mustn't be able to forge a line.
-  lines.map(line => printf.replace_control_chars(line) + "\n").join("")
-}
-
-fn GroupReport.headline(self) -> Text {
-  took = time_taken(@took_ms)
-  target = @target else return "{@name}: FAILED, with no checkpoint to aim for"
-  recovered = @recovered else return "{@name}: FAILED, with no common moment left{took}"
-  if recovered == target { return "{@name}: PASSED at {recovered}{took}" }
-  loss = format_duration(target.moment() - recovered.moment())
-  "{@name}: PASSED at {recovered}, {loss} before its target{took}"
-}
-
-fn DatabaseReport.lines(self) -> List<Text> {
-  var lines = List<Text>()
-  if @verified is some(restored) {
-    lines.push("  {@name}: verified at change {restored.change}{time_taken(restored.took_ms)}")
-    for piece in restored.chain {
-      lines.push("    used {piece.file}{mark(piece.has_substitute)}")
-    }
-  } else {
-    lines.push("  {@name}: not recovered")
-  }
-
-  for piece in @damaged {
-    lines.push("    DAMAGED {piece.file}{mark(piece.has_substitute)}: {piece.reason}")
-  }
-
-  if @untried is some(pieces) {
-    for piece in pieces { lines.push("    UNTRIED {piece.file}: {piece.reason}") }
-  }
-
-  lines
-}
-
-fn time_taken(took: Milliseconds?) -> Text {
-  if took is some(length) { ", in {format_duration(length)}" } else { "" }
-}
-
-fn mark(has_substitute: Bool) -> Str {
-  if has_substitute { "" } else { " (no substitute)" }
 }

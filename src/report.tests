@@ -3,16 +3,17 @@ import ./audit { Status }
 import ./catalog { Database, Group }
 import ./damage { Damage }
 import ./fake_restore
+import ./printing { as_text }
 import ./samples { Sketch, fewest_bytes, full, hour, hourly, last_change, log, partial, would_gain }
 import ./schedule { Schedule }
 
-fn report_on(databases: [Database], bad_files: Str = "", lost_files: Str = "") -> Report {
+pub fn report_on(databases: [Database], bad_files: Str = "", lost_files: Str = "") -> Report {
   report_on_groups([Group { name: "shop", databases: copy databases }], bad_files, lost_files)
 }
 
 // Drills the groups, a restore each second. Every piece that `bad_files` names is damaged, which
 // only a restore can tell. Those that `lost_files` names are found even if no restore reads them.
-fn report_on_groups(
+pub fn report_on_groups(
   groups: [Group],
   bad_files: Str = "",
   lost_files: Str = "",
@@ -51,55 +52,11 @@ pub fn had_substitutes(searched: Member) -> List<Bool> {
   describe_database(searched).damaged.map(piece => piece.has_substitute)
 }
 
-fn shop() -> List<Database> {
+pub fn shop() -> List<Database> {
   [
     hourly("orders", [full(0), partial(0, 3), log(0, 3, 2), log(3, 5)]),
     hourly("billing", [full(3), full(5)]),
   ]
-}
-
-test "the text gives the moment, the time taken and the pieces with no substitute" {
-  expect report_on(shop(), "log-3-5").as_text() == """
-    shop: PASSED at 1970-01-01T03:00:00Z, 2h0m0s before its target, in 4s
-      gave up 1970-01-01T05:00:00Z: orders has no unbroken chain to it
-      gave up 1970-01-01T04:00:00Z: billing has no unbroken chain to it
-      orders: verified at change 3, in 1s
-        used full-0 (no substitute)
-        used partial-0-3
-        DAMAGED log-3-5 (no substitute): its checksum isn't the catalog's
-      billing: verified at change 3, in 1s
-        used full-3 (no substitute)
-
-    degraded: 1 of 1 group passed, in 4s
-
-    """
-}
-
-test "a clean pass doesn't speak of lost time" {
-  text = report_on(shop()).as_text()
-  expect text.starts_with("shop: PASSED at 1970-01-01T05:00:00Z, in 2s\n")
-  expect text.ends_with("\nclean: 1 of 1 group passed, in 2s\n")
-}
-
-test "any headline can do without its time, and a name that looks like a time is kept" {
-  var report = report_on_groups([
-    Group { ..group_with_copy_at(5), name: "shop, in 1s" },
-    group_with_copy_at(none),
-  ])
-
-  report.drop_times()
-  expect report.as_text() == """
-    shop, in 1s: PASSED at 1970-01-01T05:00:00Z
-      orders: verified at change 5
-        used full-5 (no substitute)
-
-    shop: FAILED, with no common moment left
-      gave up 1970-01-01T05:00:00Z: orders has no unbroken chain to it
-      orders: not recovered
-
-    failed: 1 of 2 groups passed
-
-    """
 }
 
 test "only a pass at the target with no damage is clean" {
@@ -110,7 +67,7 @@ test "only a pass at the target with no damage is clean" {
 }
 
 // A group that wants hour 5, and has only a full copy from the given hour.
-fn group_with_copy_at(at: Int?) -> Group {
+pub fn group_with_copy_at(at: Int?) -> Group {
   Group { name: "shop", databases: [hourly("orders", if at is some(n) { [full(n)] } else { [] })] }
 }
 
@@ -119,26 +76,6 @@ test "the worst group decides the drill's verdict, wherever it's listed" {
   expect report_on_groups([clean, clean]).verdict is :clean
   expect report_on_groups(each([clean, early], [early, clean])).verdict is :degraded
   expect report_on_groups(each([lost, early, clean], [clean, early, lost])).verdict is :failed
-}
-
-test "a failed group claims no moment, even for a database that was verified alone" {
-  text = report_on(shop(), "full-0").as_text()
-  expect text.starts_with("shop: FAILED, with no common moment left, in 2s\n")
-  expect text.contains("  billing: not recovered\n")
-  expect report_on([Database("new", [], [])]).as_text().contains("with no checkpoint to aim for")
-}
-
-test "the JSON report has the same facts as the text" {
-  written = json.parse(report_on(shop(), "log-3-5").as_json())
-  group = written.at("groups").item(0)
-  expect written.at("verdict").text() == "degraded" and written.at("took_ms").int() == 4000
-  expect group.at("recovered").text() == "1970-01-01T03:00:00Z"
-  expect group.at("setbacks").item(0).at("obstacle").text() == "no_chain"
-  expect not group.at("databases").item(0).at("damaged").item(0).at("has_substitute").bool()
-}
-
-test "a name can't forge a line" {
-  expect not report_on([hourly("a\nshop: PASSED", [])]).as_text().contains("\nshop: PASSED")
 }
 
 fn mirror_of(piece: Piece) -> Piece { Piece { ..piece, file: "{piece.file}-mirror" } }
@@ -278,7 +215,7 @@ test "no moment is restorable through a piece that goes bad after its audit" {
   groups = audit.without_damage([Group { name: "shop", databases: [database] }], audits)
   var report = report_on_groups(groups, "log-2-5", "log-0-1", audits)
   report.drop_times()
-  expect report.as_text() == """
+  expect as_text(report) == """
     shop: PASSED at 1970-01-01T02:00:00Z, 3h0m0s before its target
       gave up 1970-01-01T05:00:00Z: orders has no unbroken chain to it
       LOST: 1970-01-01T00:00:00Z to 1970-01-01T00:00:00Z, 1 moment, for orders
