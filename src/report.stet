@@ -56,7 +56,7 @@ pub data UntriedPiece { file: Text, reason: Text }
 
 // Every database was verified at the group's target, and no damage was found.
 pub spec fn passed_without_damage(group: GroupResult) -> Bool {
-  group.recovery.target is some(moment) and every index, each in group.recovery.members {
+  group.recovery.target is some(moment) and every each in group.recovery.members {
     each.findings.is_empty() and each.state is :verified(plan, _) and plan.goal.at == moment
   }
 }
