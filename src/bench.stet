@@ -4,41 +4,17 @@
 // of the database. So what each edit overwrites is kept in memory, up to a limit. If there's space
 // for spare copies, a checkpoint that's still wanted moves to one as it drops out of memory.
 import io
-import ./catalog { Change, before_any_change }
+import ./catalog { Change }
 import ./edits { Edit }
+import ./history { Entry, History }
+import ./replica { Replica }
 import ./scratch { Image }
+import ./spares { Spares }
 
-type Entry = mark(Change) | old_bytes(at: Size, bytes: List<u8>) | old_size(Size)
-
-// About what an entry takes, apart from its bytes.
-const entry_bytes = 64
-
-// Marks are free, since there's at most one for each checkpoint. So the latest is always kept.
-fn Entry.weight(self) -> Int {
-  match self {
-    :mark(_) => 0
-    :old_bytes(_, bytes) => entry_bytes + bytes.size
-    :old_size(_) => entry_bytes
+pub type Bench { current: Replica, history: History, spares: Spares, pub readonly room: Size }
+  claim every method {
+    @room == old @room and @spares.count() == old @spares.count()
   }
-}
-
-const copied_at_once = 256 << 10
-
-// `size` is that of the database at the change that it holds.
-type Spare { image: Image, holds: Change? = none, size: Size = 0 }
-
-pub type Bench {
-  image: Image,
-  pub readonly room: Size,
-  max_history_bytes: Size,
-  size: Size = 0,
-  history: Deque<Entry> = Deque(),  // oldest first
-  history_bytes: Int = 0,
-  marks: Set<Change> = Set(),  // those in the history
-  spares: List<Spare>,
-  wanted: List<Change> = [],
-}
-  claim every method { @room == old @room and @spares.size == old @spares.size }
 
 // Each spare is another file, which may grow to `room`.
 pub fn Bench.new(
@@ -53,53 +29,48 @@ pub fn Bench.new(
 
   claim if succeeds { scratch.has_held() }
 
-  var spares = List<Spare>()
-  for _ in 0..spare_count { spares.push(Spare { image: Image(folder) }) }
-  Bench { image: Image(folder), room, max_history_bytes, spares }
+  Bench {
+    spares: Spares(folder, spare_count),
+    current: Replica(folder),
+    history: History(max_history_bytes),
+    room,
+  }
 }
 
-pub fn Bench.spare_count(self) -> Size { @spares.size }
-
-// Names the changes that are worth a spare from now on.
-pub fn Bench.want(edit self, take changes: List<Change>) { @wanted = changes }
+pub fn Bench.spare_count(self) -> Size { @spares.count() }
+pub fn Bench.want(edit self, take changes: List<Change>) { @spares.want(changes) }
 
 // Returns false, and changes nothing, if the edit would reach past `peak`.
 pub fn Bench.apply(edit self, next_edit: Edit, peak: Size) -> Bool {
   require peak <= @room
   claim if succeeds { scratch.has_held() }
 
+  if not next_edit.fits_in(peak) { return false }
+
+  size = @current.size
   match next_edit {
-    :write(at, bytes) if at + bytes.size <= peak => {
-      @keep_bytes(at, min(at + bytes.size, @size))
-      @set_size(max(at + bytes.size, @size))
-    }
-    :resize(size) if size <= peak => {
-      @keep_bytes(size, @size)
-      @set_size(size)
-    }
-    else => {}
+    :write(at, bytes) => @keep_bytes(at, min(at + bytes.size, size))
+    :resize(new_size) => @keep_bytes(new_size, size)
+    :begin(_) => {}
   }
 
-  @image.apply(next_edit, peak)
+  if next_edit.size_after(size) != size { @keep(:old_size(size)) }
+  @current.apply(next_edit, peak)
+  true
 }
 
 fn Bench.keep_bytes(edit self, start: Size, end: Size) {
-  if end - start > @max_history_bytes {
-    while not @history.is_empty() { @drop_oldest() }
+  if end - start > @history.max_bytes {
+    // This edit can't be undone, so nor can any before it.
+    while not @history.entries.is_empty() { @drop_oldest() }
   } else if start < end {
-    @keep(:old_bytes(start, @image.read(start, end - start)))
+    @keep(:old_bytes(start, @current.read(start, end - start)))
   }
 }
 
-fn Bench.set_size(edit self, size: Size) {
-  if size != @size { @keep(:old_size(@size)) }
-  @size = size
-}
-
 fn Bench.keep(edit self, take entry: Entry) {
-  @history_bytes += entry.weight()
-  @history.push_back(entry)
-  while @history_bytes > @max_history_bytes { @drop_oldest() }
+  @history.push(entry)
+  while @history.is_overfull() { @drop_oldest() }
 }
 
 fn Bench.drop_oldest(edit self) {
@@ -107,108 +78,55 @@ fn Bench.drop_oldest(edit self) {
   claim before io.File.resize(_, length) { length <= old @room }
   claim if succeeds { scratch.has_held() }
 
-  oldest = @history.pop_front() else panic("there's something to drop")
-  @release(oldest)
-  if oldest is :mark(change) and @wanted.has(change) and @spare_at(change) is none { @save(change) }
-}
-
-fn Bench.spare_at(self, change: Change) -> Size? {
-  @spares.find_where(spare => spare.holds == change)
-}
-
-// The history began at this change, so undoing all of it in a copy gives that database. The copy
-// replaces the earliest that isn't wanted, since a later one may still shorten a rebuild.
-fn Bench.save(edit self, change: Change) {
-  index = @spares.find_min_by(spare => (@is_wanted(spare), spare.holds else before_any_change))
-    else return
-  edit spare = @spares[index]
-  copy_image(@image, spare.image, @size, @room)
-  spare.size = @size
-  for at in reverse 0..@history.size { undo(@history[at], spare.image, edit spare.size, @room) }
-  spare.holds = change
-}
-
-fn Bench.is_wanted(self, spare: Spare) -> Bool {
-  spare.holds is some(change) and @wanted.has(change)
-}
-
-fn Bench.release(edit self, entry: Entry) {
-  @history_bytes -= entry.weight()
-  if entry is :mark(change) { @marks.swap_remove(change) }
-}
-
-fn Bench.forget(edit self) {
-  while @history.pop_front() is some(oldest) { @release(oldest) }
+  oldest = @history.pop_oldest() else panic("there's something to drop")
+  if oldest is :mark(change) { @spares.save_if_wanted(change, @current, @history, @room) }
 }
 
 // Notes that the database is now at this change, which is later than any that's marked.
-pub fn Bench.mark(edit self, change: Change) {
-  @marks.add(change)
-  @keep(:mark(change))
-}
+pub fn Bench.mark(edit self, change: Change) { @history.push(:mark(change)) }
 
-pub fn Bench.is_at(self, change: Change) -> Bool {
-  @history.last() is some(:mark(latest)) and latest == change
-}
+pub fn Bench.is_at(self, change: Change) -> Bool { @history.ends_at(change) }
 
 pub fn Bench.can_rewind_to(self, change: Change) -> Bool {
-  @marks.has(change) or @spare_at(change) is not none
+  @history.has_mark(change) or @spares.at(change) is not none
 }
 
 // Goes back to a mark, or with none, to an empty file.
 pub fn Bench.rewind_to(edit self, mark: Change?) {
   claim if succeeds { scratch.has_held() }
 
-  change = mark else {
-    @forget()
-    return undo(:old_size(0), @image, edit @size, @room)
+  match mark {
+    none => @empty()
+    some(change) if @history.has_mark(change) => @undo_to(change)
+    some(change) => @load_spare(change)
   }
+}
 
-  if not @marks.has(change) and @spare_at(change) is some(index) {
-    @forget()
-    @size = @spares[index].size
-    copy_image(@spares[index].image, @image, @size, @room)
-    return @mark(change)
-  }
+fn Bench.empty(edit self) {
+  @history.clear()
+  @current.apply(:resize(0), @room)
+}
 
+fn Bench.undo_to(edit self, change: Change) {
   while not @is_at(change) {
-    entry = @history.pop_back() else panic("the mark is in the history")
-    @release(entry)
-    undo(entry, @image, edit @size, @room)
+    entry = @history.pop_newest() else panic("the mark is in the history")
+    if entry.undoing() is some(undo) { @current.apply(undo, @room) }
   }
 }
 
-fn undo(entry: Entry, image: Image, edit size: Size, room: Size) {
-  match entry {
-    :mark(_) => {}
-    :old_bytes(at, bytes) => put_back(:write(at, bytes), image, room)
-    :old_size(earlier) => {
-      size = earlier
-      put_back(:resize(earlier), image, room)
-    }
-  }
+fn Bench.load_spare(edit self, change: Change) {
+  spare = @spares.at(change) else panic("a spare holds the change")
+  @current.copy_from(spare, @room)
+  @history.clear()
+  @mark(change)
 }
 
-fn copy_image(source: Image, target: Image, size: Size, room: Size) {
-  claim if succeeds { scratch.has_held() }
-
-  put_back(:resize(size), target, room)
-  for at in 0..size by copied_at_once {
-    scratch.halt_if_canceled()
-    put_back(:write(at, source.read(at, min(size - at, copied_at_once))), target, room)
-  }
-}
-
-fn put_back(next_edit: Edit, image: Image, room: Size) {
-  if not image.apply(next_edit, room) { panic("the database has been this large before") }
-}
-
-pub fn Bench.checksum(self) -> Text { @image.checksum() }
+pub fn Bench.checksum(self) -> Text { @current.checksum() }
 
 pub fn Bench.discard(take self) {
   claim if succeeds { Image.discard.calls.size == 1 + (old self).spare_count() }
   claim if succeeds { scratch.has_held() }
 
-  (take @image).discard()
-  for spare in take @spares { (take spare.image).discard() }
+  (take @current).discard()
+  (take @spares).discard()
 }

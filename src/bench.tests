@@ -1,5 +1,6 @@
 import system { FakeDisk }
 import ./backups { checksum }
+import ./history { entry_bytes }
 import ./samples { SmallSize }
 import ./scratch { Halted }
 

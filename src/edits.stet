@@ -16,6 +16,15 @@ pub fn Edit.fits_in(self, room: Size) -> Bool {
   }
 }
 
+// The size that this edit gives a database that has `size` bytes.
+pub fn Edit.size_after(self, size: Size) -> Size {
+  match self {
+    :write(at, bytes) => max(at + bytes.size, size)
+    :resize(new_size) => new_size
+    :begin(_) => size
+  }
+}
+
 // The longest line is "write" and two numbers of 17 digits.
 const max_line_bytes = 64
 
