@@ -2,20 +2,32 @@
 //
 // One pass over the pieces is enough, because they're sorted by where they start. A later piece can
 // only lead on from a checkpoint that this one could have started from, or that's past it.
+//
+// Each piece that the pass tries begins a sweep, which goes on with a piece that starts where the
+// last ended, for as long as there is one. So logs in a row take one sweep, and their mirrors
+// another.
 import ./audit { Audit, Status }
 import ./catalog { Change, Database, before_any_change }
 import ./chains { Step }
 import ./damage { Damage }
+
+// Where a survey has got to.
+type Bookmark {
+  next_in_turn: Size = 0,  // the piece that the pass considers next
+  sweep: Sweep = Sweep {},
+  next_further_on: Size = 0,  // the first waiting piece that starts later than the sweep did
+}
+
+// `start` is none if it began with a full copy. `end` is where it may go on from, if its last trial
+// went well.
+type Sweep { start: Change? = none, end: Change? = none }
 
 pub type Survey {
   pub readonly database: Database,
   pub readonly room: Size,  // the scratch space that this audit's job has for one copy
   pub readonly statuses: List<Status>,
   pub readonly ways_in: Map<Change, Step> = Map(),  // a sound piece's step to each change reached
-  cursor: Size = 0,  // how far the pass has come
-  last_end: Change? = none,  // where the last trial ended, if it went well
-  base: Change? = none,  // where the pass's own latest trial started
-  ahead: Size = 0,  // the first waiting piece that starts after that
+  bookmark: Bookmark = Bookmark {},
 }
   claim @statuses.size == @database.pieces.size
   claim every change, way in @ways_in { way.to == change and @may_take(way, :sound) }
@@ -48,52 +60,60 @@ pub fn Survey.next_trial(edit self) -> Step? {
   claim if result is some(trial) { @may_try(trial) }
   claim @statuses == old @statuses and identical(@ways_in, old @ways_in)
 
-  trial = try @choose_trial()
-  while @database.pieces.get(@ahead) is some(piece) {
-    is_waiting = @statuses[@ahead] is :untried and @ahead != trial.piece and piece.room() <= @room
-    if is_waiting and piece.start() > (@base else before_any_change) { break }
-    @ahead += 1
-  }
-
+  trial = try (@continue_sweep() else @begin_sweep())
+  @look_further_on(trial)
   trial
 }
 
-fn Survey.choose_trial(edit self) -> Step? {
-  if @last_end.take() is some(change) and @trial_from(change) is some(trial) { return trial }
-  while @cursor < @statuses.size {
-    @cursor += 1
-    trial = @trial_of(@cursor - 1) else continue
-    @base = trial.from
+fn Survey.begin_sweep(edit self) -> Step? {
+  while @bookmark.next_in_turn < @statuses.size {
+    index = @bookmark.next_in_turn
+    @bookmark.next_in_turn += 1
+    trial = @trial_of(index) else continue
+    @bookmark.sweep = Sweep { start: trial.from }
     return trial
   }
 
   none
 }
 
-// The checkpoints to come back to once a sweep ends: where the pass is, and where it goes next.
-pub fn Survey.return_points(self) -> List<Change> {
-  var points = List<Change>()
-  if @base is some(change) { points.push(change) }
-  if @database.pieces.get(@ahead) is some(piece) {
-    points.push(@database.changes[@database.span_of(piece).start])
-  }
-
-  points
-}
-
-// A piece whose first checkpoint is `change` can't start any earlier, so it may go out of turn.
-// Then logs in a row take one sweep, and their mirrors another.
-fn Survey.trial_from(self, change: Change) -> Step? {
+// A piece whose first checkpoint is the sweep's end can't start any earlier, so it may go out of
+// turn.
+fn Survey.continue_sweep(edit self) -> Step? {
+  change = try @bookmark.sweep.end.take()
   earlier = @database.changes[..@database.changes.partition_point(each => each < change)]
-  first = @database.pieces.partition_point(
-    each => each.start() <= (earlier.last() else before_any_change)
-  )
+  previous = earlier.last() else before_any_change
+  first = @database.pieces.partition_point(each => each.start() <= previous)
   end = @database.pieces.partition_point(each => each.start() <= change)
   for index in first..end {
     if @trial_of(index) is some(trial) { return trial }
   }
 
   none
+}
+
+// Finds where the pass will move on to, so that the bench can keep that checkpoint as a sweep goes
+// by it. A piece that's skipped here can't become the answer later, so the search never starts
+// over.
+fn Survey.look_further_on(edit self, trial: Step) {
+  sweep_start = @bookmark.sweep.start else before_any_change
+  edit index = @bookmark.next_further_on
+  while @database.pieces.get(index) is some(piece) {
+    is_waiting = @statuses[index] is :untried and index != trial.piece and piece.room() <= @room
+    if is_waiting and piece.start() > sweep_start { return }
+    index += 1
+  }
+}
+
+// The checkpoints to come back to once a sweep ends: where the pass is, and where it goes next.
+pub fn Survey.return_points(self) -> List<Change> {
+  var points = List<Change>()
+  if @bookmark.sweep.start is some(change) { points.push(change) }
+  if @database.pieces.get(@bookmark.next_further_on) is some(piece) {
+    points.push(@database.changes[@database.span_of(piece).start])
+  }
+
+  points
 }
 
 fn Survey.trial_of(self, index: Size) -> Step? {
@@ -140,7 +160,7 @@ pub fn Survey.accept(edit self, trial: Step) {
   }
 
   @statuses[trial.piece] = :sound
-  @last_end = trial.to
+  @bookmark.sweep.end = trial.to
 
   stops = stops_of(trial, @database)
   for index, to in stops {
@@ -176,8 +196,7 @@ pub fn Survey.condemn(edit self, piece: Size, damage: Damage) {
   if @statuses[piece] is :sound {
     @statuses = @statuses.map(status => if status is :sound { Status.untried } else { status })
     @ways_in = Map()
-    @cursor = 0
-    @ahead = 0
+    @bookmark = Bookmark {}
   }
 
   @statuses[piece] = :damaged(damage)
