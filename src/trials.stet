@@ -9,6 +9,7 @@ import ./reading
 import ./scratch { Halted, Image }
 import ./setup { Folders }
 import ./survey { Survey }
+import ./edits
 
 // The most that an audit keeps in memory to undo edits. Beyond it, the database comes from a spare
 // copy, or is built again.
@@ -170,9 +171,22 @@ fn Tally.apply_piece(
 
   peak = database.pieces[trial.piece].room()
   reading.read_step(backups, database, trial, next_edit => {
-    if next_edit is :begin(change) { @compare_through(change - 1, edit work, database) }
-    @mistake is not none or work.apply(next_edit, peak)
+    @apply_edit(next_edit, peak, edit work, database)
   })
+}
+
+fn Tally.apply_edit(
+  edit self,
+  next_edit: edits.Edit,
+  peak: Size,
+  edit work: Bench,
+  database: Database,
+) -> Bool {
+  claim @was_right_from(old @right_count, database)
+  claim if succeeds { scratch.has_held() }
+
+  if next_edit is :begin(change) { @compare_through(change - 1, edit work, database) }
+  @mistake is not none or work.apply(next_edit, peak)
 }
 
 fn Tally.compare_through(edit self, last: Int, edit work: Bench, database: Database) {
