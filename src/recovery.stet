@@ -20,7 +20,7 @@ pub type Recovery {
   pub readonly name: Text,
   pub readonly members: List<Member>,
   pub readonly target: Timestamp?,  // the newest checkpoint of any member, up to --target
-  pub readonly aim: Timestamp?,     // the moment that it is trying, or none once none is left
+  pub readonly aim: Timestamp?,     // the moment that it's trying, if any is left
   pub readonly setbacks: List<Setback> = [],
 }
   claim @members.size > 0

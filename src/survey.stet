@@ -132,7 +132,9 @@ fn Survey.trial_of(self, index: Size) -> Step? {
 // The step passes or ends at this change's checkpoint. A partial copy leaps over those on its way.
 pub spec fn is_stop(change: Change, step: Step, database: Database) -> Bool {
   if database.pieces.get(step.piece)?.kind == :log {
-    database.changes.has(change) and (step.from else before_any_change) < change <= step.to
+    database.changes.has(change)
+      and change <= step.to
+      and (step.from is not some(from) or from < change)
   } else {
     change == step.to
   }

@@ -71,6 +71,7 @@ pub fn examine(
     invariant every change, _ in progress.ways_in { was_right_at(change, database) }
     invariant every index, status in progress.statuses { status is not :sound or has_passed(index) }
     invariant Image.new.calls.size - Image.discard.calls.size == 1 + work.spare_count()
+    invariant scratch.has_held()  // The prover finds this alone, but only by its longer search.
 
     if work.spare_count() == 0 and needs_replay(progress, work, trial) {
       work.discard()
