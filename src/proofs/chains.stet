@@ -60,6 +60,8 @@ proof fn routes_keep_up(
 
   step = steps[at]
   piece = database.pieces[step.piece]
+
+  // So a route to where this step starts gives one to where it ends.
   prove is_exhausted(piece, routes, database.changes)
   if step.from is some(from) {
     if database.changes.first_where(change => change >= from) is some(joined) {
