@@ -10,7 +10,6 @@ import ./screening { Screen }
 import ./setup { Folders }
 
 pub fn restore(folders: Folders, database: Database, plan: Plan, edit screen: Screen) -> Outcome {
-  // allow(slow-guard): a restore goes through its steps anyway.
   require plan.steps.all(step => database.pieces[step.piece].room() <= plan.room)
 
   // Nothing counts as verified unless it was read back, and had the checkpoint's checksum.

@@ -63,6 +63,8 @@ fn carry_out(job: Job, groups: [Group], folders: Folders, start: MonotonicTime) 
 
   database = groups[job.place.group].databases[job.place.member]
   var screen = Screens.take_out(job.place)
+
+  // allow(slow-guard): a restore goes through its steps anyway.
   outcome = restore.restore(folders, database, job.plan, edit screen)
   if outcome is :damaged(_) { Screens.switch_on(job.place, screen) }
   Jobs.finish(job, outcome, Clock.monotonic() - start)
