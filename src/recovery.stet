@@ -183,7 +183,6 @@ pub fn Recovery.finish(edit self, index: Size, outcome: Outcome, took: Duration)
 
 // Gives each member the damage of its pieces that no restore read. That changes no moment or chain.
 pub fn Recovery.add_unread(edit self, found: [List<Finding>]) {
-  // allow(slow-guard): this goes through the members anyway.
   require not @is_busy(), found.size == @members.size
   proved require every index, each in @members, finding in found[index] {
     not each.read_pieces.has(finding.piece)

@@ -37,6 +37,8 @@ fn check_group(backups: io.Folder, take group: GroupResult) -> GroupResult {
   claim if succeeds { is_checked((old group).recovery, result.recovery, backups) }
 
   found = group.recovery.members.map(searched => check_member(backups, searched))
+
+  // allow(slow-guard): it goes through the members anyway.
   group.recovery.add_unread(found)
   group
 }
