@@ -1,120 +1,16 @@
 #!/usr/bin/env python3
 """Drills large backups with the built program, $PROGRAM. An argument multiplies their sizes."""
 import contextlib
-import datetime
 import glob
-import hashlib
 import itertools
 import json
 import os
-import random
 import shutil
 import signal
-import subprocess
-import sys
 import time
 
-SCALE = int(sys.argv[1]) if len(sys.argv) > 1 else 1
-MIB = 1 << 20
-rng = random.Random(1)
-
-
-def moment(minute):
-    start = datetime.datetime(2027, 1, 1)
-    return (start + datetime.timedelta(minutes=minute)).isoformat() + "Z"
-
-
-def write_piece(folder, contents, piece):
-    """Writes a piece's file, and returns its catalog entry with that file's size and checksum."""
-    with open(f"{folder}/{piece['file']}", "wb") as out:
-        out.write(contents)
-    return dict(piece, bytes=len(contents), sha256=hashlib.sha256(contents).hexdigest())
-
-
-def checkpoint(minute, change, image):
-    return {"at": moment(minute), "change": change, "sha256": hashlib.sha256(image).hexdigest()}
-
-
-def back_up(folder, name, size, log_count, changes_per_log):
-    """Writes a full copy and a log for each minute after it, and returns their catalog entry."""
-    os.makedirs(f"{folder}/{name}")
-    image = bytearray(rng.randbytes(1024) * (size // 1024))
-    entry = {"name": name, "checkpoints": [], "pieces": []}
-
-    def add(minute, contents, **piece):
-        change = minute * changes_per_log
-        file = f"{name}/{piece['kind']}-{minute}"
-        entry["pieces"].append(
-            write_piece(folder, contents, dict(piece, file=file, through=change)))
-        entry["checkpoints"].append(checkpoint(minute, change, image))
-
-    add(0, image, kind="full")
-    for minute in range(1, log_count + 1):
-        after = (minute - 1) * changes_per_log
-        log = bytearray()
-        for change in range(after + 1, after + changes_per_log + 1):
-            at, data = rng.randrange(size - 100), rng.randbytes(100)
-            image[at:at + 100] = data
-            log += b"change %d\nwrite %d 100\n%s\n" % (change, at, data)
-        add(minute, log, kind="log", after=after, peak_bytes=size)
-    return entry
-
-
-def write_catalog(folder, databases, group_size=None):
-    size = group_size or len(databases)
-    groups = [{"name": f"{folder}-{at}", "databases": databases[at:at + size]}
-              for at in range(0, len(databases), size)]
-    with open(f"{folder}/catalog.json", "w") as out:
-        json.dump({"groups": groups}, out)
-
-
-def keep_to_one_core():
-    if hasattr(os, "sched_setaffinity"):
-        os.sched_setaffinity(0, {min(os.sched_getaffinity(0))})
-
-
-def start(folder, space, is_starved=False, jobs=6, options=()):
-    """A starved drill has one core, so a file that's left to close in the background lingers."""
-    command = [os.environ["PROGRAM"], folder, "--scratch", "scratch", "--space", str(space)]
-    with open("report.json", "w") as out:
-        return subprocess.Popen(command + ["--json", "--jobs", str(jobs), *options], stdout=out,
-                                preexec_fn=keep_to_one_core if is_starved else None)
-
-
-def finish(process, exit_code):
-    assert process.wait(timeout=600) == exit_code, process.returncode
-    assert os.listdir("scratch") == []
-    with open("report.json") as report:
-        group = json.load(report)["groups"][0]
-    print(f"{group['name']}: restored in {group['took_ms']} ms")
-    return group
-
-
-def scratch_files(process):
-    """Returns the sizes of the scratch files that are open, by their unique names."""
-    sizes = {}
-    for descriptor in glob.glob(f"/proc/{process.pid}/fd/*"):
-        try:
-            name = os.readlink(descriptor)
-            size = os.stat(descriptor).st_size
-            if "/scratch/" in name and os.readlink(descriptor) == name:
-                sizes[name] = size
-        except OSError:
-            pass  # It was closed meanwhile.
-    return sizes
-
-
-def watch_scratch(process, most_bytes):
-    """Checks a drill's scratch use until it ends, and returns the most files it had at once."""
-    most_at_once = 0
-    while process.poll() is None:
-        # Files that are seen twice were open together.
-        first, second = scratch_files(process), scratch_files(process)
-        together = [first[name] for name in first if name in second]
-        assert sum(together) <= most_bytes, together
-        most_at_once = max(most_at_once, len(together))
-        time.sleep(0.001)
-    return most_at_once
+from harness import (
+    MIB, SCALE, back_up, finish, moment, scratch_files, start, watch_scratch, write_catalog)
 
 
 def test_large_databases():
@@ -264,110 +160,6 @@ def test_rehearsal():
     assert times[1] < 5 + 5 * times[0], times
 
 
-def test_audit_of_long_chain():
-    """With room for just one copy, no mix of pieces may cost a restore for each log."""
-    count = 5000 * SCALE
-    database = back_up("audit", "db", 1024, count, 1)
-    logs = database["pieces"][1:]
-
-    def read(log):
-        with open("audit/" + log["file"], "rb") as file:
-            return file.read()
-
-    def variant(log, suffix, contents, **fields):
-        return write_piece("audit", contents, dict(log, file=log["file"] + suffix, **fields))
-
-    def edits(log):
-        return read(log).split(b"\n", 1)[1]
-
-    mirrors = [variant(log, "-mirror", read(log)) for log in logs]
-    patchy = [variant(log, "-patchy", read(log)) for log in logs if rng.random() < 0.7]
-    wrong = [variant(log, "-wrong", read(log) + b"resize 1\n") for log in logs]
-    pairs = list(zip(logs, logs[1:]))
-    overlaps = [variant(b, "-overlap", read(a) + read(b), after=a["after"]) for a, b in pairs]
-    partials = [variant(b, "-partial", edits(a) + edits(b), after=a["after"], kind="partial")
-                for a, b in pairs]
-
-    write_catalog("audit", [database])
-    began = time.monotonic()
-    finish(start("audit", 1024), 0)
-    one_restore = time.monotonic() - began
-    for damaged, sound in (([], mirrors), (wrong, patchy + partials + overlaps + mirrors)):
-        write_catalog("audit", [dict(database, pieces=damaged + sound + database["pieces"])])
-        began = time.monotonic()
-        group = finish(start("audit", 1024, options=["--audit"]), 3 if damaged else 0)
-        took = time.monotonic() - began
-        print(f"audited in {took:.1f} s")
-        assert took < 5 + 100 * one_restore, (one_restore, took)
-        assert group["moments"] == [
-            {"from": moment(0), "to": moment(count), "count": count + 1, "lost_for": []}]
-        report = group["databases"][0]
-        assert [piece["file"] for piece in report["damaged"]] == sorted(
-            piece["file"] for piece in damaged)
-        assert report["untried"] == []
-
-
-def back_up_busy(name, size, outlines):
-    """Backs up a database that's wholly overwritten by each change."""
-    database = back_up("busy", name, size, 0, 1)
-    states = {n: bytes([n]) * size for n in range(1, outlines[-1][2] + 1)}
-    database["checkpoints"] += [checkpoint(n, n, state) for n, state in states.items()]
-
-    def edit(change):
-        return b"write 0 %d\n%s\n" % (size, states[change])
-
-    for kind, after, through in outlines:
-        contents = edit(through) if kind == "partial" else b"".join(
-            b"change %d\n" % n + edit(n) for n in range(after + 1, through + 1))
-        database["pieces"].append(write_piece("busy", contents, dict(
-            kind=kind, file=f"{name}/{kind}-{through}", after=after, through=through,
-            peak_bytes=size)))
-    return database
-
-
-def bytes_read():
-    """This counts the children that have ended, and unlike a time, is the same on any machine."""
-    with open("/proc/self/io") as counts:
-        return int(counts.readline().split()[1])
-
-
-def audit_within(folder, space):
-    """Expects a clean audit, and returns the most scratch files that it had at once."""
-    process = start(folder, space, options=["--audit"])
-    most_at_once = watch_scratch(process, space)
-    finish(process, 0)
-    return most_at_once
-
-
-def test_audits_share_room_for_spares():
-    size, overlaps = 17 * MIB, [("log", 0, 2), ("log", 1, 3)]
-    databases = [back_up_busy(f"db{n}", size, overlaps) for n in range(3)]
-    write_catalog("busy", databases)
-    assert audit_within("busy", 3 * size) == 3
-    write_catalog("busy", databases[:1])
-    assert audit_within("busy", 3 * size - 1) == 1
-    shutil.rmtree("busy")
-
-
-def test_audit_of_busy_database():
-    """Each change overwrites more than an audit keeps in memory, and there's room for 3 copies."""
-    size, count = 17 * MIB, 16
-    overlaps = [("log", max(n - 3, 0), n) for n in range(2, count + 1, 2)]
-    partials = [outline for n in range(1, count + 1)
-                for outline in (("log", n - 1, n), ("partial", (n - 1) // 4 * 4, n))]
-    for outlines in (overlaps, partials):
-        database, costs = back_up_busy("db", size, outlines), []
-        for last in (count // 2, count):
-            write_catalog("busy", [dict(
-                database, checkpoints=database["checkpoints"][:last + 1],
-                pieces=[piece for piece in database["pieces"] if piece["through"] <= last])])
-            before = bytes_read()
-            audit_within("busy", 3 * size)
-            costs.append(bytes_read() - before)
-        assert costs[1] < 2.3 * costs[0], costs
-        shutil.rmtree("busy")
-
-
 def seconds_for_many(space, jobs, options=()):
     began = time.monotonic()
     assert finish(start("many", space, jobs=jobs, options=options), 0)["recovered"] == moment(2)
@@ -395,8 +187,4 @@ test_lost_folder()
 test_lost_partials()
 test_lost_mirrors()
 test_rehearsal()
-test_audit_of_long_chain()
-if os.path.exists("/proc/self/io"):
-    test_audit_of_busy_database()
-    test_audits_share_room_for_spares()
 test_many_databases()
